@@ -1,0 +1,36 @@
+// Stretches along the wall or up it, and the rectangles that they make.
+import json { Json }
+
+pub data Span { from: Int, to: Int }
+pub Span is Json
+
+pub fn Span.size(self) -> Int { @to - @from }
+
+pub fn Span.middle(self) -> Int { (@from + @to) / 2 }
+
+pub fn Span.shifted(self, by: Int) -> Span { Span { from: @from + by, to: @to + by } }
+
+// The clear distance between two spans, which is negative if they overlap.
+pub fn Span.gap_to(self, other: Span) -> Int { max(other.from - @to, @from - other.to) }
+
+pub fn Span.overlaps(self, other: Span) -> Bool { @from < other.to and other.from < @to }
+
+pub fn Span.covers(self, other: Span) -> Bool { @from <= other.from and other.to <= @to }
+
+pub type Axis = across | up
+
+// `across` is measured from the wall's left end, and `up` from its base.
+pub data Rect { across: Span, up: Span }
+pub Rect is Json
+
+pub fn Rect.along(self, axis: Axis) -> Span {
+  if axis is :across { @across } else { @up }
+}
+
+pub fn Rect.with_span(self, axis: Axis, span: Span) -> Rect {
+  if axis is :across { Rect { ..self, across: span } } else { Rect { ..self, up: span } }
+}
+
+pub fn Rect.overlaps(self, other: Rect) -> Bool {
+  @across.overlaps(other.across) and @up.overlaps(other.up)
+}
