@@ -1,0 +1,161 @@
+// The wall as the builder has described it, and every way in which it can be changed.
+import json { Json }
+import ./bond { Bond }
+import ./length { mm }
+import ./masonry { Brick, JointRange }
+import ./span { Rect }
+
+pub const wall_lengths = (600 * mm, 20_000 * mm)
+pub const wall_heights = (600 * mm, 6000 * mm)
+pub const least_opening = 300 * mm
+
+// The least brickwork between two openings, or between an opening and an end of the wall.
+pub const least_pier = 50 * mm
+
+pub type WallLength = Int where wall_lengths.0 <= it <= wall_lengths.1
+pub type WallHeight = Int where wall_heights.0 <= it <= wall_heights.1
+
+pub table Kind | label: Str {
+  door         | "Door"
+  window       | "Window"
+}
+
+pub Kind is Json
+
+pub data Opening { key id: Int, kind: Kind, rect: Rect, is_pinned: Bool = false }
+pub Opening is Json
+
+pub fn Opening.name(self) -> Text { "{@kind.label} {@id}" }
+
+// Only this file can write the fields, and `apply` is its only way of changing them.
+pub type Wall {
+  pub readonly length: WallLength,
+  pub readonly height: WallHeight,
+  pub readonly brick: Brick,
+  pub readonly joints: JointRange,
+  pub readonly bond: Bond,
+  pub readonly openings: List<Opening>,
+}
+  claim every opening in @openings {
+    is_inside(opening.rect, @length, @height) and has_shape(opening.kind, opening.rect)
+  }
+  // allow(slow-guard): a wall has room for few openings, and comes from this browser alone.
+  claim every later in 0..@openings.size {
+    every earlier in 0..later {
+      @openings[earlier].id < @openings[later].id
+        and are_apart(@openings[earlier].rect, @openings[later].rect)
+    }
+  }
+
+pub Wall is Json
+
+pub fn Wall.new(
+  length: WallLength,
+  height: WallHeight,
+  brick: Brick,
+  joints: JointRange,
+  bond: Bond,
+) -> Wall {
+  Wall { length, height, brick, joints, bond, openings: [] }
+}
+
+fn is_inside(rect: Rect, length: WallLength, height: WallHeight) -> Bool {
+  least_pier <= rect.across.from <= rect.across.to <= length - least_pier
+    and 0 <= rect.up.from <= rect.up.to <= height
+}
+
+// An opening is big enough to be one, and a door stands on the base.
+fn has_shape(kind: Kind, rect: Rect) -> Bool {
+  rect.across.size() >= least_opening
+    and rect.up.size() >= least_opening
+    and (kind is :window or rect.up.from == 0)
+}
+
+fn are_apart(a: Rect, b: Rect) -> Bool {
+  a.across.gap_to(b.across) >= least_pier or a.up.gap_to(b.up) >= least_pier
+}
+
+pub type Change =
+  | add(Kind, Rect)
+  | place(id: Int, Rect)
+  | pin(id: Int, Bool)
+  | remove(id: Int)
+  | resize(WallLength, WallHeight)
+  | use_brick(Brick)
+  | use_joints(JointRange)
+  | use_bond(Bond)
+
+pub type Refusal =
+  | no_such_opening
+  | pinned(Opening)
+  | misshapen
+  | outside
+  | too_close(to: Opening)
+  | would_lose(Opening)
+
+pub fn Wall.opening(self, id: Int) -> Opening? {
+  @openings.first_where(opening => opening.id == id)
+}
+
+// The id that the next opening to be added will have.
+pub fn Wall.next_id(self) -> Int { (@openings.last()?.id else 0) + 1 }
+
+// Why this opening can't be in the wall, in place of any that has the same id.
+pub fn Wall.objection_to(self, opening: Opening) -> Refusal? {
+  if not has_shape(opening.kind, opening.rect) { return :misshapen }
+  if not is_inside(opening.rect, @length, @height) { return :outside }
+  :too_close(try @openings.first_where(other => {
+    other.id != opening.id and not are_apart(other.rect, opening.rect)
+  }))
+}
+
+// Every opening that was pinned is still there, in the same place and at the same size.
+pub spec fn keeps_pinned(before: Wall, after: Wall) -> Bool {
+  every pinned in before.openings {
+    if pinned.is_pinned {
+      any opening in after.openings { opening.id == pinned.id and opening.rect == pinned.rect }
+    }
+  }
+}
+
+pub fn Wall.apply(edit self, change: Change) {
+  claim keeps_pinned(old self, self)
+  claim if fails { identical(self, old self) }
+  claim if succeeds and change is :place(id, rect) {
+    any opening in @openings { opening.id == id and opening.rect == rect }
+  }
+
+  match change {
+    :add(kind, rect) => {
+      opening = Opening { id: @next_id(), kind, rect }
+      if @objection_to(opening) is some(refusal) { fail refusal }
+      @openings.push(opening)
+    }
+    :place(id, rect) => {
+      at = @position_of_unpinned(id)
+      opening = Opening { ..@openings[at], rect }
+      if @objection_to(opening) is some(refusal) { fail refusal }
+      @openings[at] = opening
+    }
+    :pin(id, is_pinned) => @openings[@position_of(id)].is_pinned = is_pinned
+    :remove(id) => _ = @openings.remove(@position_of_unpinned(id))
+    :resize(length, height) => {
+      lost = @openings.first_where(opening => not is_inside(opening.rect, length, height))
+      if lost is some(opening) { fail Refusal.would_lose(opening) }
+      (@length, @height) = (length, height)
+    }
+    :use_brick(brick) => @brick = brick
+    :use_joints(joints) => @joints = joints
+    :use_bond(bond) => @bond = bond
+  }
+}
+
+fn Wall.position_of(self, id: Int) -> Size {
+  @openings.find_where(opening => opening.id == id) else fail Refusal.no_such_opening
+}
+
+fn Wall.position_of_unpinned(self, id: Int) -> Size {
+  at = @position_of(id)
+  if @openings[at].is_pinned { fail Refusal.pinned(@openings[at]) }
+  at
+}

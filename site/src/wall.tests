@@ -1,0 +1,57 @@
+import ./helpers { plain_wall, rect }
+
+fn door_and_window() -> Wall {
+  var wall = plain_wall(4000, 2400)
+  wall.apply(:add(:door, rect(500, 0, 900, 2100)))
+  wall.apply(:add(:window, rect(2000, 900, 1200, 1200)))
+  wall
+}
+
+test "a pinned opening can't be moved, resized or removed until it's unpinned" {
+  var wall = door_and_window()
+  wall.apply(:pin(2, true))
+  expect wall.apply(:place(2, rect(2001, 900, 1200, 1200))) fails :pinned(_)
+  expect wall.apply(:place(2, rect(2000, 900, 1200, 1000))) fails :pinned(_)
+  expect wall.apply(:remove(2)) fails :pinned(_)
+  wall.apply(:pin(2, false))
+  wall.apply(:place(2, rect(2001, 900, 1200, 1200)))
+  wall.apply(:remove(1))
+  expect wall.openings == [Opening { id: 2, kind: :window, rect: rect(2001, 900, 1200, 1200) }]
+}
+
+test "openings keep 50 mm from each other and from the ends" {
+  var wall = door_and_window()
+  expect wall.apply(:place(2, rect(1449, 900, 1200, 1200))) fails :too_close(Opening { id: 1, .. })
+  wall.apply(:place(2, rect(1450, 900, 1200, 1200)))
+  expect wall.apply(:place(2, rect(2751, 900, 1200, 1200))) fails :outside
+  wall.apply(:place(2, rect(2750, 1200, 1200, 1200)))
+  expect wall.apply(:place(2, rect(2750, 1201, 1200, 1200))) fails :outside
+  expect wall.apply(:place(1, rect(49, 0, 900, 2100))) fails :outside
+}
+
+test "one window can be above another" {
+  var wall = door_and_window()
+  expect wall.apply(:add(:window, rect(2000, 551, 600, 300))) fails :too_close(_)
+  wall.apply(:add(:window, rect(2000, 550, 600, 300)))
+  expect wall.openings.map(opening => opening.name()) == ["Door 1", "Window 2", "Window 3"]
+}
+
+test "a door stands on the base, and no opening is tiny" {
+  var wall = door_and_window()
+  expect wall.apply(:place(1, rect(500, 75, 900, 2100))) fails :misshapen
+  expect wall.apply(:place(2, rect(2000, 900, 299, 1200))) fails :misshapen
+  expect wall.apply(:remove(3)) fails :no_such_opening
+}
+
+test "the wall can't shrink past an opening" {
+  var wall = door_and_window()
+  expect wall.apply(:resize(3249 * mm, 2400 * mm)) fails :would_lose(Opening { id: 2, .. })
+  expect wall.apply(:resize(4000 * mm, 2099 * mm)) fails :would_lose(Opening { id: 1, .. })
+  wall.apply(:resize(3250 * mm, 2100 * mm))
+}
+
+test "a saved wall reads back, unless it breaks the rules" {
+  saved = json.encode(door_and_window())
+  expect json.try_decode<Wall>(saved) == door_and_window()
+  expect json.try_decode<Wall>(saved.replace("{4000 * mm}", "{3000 * mm}")) is none
+}
