@@ -18,3 +18,41 @@ pub fn rect(left: Int, sill: Int, width: Int, height: Int) -> Rect {
     up: Span { from: sill * mm, to: (sill + height) * mm },
   }
 }
+
+// The plain values that a test generates, from which `wall_from` makes a wall.
+pub data Sketch {
+  length: u16,
+  height: u16,
+  brick: (u8, u8, u8),
+  joints: (u8, u8),
+  bond: Bond,
+  openings: [(u16, u16, u16, u16); 4],
+}
+
+pub fn wall_from(sketch: Sketch) -> Wall {
+  least = 2 + Int(sketch.joints.0) % 14
+  joints = JointRange { least: least * mm, most: (least + Int(sketch.joints.1) % 11) * mm }
+  length = 150 + Int(sketch.brick.0)
+
+  // The width is near enough to half the length that it suits the joints some of the time.
+  width = (length - Int(sketch.brick.2) % 30) * mm / 2
+  brick = Brick { length: length * mm, height: (35 + Int(sketch.brick.1) % 196) * mm, width }
+  (across, up) = (600 + scatter(sketch.length, 5000), 600 + scatter(sketch.height, 2000))
+  var wall = Wall(across * mm, up * mm, brick, joints, sketch.bond)
+  for (left, sill, wide, high) in sketch.openings {
+    place = rect(
+      scatter(left, across),
+      scatter(sill, up - 299),
+      300 + Int(wide) % 900,
+      300 + Int(high) % 900,
+    )
+
+    // An opening that doesn't fit is left out.
+    wall.apply(:add(if sill == 0 { :door } else { :window }, place)) catch _ { continue }
+  }
+
+  wall
+}
+
+// Generated numbers are mostly small, so this spreads them over the whole range.
+fn scatter(number: u16, limit: Int) -> Int { Int(number) * 7919 % limit }

@@ -1,0 +1,94 @@
+// Lays the whole wall, row by row.
+import ./grid { Grid }
+import ./run { is_laid, joints_of, lay_run }
+import ./setting_out { grid_of, sizes_of }
+import ./span { Axis, Span }
+import ./wall { Wall }
+
+// The bricks of one row between two jambs, or a jamb and an end of the wall.
+pub data Run { span: Span, bricks: List<Span> }
+
+// `band` is the height of the row's bricks, without their mortar.
+pub data Row { band: Span, runs: List<Run> }
+
+pub data Layout { rows: List<Row>, across: Grid, up: Grid }
+
+pub fn Layout.grid(self, axis: Axis) -> read Grid {
+  if axis is :across { @across } else { @up }
+}
+
+pub fn Row.joints(self) -> List<Span> { @runs.flat_map(run => joints_of(run.bricks)) }
+
+pub fn lay_wall(wall: Wall) -> Layout {
+  // Every vertical joint is within the builder's range, and so is the bed under every row.
+  claim every row in result.rows {
+    every run in row.runs {
+      is_laid(run.bricks, run.span, wall.brick.length, wall.joints)
+    }
+  }
+
+  claim result.rows.size > 0 and wall.joints.allows(result.rows[0].band.from)
+  claim every i in 1..result.rows.size {
+    wall.joints.least <= result.rows[i].band.from - result.rows[i - 1].band.to <= wall.joints.most
+  }
+
+  claim result.rows[result.rows.size - 1].band.to == wall.height
+
+  (across, up) = (grid_of(wall, :across), grid_of(wall, :up))
+  bands = lay_bands(wall, up.bed_joints())
+  patterns = List.filled_by(bands.size + 1, row => {
+    across.cross_joints(quarter => wall.bond.has_joint(row, quarter))
+  })
+
+  var rows = List<Row>()
+  for index, band in bands {
+    below = rows.last()?.joints() else []
+    rows.push(lay_row(wall, band, patterns[index], below + patterns[index + 1]))
+  }
+
+  Layout { rows, across, up }
+}
+
+// The rows are laid just as a run of bricks is, but upward from the first bed.
+fn lay_bands(wall: Wall, beds: [Span]) -> List<Span> {
+  claim result.size > 0 and wall.joints.allows(result[0].from)
+  claim is_laid(
+    result,
+    Span { from: result[0].from, to: wall.height },
+    wall.brick.height,
+    wall.joints,
+  )
+
+  sizes = sizes_of(wall, :up)
+  base = if beds.first() is some(bed) and wall.joints.allows(bed.to) { bed.to } else { sizes.joint }
+  lay_run(Span { from: base, to: wall.height }, beds, [], sizes)
+}
+
+// Only an opening that takes a row's whole height interrupts it. One that takes part of it leaves
+// the bricks in their bond, to be notched round it.
+fn lay_row(wall: Wall, band: Span, proposed: [Span], avoided: [Span]) -> Row {
+  claim result.band == band
+  claim every run in result.runs {
+    is_laid(run.bricks, run.span, wall.brick.length, wall.joints)
+  }
+
+  sizes = sizes_of(wall, :across)
+  gaps = wall.openings.filter(opening => opening.rect.up.covers(band)).map(it => it.rect.across)
+  runs = spans_between(gaps.sorted_by(gap => gap.from), wall.length).map(span => {
+    Run { span, bricks: lay_run(span, proposed, avoided, sizes) }
+  })
+
+  Row { band, runs }
+}
+
+// What's left of a length once the gaps, which are in order, have been taken out of it.
+fn spans_between(gaps: [Span], length: Int) -> List<Span> {
+  var spans = List<Span>(), from = 0
+  for gap in gaps {
+    if from < gap.from { spans.push(Span { from, to: gap.from }) }
+    from = max(from, gap.to)
+  }
+
+  if from < length { spans.push(Span { from, to: length }) }
+  spans
+}

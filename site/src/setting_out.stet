@@ -1,0 +1,61 @@
+// Turns a wall's brick, bond and openings into a grid along it and a grid up it.
+import ./grid { Grid, Mark, Spacing }
+import ./masonry { Sizes }
+import ./span { Axis, Rect, Span }
+import ./wall { Wall }
+
+// Whole bricks can only be headers if two of them and an allowed joint are as long as a stretcher.
+// Otherwise the bond is made with half bricks, which look the same.
+pub fn has_whole_headers(wall: Wall) -> Bool {
+  wall.bond.has_headers and wall.joints.allows(header_joint(wall))
+}
+
+fn header_joint(wall: Wall) -> Int { wall.brick.length - 2 * wall.brick.width }
+
+pub fn sizes_of(wall: Wall, axis: Axis) -> Sizes {
+  range = wall.joints
+  if axis is :up {
+    return Sizes { whole: wall.brick.height, joint: range.middle(), range }
+  }
+
+  joint = if has_whole_headers(wall) { header_joint(wall) } else { range.middle() }
+  Sizes { whole: wall.brick.length, joint, range }
+}
+
+pub fn spacing_of(wall: Wall, axis: Axis) -> Spacing {
+  sizes = sizes_of(wall, axis)
+  match axis {
+    :up => Spacing { sizes, step: sizes.whole + sizes.joint, stiff_steps: 0, steps_per_joint: 1 }
+    :across => {
+      // The rows that start with three quarters of a brick have one step less to stretch in.
+      stiff_steps = if wall.bond.has_headers { 2 } else { 1 }
+      Spacing { sizes, step: 2 * sizes.quarter_step(), stiff_steps, steps_per_joint: 2 }
+    }
+  }
+}
+
+// How far before an opening's far edge its mark is. A mark is where a joint begins. Along the wall,
+// the brick at a right jamb comes after a joint, but a head is level with the top of a row.
+pub fn setback(wall: Wall, axis: Axis) -> Int {
+  if axis is :across { sizes_of(wall, axis).joint } else { 0 }
+}
+
+// The marks for an opening's near edge and its far one.
+pub fn marks_of(wall: Wall, axis: Axis, rect: Rect) -> List<Mark> {
+  weight = if axis is :across { rect.up.size() } else { rect.across.size() }
+  span = rect.along(axis)
+  [Mark { at: span.from, weight }, Mark { at: span.to - setback(wall, axis), weight }]
+}
+
+pub fn size_of(wall: Wall, axis: Axis) -> Int {
+  if axis is :across { wall.length } else { wall.height }
+}
+
+// The wall begins as if at the far edge of an opening.
+pub fn grid_for(wall: Wall, axis: Axis, marks: [Mark]) -> Grid {
+  Grid(spacing_of(wall, axis), Span { from: -setback(wall, axis), to: size_of(wall, axis) }, marks)
+}
+
+pub fn grid_of(wall: Wall, axis: Axis) -> Grid {
+  grid_for(wall, axis, wall.openings.flat_map(opening => marks_of(wall, axis, opening.rect)))
+}
