@@ -1,0 +1,92 @@
+// Every brick of a laid wall, and how it has to be cut. The drawing and the count are both made
+// from the same piles, so they can't disagree.
+import ./layout { Layout, Row }
+import ./setting_out { has_whole_headers, sizes_of }
+import ./span { Rect, Span }
+import ./wall { Wall }
+
+// Halves and three quarters belong to the bond. An awkward cut is one that a better place avoids.
+pub table Cut   | label: Str         | is_whole: Bool | is_awkward: Bool {
+  stretcher     | "Whole"            | true           | false
+  header        | "Whole, end on"    | true           | false
+  half          | "Half"             | false          | false
+  three_quarter | "Three-quarter"    | false          | false
+  to_length     | "Cut to length"    | false          | true
+  to_height     | "Split or notched" | false          | true
+}
+
+pub data Piece { rect: Rect, cut: Cut }
+
+// A brick is whole just if it shows a full face or a full end, and no opening bites into it.
+pub spec fn is_uncut(wall: Wall, rect: Rect) -> Bool {
+  length = rect.across.to - rect.across.from
+  shows_end = has_whole_headers(wall) and length == wall.brick.width
+  (length == wall.brick.length or shows_end)
+    and rect.up.to - rect.up.from == wall.brick.height
+    and every opening in wall.openings { not opening.rect.overlaps(rect) }
+}
+
+pub fn cut_of(wall: Wall, rect: Rect) -> Cut {
+  claim result.is_whole == is_uncut(wall, rect)
+
+  is_notched = wall.openings.any(opening => opening.rect.overlaps(rect))
+  if is_notched or rect.up.size() != wall.brick.height { return :to_height }
+  (length, sizes) = (rect.across.size(), sizes_of(wall, :across))
+  if length == sizes.whole { return :stretcher }
+  if length == sizes.half() {
+    return if has_whole_headers(wall) { :header } else { :half }
+  }
+
+  if length == sizes.three_quarters() and wall.bond.has_headers {
+    :three_quarter
+  } else {
+    :to_length
+  }
+}
+
+pub fn pieces_in(wall: Wall, row: Row) -> List<Piece> {
+  claim result.size == row.runs.sum(run => run.bricks.size)
+  claim every piece in result { piece.cut.is_whole == is_uncut(wall, piece.rect) }
+
+  row.runs.flat_map(run => run.bricks).map(across => piece_at(wall, across, row.band))
+}
+
+fn piece_at(wall: Wall, across: Span, up: Span) -> Piece {
+  Piece { rect: Rect { across, up }, cut: cut_of(wall, Rect { across, up }) }
+}
+
+pub fn pieces_of(wall: Wall, layout: Layout) -> List<Piece> {
+  claim result.size == layout.rows.sum(row => row.runs.sum(run => run.bricks.size))
+  claim every piece in result { piece.cut.is_whole == is_uncut(wall, piece.rect) }
+
+  layout.rows.flat_map(row => pieces_in(wall, row))
+}
+
+// The bricks that are drawn in one color, and counted on one line.
+pub fn pile(pieces: [Piece], cut: Cut) -> List<Piece> { pieces.filter(piece => piece.cut == cut) }
+
+pub data Tally { whole: Int, cut: Int, awkward: Int, halves: Int }
+
+pub fn tally(pieces: [Piece]) -> Tally {
+  // Each brick is in just one pile, so none is missed or counted twice.
+  claim result.whole == pieces.count(piece => piece.cut.is_whole)
+  claim result.cut == pieces.count(piece => not piece.cut.is_whole)
+  claim result.awkward == pieces.count(piece => piece.cut.is_awkward)
+  claim result.whole + result.cut == pieces.size
+
+  halves = pile(pieces, :half).size
+  awkward = pile(pieces, :to_length).size + pile(pieces, :to_height).size
+  Tally {
+    whole: pile(pieces, :stretcher).size + pile(pieces, :header).size,
+    cut: halves + pile(pieces, :three_quarter).size + awkward,
+    awkward,
+    halves,
+  }
+}
+
+// One brick gives two halves, and any other cut uses up a brick.
+pub fn Tally.bricks_used(self) -> Int { @whole + @cut - @halves / 2 }
+
+pub const spare_percent = 5
+
+pub fn Tally.bricks_to_order(self) -> Int { (@bricks_used() * (100 + spare_percent)).ceil_div(100) }

@@ -1,0 +1,37 @@
+import ./helpers { plain_wall, rect, standard_brick }
+import ./layout { lay_wall }
+import ./length { mm }
+import ./masonry { Brick }
+
+// The size of each pile, in the order of the table of cuts.
+fn piles(wall: Wall) -> List<Size> {
+  pieces = pieces_of(wall, lay_wall(wall))
+  Cut.all.map(cut => pile(pieces, cut).size)
+}
+
+test "a plain wall has two halves in every other row" {
+  expect piles(plain_wall(890, 600)) == [4 * 4 + 4 * 3, 0, 8, 0, 0, 0]
+}
+
+test "headers are whole bricks, unless they're the wrong width for the joints" {
+  var wall = plain_wall(890, 600, bond: :english)
+  expect piles(wall) == [16, 4 * 5, 0, 8, 0, 0]
+  wall.apply(:use_brick(Brick { ..standard_brick, width: 90 * mm }))
+  expect piles(wall) == [16, 0, 4 * 5, 8, 0, 0]
+}
+
+test "a sill that's off the gauge cuts the bricks under it" {
+  var wall = plain_wall(1340, 900, bond: :stack)
+  wall.apply(:add(:window, rect(440, 200, 460, 400)))
+  expect piles(wall) == [12 * 6 - 6 * 2, 0, 0, 0, 0, 2]
+}
+
+test "a top row that's too low is all cut" {
+  expect piles(plain_wall(890, 650, bond: :stack)) == [32, 0, 0, 0, 0, 4]
+}
+
+test "the order allows a brick for two halves, and some spares" {
+  counted = Tally { whole: 90, cut: 15, awkward: 4, halves: 7 }
+  expect counted.bricks_used() == 90 + 4 + 8
+  expect counted.bricks_to_order() == 108
+}
