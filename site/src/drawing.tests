@@ -1,0 +1,33 @@
+// Reads the drawing back, as someone with a scale rule would.
+import test_tabs { BrowserTab, css }
+
+// In tenths of a millimeter, from the wall's bottom left corner.
+pub data Drawn { left: Int, bottom: Int, right: Int, top: Int }
+
+// The rectangles of the path that matches, if one does.
+pub fn drawn_in(tab: BrowserTab, selector: Str) -> List<Drawn> {
+  if tab.count(css(selector)) == 0 { return [] }
+  var path = tab.attribute(css(selector), "d") else ""
+  for letter in ["M", "H", "V", "Z"] { path = path.replace(letter, " ") }
+  numbers = path.words().list().map(word => word.to_int() else panic("a path has whole numbers"))
+  var rects = List<Drawn>()
+  for corners in numbers.chunks(5) {
+    rects.push(Drawn { left: corners[0], bottom: corners[1], right: corners[2], top: corners[3] })
+  }
+
+  rects
+}
+
+pub fn drawn_bricks(tab: BrowserTab, within: Str = ".elevation") -> List<Drawn> {
+  var bricks = List<Drawn>()
+  for cut in ["stretcher", "header", "half", "three_quarter", "to_length", "to_height"] {
+    for shade in 0..5 {
+      bricks.append(drawn_in(tab, "{within} .shade-{shade}[data-cut={cut}]"))
+    }
+  }
+
+  bricks.sorted_by(brick => (brick.bottom, brick.left))
+}
+
+// The figures under the drawing.
+pub fn summary(tab: BrowserTab) -> List<Text> { tab.texts(css(".summary dd")) }

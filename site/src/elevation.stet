@@ -1,0 +1,27 @@
+// The drawing of the wall.
+import ./brickwork { Bricks, Flags }
+import ./joinery { Joinery }
+import ./paper
+import ./span { Rect, Span }
+import ./survey { Survey }
+
+pub view Elevation(survey: Survey) {
+  live wall = survey.wall
+  live sheet = paper.for_elevation(@wall)
+  live face = Rect {
+    across: Span { from: 0, to: @wall.length },
+    up: Span { from: 0, to: @wall.height },
+  }
+
+  <svg
+    class="elevation"
+    viewBox="0 0 {paper.width} {@sheet.base + 96.0}"
+    role="group"
+    aria-label="Elevation"
+  >
+    <Bricks pieces={survey.pieces} area={[@face]} brick_length={@wall.brick.length} paper={@sheet}/>
+    <Flags survey={survey} paper={@sheet}/>
+    <line class="ground" x1="12" x2={paper.width - 12.0} y1={@sheet.base} y2={@sheet.base}/>
+    for opening in @wall.openings { <Joinery opening={opening} paper={@sheet}/> }
+  </svg>
+}

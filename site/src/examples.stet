@@ -1,0 +1,63 @@
+// Standard bricks, and walls to start from.
+import ./length { Units, inch, mm }
+import ./masonry { Brick, JointRange }
+import ./span { Rect, Span }
+import ./wall { Kind, Wall }
+
+pub table Standard | label: Str       | units: Units {
+  british          | "British"        | :metric
+  australian       | "Australian"     | :metric
+  german           | "German NF"      | :metric
+  dutch            | "Dutch Waal"     | :metric
+  modular          | "US modular"     | :imperial
+  norman           | "US Norman"      | :imperial
+  block            | "Concrete block" | :metric
+}
+
+const eighth = inch / 8
+
+pub table brick_of(standard: Standard) -> Brick {
+  :british    => Brick { length: 215 * mm, height: 65 * mm, width: 205 * mm / 2 }
+  :australian => Brick { length: 230 * mm, height: 76 * mm, width: 110 * mm }
+  :german     => Brick { length: 240 * mm, height: 71 * mm, width: 115 * mm }
+  :dutch      => Brick { length: 210 * mm, height: 50 * mm, width: 100 * mm }
+  :modular    => Brick { length: 61 * eighth, height: 18 * eighth, width: 29 * eighth }
+  :norman     => Brick { length: 93 * eighth, height: 18 * eighth, width: 29 * eighth }
+  :block      => Brick { length: 440 * mm, height: 215 * mm, width: 100 * mm }
+}
+
+pub table usual_joints(units: Units) -> JointRange {
+  :metric   => JointRange { least: 8 * mm, most: 12 * mm }
+  :imperial => JointRange { least: inch / 4, most: inch / 2 }
+}
+
+// The first visit shows a window that's an inch out of place, so there's something to mend.
+pub fn cottage() -> Wall {
+  var wall = Wall(5390 * mm, 2550 * mm, brick_of(:british), usual_joints(:metric), :stretcher)
+  add(edit wall, :window, (665, 1800), (900, 2100), mm)
+  add(edit wall, :door, (2240, 3150), (0, 2100), mm, is_pinned: true)
+  add(edit wall, :window, (3615, 4750), (900, 2100), mm)
+  wall
+}
+
+fn add(
+  edit wall: Wall,
+  kind: Kind,
+  across: (Int, Int),
+  up: (Int, Int),
+  unit: Int,
+  is_pinned: Bool = false,
+) {
+  id = wall.next_id()
+  rect = Rect {
+    across: Span { from: across.0 * unit, to: across.1 * unit },
+    up: Span { from: up.0 * unit, to: up.1 * unit },
+  }
+
+  {
+    wall.apply(:add(kind, rect))
+    wall.apply(:pin(id, is_pinned))
+  } catch _ {
+    panic("an example's openings fit its wall")
+  }
+}

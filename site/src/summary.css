@@ -1,0 +1,17 @@
+.summary {
+  display: grid;
+  grid-template-columns: repeat(auto-fit, minmax(132px, 1fr));
+  gap: 10px 12px;
+  margin: 0;
+  padding: 12px 18px;
+  border-top: 1px solid var(--border);
+}
+
+dt { display: flex; align-items: center; gap: 6px; color: var(--faint-ink); font-size: 0.8rem }
+dd { margin: 0; font-size: 1.15rem; font-weight: 600; font-variant-numeric: tabular-nums }
+
+.swatch { flex: none; width: 16px; height: 8px; border-radius: 1px; print-color-adjust: exact }
+.whole { background: var(--brick) }
+.bond-cut { background: var(--bond-cut) }
+.awkward { background: var(--awkward); outline: 1px solid #b98f00 }
+.flag { width: 4px; height: 14px; background: var(--flag) }

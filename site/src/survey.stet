@@ -1,0 +1,54 @@
+// All that the page works out from a wall. Every view reads this one value.
+import ./layout { Layout, lay_wall }
+import ./pieces { Piece, Tally, pieces_of, tally }
+import ./span { Span }
+import ./straight_joints { StraightJoint, straight_joints }
+import ./wall { Wall }
+
+pub type Survey {
+  pub readonly wall: Wall,
+  pub readonly layout: Layout,
+  pub readonly pieces: List<Piece>,
+  pub readonly tally: Tally,
+  pub readonly straight_joints: List<StraightJoint>,
+}
+
+pub fn Survey.new(wall: Wall) -> Survey {
+  layout = lay_wall(wall)
+  pieces = pieces_of(wall, layout)
+  Survey {
+    wall,
+    layout,
+    pieces,
+    tally: tally(pieces),
+    straight_joints: straight_joints(wall, layout),
+  }
+}
+
+pub fn Survey.is_clean(self) -> Bool { @tally.awkward == 0 and @straight_joints.is_empty() }
+
+// The thinnest and the thickest of some joints.
+pub data Widths { least: Int, most: Int }
+
+fn widths_of(joints: [Span]) -> Widths? {
+  widths = joints.map(joint => joint.size())
+  Widths { least: try widths.min(), most: try widths.max() }
+}
+
+// The vertical joints that lie within this part of the wall's length, if there are any.
+pub fn Survey.cross_joints_in(self, part: Span) -> Widths? {
+  widths_of(@layout.rows.flat_map(row => row.joints().filter(joint => part.covers(joint))))
+}
+
+pub fn Survey.cross_joints(self) -> Widths {
+  @cross_joints_in(Span { from: 0, to: @wall.length }) else panic("a wall is longer than a brick")
+}
+
+pub fn Survey.bed_joints(self) -> Widths {
+  rows = @layout.rows
+  beds = List.filled_by(rows.size, i => {
+    Span { from: if i == 0 { 0 } else { rows[i - 1].band.to }, to: rows[i].band.from }
+  })
+
+  widths_of(beds) else panic("a wall has a row")
+}
