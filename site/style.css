@@ -23,7 +23,17 @@ body { background: var(--desk) }
 .top { display: flex; flex-wrap: wrap; align-items: center; gap: 8px 16px; padding: 14px 0 }
 .top h1 { margin: 0; font-size: 1.45rem }
 
-.board { background: var(--sheet); border: 1px solid var(--border); border-radius: 12px }
+.bench { display: grid; grid-template: "settings board" / 272px minmax(0, 1fr); gap: 20px; align-items: start }
+.settings { grid-area: settings }
+
+.fields { display: grid; grid-auto-flow: column; grid-auto-columns: minmax(0, 1fr); gap: 8px }
+.fields label { gap: 2px; color: var(--faint-ink); font-size: 0.8rem; font-weight: 400 }
+.fields input { width: 100%; min-width: 0; padding-inline: 8px; color: var(--foreground) }
+
+.hint { margin: 0; font-size: 0.82rem }
+.hint:not(.warning) { color: var(--faint-ink) }
+
+.board { grid-area: board; background: var(--sheet); border: 1px solid var(--border); border-radius: 12px }
 
 /* Drawings */
 

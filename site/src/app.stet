@@ -1,20 +1,52 @@
+import icons { Icon }
+import widgets/toasts
+import ./editor
 import ./elevation { Elevation }
-import ./examples
+import ./length { Units }
+import ./settings { Settings }
 import ./summary { Summary }
-import ./survey { Survey }
-
-live survey = Survey(examples.cottage())
 
 view Page() {
   <div class="app">
-    <header class="top">
-      <h1>"Brick Wall Setting Out"</h1>
-    </header>
-    <main>
-      <section class="board">
-        <Elevation survey={@survey}/>
-        <Summary survey={@survey} units={:metric}/>
+    <TopBar/>
+    <main class="bench">
+      <section class="board" aria-label="The wall">
+        <Elevation survey={editor.survey}/>
+        <Summary survey={editor.survey} units={editor.units}/>
       </section>
+      <Settings/>
     </main>
+    <toasts.ToastList/>
   </div>
+}
+
+view TopBar() {
+  <header class="top">
+    <h1>"Brick Wall Setting Out"</h1>
+    <div class="row end">
+      <button
+        class="ghost icon"
+        aria-label="Undo"
+        disabled={not editor.can_undo}
+        on.click={editor.undo()}
+      >
+        <Icon name={icons.undo_2}/>
+      </button>
+      <button
+        class="ghost icon"
+        aria-label="Redo"
+        disabled={not editor.can_redo}
+        on.click={editor.redo()}
+      >
+        <Icon name={icons.redo_2}/>
+      </button>
+      <div class="segmented" role="group" aria-label="Units">
+        for units in Units.all {
+          <button aria-pressed={units == editor.units} on.click={editor.use_units(units)}>
+            {units.label}
+          </button>
+        }
+      </div>
+    </div>
+  </header>
 }

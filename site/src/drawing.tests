@@ -31,3 +31,10 @@ pub fn drawn_bricks(tab: BrowserTab, within: Str = ".elevation") -> List<Drawn> 
 
 // The figures under the drawing.
 pub fn summary(tab: BrowserTab) -> List<Text> { tab.texts(css(".summary dd")) }
+
+pub fn enter(tab: BrowserTab, field: Str, text: Str) {
+  tab.type(field, text)
+  tab.press("enter")
+}
+
+pub fn notices(tab: BrowserTab) -> Text { tab.texts(css(".toast")).join(" ") }

@@ -4,14 +4,14 @@ import ./masonry { Brick, JointRange }
 import ./span { Rect, Span }
 import ./wall { Kind, Wall }
 
-pub table Standard | label: Str       | units: Units {
-  british          | "British"        | :metric
-  australian       | "Australian"     | :metric
-  german           | "German NF"      | :metric
-  dutch            | "Dutch Waal"     | :metric
-  modular          | "US modular"     | :imperial
-  norman           | "US Norman"      | :imperial
-  block            | "Concrete block" | :metric
+pub table Standard | label: Str {
+  british          | "British"
+  australian       | "Australian"
+  german           | "German NF"
+  dutch            | "Dutch Waal"
+  modular          | "US modular"
+  norman           | "US Norman"
+  block            | "Concrete block"
 }
 
 const eighth = inch / 8

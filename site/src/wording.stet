@@ -1,0 +1,35 @@
+// The sentences that the page builds from figures.
+import ./length { Units }
+import ./wall { Refusal, least_opening, least_pier }
+
+pub fn explain(refusal: Refusal, units: Units) -> Text {
+  pier = at_least(least_pier, units)
+  match refusal {
+    :no_such_opening => "That opening has been removed."
+    :pinned(opening) => "{opening.name()} is pinned. Unpin it first."
+    :misshapen => "An opening has to be at least {at_least(least_opening, units)} each way."
+    :outside => "An opening has to be inside the wall, and {pier} from its ends."
+    :too_close(other) => "That would be less than {pier} from {other.name()}."
+    :would_lose(opening) => "{opening.name()} wouldn't fit in a wall of that size."
+  }
+}
+
+// A limit is rounded toward what's allowed, so the figure that's shown can be typed.
+fn at_least(limit: Int, units: Units) -> Text {
+  units.text(limit.ceil_div(units.tape) * units.tape)
+}
+
+fn at_most(limit: Int, units: Units) -> Text { units.text(limit / units.tape * units.tape) }
+
+pub fn explain_limits(name: Str, limits: (Int, Int), units: Units) -> Text {
+  "{name} has to be from {at_least(limits.0, units)} to {at_most(limits.1, units)}."
+}
+
+pub fn explain_unreadable(typed: Str, units: Units) -> Text {
+  example = if units is :metric { "215 or 2.4 m" } else { `7 5/8 or 3' 4"` }
+  if typed.is_blank() {
+    "Enter a length, such as {example}."
+  } else {
+    "“{typed}” isn't a length. Try {example}."
+  }
+}
