@@ -63,7 +63,7 @@ fn first_length(stretch: Span, avoided: [Span], sizes: Sizes) -> Int {
   claim stretch.size() - sizes.joint - result >= sizes.half()
 
   shared = stretch.size() - sizes.joint
-  if shared - sizes.whole >= sizes.half() { return sizes.whole }
+  if shared - sizes.whole > sizes.half() { return sizes.whole }
 
   // Two bricks will do. One is a standard cut, and the other takes what's left.
   var best = sizes.half()

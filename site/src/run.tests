@@ -34,6 +34,11 @@ test "a cut keeps away from the joints of the next row" {
   expect lengths(250, [], avoided: [(138, 148)]) == [1025, 1375]
 }
 
+test "a pier of a brick and a half doesn't start with a whole brick if that would line up" {
+  pier = Span { from: 0, to: 655 * mm / 2 }
+  expect lay_run(pier, [], in_mm([(215, 225)]), standard)[0].size() == standard.half()
+}
+
 test "a pier that's narrower than half a brick gets one small piece" {
   expect lengths(60, [(20, 30)]) == [600]
 }

@@ -1,7 +1,8 @@
 // All that the page works out from a wall. Every view reads this one value.
 import ./layout { Layout, lay_wall }
 import ./pieces { Piece, Tally, pieces_of, tally }
-import ./span { Span }
+import ./setting_out { marks_of }
+import ./span { Axis, Rect, Span }
 import ./straight_joints { StraightJoint, straight_joints }
 import ./wall { Wall }
 
@@ -26,6 +27,15 @@ pub fn Survey.new(wall: Wall) -> Survey {
 }
 
 pub fn Survey.is_clean(self) -> Bool { @tally.awkward == 0 and @straight_joints.is_empty() }
+
+// Whether the bond meets an opening's near edge and its far one.
+pub fn Survey.meets(self, rect: Rect, axis: Axis) -> List<Bool> {
+  marks_of(@wall, axis, rect).map(mark => @layout.grid(axis).meets(mark.at))
+}
+
+pub fn Survey.fits(self, rect: Rect) -> Bool {
+  Axis.all.all(axis => not @meets(rect, axis).has(false))
+}
 
 // The thinnest and the thickest of some joints.
 pub data Widths { least: Int, most: Int }

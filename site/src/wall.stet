@@ -3,7 +3,7 @@ import json { Json }
 import ./bond { Bond }
 import ./length { mm }
 import ./masonry { Brick, JointRange }
-import ./span { Rect }
+import ./span { Axis, Rect }
 
 pub const wall_lengths = (600 * mm, 20_000 * mm)
 pub const wall_heights = (600 * mm, 6000 * mm)
@@ -101,13 +101,15 @@ pub fn Wall.opening(self, id: Int) -> Opening? {
 pub fn Wall.next_id(self) -> Int { (@openings.last()?.id else 0) + 1 }
 
 // Why this opening can't be in the wall, in place of any that has the same id.
-pub fn Wall.objection_to(self, opening: Opening) -> Refusal? {
+fn Wall.objection_to(self, opening: Opening) -> Refusal? {
   if not has_shape(opening.kind, opening.rect) { return :misshapen }
   if not is_inside(opening.rect, @length, @height) { return :outside }
   :too_close(try @openings.first_where(other => {
     other.id != opening.id and not are_apart(other.rect, opening.rect)
   }))
 }
+
+pub fn Wall.has_room_for(self, opening: Opening) -> Bool { @objection_to(opening) is none }
 
 // Every opening that was pinned is still there, in the same place and at the same size.
 pub spec fn keeps_pinned(before: Wall, after: Wall) -> Bool {
@@ -120,6 +122,12 @@ pub spec fn keeps_pinned(before: Wall, after: Wall) -> Bool {
 
 pub fn Wall.apply(edit self, change: Change) {
   claim keeps_pinned(old self, self)
+  claim if change is not :pin(_, _) {
+    every opening in old @openings {
+      if opening.is_pinned { @openings.has(opening) }
+    }
+  }
+
   claim if fails { identical(self, old self) }
   claim if succeeds and change is :place(id, rect) {
     any opening in @openings { opening.id == id and opening.rect == rect }
@@ -148,6 +156,15 @@ pub fn Wall.apply(edit self, change: Change) {
     :use_joints(joints) => @joints = joints
     :use_bond(bond) => @bond = bond
   }
+}
+
+// This wall with another length or height, if it can have it.
+pub fn Wall.resized(self, axis: Axis, size: Int) -> Wall? {
+  length = try WallLength.of(if axis is :across { size } else { @length })
+  height = try WallHeight.of(if axis is :up { size } else { @height })
+  var wall = self
+  wall.apply(:resize(length, height)) catch _ { return none }
+  wall
 }
 
 fn Wall.position_of(self, id: Int) -> Size {

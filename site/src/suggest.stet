@@ -1,0 +1,67 @@
+// Suggests better places for openings, and better sizes for the wall.
+import ./length { Units }
+import ./setting_out { spacing_of }
+import ./snap { Snapper }
+import ./span { Axis, Rect, Span }
+import ./survey { Survey }
+import ./wall { Opening, Wall }
+
+const most_suggestions = 3
+
+pub fn rects_besides(wall: Wall, id: Int) -> List<Rect> {
+  wall.openings.filter(other => other.id != id).map(other => other.rect)
+}
+
+// Other places where the opening would work in whole and half bricks, with the nearest first.
+pub fn suggestions(wall: Wall, opening: Opening, units: Units) -> List<Rect> {
+  var found = places_among(wall, opening, rects_besides(wall, opening.id), units)
+  step = spacing_of(wall, :across).step
+
+  // A move of a few millimeters isn't worth offering to an opening that already works.
+  if found.first() == opening.rect {
+    found.retain(rect => 2 * (rect.across.from - opening.rect.across.from).abs() > step)
+    found.truncate(2)
+  }
+
+  found.truncate(most_suggestions)
+  found
+}
+
+// The places that work beside the `others`, which may start with the one that the opening has.
+// There is one for each position along the wall, at the nearest height that works there.
+pub fn places_among(wall: Wall, opening: Opening, others: [Rect], units: Units) -> List<Rect> {
+  heights = spans_for(wall, opening, :up, Snapper(wall, :up, others, units))
+  positions = spans_for(wall, opening, :across, Snapper(wall, :across, others, units))
+  positions.filter_map(across => {
+    heights
+      .map(up => Rect { across, up })
+      .first_where(rect => wall.has_room_for(Opening { ..opening, rect }))
+  })
+}
+
+// Frames come in set sizes, so a new size is only put first if it saves a move of a step or more.
+fn spans_for(wall: Wall, opening: Opening, axis: Axis, snapper: Snapper) -> List<Span> {
+  span = opening.rect.along(axis)
+  is_working = snapper.accepts(opening.rect)
+  var spans: List<Span> = if is_working { [span] } else { [] }
+  if axis is :up and opening.kind is :door { return spans + snapper.places(opening.rect, :far) }
+
+  step = spacing_of(wall, axis).step
+  moved = snapper.places(opening.rect, :both)
+  resized = snapper.resized_places(opening.rect).filter(place => {
+    not is_working and moved.all(other => 2 * (other.from - place.from).abs() >= step)
+  })
+
+  spans + (moved + resized).sorted_by(place => {
+    (place.middle() - span.middle()).abs() + if place.size() == span.size() { 0 } else { step }
+  })
+}
+
+// If the bond doesn't meet the wall's end or top, the sizes on either side at which it would.
+pub fn better_sizes(survey: Survey, axis: Axis) -> List<Int> {
+  grid = survey.layout.grid(axis)
+  if grid.meets(grid.end) { return [] }
+  bays = grid.bays()
+  larger = bays[bays.size - 1].to.at
+  [larger - grid.spacing.step, larger].filter(size => survey.wall.resized(axis, size) is not none)
+}

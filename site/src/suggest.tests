@@ -1,0 +1,53 @@
+import ./examples { cottage }
+import ./helpers { Sketch, plain_wall, rect, wall_from }
+import ./length { mm }
+
+fn opening(wall: Wall, id: Int) -> Opening { wall.opening(id) else panic("no such opening") }
+
+fn lefts(rects: [Rect]) -> List<Text> { rects.map(it => Units.metric.figure(it.across.from)) }
+
+test "a window that's an inch out is offered that inch first" {
+  wall = cottage()
+  expect lefts(suggestions(wall, opening(wall, 3), :metric)) == ["3590", "3702.5", "3477.5"]
+}
+
+test "a window that works is offered the next place on each side" {
+  wall = cottage()
+  expect lefts(suggestions(wall, opening(wall, 1), :metric)).sorted() == ["552.5", "777.5"]
+}
+
+test "a suggestion mends the size and the height too" {
+  var wall = plain_wall(2240, 2400)
+  wall.apply(:add(:window, rect(690, 310, 960, 620)))
+  expect suggestions(wall, opening(wall, 1), :metric)[0] == rect(665, 300, 910, 600)
+}
+
+test "taking a suggestion leaves no awkward cut and no straight joint" (sketch: Sketch) {
+  drawn = wall_from(sketch)
+  var wall = Wall(drawn.length, drawn.height, drawn.brick, drawn.joints, drawn.bond)
+  for axis in Axis.all {
+    size = better_sizes(Survey(wall), axis).last() else continue
+    wall = wall.resized(axis, size) else panic("a suggested size is allowed")
+  }
+
+  expect Survey(wall).is_clean()
+
+  // Each opening is tried in every suggested place, and left in the last for the next to meet.
+  for wanted in drawn.openings {
+    added = Opening { ..wanted, id: wall.next_id() }
+    wall.apply(:add(added.kind, added.rect)) catch _ { continue }
+    places = suggestions(wall, added, :metric)
+    if places.is_empty() { wall.apply(:remove(added.id)) }
+    for place in places {
+      wall.apply(:place(added.id, place))
+      expect Survey(wall).is_clean()
+    }
+  }
+}
+
+test "a wall that doesn't work is offered the sizes on each side" {
+  survey = Survey(plain_wall(950, 650))
+  expect better_sizes(survey, :across) == [890 * mm, 2005 * mm / 2]
+  expect better_sizes(survey, :up) == [600 * mm, 675 * mm]
+  expect better_sizes(Survey(cottage()), :across).is_empty()
+}
