@@ -4,16 +4,16 @@ import ./drawing { drawn_bricks, drawn_in, summary }
 with test_tabs
 
 // Worked by hand, for each pair of rows:
-//    6 pairs beside the door alone, with 38 whole bricks and 4 halves
-//    8 pairs beside the windows, with 13 whole, 8 halves and 4 awkward cuts
-//    3 pairs over the top, with 47 whole and 2 halves
+//    6 pairs beside the door alone, with 48 whole bricks and 4 halves
+//    8 pairs beside the windows, with 23 whole, 8 halves and 4 awkward cuts
+//    3 pairs over the top, with 57 whole and 2 halves
 // A joint lines up between each of the 16 rows beside the window and the row below it.
 test "the first screen counts the bricks that it draws" {
   tab = open_tab("/")
-  expect summary(tab) == ["473", "94", "32", "16", "10 mm", "10 mm"]
+  expect summary(tab) == ["643", "94", "32", "16", "10 mm", "10 mm"]
   bricks = drawn_bricks(tab)
-  expect bricks.count(it => it.right - it.left == 2150) == 473
+  expect bricks.count(it => it.right - it.left == 2150) == 643
   expect bricks.count(it => it.right - it.left == 1025) == 94
-  expect bricks.size == 473 + 94 + 32
+  expect bricks.size == 643 + 94 + 32
   expect drawn_in(tab, ".flags").size == 16
 }

@@ -33,7 +33,7 @@ pub table usual_joints(units: Units) -> JointRange {
 
 // The first visit shows a window that's an inch out of place, so there's something to mend.
 pub fn cottage() -> Wall {
-  var wall = Wall(5390 * mm, 2550 * mm, brick_of(:british), usual_joints(:metric), :stretcher)
+  var wall = Wall(6515 * mm, 2550 * mm, brick_of(:british), usual_joints(:metric), :stretcher)
   add(edit wall, :window, (665, 1800), (900, 2100), mm)
   add(edit wall, :door, (2240, 3150), (0, 2100), mm, is_pinned: true)
   add(edit wall, :window, (3615, 4750), (900, 2100), mm)

@@ -11,9 +11,13 @@ import ./span { Span }
 // bay has at least one joint that can stretch for each `steps_per_joint`, after its `stiff_steps`.
 pub data Spacing { sizes: Sizes, step: Int, stiff_steps: Int, steps_per_joint: Int }
 
+pub fn Spacing.joints_in(self, steps: Int) -> Int {
+  max(steps - @stiff_steps, 0) / @steps_per_joint
+}
+
 // The shortest and longest that a bay of this many steps can be.
 pub fn Spacing.reach(self, steps: Int) -> Span {
-  joints = max(steps - @stiff_steps, 0) / @steps_per_joint
+  joints = @joints_in(steps)
   Span {
     from: steps * @step + joints * (@sizes.range.least - @sizes.joint),
     to: steps * @step + joints * (@sizes.range.most - @sizes.joint),
@@ -92,7 +96,9 @@ pub fn Grid.bays(self) -> List<Bay> {
   bays
 }
 
-fn Grid.stretch_of(self, bay: Bay) -> Int { bay.to.at - bay.from.at - bay.steps() * @spacing.step }
+pub fn Grid.stretch_of(self, bay: Bay) -> Int {
+  bay.to.at - bay.from.at - bay.steps() * @spacing.step
+}
 
 // How much the first `count` of `joints` take, when they share a stretch as evenly as can be.
 fn share(stretch: Int, count: Int, joints: Int) -> Int {
@@ -125,7 +131,7 @@ pub fn Grid.cross_joints(self, has_joint: fn(Size) -> Bool) -> List<Span> {
       if has_joint(quarter) { quarters.push(quarter - first) }
     }
 
-    joints.append(@joints_in(bay, quarters))
+    joints.append(@lay_out(bay, quarters))
   }
 
   joints
@@ -133,7 +139,7 @@ pub fn Grid.cross_joints(self, has_joint: fn(Size) -> Bool) -> List<Span> {
 
 // A joint within a quarter of a station keeps its plain width. That way, a brick that's cut to meet
 // a jamb is an exact half or three quarters, and the joints are plumb above and below the opening.
-fn Grid.joints_in(self, bay: Bay, quarters: [Int]) -> List<Span> {
+fn Grid.lay_out(self, bay: Bay, quarters: [Int]) -> List<Span> {
   free = Span { from: 2, to: 2 * bay.steps() - 2 }
   stretchy = quarters.count(quarter => free.from <= quarter <= free.to)
   var joints = List<Span>(), stretched = 0

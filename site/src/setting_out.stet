@@ -59,3 +59,8 @@ pub fn grid_for(wall: Wall, axis: Axis, marks: [Mark]) -> Grid {
 pub fn grid_of(wall: Wall, axis: Axis) -> Grid {
   grid_for(wall, axis, wall.openings.flat_map(opening => marks_of(wall, axis, opening.rect)))
 }
+
+// The grid as it would be with only the pinned openings.
+pub fn pinned_grid(wall: Wall, axis: Axis) -> Grid {
+  grid_for(wall, axis, wall.pinned_rects().flat_map(rect => marks_of(wall, axis, rect)))
+}

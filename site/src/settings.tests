@@ -56,7 +56,7 @@ test "inches change how lengths read, and not the wall" {
   tab = open_tab("/")
   before = drawn_bricks(tab)
   tab.click("inches")
-  expect tab.value("Wall length") == `17' 8 7/32"` and drawn_bricks(tab) == before
+  expect tab.value("Wall length") == `21' 4 1/2"` and drawn_bricks(tab) == before
   enter(tab, "Wall length", "18'")
   tab.click("mm")
   expect tab.value("Wall length") == "5486.4"
@@ -75,8 +75,8 @@ test "changes can be undone and redone, and outlast a reload" {
 test "another tab's change shows here, and can't be undone from here" {
   (first, second) = (open_tab("/"), open_tab("/"))
   enter(first, "Wall height", "3000")
-  enter(second, "Wall length", "6000")
-  expect first.value("Wall length") == "6000" and first.value("Wall height") == "3000"
+  enter(second, "Wall length", "7000")
+  expect first.value("Wall length") == "7000" and first.value("Wall height") == "3000"
   expect first.is_disabled("Undo")
 }
 
@@ -84,5 +84,5 @@ test "a saved wall that's damaged gives way to the example" {
   tab = open_tab("/")
   tab.store(:local, "wall", `{"length": -5}`)
   tab.reload()
-  expect tab.value("Wall length") == "5390"
+  expect tab.value("Wall length") == "6515"
 }

@@ -1,6 +1,6 @@
 // Suggests better places for openings, and better sizes for the wall.
 import ./length { Units }
-import ./setting_out { spacing_of }
+import ./setting_out { pinned_grid, spacing_of }
 import ./snap { Snapper }
 import ./span { Axis, Rect, Span }
 import ./survey { Survey }
@@ -57,11 +57,19 @@ fn spans_for(wall: Wall, opening: Opening, axis: Axis, snapper: Snapper) -> List
   })
 }
 
-// If the bond doesn't meet the wall's end or top, the sizes on either side at which it would.
+// Sizes on either side of the wall's own, if that's the cause of its cuts. Either the bond doesn't
+// meet the wall's end, or meeting it leaves the joints too little slack to fit the openings.
 pub fn better_sizes(survey: Survey, axis: Axis) -> List<Int> {
-  grid = survey.layout.grid(axis)
-  if grid.meets(grid.end) { return [] }
-  bays = grid.bays()
-  larger = bays[bays.size - 1].to.at
-  [larger - grid.spacing.step, larger].filter(size => survey.wall.resized(axis, size) is not none)
+  (wall, laid) = (survey.wall, survey.layout.grid(axis))
+  grid = if laid.meets(laid.end) { pinned_grid(wall, axis) } else { laid }
+  bay = grid.bays().last() else panic("a wall has a bay")
+  if laid.meets(laid.end) {
+    has_misfit =
+      wall.openings.any(it => not it.is_pinned and survey.meets(it.rect, axis).has(false))
+    is_strained = 4 * grid.stretch_of(bay).abs() > grid.spacing.reach(bay.steps()).size()
+    if not (has_misfit and is_strained) { return [] }
+  }
+
+  smaller = grid.end - (grid.end - bay.from.at) % grid.spacing.step
+  [smaller, smaller + grid.spacing.step].filter(size => wall.resized(axis, size) is not none)
 }

@@ -97,6 +97,10 @@ pub fn Wall.opening(self, id: Int) -> Opening? {
   @openings.first_where(opening => opening.id == id)
 }
 
+pub fn Wall.pinned_rects(self) -> List<Rect> {
+  @openings.filter(opening => opening.is_pinned).map(opening => opening.rect)
+}
+
 // The id that the next opening to be added will have.
 pub fn Wall.next_id(self) -> Int { (@openings.last()?.id else 0) + 1 }
 

@@ -1,0 +1,36 @@
+import ./bond { Bond }
+import ./examples { Standard, brick_of, cottage }
+import ./helpers { Sketch, rect, wall_from }
+import ./suggest { better_sizes }
+
+test "fitting moves only what has to move" {
+  (wall, fitted) = (cottage(), fit_all(cottage(), :metric))
+  expect fitted.openings[..2] == wall.openings[..2]
+  expect fitted.openings[2].rect == rect(3590, 900, 1135, 1200)
+}
+
+test "fitting leaves a pinned window out of place" {
+  var wall = cottage()
+  wall.apply(:pin(3, true))
+  expect fit_all(wall, :metric) == wall
+}
+
+test "the cottage can be fitted to every standard brick and bond" {
+  var wall = cottage()
+  wall.apply(:pin(2, false))
+  wall.apply(:use_brick(brick_of(each(Standard.all))))
+  wall.apply(:use_bond(each(Bond.all)))
+  for axis in Axis.all {
+    if better_sizes(Survey(wall), axis).last() is some(size) {
+      wall = wall.resized(axis, size) else wall
+    }
+  }
+
+  expect Survey(fit_all(wall, :metric)).is_clean()
+}
+
+test "fitting a second time changes nothing, if the first time worked" (sketch: Sketch) {
+  fitted = fit_all(wall_from(sketch), :metric)
+  if faults(fitted) == (0, 0) { expect fit_all(fitted, :metric) == fitted }
+  expect faults(fitted) <= faults(wall_from(sketch))
+}
