@@ -74,21 +74,9 @@ fn lay_row(wall: Wall, band: Span, proposed: [Span], avoided: [Span]) -> Row {
 
   sizes = sizes_of(wall, :across)
   gaps = wall.openings.filter(opening => opening.rect.up.covers(band)).map(it => it.rect.across)
-  runs = spans_between(gaps.sorted_by(gap => gap.from), wall.length).map(span => {
+  runs = Span { from: 0, to: wall.length }.without(gaps).map(span => {
     Run { span, bricks: lay_run(span, proposed, avoided, sizes) }
   })
 
   Row { band, runs }
-}
-
-// What's left of a length once the gaps, which are in order, have been taken out of it.
-fn spans_between(gaps: [Span], length: Int) -> List<Span> {
-  var spans = List<Span>(), from = 0
-  for gap in gaps {
-    if from < gap.from { spans.push(Span { from, to: gap.from }) }
-    from = max(from, gap.to)
-  }
-
-  if from < length { spans.push(Span { from, to: length }) }
-  spans
 }

@@ -17,6 +17,18 @@ pub fn Span.overlaps(self, other: Span) -> Bool { @from < other.to and other.fro
 
 pub fn Span.covers(self, other: Span) -> Bool { @from <= other.from and other.to <= @to }
 
+// What's left of this span once the gaps, which are inside it, have been taken out.
+pub fn Span.without(self, gaps: [Span]) -> List<Span> {
+  var left = List<Span>(), from = @from
+  for gap in gaps.sorted_by(gap => gap.from) {
+    if from < gap.from { left.push(Span { from, to: gap.from }) }
+    from = max(from, gap.to)
+  }
+
+  if from < @to { left.push(Span { from, to: @to }) }
+  left
+}
+
 pub type Axis = across | up
 
 // `across` is measured from the wall's left end, and `up` from its base.
