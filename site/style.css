@@ -39,7 +39,7 @@ body { background: var(--desk) }
 
 svg text { fill: var(--ink); font-size: 12px; font-variant-numeric: tabular-nums }
 
-.elevation { display: block; width: 100%; user-select: none }
+.elevation { display: block; width: 100%; touch-action: none; user-select: none }
 .ground { stroke: var(--ink); stroke-width: 1.5 }
 
 .mortar { fill: var(--mortar) }

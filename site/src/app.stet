@@ -7,7 +7,7 @@ import ./settings { Settings }
 import ./summary { Summary }
 
 view Page() {
-  <div class="app">
+  <div class="app" on.keydown.escape={editor.cancel_drag()}>
     <TopBar/>
     <main class="bench">
       <section class="board" aria-label="The wall">

@@ -38,3 +38,26 @@ pub fn enter(tab: BrowserTab, field: Str, text: Str) {
 }
 
 pub fn notices(tab: BrowserTab) -> Text { tab.texts(css(".toast")).join(" ") }
+
+// The example wall is 6515 by 2550 mm, and is drawn 900 units long.
+const cottage_scale = 900.0 / 6515.0
+
+// Points at a place on the example wall, given in millimeters.
+pub fn point_at(tab: BrowserTab, across: Int, up: Int) {
+  tab.point_at(
+    css(".elevation"),
+    72.0 + F64(across) * cottage_scale,
+    26.0 + F64(2550 - up) * cottage_scale,
+  )
+}
+
+// An opening's left, sill, width and height as they're drawn on the example wall, in millimeters.
+pub fn drawn_opening(tab: BrowserTab, id: Int) -> List<Int> {
+  [x, y, width, height] = ["x", "y", "width", "height"].map(name => {
+    (tab.attribute(css("#opening-{id} .surround"), name) else "").to_float() else panic("no {name}")
+  }) else panic("there are four")
+
+  [x - 72.0, 26.0 + 2550.0 * cottage_scale - y - height, width, height].map(size => {
+    (size / cottage_scale).round().to_int_clamped(-1, 9999)
+  })
+}

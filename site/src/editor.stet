@@ -5,26 +5,71 @@ import extra/undo
 import widgets/toasts
 import ./examples
 import ./length { Units }
+import ./moving { Pull }
+import ./snap { Grip }
+import ./span { Rect }
 import ./survey { Survey }
-import ./wall { Change, Wall }
+import ./wall { Change, Opening, Wall }
 import ./wording
 
-data Preferences { units: Units = :metric }
+data Preferences { units: Units = :metric, snaps: Bool = true }
 Preferences is Json
 
-// After another tab has changed the wall, undoing here would erase its work.
-live saved = storage.slot("wall", examples.cottage(), on.outside_change: @history.clear())
+// `opening` is as it was when the pointer took hold of it at `start`, and `rect` is where it's
+// shown.
+data Drag {
+  opening: Opening,
+  across: Grip,
+  up: Grip,
+  pointer: Int,
+  start: (F64, F64),
+  rect: Rect? = none,
+}
+
+// A press that moves fewer pixels than this is a click.
+const least_drag = 4.0
+
+live saved = storage.slot("wall", examples.cottage(), on.outside_change: forget_edits())
 live preferences = storage.slot("preferences", Preferences {})
 
 var history = undo.History<Wall>.new()
+var drag: Drag? = none
+var selected_id: Int? = none
 
 pub live wall = @saved.value
 pub live units = @preferences.value.units
-pub live survey = Survey(@wall)
+pub live snaps = @preferences.value.snaps
 pub live can_undo = @history.can_undo()
 pub live can_redo = @history.can_redo()
 
+// The page shows a drag as it goes, but nothing is saved until it ends.
+live shown_wall = with_drag(@wall, @drag)
+pub live survey = Survey(@shown_wall)
+
+// Until one is chosen, the opening that needs attention is selected.
+pub live selected = @survey.wall.opening(@selected_id else 0)
+  else @survey.wall.openings.min_by(opening => @survey.fits(opening.rect))
+
+fn with_drag(wall: Wall, drag: Drag?) -> Wall {
+  var shown = wall
+  if drag is some(Drag { opening, rect: some(rect), .. }) {
+    shown.apply(:place(opening.id, rect)) catch _ { panic("a drag only goes where there's room") }
+  }
+
+  shown
+}
+
+// After another tab has changed the wall, undoing here would erase its work.
+fn forget_edits() {
+  @history.clear()
+  @drag = none
+}
+
 pub fn use_units(units: Units) { @preferences.change(it => it.units = units) }
+
+pub fn use_snapping(snaps: Bool) { @preferences.change(it => it.snaps = snaps) }
+
+pub fn select(id: Int) { @selected_id = id }
 
 // Makes a change, or says why it can't be made and returns false.
 pub fn apply(change: Change) -> ignorable Bool {
@@ -41,15 +86,58 @@ pub fn apply(change: Change) -> ignorable Bool {
 fn commit(next: Wall) {
   if next == @wall { return }
   @history.record(@wall)
+  save(next)
+}
+
+// A drag that's under way began on the old wall, so it ends here.
+fn save(next: Wall) {
+  @drag = none
+  @selected_id = @selected?.id
   @saved.set(next)
 }
 
 pub fn undo() {
   var next = copy @wall
-  if @history.undo(edit next) { @saved.set(next) }
+  if @history.undo(edit next) { save(next) }
 }
 
 pub fn redo() {
   var next = copy @wall
-  if @history.redo(edit next) { @saved.set(next) }
+  if @history.redo(edit next) { save(next) }
 }
+
+pub fn begin_drag(id: Int, across: Grip, up: Grip, event: PointerEvent) {
+  if event.button != 0 or @drag is some(other) and other.pointer != event.id { return }
+  opening = @wall.opening(id) else return
+  @selected_id = id
+  @drag = Drag { opening, across, up, pointer: event.id, start: (event.client_x, event.client_y) }
+}
+
+// `pixel` is the length of wall that one pixel of the screen covers.
+pub fn continue_drag(event: PointerEvent, pixel: F64) {
+  held = @drag else return
+  (right, up) = (event.client_x - held.start.0, held.start.1 - event.client_y)
+  if held.pointer != event.id or held.rect is none and max(right.abs(), up.abs()) < least_drag {
+    return
+  }
+
+  if held.opening.is_pinned {
+    toasts.show(wording.explain(:pinned(held.opening), @units))
+    return cancel_drag()
+  }
+
+  sideways = Pull { grip: held.across, by: (right * pixel).to_int() else return }
+  upward = Pull { grip: held.up, by: (up * pixel).to_int() else return }
+  rect = moving.dragged(@wall, held.opening, sideways, upward, @snaps and not event.alt, @units)
+    else return
+  @drag = Drag { ..held, rect }
+}
+
+pub fn end_drag(event: PointerEvent) {
+  held = @drag else return
+  if held.pointer != event.id { return }
+  @drag = none
+  if held.rect is some(rect) { apply(:place(held.opening.id, rect)) }
+}
+
+pub fn cancel_drag() { @drag = none }

@@ -1,6 +1,8 @@
 // The drawing of the wall.
+import extra/zoomable { Zoomable }
 import ./brickwork { Bricks, Flags }
-import ./joinery { Joinery }
+import ./editor
+import ./opening_view { OpeningView }
 import ./paper
 import ./span { Rect, Span }
 import ./survey { Survey }
@@ -13,15 +15,25 @@ pub view Elevation(survey: Survey) {
     up: Span { from: 0, to: @wall.height },
   }
 
-  <svg
-    class="elevation"
-    viewBox="0 0 {paper.width} {@sheet.base + 96.0}"
-    role="group"
-    aria-label="Elevation"
-  >
-    <Bricks pieces={survey.pieces} area={[@face]} brick_length={@wall.brick.length} paper={@sheet}/>
-    <Flags survey={survey} paper={@sheet}/>
-    <line class="ground" x1="12" x2={paper.width - 12.0} y1={@sheet.base} y2={@sheet.base}/>
-    for opening in @wall.openings { <Joinery opening={opening} paper={@sheet}/> }
-  </svg>
+  <Zoomable label="Drawing">
+    <svg
+      class="elevation"
+      viewBox="0 0 {paper.width} {@sheet.base + 96.0}"
+      role="group"
+      aria-label="Elevation"
+      on.pointermove={editor.continue_drag(event, paper.width / event.width / @sheet.scale)}
+      on.pointerup={editor.end_drag(event)}
+      on.pointercancel={editor.cancel_drag()}
+    >
+      <Bricks
+        pieces={survey.pieces}
+        area={[@face]}
+        brick_length={@wall.brick.length}
+        paper={@sheet}
+      />
+      <Flags survey={survey} paper={@sheet}/>
+      <line class="ground" x1="12" x2={paper.width - 12.0} y1={@sheet.base} y2={@sheet.base}/>
+      for opening in @wall.openings { <OpeningView opening={opening} paper={@sheet}/> }
+    </svg>
+  </Zoomable>
 }

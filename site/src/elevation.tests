@@ -1,0 +1,86 @@
+import test_tabs { BrowserTab, css, open_tab }
+import ./drawing { drawn_opening, enter, notices, point_at, summary }
+
+with test_tabs
+
+fn hold(tab: BrowserTab, from: (Int, Int), to: (Int, Int)) {
+  point_at(tab, from.0, from.1)
+  tab.pointer_down()
+  point_at(tab, to.0, to.1)
+}
+
+test "the wall is relaid while a window is dragged, and the drag is one step to undo" {
+  tab = open_tab("/")
+  hold(tab, (4000, 1200), (4200, 1200))
+  expect drawn_opening(tab, 3) == [3815, 900, 1135, 1200] and summary(tab)[2] == "0"
+  point_at(tab, 4420, 1040)
+  tab.pointer_up()
+  expect drawn_opening(tab, 3) == [4040, 750, 1135, 1200]
+  tab.click("Undo")
+  expect drawn_opening(tab, 3) == [3615, 900, 1135, 1200] and tab.is_disabled("Undo")
+}
+
+test "a handle resizes the window to whole bricks" {
+  tab = open_tab("/")
+  tab.click("Window 1")
+  hold(tab, (665, 1500), (870, 1300))
+  tab.pointer_up()
+  expect drawn_opening(tab, 1) == [890, 900, 910, 1200]
+}
+
+test "a click selects, and doesn't snap" {
+  tab = open_tab("/")
+  hold(tab, (4000, 1200), (4005, 1200))
+  tab.pointer_up()
+  expect drawn_opening(tab, 3)[0] == 3615 and tab.is_disabled("Undo")
+}
+
+test "a pinned door says why it won't be dragged" {
+  tab = open_tab("/")
+  hold(tab, (2700, 1000), (2900, 1000))
+  tab.pointer_up()
+  expect drawn_opening(tab, 2) == [2240, 0, 910, 2100]
+  expect notices(tab).contains("Door 2 is pinned.") and tab.count(css(".handle")) == 0
+}
+
+test "a window stays at its last good place while it's over the door" {
+  tab = open_tab("/")
+  hold(tab, (1000, 1200), (1225, 1200))
+  point_at(tab, 2600, 1200)
+  tab.pointer_up()
+  expect drawn_opening(tab, 1)[0] == 890
+}
+
+test "Escape puts a dragged window back" {
+  tab = open_tab("/")
+  hold(tab, (4000, 1200), (4400, 1200))
+  tab.press("escape")
+  point_at(tab, 4600, 1200)
+  tab.pointer_up()
+  expect drawn_opening(tab, 3)[0] == 3615 and tab.is_disabled("Undo")
+}
+
+test "a touch that's interrupted moves nothing" {
+  tab = open_tab("/")
+  tab.finger_down(css(".elevation"), 630.0, 210.0)
+  tab.finger_move(css(".elevation"), 700.0, 210.0)
+  expect drawn_opening(tab, 3)[0] > 4000
+  tab.cancel_touch()
+  expect drawn_opening(tab, 3)[0] == 3615
+}
+
+test "a change in another tab ends a drag" {
+  (tab, other) = (open_tab("/"), open_tab("/"))
+  hold(tab, (4000, 1200), (4400, 1200))
+  enter(other, "Thickest joint", "11")
+  tab.pointer_up()
+  expect drawn_opening(tab, 3)[0] == 3615
+}
+
+test "a window follows the pointer when the drawing is zoomed in" {
+  tab = open_tab("/")
+  tab.click("Zoom in")
+  hold(tab, (4000, 1200), (4420, 1200))
+  tab.pointer_up()
+  expect drawn_opening(tab, 3)[0] == 4040
+}

@@ -1,0 +1,82 @@
+// An opening on the elevation, with the parts by which it's dragged and resized.
+import ./editor
+import ./joinery { Joinery, Outline }
+import ./paper { Frame, Paper }
+import ./snap { Grip }
+import ./wall { Opening }
+
+pub view OpeningView(opening: Opening, paper: Paper) {
+  live frame = paper.frame(opening.rect)
+  live is_selected = editor.selected?.id == opening.id
+
+  <g
+    id="opening-{opening.id}"
+    class="opening"
+    class.pinned={opening.is_pinned}
+    role="button"
+    tabindex="0"
+    aria-label={opening.name()}
+    aria-pressed={@is_selected}
+    on.focus={editor.select(opening.id)}
+    on.pointerdown={grab(
+      opening,
+      :both,
+      if opening.kind is :door { :neither } else { :both },
+      event,
+    )}
+    on.pointermove={}
+  >
+    <Joinery opening={opening} paper={paper}/>
+    <Outline class="halo" frame={@frame}/>
+    <Tag opening={opening} frame={@frame}/>
+    if @is_selected and not opening.is_pinned { <Handles opening={opening} frame={@frame}/> }
+  </g>
+}
+
+// The press is kept from whatever is round the part, which would otherwise be dragged too.
+fn grab(opening: Opening, across: Grip, up: Grip, event: PointerEvent) {
+  event.stop_propagation()
+  editor.begin_drag(opening.id, across, up, event)
+}
+
+view Tag(opening: Opening, frame: Frame) {
+  <g
+    class="tag"
+    transform="translate({frame.x + frame.width / 2.0} {frame.y + min(frame.height / 2.0, 24.0)})"
+  >
+    if opening.is_pinned {
+      <rect x="-18" y="-9" width="36" height="18" rx="9"/>
+      <text x="-7" y="4">"{opening.id}"</text>
+      <path class="pin" d="M3 -5h7M4.5 -5v4L2.5 2h8L8.5 -1v-4M6.5 2v4"/>
+    } else {
+      <circle r="9"/>
+      <text y="4">"{opening.id}"</text>
+    }
+  </g>
+}
+
+view Handles(opening: Opening, frame: Frame) {
+  live x = frame.x + frame.width / 2.0
+  live y = frame.y + frame.height / 2.0
+
+  <Handle class="left" x={frame.x} y={@y} on.pointerdown={grab(opening, :near, :neither, event)}/>
+  <Handle
+    class="right"
+    x={frame.x + frame.width}
+    y={@y}
+    on.pointerdown={grab(opening, :far, :neither, event)}
+  />
+  <Handle class="head" x={@x} y={frame.y} on.pointerdown={grab(opening, :neither, :far, event)}/>
+  if opening.kind is :window {
+    <Handle
+      class="sill"
+      x={@x}
+      y={frame.y + frame.height}
+      on.pointerdown={grab(opening, :neither, :near, event)}
+    />
+  }
+}
+
+view Handle(x: F64, y: F64, ...circle) {
+  <circle class="handle" cx={x} cy={y} r="5" on.pointermove={} .../>
+}
