@@ -14,16 +14,17 @@
   --bond-cut: #d98d68;
   --awkward: #ffd02e;
   --flag: #1450e0;
+  --good: light-dark(#1b7a4b, #5fd39a);
 }
 
-body { background: var(--desk) }
+html, body { background: var(--desk) }
 
 .app { max-width: 1560px; margin: 0 auto; padding: 0 20px 48px }
 
 .top { display: flex; flex-wrap: wrap; align-items: center; gap: 8px 16px; padding: 14px 0 }
 .top h1 { margin: 0; font-size: 1.45rem }
 
-.bench { display: grid; grid-template: "settings board" / 272px minmax(0, 1fr); gap: 20px; align-items: start }
+.bench { display: grid; grid-template: "settings board" auto "settings inspector" 1fr / 272px minmax(0, 1fr); gap: 12px 20px; align-items: start }
 .settings { grid-area: settings }
 
 .fields { display: grid; grid-auto-flow: column; grid-auto-columns: minmax(0, 1fr); gap: 8px }
@@ -33,7 +34,9 @@ body { background: var(--desk) }
 .hint { margin: 0; font-size: 0.82rem }
 .hint:not(.warning) { color: var(--faint-ink) }
 
-.board { grid-area: board; background: var(--sheet); border: 1px solid var(--border); border-radius: 12px }
+.board { grid-area: board }
+.inspector { grid-area: inspector }
+.board, .inspector { background: var(--sheet); border: 1px solid var(--border); border-radius: 12px }
 
 /* Drawings */
 
@@ -41,6 +44,9 @@ svg text { fill: var(--ink); font-size: 12px; font-variant-numeric: tabular-nums
 
 .elevation { display: block; width: 100%; touch-action: none; user-select: none }
 .ground { stroke: var(--ink); stroke-width: 1.5 }
+
+.suggested { fill: var(--good) }
+.preview { fill: #2fbf7a55; stroke: #fff; stroke-width: 2; stroke-dasharray: 6 4; pointer-events: none }
 
 .mortar { fill: var(--mortar) }
 .brick { --clay: var(--brick); fill: color-mix(in oklab, var(--clay), var(--burn, var(--clay)) 12%) }
@@ -51,7 +57,7 @@ svg text { fill: var(--ink); font-size: 12px; font-variant-numeric: tabular-nums
 .shade-2 { --burn: #ffc48a }
 .shade-3 { --burn: #6d3550 }
 .shade-4 { --burn: #f08030 }
-.flags { fill: var(--flag); stroke: var(--flag); stroke-width: 1.5px; vector-effect: non-scaling-stroke }
+.flags { fill: #1450e040; stroke: var(--flag); stroke-width: 1.5px; vector-effect: non-scaling-stroke }
 
 .surround { fill: #f7f3ea; stroke: #5c4a3d; stroke-width: 0.6 }
 .glass { fill: #9dbccb; stroke: #6f8f9f; stroke-width: 0.6 }

@@ -2,6 +2,7 @@ import icons { Icon }
 import widgets/toasts
 import ./editor
 import ./elevation { Elevation }
+import ./inspector { Inspector }
 import ./length { Units }
 import ./settings { Settings }
 import ./summary { Summary }
@@ -14,6 +15,7 @@ view Page() {
         <Elevation survey={editor.survey}/>
         <Summary survey={editor.survey} units={editor.units}/>
       </section>
+      <Inspector/>
       <Settings/>
     </main>
     <toasts.ToastList/>

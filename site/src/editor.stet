@@ -8,6 +8,7 @@ import ./length { Units }
 import ./moving { Pull }
 import ./snap { Grip }
 import ./span { Rect }
+import ./suggest
 import ./survey { Survey }
 import ./wall { Change, Opening, Wall }
 import ./wording
@@ -50,6 +51,13 @@ pub live survey = Survey(@shown_wall)
 pub live selected = @survey.wall.opening(@selected_id else 0)
   else @survey.wall.openings.min_by(opening => @survey.fits(opening.rect))
 
+pub live suggestions: List<Rect> =
+  @selected.map(it => suggest.suggestions(@survey.wall, it, @units)) else []
+
+// The suggestion that's being pointed at is outlined on the drawing.
+var previewed: Size? = none
+pub live preview = if @previewed is some(index) { @suggestions.get(index) } else { none }
+
 fn with_drag(wall: Wall, drag: Drag?) -> Wall {
   var shown = wall
   if drag is some(Drag { opening, rect: some(rect), .. }) {
@@ -71,6 +79,8 @@ pub fn use_snapping(snaps: Bool) { @preferences.change(it => it.snaps = snaps) }
 
 pub fn select(id: Int) { @selected_id = id }
 
+pub fn show_preview(index: Size?) { @previewed = index }
+
 // Makes a change, or says why it can't be made and returns false.
 pub fn apply(change: Change) -> ignorable Bool {
   var next = copy @wall
@@ -91,7 +101,7 @@ fn commit(next: Wall) {
 
 // A drag that's under way began on the old wall, so it ends here.
 fn save(next: Wall) {
-  @drag = none
+  (@drag, @previewed) = (none, none)
   @selected_id = @selected?.id
   @saved.set(next)
 }

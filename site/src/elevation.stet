@@ -2,8 +2,9 @@
 import extra/zoomable { Zoomable }
 import ./brickwork { Bricks, Flags }
 import ./editor
+import ./joinery { Outline }
 import ./opening_view { OpeningView }
-import ./paper
+import ./paper { Paper }
 import ./span { Rect, Span }
 import ./survey { Survey }
 
@@ -34,6 +35,18 @@ pub view Elevation(survey: Survey) {
       <Flags survey={survey} paper={@sheet}/>
       <line class="ground" x1="12" x2={paper.width - 12.0} y1={@sheet.base} y2={@sheet.base}/>
       for opening in @wall.openings { <OpeningView opening={opening} paper={@sheet}/> }
+      if editor.selected is some(opening) and not opening.is_pinned { <Suggested sheet={@sheet}/> }
     </svg>
   </Zoomable>
+}
+
+// A pointer over the wall marks where each suggestion would put the left jamb.
+view Suggested(sheet: Paper) {
+  for i, rect in editor.suggestions key i {
+    <path
+      class="suggested"
+      d="M{sheet.x(rect.across.from)} {sheet.y(editor.wall.height) - 3.0}l-5 -10h10z"
+    />
+  }
+  if editor.preview is some(rect) { <Outline class="preview" frame={sheet.frame(rect)}/> }
 }

@@ -1,5 +1,7 @@
 // The sentences that the page builds from figures.
 import ./length { Units }
+import ./span { Rect }
+import ./survey { Survey }
 import ./wall { Refusal, least_opening, least_pier }
 
 pub fn explain(refusal: Refusal, units: Units) -> Text {
@@ -31,5 +33,38 @@ pub fn explain_unreadable(typed: Str, units: Units) -> Text {
     "Enter a length, such as {example}."
   } else {
     "“{typed}” isn't a length. Try {example}."
+  }
+}
+
+// What would change, as in "25 mm left, 10 mm wider".
+pub fn describe_move(from: Rect, to: Rect, units: Units) -> Text {
+  differences = [
+    (to.across.from - from.across.from, "left", "right"),
+    (to.up.from - from.up.from, "down", "up"),
+    (to.across.size() - from.across.size(), "narrower", "wider"),
+    (to.up.size() - from.up.size(), "shorter", "taller"),
+  ]
+
+  differences
+    .filter(it => it.0 != 0)
+    .map(((by, less, more)) => {
+      "{units.text(max(by.abs(), units.finest))} {if by < 0 { less } else { more }}"
+    })
+    .join(", ")
+}
+
+// Which of an opening's edges the bond doesn't meet.
+pub fn diagnose(survey: Survey, rect: Rect) -> Text {
+  met = survey.meets(rect, :across) + survey.meets(rect, :up)
+  var missed = List<Text>()
+  for i, edge in ["left jamb", "right jamb", "sill", "head"] {
+    if not met[i] { missed.push(edge) }
+  }
+
+  last = missed.pop() else return "It works in whole and half bricks."
+  if missed.is_empty() {
+    "Its {last} misses the bond."
+  } else {
+    "Its {missed.join(", ")} and {last} miss the bond."
   }
 }

@@ -1,0 +1,29 @@
+.inspector {
+  display: grid;
+  grid-template-columns: repeat(auto-fit, minmax(min(100%, 380px), 1fr));
+  gap: 16px 28px;
+  padding: 12px 18px 16px;
+  outline: none;
+}
+
+.part { display: grid; gap: 8px; align-content: start }
+header { display: flex; align-items: center; gap: 6px }
+h2 { margin: 0 auto 0 0; font-size: 1.1rem }
+header [aria-pressed=true] { background: var(--ink); color: var(--sheet) }
+
+.diagnosis { margin: 4px 0; font-size: 0.9rem }
+.good { color: var(--good) }
+
+.suggestions { display: grid; grid-template-columns: repeat(3, minmax(0, 1fr)); gap: 8px }
+.suggestions button {
+  display: grid;
+  gap: 0;
+  align-content: space-between;
+  justify-content: start;
+  height: auto;
+  padding: 7px 10px;
+  text-align: start;
+  white-space: normal;
+}
+.suggestions small { color: var(--faint-ink); font-weight: 400 }
+.suggestions .best { border-color: var(--good); background: color-mix(in oklab, var(--good) 12%, var(--sheet)) }

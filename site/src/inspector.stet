@@ -1,0 +1,130 @@
+// The selected opening's figures, and the places that are suggested for it.
+import icons { Icon }
+import ./editor
+import ./length_field { LengthField }
+import ./span { Axis, Span }
+import ./wall { Change, Opening, least_opening }
+import ./wording
+
+pub view Inspector() {
+  <section class="inspector" aria-label="Selected opening" tabindex="-1">
+    if editor.selected is some(opening) {
+      <Figures key={opening.id} opening={opening}/>
+      <Suggestions opening={opening}/>
+    } else {
+      <p class="hint">
+        "This wall has no openings. Add a window or a door, and drag it into place."
+      </p>
+    }
+  </section>
+}
+
+// These buttons mean something else once they've been pressed, so a double click counts as one.
+fn apply_once(change: Change, event: PointerEvent) {
+  if event.click_count <= 1 { editor.apply(change) }
+}
+
+view Figures(opening: Opening) {
+  <div class="part">
+    <header>
+      <h2>{opening.name()}</h2>
+      <button
+        class="small"
+        aria-pressed={opening.is_pinned}
+        on.click={editor.apply(:pin(opening.id, not opening.is_pinned))}
+      >
+        <Icon name={icons.pin}/>
+        if opening.is_pinned { "Pinned" } else { "Pin" }
+      </button>
+      <button
+        class="small ghost"
+        disabled={opening.is_pinned}
+        on.click={apply_once(:remove(opening.id), event)}
+      >
+        <Icon name={icons.trash}/>
+        "Remove"
+      </button>
+    </header>
+    <div class="fields">
+      <SpanFields
+        opening={opening}
+        axis={:across}
+        start="From left"
+        size="Width"
+        most={editor.wall.length}
+      />
+      <SpanFields
+        opening={opening}
+        axis={:up}
+        start="Sill"
+        size="Height"
+        most={editor.wall.height}
+      />
+    </div>
+  </div>
+}
+
+// A typed figure is never snapped, since it may have come from the architect.
+view SpanFields(opening: Opening, axis: Axis, start: Str, size: Str, most: Int) {
+  live span = opening.rect.along(axis)
+
+  fn place(span: Span) {
+    editor.apply(:place(opening.id, opening.rect.with_span(axis, span)))
+  }
+
+  if axis is :across or opening.kind is :window {
+    <LengthField
+      label={start}
+      name={start}
+      length={@span.from}
+      limits={(0, most)}
+      disabled={opening.is_pinned}
+      on.enter={place(@span.shifted(value - @span.from))}
+    />
+  }
+  <LengthField
+    label={size}
+    name={size}
+    length={@span.size()}
+    limits={(least_opening, most)}
+    disabled={opening.is_pinned}
+    on.enter={place(Span { ..@span, to: @span.from + value })}
+  />
+}
+
+view Suggestions(opening: Opening) {
+  live fits = editor.survey.fits(opening.rect)
+
+  <div class="part">
+    <p class="diagnosis">
+      <strong class.good={@fits}>{wording.diagnose(editor.survey, opening.rect)}</strong>
+      " "
+      if opening.is_pinned {
+        "It's pinned, so it never moves."
+      } else if @fits {
+        if not editor.suggestions.is_empty() { "So would these:" }
+      } else if editor.suggestions.is_empty() {
+        "No place nearby works with these joints."
+      } else {
+        "These would work:"
+      }
+    </p>
+    if not opening.is_pinned {
+      <div class="suggestions" role="group" aria-label="Suggestions">
+        for i, rect in editor.suggestions key i {
+          <button
+            class.best={i == 0 and not @fits}
+            on.click={apply_once(:place(opening.id, rect), event)}
+            on.pointerenter={editor.show_preview(i)}
+            on.pointerleave={editor.show_preview(none)}
+            on.focus={editor.show_preview(i)}
+            on.blur={editor.show_preview(none)}
+          >
+            <strong>{wording.describe_move(opening.rect, rect, editor.units)}</strong>
+            <small>"{editor.units.text(rect.across.from)} from left"</small>
+          </button>
+        }
+      </div>
+    }
+  </div>
+}

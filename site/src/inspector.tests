@@ -1,0 +1,75 @@
+import test_tabs { BrowserTab, css, open_tab }
+import ./drawing { drawn_opening, enter, notices, summary }
+
+with test_tabs
+
+fn offered(tab: BrowserTab) -> List<Text> { tab.texts(css(".suggestions strong")) }
+
+test "the first suggestion mends the window that's an inch out" {
+  tab = open_tab("/")
+  expect tab.has_text(css(".diagnosis"), "Its left jamb and right jamb miss the bond.")
+  expect offered(tab) == ["25 mm left", "87.5 mm right", "137.5 mm left"]
+  expect tab.count(css(".suggested")) == 3
+  tab.hover(css(".best"))
+  expect tab.count(css(".preview")) == 1
+  tab.click(css(".best"))
+  expect tab.value("From left") == "3590" and drawn_opening(tab, 3) == [3590, 900, 1135, 1200]
+
+  // Each of the 8 pairs of rows beside the window now has 3 more whole bricks.
+  expect summary(tab)[..4] == ["667", "94", "0", "0"]
+  expect tab.texts(css(".inspector h2")) == ["Window 3"]
+  expect tab.has_text(css(".diagnosis"), "It works in whole and half bricks.")
+}
+
+test "typed figures aren't snapped, and the joints take up what they can" {
+  tab = open_tab("/")
+  enter(tab, "From left", "3592")
+  expect summary(tab)[2] == "0" and summary(tab)[4] == "9.7–12 mm"
+  enter(tab, "Sill", "940")
+  enter(tab, "Width", "1180")
+  enter(tab, "Height", "1160")
+  expect drawn_opening(tab, 3) == [3592, 940, 1180, 1160]
+  expect tab.has_text(css(".diagnosis"), "Its right jamb and sill miss the bond.")
+}
+
+test "a figure that would hit the door is refused" {
+  tab = open_tab("/")
+  enter(tab, "From left", "3000")
+  expect notices(tab).contains("less than 50 mm from Door 2") and tab.value("From left") == "3615"
+}
+
+test "a half-typed figure goes to its own window when another is clicked" {
+  tab = open_tab("/")
+  tab.type("Width", "910")
+  tab.click("Window 1")
+  expect drawn_opening(tab, 3)[2] == 910 and tab.value("Width") == "1135"
+}
+
+test "a pinned window can't be edited, and stays put when the brick changes" {
+  tab = open_tab("/")
+  tab.click("Pin")
+  expect tab.is_disabled("From left") and tab.is_disabled("Remove") and offered(tab).is_empty()
+  tab.type("Standard brick", "US modular")
+  tab.click("English")
+  expect drawn_opening(tab, 3) == [3615, 900, 1135, 1200]
+  tab.click("Pinned")
+  expect tab.is_enabled("From left") and not offered(tab).is_empty()
+}
+
+test "every opening can be removed" {
+  tab = open_tab("/")
+  tab.click("Remove")
+  tab.click("Remove")
+  tab.click("Pinned")
+  tab.click("Remove")
+  expect tab.has_text(css(".inspector"), "This wall has no openings.")
+  expect summary(tab)[..4] == ["{17 * 29 + 17 * 28}", "34", "0", "0"]
+}
+
+test "a double click takes one suggestion, and removes one opening" {
+  tab = open_tab("/")
+  tab.double_click(css(".best"))
+  expect tab.value("From left") == "3590"
+  tab.double_click("Remove")
+  expect tab.count(css(".opening")) == 2
+}
