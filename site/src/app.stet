@@ -6,12 +6,14 @@ import ./inspector { Inspector }
 import ./length { Units }
 import ./settings { Settings }
 import ./summary { Summary }
+import ./toolbar { Toolbar }
 
 view Page() {
   <div class="app" on.keydown.escape={editor.cancel_drag()}>
     <TopBar/>
     <main class="bench">
       <section class="board" aria-label="The wall">
+        <Toolbar/>
         <Elevation survey={editor.survey}/>
         <Summary survey={editor.survey} units={editor.units}/>
       </section>

@@ -4,13 +4,14 @@ import storage
 import extra/undo
 import widgets/toasts
 import ./examples
+import ./fit
 import ./length { Units }
 import ./moving { Pull }
 import ./snap { Grip }
 import ./span { Rect }
 import ./suggest
 import ./survey { Survey }
-import ./wall { Change, Opening, Wall }
+import ./wall { Change, Kind, Opening, Wall }
 import ./wording
 
 data Preferences { units: Units = :metric, snaps: Bool = true }
@@ -104,6 +105,21 @@ fn save(next: Wall) {
   (@drag, @previewed) = (none, none)
   @selected_id = @selected?.id
   @saved.set(next)
+}
+
+pub fn add(kind: Kind) {
+  id = @wall.next_id()
+  rect = moving.place_for_new(@wall, kind, @units) else return toasts.show(
+    "There's no room for another {kind.name}. Lengthen the wall, or move the others."
+  )
+
+  if apply(:add(kind, rect)) { @selected_id = id }
+}
+
+pub fn fit_openings() {
+  fitted = fit.fit_all(@wall, @units)
+  toasts.show(wording.describe_fit(@wall, fitted))
+  commit(fitted)
 }
 
 pub fn undo() {

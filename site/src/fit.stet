@@ -23,8 +23,7 @@ pub fn fit_all(wall: Wall, units: Units) -> Wall {
 
 fn faults(wall: Wall) -> (Int, Int) {
   survey = Survey(wall)
-  misfits = wall.openings.count(opening => not survey.fits(opening.rect))
-  (survey.tally.awkward + survey.straight_joints.size, misfits)
+  (survey.tally.awkward + survey.straight_joints.size, survey.misfits().size)
 }
 
 // Each opening is fitted round the pinned ones and those before it. Any that work now go first.

@@ -6,6 +6,8 @@ import ./examples { Standard, brick_of }
 import ./length_field { LengthField }
 import ./masonry { Brick, JointRange, brick_heights, brick_lengths, brick_widths, joint_widths }
 import ./setting_out { has_whole_headers }
+import ./span { Axis }
+import ./suggest { better_sizes }
 import ./wall { wall_heights, wall_lengths }
 
 pub view Settings() {
@@ -152,5 +154,20 @@ view WallSettings(length: Int, height: Int) {
         on.enter={editor.apply(:resize(length, value))}
       />
     </div>
+    <BetterSizes axis={:across} name="length" on.choose={editor.apply(:resize(value, height))}/>
+    <BetterSizes axis={:up} name="height" on.choose={editor.apply(:resize(length, value))}/>
   </section>
+}
+
+view BetterSizes(axis: Axis, name: Str, on.choose: Int) {
+  live sizes = better_sizes(editor.survey, axis)
+
+  if not @sizes.is_empty() {
+    <p class="hint warning">"This {name} doesn't suit the brick. Try:"</p>
+    <div class="fields" role="group" aria-label="Better {name}">
+      for size in @sizes {
+        <button class="small" on.click={on.choose(size)}>{editor.units.text(size)}</button>
+      }
+    </div>
+  }
 }

@@ -4,7 +4,7 @@ import ./pieces { Piece, Tally, pieces_of, tally }
 import ./setting_out { marks_of }
 import ./span { Axis, Rect, Span }
 import ./straight_joints { StraightJoint, straight_joints }
-import ./wall { Wall }
+import ./wall { Opening, Wall }
 
 pub type Survey {
   pub readonly wall: Wall,
@@ -35,6 +35,10 @@ pub fn Survey.meets(self, rect: Rect, axis: Axis) -> List<Bool> {
 
 pub fn Survey.fits(self, rect: Rect) -> Bool {
   Axis.all.all(axis => not @meets(rect, axis).has(false))
+}
+
+pub fn Survey.misfits(self) -> List<Opening> {
+  @wall.openings.filter(opening => not @fits(opening.rect))
 }
 
 // The thinnest and the thickest of some joints.

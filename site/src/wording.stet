@@ -1,8 +1,8 @@
 // The sentences that the page builds from figures.
 import ./length { Units }
-import ./span { Rect }
+import ./span { Axis, Rect }
 import ./survey { Survey }
-import ./wall { Refusal, least_opening, least_pier }
+import ./wall { Refusal, Wall, least_opening, least_pier }
 
 pub fn explain(refusal: Refusal, units: Units) -> Text {
   pier = at_least(least_pier, units)
@@ -66,5 +66,40 @@ pub fn diagnose(survey: Survey, rect: Rect) -> Text {
     "Its {last} misses the bond."
   } else {
     "Its {missed.join(", ")} and {last} miss the bond."
+  }
+}
+
+pub fn describe_fit(before: Wall, after: Wall) -> Text {
+  var moved = 0, resized = 0
+  for opening in before.openings {
+    (was, now) = (opening.rect, after.opening(opening.id)?.rect else continue)
+    if Axis.all.any(axis => was.along(axis).size() != now.along(axis).size()) {
+      resized += 1
+    } else if was != now {
+      moved += 1
+    }
+  }
+
+  match (moved, resized) {
+    (0, 0) =>
+      "No better fit was found. Try unpinning an opening, or allowing a wider range of joints."
+    (_, 0) => "Moved {moved.with_noun("opening", "openings")}."
+    (0, _) => "Resized {resized.with_noun("opening", "openings")}."
+    else => "Moved {moved.with_noun("opening", "openings")} and resized {resized}."
+  }
+}
+
+// One line on the whole wall, which names the first thing to put right.
+pub fn verdict(survey: Survey) -> Text {
+  if survey.is_clean() { return "No awkward cuts" }
+  for (axis, name) in [(Axis.across, "length"), (Axis.up, "height")] {
+    grid = survey.layout.grid(axis)
+    if not grid.meets(grid.end) { return "The wall's {name} misses the bond" }
+  }
+
+  match survey.misfits() {
+    [] => "A pier is too narrow to bond"
+    [opening] => "{opening.name()} misses the bond"
+    else => "{survey.misfits().size} openings miss the bond"
   }
 }

@@ -1,0 +1,41 @@
+// The buttons over the drawing, and the verdict on the wall.
+import icons { Icon }
+import ./editor
+import ./wording
+
+pub view Toolbar() {
+  live is_clean = editor.survey.is_clean()
+  live can_fit = editor.survey.misfits().any(opening => not opening.is_pinned)
+
+  <div class="toolbar">
+    <button class="small" aria-label="Add a window" on.click={editor.add(:window)}>
+      <Icon name={icons.plus}/>
+      "Window"
+    </button>
+    <button class="small" aria-label="Add a door" on.click={editor.add(:door)}>
+      <Icon name={icons.plus}/>
+      "Door"
+    </button>
+    <label class="snap">
+      <input
+        type="checkbox"
+        role="switch"
+        checked={editor.snaps}
+        on.change={editor.use_snapping(checked)}
+      />
+      "Snap as I drag"
+    </label>
+    <p class="verdict" class.clean={@is_clean} role="status">
+      <Icon name={if @is_clean { icons.circle_check } else { icons.triangle_alert }}/>
+      {wording.verdict(editor.survey)}
+    </p>
+    <button
+      class="small"
+      class.primary={@can_fit}
+      disabled={not @can_fit}
+      on.click={editor.fit_openings()}
+    >
+      "Fit to the bricks"
+    </button>
+  </div>
+}

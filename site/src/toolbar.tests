@@ -1,0 +1,60 @@
+import test_tabs { BrowserTab, css, open_tab }
+import ./drawing { drawn_opening, enter, notices, point_at, summary }
+
+with test_tabs
+
+fn verdict(tab: BrowserTab) -> Text { tab.texts(css(".verdict")).join("") }
+
+test "one press fits the wall, and says what it did" {
+  tab = open_tab("/")
+  expect verdict(tab) == "Window 3 misses the bond"
+  tab.click("Fit to the bricks")
+  expect verdict(tab) == "No awkward cuts" and notices(tab).contains("Moved 1 opening.")
+  expect drawn_opening(tab, 3)[0] == 3590 and tab.is_disabled("Fit to the bricks")
+}
+
+test "fitting to a new brick leaves the pinned door where it is" {
+  tab = open_tab("/")
+  tab.type("Standard brick", "Dutch Waal")
+  before = summary(tab)[2].to_int() else 0
+  tab.click("Fit to the bricks")
+  expect drawn_opening(tab, 2) == [2240, 0, 910, 2100]
+  expect (summary(tab)[2].to_int() else before) < before
+}
+
+test "there's nothing to fit if what's out of place is pinned" {
+  tab = open_tab("/")
+  tab.click("Pin")
+  expect verdict(tab) == "Window 3 misses the bond" and tab.is_disabled("Fit to the bricks")
+}
+
+test "a new door is selected, and another is refused when there's no room" {
+  tab = open_tab("/")
+  tab.click("Fit to the bricks")
+  tab.click("Add a door")
+  expect tab.texts(css(".inspector h2")) == ["Door 4"] and verdict(tab) == "No awkward cuts"
+  tab.click("Add a door")
+  expect notices(tab).contains("no room for another door") and tab.count(css(".opening")) == 4
+}
+
+test "a length that doesn't suit the brick is offered better ones" {
+  tab = open_tab("/")
+  tab.click("Fit to the bricks")
+  enter(tab, "Thinnest joint", "10")
+  enter(tab, "Thickest joint", "10")
+  enter(tab, "Wall length", "6550")
+  expect verdict(tab) == "The wall's length misses the bond"
+  expect tab.texts(css("[aria-label='Better length'] button")) == ["6515 mm", "6627.5 mm"]
+  tab.click("6627.5 mm")
+  expect verdict(tab) == "No awkward cuts"
+}
+
+test "with snapping off, a window stays where it's dropped" {
+  tab = open_tab("/")
+  tab.click("Snap as I drag")
+  point_at(tab, 4000, 1200)
+  tab.pointer_down()
+  point_at(tab, 4145, 1200)
+  tab.pointer_up()
+  expect 3752 <= drawn_opening(tab, 3)[0] <= 3768 and summary(tab)[2] != "0"
+}
