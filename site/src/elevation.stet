@@ -1,6 +1,7 @@
 // The drawing of the wall.
 import extra/zoomable { Zoomable }
 import ./brickwork { Bricks, Flags }
+import ./dimensions { Levels, Stretch, Widths }
 import ./editor
 import ./joinery { Outline }
 import ./opening_view { OpeningView }
@@ -19,7 +20,7 @@ pub view Elevation(survey: Survey) {
   <Zoomable label="Drawing">
     <svg
       class="elevation"
-      viewBox="0 0 {paper.width} {@sheet.base + 96.0}"
+      viewBox="0 0 {paper.width} {@sheet.base + 68.0}"
       role="group"
       aria-label="Elevation"
       on.pointermove={editor.continue_drag(event, paper.width / event.width / @sheet.scale)}
@@ -34,6 +35,9 @@ pub view Elevation(survey: Survey) {
       />
       <Flags survey={survey} paper={@sheet}/>
       <line class="ground" x1="12" x2={paper.width - 12.0} y1={@sheet.base} y2={@sheet.base}/>
+      <Widths wall={@wall} paper={@sheet} units={editor.units}/>
+      <Levels wall={@wall} paper={@sheet} units={editor.units}/>
+      <Stretch survey={survey} paper={@sheet} units={editor.units}/>
       for opening in @wall.openings { <OpeningView opening={opening} paper={@sheet}/> }
       if editor.selected is some(opening) and not opening.is_pinned { <Suggested sheet={@sheet}/> }
     </svg>
