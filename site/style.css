@@ -22,7 +22,13 @@ html, body { background: var(--desk) }
 .app { max-width: 1560px; margin: 0 auto; padding: 0 20px 48px }
 
 .top { display: flex; flex-wrap: wrap; align-items: center; gap: 8px 16px; padding: 14px 0 }
+.top hgroup { display: flex; flex-wrap: wrap; align-items: baseline; gap: 0 14px }
 .top h1 { margin: 0; font-size: 1.45rem }
+.top hgroup p { margin: 0; color: var(--faint-ink); font-size: 0.9rem }
+.top .row { --gap: 4px }
+
+.help { width: min(36rem, 100% - 2rem); max-width: none }
+.help h2 { outline: none }
 
 .bench { display: grid; grid-template: "settings board" auto "settings inspector" 1fr / 272px minmax(0, 1fr); gap: 12px 20px; align-items: start }
 .settings { grid-area: settings }

@@ -1,15 +1,23 @@
-import icons { Icon }
+import widgets/shortcuts
 import widgets/toasts
 import ./editor
 import ./elevation { Elevation }
 import ./inspector { Inspector }
-import ./length { Units }
+import ./keys
 import ./settings { Settings }
 import ./summary { Summary }
 import ./toolbar { Toolbar }
+import ./top_bar { TopBar }
 
 view Page() {
-  <div class="app" on.keydown.escape={editor.cancel_drag()}>
+  var listener = shortcuts.Listener()
+
+  <div
+    class="app"
+    on.keydown={
+      if @listener.press(event, keys.page_commands) is some(key) { keys.run_page_key(key) }
+    }
+  >
     <TopBar/>
     <main class="bench">
       <section class="board" aria-label="The wall">
@@ -22,35 +30,4 @@ view Page() {
     </main>
     <toasts.ToastList/>
   </div>
-}
-
-view TopBar() {
-  <header class="top">
-    <h1>"Brick Wall Setting Out"</h1>
-    <div class="row end">
-      <button
-        class="ghost icon"
-        aria-label="Undo"
-        disabled={not editor.can_undo}
-        on.click={editor.undo()}
-      >
-        <Icon name={icons.undo_2}/>
-      </button>
-      <button
-        class="ghost icon"
-        aria-label="Redo"
-        disabled={not editor.can_redo}
-        on.click={editor.redo()}
-      >
-        <Icon name={icons.redo_2}/>
-      </button>
-      <div class="segmented" role="group" aria-label="Units">
-        for units in Units.all {
-          <button aria-pressed={units == editor.units} on.click={editor.use_units(units)}>
-            {units.label}
-          </button>
-        }
-      </div>
-    </div>
-  </header>
 }

@@ -122,6 +122,17 @@ pub fn fit_openings() {
   commit(fitted)
 }
 
+pub fn start_from(example: examples.Example) {
+  next = example.wall(@wall)
+  if next != @wall {
+    toasts.show("This is a new wall. Undo brings back the last one.")
+  }
+
+  commit(next)
+  @selected_id = none
+  if example.units is some(units) { use_units(units) }
+}
+
 pub fn undo() {
   var next = copy @wall
   if @history.undo(edit next) { save(next) }

@@ -26,9 +26,25 @@ pub table brick_of(standard: Standard) -> Brick {
   :block      => Brick { length: 440 * mm, height: 215 * mm, width: 100 * mm }
 }
 
-pub table usual_joints(units: Units) -> JointRange {
+table usual_joints(units: Units) -> JointRange {
   :metric   => JointRange { least: 8 * mm, most: 12 * mm }
   :imperial => JointRange { least: inch / 4, most: inch / 2 }
+}
+
+pub table Example | label: Str             | units: Units? {
+  blank           | "Blank, in this brick" | none
+  cottage         | "Cottage"              | :metric
+  townhouse       | "Town house"           | :metric
+  garage          | "Garage, in inches"    | :imperial
+}
+
+pub fn Example.wall(self, current: Wall) -> Wall {
+  match self {
+    :blank => Wall(current.length, current.height, current.brick, current.joints, current.bond)
+    :cottage => cottage()
+    :townhouse => townhouse()
+    :garage => garage()
+  }
 }
 
 // The first visit shows a window that's an inch out of place, so there's something to mend.
@@ -37,6 +53,26 @@ pub fn cottage() -> Wall {
   add(edit wall, :window, (665, 1800), (900, 2100), mm)
   add(edit wall, :door, (2240, 3150), (0, 2100), mm, is_pinned: true)
   add(edit wall, :window, (3615, 4750), (900, 2100), mm)
+  wall
+}
+
+fn townhouse() -> Wall {
+  var wall = Wall(6290 * mm, 5100 * mm, brick_of(:british), usual_joints(:metric), :flemish)
+  add(edit wall, :door, (2690, 3600), (0, 2175), mm, is_pinned: true)
+  for across in [(665, 1575), (4715, 5625)] { add(edit wall, :window, across, (675, 2175), mm) }
+  for across in [(665, 1575), (2690, 3600), (4715, 5625)] {
+    add(edit wall, :window, across, (3150, 4350), mm)
+  }
+
+  wall
+}
+
+// In eighths of an inch. The joints stretch to take the frames, which are whole inches wide.
+fn garage() -> Wall {
+  var wall = Wall(2196 * eighth, 896 * eighth, brick_of(:modular), usual_joints(:imperial), :common)
+  add(edit wall, :door, (189, 1053), (0, 672), eighth, is_pinned: true)
+  add(edit wall, :door, (1242, 1530), (0, 672), eighth)
+  add(edit wall, :window, (1719, 2007), (336, 672), eighth)
   wall
 }
 

@@ -1,13 +1,23 @@
 // An opening on the elevation, with the parts by which it's dragged and resized.
+import widgets/shortcuts
 import ./editor
 import ./joinery { Joinery, Outline }
+import ./keys
 import ./paper { Frame, Paper }
 import ./snap { Grip }
 import ./wall { Opening }
 
 pub view OpeningView(opening: Opening, paper: Paper) {
+  var listener = shortcuts.Listener()
   live frame = paper.frame(opening.rect)
   live is_selected = editor.selected?.id == opening.id
+
+  // The arrows would otherwise pan the drawing too.
+  fn press(event: KeyEvent) {
+    key = @listener.press(event, keys.opening_commands) else return
+    event.stop_propagation()
+    keys.run_opening_key(opening.id, key)
+  }
 
   <g
     id="opening-{opening.id}"
@@ -17,6 +27,7 @@ pub view OpeningView(opening: Opening, paper: Paper) {
     tabindex="0"
     aria-label={opening.name()}
     aria-pressed={@is_selected}
+    on.keydown={press(event)}
     on.focus={editor.select(opening.id)}
     on.pointerdown={grab(
       opening,

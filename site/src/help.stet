@@ -1,0 +1,24 @@
+import widgets/dialog
+import widgets/shortcuts
+import ./keys
+
+pub view Help(on.close) {
+  <dialog.Dialog class="help" aria-label="How it works" on.close={on.close()}>
+    <h2 tabindex="-1" autofocus>"How it works"</h2>
+    <p>
+      "Between one jamb and the next, the joints open or tighten within your range until whole and half bricks fit. "
+      "Where they can't, bricks have to be cut, and those are drawn in yellow. "
+      "Joints that line up in neighboring rows are flagged in blue."
+    </p>
+    <p>
+      "Drag an opening to move it, or its handles to resize it. Hold Alt to drag without snapping. "
+      "The green pointers over the wall mark the suggested places for its left jamb. "
+      "Pin an opening that mustn't move."
+    </p>
+    <h3>"With an opening selected on the drawing"</h3>
+    <shortcuts.Sheet commands={keys.opening_commands}/>
+    <h3>"Anywhere"</h3>
+    <shortcuts.Sheet commands={keys.page_commands}/>
+    <footer><button on.click={on.close()}>"Close"</button></footer>
+  </dialog.Dialog>
+}

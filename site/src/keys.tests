@@ -1,0 +1,37 @@
+import test_tabs { css, open_tab }
+import ./drawing { drawn_opening, notices, summary }
+
+with test_tabs
+
+test "the arrows step a window from one good place to the next, and Shift nudges it" {
+  tab = open_tab("/")
+  tab.click("Window 3")
+  tab.press("left")
+  expect drawn_opening(tab, 3)[0] == 3590 and summary(tab)[2] == "0"
+  tab.press("shift+right")
+  tab.press("down")
+  expect drawn_opening(tab, 3) == [3591, 825, 1135, 1200]
+  tab.press("ctrl+z")
+  tab.press("ctrl+z")
+  tab.press("ctrl+shift+z")
+  expect drawn_opening(tab, 3) == [3591, 900, 1135, 1200]
+}
+
+test "no key moves or removes a pinned window" {
+  tab = open_tab("/")
+  tab.press_in("Window 3", "p")
+  for key in ["left", "up", "shift+right", "delete"] { tab.press(key) }
+  expect drawn_opening(tab, 3) == [3615, 900, 1135, 1200]
+  expect notices(tab).contains("Window 3 is pinned.")
+  tab.press("p")
+  tab.press("delete")
+  expect tab.count(css(".opening")) == 2
+}
+
+test "the help lists the keys, and closes" {
+  tab = open_tab("/")
+  tab.click("Help")
+  expect tab.is_visible("Pin or unpin")
+  tab.press("escape")
+  expect not tab.is_visible("Pin or unpin")
+}

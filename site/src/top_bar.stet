@@ -1,0 +1,52 @@
+import icons { Icon }
+import widgets/menus
+import ./editor
+import ./examples { Example }
+import ./help { Help }
+import ./length { Units }
+
+pub view TopBar() {
+  var shows_help = false
+
+  <header class="top">
+    <hgroup>
+      <h1>"Brick Wall Setting Out"</h1>
+      <p>"Drag the doors and windows until the bricks fit."</p>
+    </hgroup>
+    <div class="row end">
+      <button
+        class="ghost icon"
+        aria-label="Undo"
+        disabled={not editor.can_undo}
+        on.click={editor.undo()}
+      >
+        <Icon name={icons.undo_2}/>
+      </button>
+      <button
+        class="ghost icon"
+        aria-label="Redo"
+        disabled={not editor.can_redo}
+        on.click={editor.redo()}
+      >
+        <Icon name={icons.redo_2}/>
+      </button>
+      <button class="ghost icon" aria-label="Help" on.click={@shows_help = true}>
+        <Icon name={icons.circle_question_mark}/>
+      </button>
+      <menus.Menu class="ghost">
+        view label() { "New wall" }
+        for example in Example.all {
+          <menus.MenuItem on.click={editor.start_from(example)}>{example.label}</menus.MenuItem>
+        }
+      </menus.Menu>
+      <div class="segmented" role="group" aria-label="Units">
+        for units in Units.all {
+          <button aria-pressed={units == editor.units} on.click={editor.use_units(units)}>
+            {units.label}
+          </button>
+        }
+      </div>
+    </div>
+  </header>
+  if @shows_help { <Help on.close={@shows_help = false}/> }
+}
