@@ -30,7 +30,7 @@ html, body { background: var(--desk) }
 .help { width: min(36rem, 100% - 2rem); max-width: none }
 .help h2 { outline: none }
 
-.bench { display: grid; grid-template: "settings board" auto "settings inspector" 1fr / 272px minmax(0, 1fr); gap: 12px 20px; align-items: start }
+.bench { display: grid; grid-template: "settings board" auto "settings inspector" 1fr "sheet sheet" / 272px minmax(0, 1fr); gap: 12px 20px; align-items: start }
 .settings { grid-area: settings }
 
 .fields { display: grid; grid-auto-flow: column; grid-auto-columns: minmax(0, 1fr); gap: 8px }
@@ -42,7 +42,8 @@ html, body { background: var(--desk) }
 
 .board { grid-area: board }
 .inspector { grid-area: inspector }
-.board, .inspector { background: var(--sheet); border: 1px solid var(--border); border-radius: 12px }
+.site-sheet { grid-area: sheet }
+.board, .inspector, .site-sheet { background: var(--sheet); border: 1px solid var(--border); border-radius: 12px }
 
 /* Drawings */
 
@@ -70,3 +71,20 @@ svg text { fill: var(--ink); font-size: 12px; font-variant-numeric: tabular-nums
 .leaf { fill: #31574e }
 .panel { fill: #2a4b44; stroke: #4a7369; stroke-width: 1 }
 .knob { fill: #dcb65c }
+
+@media (max-width: 960px) {
+  .app { padding-inline: 10px }
+  .bench { grid-template: "board" "inspector" "settings" "sheet" / minmax(0, 1fr) }
+  .top .row { margin-inline: 0 }
+}
+
+@media print {
+  @page { margin: 12mm }
+  :root { --sheet: #fff; --font-size: 12px }
+  html, body { background: #fff }
+  .app { padding: 0; print-color-adjust: exact }
+  .top { padding: 0 }
+  .bench { display: block }
+  .board, .site-sheet { border: 0 }
+  .top .row, .top hgroup p, .toolbar, .inspector, .settings, .suggested, .preview, .board button { display: none !important }
+}

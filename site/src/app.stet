@@ -5,6 +5,7 @@ import ./elevation { Elevation }
 import ./inspector { Inspector }
 import ./keys
 import ./settings { Settings }
+import ./site_sheet { SiteSheet }
 import ./summary { Summary }
 import ./toolbar { Toolbar }
 import ./top_bar { TopBar }
@@ -27,6 +28,7 @@ view Page() {
       </section>
       <Inspector/>
       <Settings/>
+      <SiteSheet survey={editor.survey} units={editor.units}/>
     </main>
     <toasts.ToastList/>
   </div>

@@ -46,6 +46,7 @@ pub view TopBar() {
           </button>
         }
       </div>
+      <button on.click={Window.print()}><Icon name={icons.printer}/>"Print"</button>
     </div>
   </header>
   if @shows_help { <Help on.close={@shows_help = false}/> }

@@ -1,0 +1,35 @@
+// What the bricklayer takes to the wall.
+import icons { Icon }
+import ./first_rows { FirstRows }
+import ./length { Units }
+import ./survey { Survey }
+
+pub view SiteSheet(survey: Survey, units: Units) {
+  <article class="site-sheet" aria-label="Site sheet">
+    <header>
+      <hgroup>
+        <h2>"Site sheet"</h2>
+        <p class="particulars">{particulars(survey, units)}</p>
+      </hgroup>
+      <button on.click={Window.print()}><Icon name={icons.printer}/>"Print the sheet"</button>
+    </header>
+    <section>
+      <h3>"First two rows"</h3>
+      <p class="hint">
+        "Hook the tape on the left end. Each mark is where a brick begins, or where the row stops. "
+        "A cut brick shows its length, and the dashed lines are the jambs."
+      </p>
+      <div class="strips"><FirstRows survey={survey} units={units}/></div>
+    </section>
+  </article>
+}
+
+fn particulars(survey: Survey, units: Units) -> Text {
+  (wall, brick) = (survey.wall, survey.wall.brick)
+  [
+    "{units.figure(wall.length)} × {units.text(wall.height)}",
+    "{wall.bond.label} bond",
+    "Bricks {units.figure(brick.length)} × {units.figure(brick.height)} × {units.text(brick.width)}",
+    "Joints {units.range_text(wall.joints.least, wall.joints.most)}",
+  ].join(" · ")
+}
