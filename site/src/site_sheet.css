@@ -8,7 +8,11 @@ h3 { margin: 0 0 6px; padding-bottom: 4px; border-bottom: 1.5px solid var(--ink)
 
 .strips { overflow-x: auto }
 
+.pair { display: grid; grid-template-columns: repeat(auto-fit, minmax(min(100%, 330px), 1fr)); gap: 28px; align-items: start }
+.tables { display: grid; grid-template-columns: minmax(0, 1fr); gap: 28px }
+
 @media print {
+  .pair { break-inside: avoid }
   .site-sheet { display: block; margin: 0; padding: 0 }
   section { margin-top: 16px }
   h2, button { display: none }

@@ -1,7 +1,9 @@
 // What the bricklayer takes to the wall.
 import icons { Icon }
 import ./first_rows { FirstRows }
+import ./gauge { Gauge }
 import ./length { Units }
+import ./schedules { BrickCount, OpeningSchedule }
 import ./survey { Survey }
 
 pub view SiteSheet(survey: Survey, units: Units) {
@@ -21,6 +23,26 @@ pub view SiteSheet(survey: Survey, units: Units) {
       </p>
       <div class="strips"><FirstRows survey={survey} units={units}/></div>
     </section>
+    <div class="pair">
+      <section>
+        <h3>"Height gauge"</h3>
+        <p class="hint">"Mark these on a rod that stands on the base. Each is the top of a row."</p>
+        <Gauge survey={survey} units={units}/>
+      </section>
+      <div class="tables">
+        <section>
+          <h3>"Brick count"</h3>
+          <p class="hint">
+            "This is the face as it's drawn, with no backing or returns. One brick gives two halves."
+          </p>
+          <BrickCount survey={survey} units={units}/>
+        </section>
+        <section>
+          <h3>"Openings"</h3>
+          <OpeningSchedule survey={survey} units={units}/>
+        </section>
+      </div>
+    </div>
   </article>
 }
 

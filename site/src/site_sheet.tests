@@ -1,5 +1,7 @@
+import json
 import test_tabs { css, open_tab }
 import ./drawing { enter }
+import ./helpers { plain_wall, rect }
 
 with test_tabs
 
@@ -32,4 +34,51 @@ test "a printout has the drawing and the sheet, and none of the controls" {
   expect tab.texts(css(".particulars"))
     == ["6515 × 2550 mm · Stretcher bond · Bricks 215 × 65 × 102.5 mm · Joints 8–12 mm"]
   expect not tab.is_visible(css("button")) and not tab.is_visible(css("input"))
+}
+
+test "the gauge gives the top of every row, and the sills and heads" {
+  tab = open_tab("/")
+  expect tab.texts(css(".gauge .height")) == List.filled_by(34, row => "{75 * (row + 1)}")
+  expect tab.texts(css(".noted .number")) == ["12", "28"]
+  expect tab.texts(css(".noted .note")) == ["Sill of 1, 3", "Head of 1, 2, 3"]
+}
+
+test "the gauge stretches to meet a sill, or else says where it falls" {
+  tab = open_tab("/")
+  enter(tab, "Sill", "940")
+  expect tab.texts(css(".noted .note"))
+    == ["Sill of 1", "Sill of 3 at 940", "Head of 1, 2", "Head of 3 at 2140"]
+  tab.click("Remove")
+  enter(tab, "Sill", "912")
+  enter(tab, "Height", "1188")
+  expect tab.texts(css(".gauge .height"))[10..13] == ["836", "912", "986"]
+}
+
+test "the count has a line for each size, and its totals add up" {
+  tab = open_tab("/")
+  expect tab.texts(css(".count tbody tr")) == [
+    "Whole 215 mm 643",
+    "Half 102.5 mm 94",
+    "Cut to length 190 mm 16",
+    "Cut to length 127.5 mm 16",
+  ]
+
+  // The halves take 47 bricks, and 5% on 722 is 758.1.
+  expect tab.texts(css(".totals dd")) == ["643", "126", "722", "759"]
+  expect tab.texts(css(".openings tbody tr")) == [
+    "Window 1 665 1135 900 2100",
+    "Door 2, pinned 2240 910 0 2100",
+    "Window 3 3615 1135 900 2100",
+  ]
+}
+
+test "a long table has all its lines" {
+  var wall = plain_wall(15_000, 1200)
+  for i in 0..30 {
+    wall.apply(:add(:window, rect(215 + 450 * i, 300, 347, 600)))
+  }
+
+  tab = open_tab("/")
+  tab.store(:local, "wall", json.encode(wall))
+  expect tab.count(css(".openings tbody tr")) == 30
 }
