@@ -27,6 +27,9 @@ html, body { background: var(--desk) }
 .top hgroup p { margin: 0; color: var(--faint-ink); font-size: 0.9rem }
 .top .row { --gap: 4px }
 
+/* At the right, a notice would cover the suggestions. */
+.toasts { --toasts-inset: auto auto 1rem 1rem }
+
 .help { width: min(36rem, 100% - 2rem); max-width: none }
 .help h2 { outline: none }
 
@@ -50,6 +53,7 @@ html, body { background: var(--desk) }
 svg text { fill: var(--ink); font-size: 12px; font-variant-numeric: tabular-nums }
 
 .elevation { display: block; width: 100%; touch-action: none; user-select: none }
+.board .zoomable-buttons { flex-direction: column; inset: 10px 6px auto auto }
 .ground { stroke: var(--ink); stroke-width: 1.5 }
 
 .suggested { fill: var(--good) }
@@ -78,6 +82,10 @@ svg text { fill: var(--ink); font-size: 12px; font-variant-numeric: tabular-nums
   .top .row { margin-inline: 0 }
 }
 
+@media (max-width: 640px) {
+  .board .zoomable-buttons { position: static; flex-direction: row; justify-content: end; margin: 0 8px 8px }
+}
+
 @media print {
   @page { margin: 12mm }
   :root { --sheet: #fff; --font-size: 12px }
@@ -85,6 +93,7 @@ svg text { fill: var(--ink); font-size: 12px; font-variant-numeric: tabular-nums
   .app { padding: 0; print-color-adjust: exact }
   .top { padding: 0 }
   .bench { display: block }
+  .zoomable-picture { scale: none !important; translate: none !important }
   .board, .site-sheet { border: 0 }
-  .top .row, .top hgroup p, .toolbar, .inspector, .settings, .suggested, .preview, .board button { display: none !important }
+  .toasts, .top .row, .top hgroup p, .toolbar, .inspector, .settings, .suggested, .preview, .board button { display: none !important }
 }

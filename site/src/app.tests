@@ -1,4 +1,4 @@
-import test_tabs { open_tab }
+import test_tabs { css, open_tab }
 import ./drawing { drawn_bricks, drawn_in, summary }
 
 with test_tabs
@@ -16,4 +16,11 @@ test "the first screen counts the bricks that it draws" {
   expect bricks.count(it => it.right - it.left == 1025) == 94
   expect bricks.size == 643 + 94 + 32
   expect drawn_in(tab, ".flags").size == 16
+}
+
+test "the page fits a phone" {
+  tab = open_tab("/")
+  tab.resize(360, 740)
+  tab.click("inches")
+  expect not tab.overflows_horizontally(css("html"))
 }

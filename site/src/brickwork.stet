@@ -11,7 +11,8 @@ const shades = 5
 fn shade_of(piece: Piece, brick_length: Int) -> Int {
   column = piece.rect.across.middle() * 3 / brick_length
   row = piece.rect.up.middle() / piece.rect.up.size()
-  (column * 7919 + row * 104_729 + column * row * 31) % 97 % shades
+  seed = (column * 7919 + row * 104_729) % 65_521
+  seed * seed % 65_521 % shades
 }
 
 // `area` is filled with mortar, which shows between the bricks.

@@ -39,8 +39,8 @@ pub fn enter(tab: BrowserTab, field: Str, text: Str) {
 
 pub fn notices(tab: BrowserTab) -> Text { tab.texts(css(".toast")).join(" ") }
 
-// The example wall is 6515 by 2550 mm, and is drawn 900 units long.
-const cottage_scale = 900.0 / 6515.0
+// The example wall is 6515 by 2550 mm, and is drawn 876 units long.
+const cottage_scale = 876.0 / 6515.0
 
 // Points at a place on the example wall, given in millimeters.
 pub fn point_at(tab: BrowserTab, across: Int, up: Int) {

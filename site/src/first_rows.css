@@ -1,5 +1,6 @@
 .strip { display: block; width: 100%; min-width: 720px; margin-top: 10px; break-inside: avoid }
 
+.gap { fill: var(--desk) }
 .name { fill: var(--faint-ink) }
 
 .piece { fill: #ecc3ad; stroke: #8a4630; stroke-width: 0.8 }

@@ -6,7 +6,7 @@ import ./layout { Row }
 import ./length { Units }
 import ./paper { Paper }
 import ./pieces { pieces_in }
-import ./span { Span }
+import ./span { Rect, Span }
 import ./survey { Survey }
 import ./wall { Wall }
 
@@ -45,6 +45,18 @@ view Strip(survey: Survey, part: Span, module: Int, units: Units) {
     role="img"
     aria-label="The first two rows, from {units.text(part.from)}"
   >
+    for opening in survey.wall.openings {
+      across = opening.rect.across
+      if opening.rect.up.from >= @rows[1].band.to or not across.overlaps(part) { continue }
+      shown = Span { from: max(across.from, part.from), to: min(across.to, part.to) }
+      <Outline
+        class="gap"
+        frame={@sheet.frame(Rect {
+          across: shown,
+          up: Span { from: opening.rect.up.from, to: @rows[1].band.to },
+        })}
+      />
+    }
     for jamb in edges(survey.wall, :across) {
       names = names_at(survey.wall, jamb)
       if names.is_empty() or not (part.from <= jamb < part.to) { continue }

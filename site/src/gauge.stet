@@ -4,10 +4,11 @@ import ./survey { Survey }
 import ./wall { Wall }
 
 const rows_to_a_rod = 18
+const most_rods = 3
 
 pub view Gauge(survey: Survey, units: Units) {
   live rows = survey.layout.rows
-  live rods = @rows.size.ceil_div(rows_to_a_rod)
+  live rods = min(@rows.size.ceil_div(rows_to_a_rod), most_rods)
   live length = @rows.size.ceil_div(@rods)
 
   <div class="gauge">

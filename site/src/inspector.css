@@ -27,3 +27,8 @@ header [aria-pressed=true] { background: var(--ink); color: var(--sheet) }
 }
 .suggestions small { color: var(--faint-ink); font-weight: 400 }
 .suggestions .best { border-color: var(--good); background: color-mix(in oklab, var(--good) 12%, var(--sheet)) }
+
+@media (max-width: 480px) {
+  .suggestions { grid-template-columns: minmax(0, 1fr) }
+  .suggestions button { display: flex; flex-wrap: wrap; justify-content: space-between; gap: 0 12px }
+}

@@ -44,7 +44,10 @@ pub fn Units.range_text(self, low: Int, high: Int) -> Text {
 
 fn feet_and_inches(thirty_seconds: Int) -> Text {
   (feet, rest) = (thirty_seconds / (12 * 32), thirty_seconds % (12 * 32))
-  if feet == 0 { inches(rest) } else { "{feet}' {inches(rest)}" }
+  if feet == 0 { return inches(rest) }
+
+  // Without its zero, 3' 0 3/4" is easily misread as 3' 3".
+  if 0 < rest < 32 { "{feet}' 0 {inches(rest)}" } else { "{feet}' {inches(rest)}" }
 }
 
 fn inches(thirty_seconds: Int) -> Text {

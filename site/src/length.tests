@@ -12,6 +12,7 @@ test "inches are shown in feet and lowest fractions" {
   expect Units.imperial.figure(inch * 3 / 8) == `3/8"`
   expect Units.imperial.figure(inch * 61 / 8) == `7 5/8"`
   expect Units.imperial.figure(inch * 81 / 2) == `3' 4 1/2"`
+  expect Units.imperial.figure(inch * 147 / 4) == `3' 0 3/4"`
   expect Units.imperial.figure(24 * inch - 1) == `2' 0"`
 }
 

@@ -10,12 +10,13 @@ pub data Paper { scale: F64, left: F64, base: F64 }
 
 pub data Frame { x: F64, y: F64, width: F64, height: F64 }
 
-// Fits the elevation in, with room for its dimensions at the left and below.
+// Fits the elevation in, with room for its dimensions at the left and below, and for the zoom
+// buttons at the right.
 pub fn for_elevation(wall: Wall) -> Paper {
-  scale = min(900.0 / F64(wall.length), 430.0 / F64(wall.height))
+  scale = min(876.0 / F64(wall.length), 430.0 / F64(wall.height))
   Paper {
     scale,
-    left: 72.0 + (900.0 - scale * F64(wall.length)) / 2.0,
+    left: 72.0 + (876.0 - scale * F64(wall.length)) / 2.0,
     base: 26.0 + max(scale * F64(wall.height), 200.0),
   }
 }

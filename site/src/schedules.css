@@ -1,4 +1,4 @@
-.count, .openings { margin-top: 10px }
+.count, .openings { --background: var(--sheet); margin-top: 10px }
 
 .totals { display: flex; flex-wrap: wrap; justify-content: space-between; gap: 8px 20px; margin: 12px 0 0 }
 dt { color: var(--faint-ink); font-size: 0.8rem }

@@ -15,3 +15,5 @@ dd { margin: 0; font-size: 1.15rem; font-weight: 600; font-variant-numeric: tabu
 .bond-cut { background: var(--bond-cut) }
 .awkward { background: var(--awkward); outline: 1px solid #b98f00 }
 .flag { width: 4px; height: 14px; background: var(--flag) }
+
+@media print { .summary { display: flex; justify-content: space-between; padding-inline: 0 } }

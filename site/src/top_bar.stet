@@ -46,7 +46,9 @@ pub view TopBar() {
           </button>
         }
       </div>
-      <button on.click={Window.print()}><Icon name={icons.printer}/>"Print"</button>
+      <button class="wide-only" on.click={Window.print()}>
+        <Icon name={icons.printer}/>"Print"
+      </button>
     </div>
   </header>
   if @shows_help { <Help on.close={@shows_help = false}/> }
