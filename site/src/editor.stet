@@ -62,7 +62,8 @@ pub live preview = if @previewed is some(index) { @suggestions.get(index) } else
 fn with_drag(wall: Wall, drag: Drag?) -> Wall {
   var shown = wall
   if drag is some(Drag { opening, rect: some(rect), .. }) {
-    shown.apply(:place(opening.id, rect)) catch _ { panic("a drag only goes where there's room") }
+    // Another tab may have just changed the wall, and the drag is then about to be forgotten.
+    shown.apply(:place(opening.id, rect)) catch _ { return wall }
   }
 
   shown

@@ -1,5 +1,5 @@
 import test_tabs { BrowserTab, css, open_tab }
-import ./drawing { drawn_opening, enter, notices, point_at, summary }
+import ./drawing { drawn_opening, notices, point_at, summary }
 
 with test_tabs
 
@@ -69,10 +69,10 @@ test "a touch that's interrupted moves nothing" {
   expect drawn_opening(tab, 3)[0] == 3615
 }
 
-test "a change in another tab ends a drag" {
+test "a window that another tab pins is taken back from a drag" {
   (tab, other) = (open_tab("/"), open_tab("/"))
   hold(tab, (4000, 1200), (4400, 1200))
-  enter(other, "Thickest joint", "11")
+  other.click("Pin")
   tab.pointer_up()
   expect drawn_opening(tab, 3)[0] == 3615
 }

@@ -21,6 +21,16 @@ pub fn fit_all(wall: Wall, units: Units) -> Wall {
   if faults(best) < faults(wall) { best } else { wall }
 }
 
+// A pinned opening that misses the bond can still be helped, if it's a loose one that's in its way.
+pub fn may_help(survey: Survey) -> Bool {
+  survey.misfits().any(opening => {
+    not opening.is_pinned or Axis.all.all(axis => {
+      grid = pinned_grid(survey.wall, axis)
+      marks_of(survey.wall, axis, opening.rect).all(mark => grid.meets(mark.at))
+    })
+  })
+}
+
 fn faults(wall: Wall) -> (Int, Int) {
   survey = Survey(wall)
   (survey.tally.awkward + survey.straight_joints.size, survey.misfits().size)

@@ -15,6 +15,15 @@ test "fitting leaves a pinned window out of place" {
   expect fit_all(wall, :metric) == wall
 }
 
+test "loose windows give way to a pinned door" {
+  var wall = fit_all(cottage(), :metric)
+  wall.apply(:pin(2, false))
+  wall.apply(:place(2, rect(2240, 0, 910, 2110)))
+  wall.apply(:pin(2, true))
+  expect Survey(wall).misfits() == [wall.openings[1]] and may_help(Survey(wall))
+  expect Survey(fit_all(wall, :metric)).is_clean()
+}
+
 test "the cottage can be fitted to every standard brick and bond" {
   var wall = cottage()
   wall.apply(:pin(2, false))

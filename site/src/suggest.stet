@@ -15,15 +15,8 @@ pub fn rects_besides(wall: Wall, id: Int) -> List<Rect> {
 // Other places where the opening would work in whole and half bricks, with the nearest first.
 pub fn suggestions(wall: Wall, opening: Opening, units: Units) -> List<Rect> {
   var found = places_among(wall, opening, rects_besides(wall, opening.id), units)
-  step = spacing_of(wall, :across).step
-
-  // A move of a few millimeters isn't worth offering to an opening that already works.
-  if found.first() == opening.rect {
-    found.retain(rect => 2 * (rect.across.from - opening.rect.across.from).abs() > step)
-    found.truncate(2)
-  }
-
   found.truncate(most_suggestions)
+  found.retain(rect => rect != opening.rect)
   found
 }
 
@@ -42,20 +35,24 @@ pub fn places_among(wall: Wall, opening: Opening, others: [Rect], units: Units) 
 // Frames come in set sizes, so a new size is only put first if it saves a move of a step or more.
 fn spans_for(wall: Wall, opening: Opening, axis: Axis, snapper: Snapper) -> List<Span> {
   span = opening.rect.along(axis)
-  is_working = snapper.accepts(opening.rect)
-  var spans: List<Span> = if is_working { [span] } else { [] }
-  if axis is :up and opening.kind is :door { return spans + snapper.places(opening.rect, :far) }
-
   step = spacing_of(wall, axis).step
-  moved = snapper.places(opening.rect, :both)
+  is_door_head = axis is :up and opening.kind is :door
+  moved = snapper.places(opening.rect, if is_door_head { :far } else { :both })
+  if snapper.accepts(opening.rect) {
+    return [span] + moved.filter(place => not is_same_step(place.to, span.to, step))
+  }
+
+  if is_door_head { return moved }
   resized = snapper.resized_places(opening.rect).filter(place => {
-    not is_working and moved.all(other => 2 * (other.from - place.from).abs() >= step)
+    not moved.any(other => is_same_step(other.from, place.from, step))
   })
 
-  spans + (moved + resized).sorted_by(place => {
+  (moved + resized).sorted_by(place => {
     (place.middle() - span.middle()).abs() + if place.size() == span.size() { 0 } else { step }
   })
 }
+
+fn is_same_step(a: Int, b: Int, step: Int) -> Bool { 2 * (a - b).abs() < step }
 
 // Sizes on either side of the wall's own, if that's the cause of its cuts. Either the bond doesn't
 // meet the wall's end, or meeting it leaves the joints too little slack to fit the openings.

@@ -16,6 +16,12 @@ test "a window that works is offered the next place on each side" {
   expect lefts(suggestions(wall, opening(wall, 1), :metric)).sorted() == ["552.5", "777.5"]
 }
 
+test "a window that's only too high isn't offered the same place twice" {
+  var wall = cottage()
+  wall.apply(:place(1, rect(665, 930, 1135, 1200)))
+  expect lefts(suggestions(wall, opening(wall, 1), :metric)).sorted() == ["552.5", "665", "777.5"]
+}
+
 test "a suggestion mends the size and the height too" {
   var wall = plain_wall(2240, 2400)
   wall.apply(:add(:window, rect(690, 310, 960, 620)))

@@ -98,7 +98,7 @@ pub fn verdict(survey: Survey) -> Text {
   }
 
   match survey.misfits() {
-    [] => "A pier is too narrow to bond"
+    [] => "Some bricks need awkward cuts"
     [opening] => "{opening.name()} misses the bond"
     else => "{survey.misfits().size} openings miss the bond"
   }
