@@ -30,13 +30,13 @@ pub view FirstRows(survey: Survey, units: Units) {
 // A strip has the bricks that begin within its part of the wall, so the last may stick out.
 view Strip(survey: Survey, part: Span, module: Int, units: Units) {
   live scale = 910.0 / F64((bricks_to_a_strip + 1) * module)
-  live rows = survey.layout.rows
+  live height = survey.layout.rows[1].band.to
   live margin = if units is :metric { 24.0 } else { 84.0 }
   live top = 22.0 + @margin
   live sheet = Paper {
     scale: @scale,
     left: 66.0 - @scale * F64(part.from),
-    base: @top + @scale * F64(@rows[1].band.to),
+    base: @top + @scale * F64(@height),
   }
 
   <svg
@@ -47,13 +47,13 @@ view Strip(survey: Survey, part: Span, module: Int, units: Units) {
   >
     for opening in survey.wall.openings {
       across = opening.rect.across
-      if opening.rect.up.from >= @rows[1].band.to or not across.overlaps(part) { continue }
+      if opening.rect.up.from >= @height or not across.overlaps(part) { continue }
       shown = Span { from: max(across.from, part.from), to: min(across.to, part.to) }
       <Outline
         class="gap"
         frame={@sheet.frame(Rect {
           across: shown,
-          up: Span { from: opening.rect.up.from, to: @rows[1].band.to },
+          up: Span { from: opening.rect.up.from, to: @height },
         })}
       />
     }
@@ -67,7 +67,7 @@ view Strip(survey: Survey, part: Span, module: Int, units: Units) {
     }
     <StripRow
       wall={survey.wall}
-      row={@rows[0]}
+      row={survey.layout.rows[0]}
       number={1}
       part={part}
       sheet={@sheet}
@@ -75,7 +75,7 @@ view Strip(survey: Survey, part: Span, module: Int, units: Units) {
     />
     <StripRow
       wall={survey.wall}
-      row={@rows[1]}
+      row={survey.layout.rows[1]}
       number={2}
       part={part}
       sheet={@sheet}
