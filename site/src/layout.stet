@@ -19,6 +19,19 @@ pub fn Layout.grid(self, axis: Axis) -> read Grid {
 
 pub fn Row.joints(self) -> List<Span> { @runs.flat_map(run => joints_of(run.bricks)) }
 
+// Every point of a row is in a run of bricks or else in an opening, so no wide joint can pass for
+// the space between two runs.
+spec fn stops_only_at_openings(row: Row, wall: Wall) -> Bool {
+  every at in 0..wall.length {
+    is_in_run = any run in row.runs { run.span.from <= at < run.span.to }
+    is_in_opening = any opening in wall.openings {
+      opening.rect.up.covers(row.band) and opening.rect.across.from <= at < opening.rect.across.to
+    }
+
+    is_in_run != is_in_opening
+  }
+}
+
 pub fn lay_wall(wall: Wall) -> Layout {
   // Every vertical joint is within the builder's range, and so is the bed under every row.
   claim every row in result.rows {
@@ -27,6 +40,7 @@ pub fn lay_wall(wall: Wall) -> Layout {
     }
   }
 
+  claim every row in result.rows { stops_only_at_openings(row, wall) }
   claim result.rows.size > 0 and wall.joints.allows(result.rows[0].band.from)
   claim every i in 1..result.rows.size {
     wall.joints.least <= result.rows[i].band.from - result.rows[i - 1].band.to <= wall.joints.most
@@ -68,6 +82,7 @@ fn lay_bands(wall: Wall, beds: [Span]) -> List<Span> {
 // the bricks in their bond, to be notched round it.
 fn lay_row(wall: Wall, band: Span, proposed: [Span], avoided: [Span]) -> Row {
   claim result.band == band
+  claim stops_only_at_openings(result, wall)
   claim every run in result.runs {
     is_laid(run.bricks, run.span, wall.brick.length, wall.joints)
   }

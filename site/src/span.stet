@@ -17,10 +17,30 @@ pub fn Span.overlaps(self, other: Span) -> Bool { @from < other.to and other.fro
 
 pub fn Span.covers(self, other: Span) -> Bool { @from <= other.from and other.to <= @to }
 
+pub spec fn is_in_any(at: Int, spans: [Span]) -> Bool {
+  any span in spans { span.from <= at < span.to }
+}
+
 // What's left of this span once the gaps, which are inside it, have been taken out.
 pub fn Span.without(self, gaps: [Span]) -> List<Span> {
+  claim every at in @from..@to { is_in_any(at, result) != is_in_any(at, gaps) }
+
   var left = List<Span>(), from = @from
-  for gap in gaps.sorted_by(gap => gap.from) {
+  sorted = gaps.sorted_by(gap => gap.from)
+  for i, gap in sorted {
+    invariant from >= @from and every done in 0..i { sorted[done].to <= from }
+    invariant every span in left {
+      every later in i..sorted.size { span.to <= sorted[later].from }
+    }
+
+    invariant every span in left {
+      every done in 0..i {
+        not span.overlaps(sorted[done]) or sorted[done].to <= sorted[done].from
+      }
+    }
+
+    invariant every at in @from..from { is_in_any(at, left) or is_in_any(at, sorted) }
+
     if from < gap.from { left.push(Span { from, to: gap.from }) }
     from = max(from, gap.to)
   }
