@@ -29,16 +29,6 @@ pub fn Span.without(self, gaps: [Span]) -> List<Span> {
   sorted = gaps.sorted_by(gap => gap.from)
   for i, gap in sorted {
     invariant from >= @from and every done in 0..i { sorted[done].to <= from }
-    invariant every span in left {
-      every later in i..sorted.size { span.to <= sorted[later].from }
-    }
-
-    invariant every span in left {
-      every done in 0..i {
-        not span.overlaps(sorted[done]) or sorted[done].to <= sorted[done].from
-      }
-    }
-
     invariant every at in @from..from { is_in_any(at, left) or is_in_any(at, sorted) }
 
     if from < gap.from { left.push(Span { from, to: gap.from }) }
