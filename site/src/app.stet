@@ -1,5 +1,6 @@
 import widgets/shortcuts
 import widgets/toasts
+import widgets/tooltips
 import ./editor
 import ./elevation { Elevation }
 import ./inspector { Inspector }
@@ -31,5 +32,6 @@ view Page() {
       <SiteSheet survey={editor.survey} units={editor.units}/>
     </main>
     <toasts.ToastList/>
+    <tooltips.Tooltips/>
   </div>
 }

@@ -33,6 +33,7 @@ pub view Toolbar() {
     <button
       class="small"
       class.primary={@can_fit}
+      data-tip="Moves the unpinned openings, and resizes them if it must"
       disabled={not @can_fit}
       on.click={editor.fit_openings()}
     >

@@ -1,4 +1,4 @@
-import test_tabs { BrowserTab, css, open_tab }
+import test_tabs { BrowserTab, css, open_tab, wait }
 import ./drawing { drawn_opening, enter, notices, point_at, summary }
 
 with test_tabs
@@ -11,6 +11,13 @@ test "one press fits the wall, and says what it did" {
   tab.click("Fit to the bricks")
   expect verdict(tab) == "No awkward cuts" and notices(tab).contains("Moved 1 opening.")
   expect drawn_opening(tab, 3)[0] == 3590 and tab.is_disabled("Fit to the bricks")
+}
+
+test "the button that fits the wall warns that it may resize" {
+  tab = open_tab("/")
+  tab.hover("Fit to the bricks")
+  wait(1s)
+  expect tab.is_visible("Moves the unpinned openings, and resizes them if it must")
 }
 
 test "fitting to a new brick leaves the pinned door where it is" {

@@ -17,6 +17,7 @@ pub view TopBar() {
       <button
         class="ghost icon"
         aria-label="Undo"
+        data-tip="Undo"
         disabled={not editor.can_undo}
         on.click={editor.undo()}
       >
@@ -25,12 +26,18 @@ pub view TopBar() {
       <button
         class="ghost icon"
         aria-label="Redo"
+        data-tip="Redo"
         disabled={not editor.can_redo}
         on.click={editor.redo()}
       >
         <Icon name={icons.redo_2}/>
       </button>
-      <button class="ghost icon" aria-label="Help" on.click={@shows_help = true}>
+      <button
+        class="ghost icon"
+        aria-label="Help"
+        data-tip="How it works"
+        on.click={@shows_help = true}
+      >
         <Icon name={icons.circle_question_mark}/>
       </button>
       <menus.Menu class="ghost">
