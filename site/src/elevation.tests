@@ -84,3 +84,36 @@ test "a window follows the pointer when the drawing is zoomed in" {
   tab.pointer_up()
   expect drawn_opening(tab, 3)[0] == 4040
 }
+
+test "each handle moves its own edge" {
+  (from, to, expected) = each(
+    ((1800, 1500), (1570, 1500), [665, 900, 910, 1200]),
+    ((1232, 2100), (1232, 2255), [665, 900, 1135, 1350]),
+    ((1232, 900), (1232, 745), [665, 750, 1135, 1350]),
+  )
+
+  tab = open_tab("/")
+  tab.click("Window 1")
+  hold(tab, from, to)
+  tab.pointer_up()
+  expect drawn_opening(tab, 1) == expected
+}
+
+test "holding Alt drags without snapping" {
+  tab = open_tab("/")
+  tab.key_down("alt")
+  hold(tab, (4000, 1200), (4145, 1200))
+  tab.pointer_up()
+  expect 3752 <= drawn_opening(tab, 3)[0] <= 3768
+}
+
+test "a suggestion's pointer and outline are where it puts the window" {
+  tab = open_tab("/")
+  tab.hover(css(".suggestions button:nth-child(2)"))
+  (pointer, outline) =
+    (tab.bounding_boxes(css(".suggested"))[1], tab.attribute(css(".preview"), "x"))
+  tab.click(css(".suggestions button:nth-child(2)"))
+  expect tab.attribute(css("#opening-3 .surround"), "x") == outline
+  window = tab.bounding_box(css("#opening-3 .surround"))
+  expect (pointer.x + pointer.width / 2.0 - window.x).abs() < 1.5
+}

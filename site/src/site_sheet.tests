@@ -82,3 +82,22 @@ test "a long table has all its lines" {
   tab.store(:local, "wall", json.encode(wall))
   expect tab.count(css(".openings tbody tr")) == 30
 }
+
+test "each mark is drawn at the start of its brick" {
+  tab = open_tab("/")
+  (bricks, ticks) =
+    (tab.bounding_boxes(css(".row-2 .piece")), tab.bounding_boxes(css(".row-2 .mark")))
+  for i in 0..10 {
+    expect (ticks[i].x + ticks[i].width / 2.0 - bricks[i].x).abs() < 1.5
+  }
+}
+
+test "a top row that has to be cut says so on the gauge, until the height is mended" {
+  tab = open_tab("/")
+  for field in ["Thinnest joint", "Thickest joint"] { enter(tab, field, "10") }
+  enter(tab, "Wall height", "2600")
+  expect tab.texts(css(".gauge .cut .number")) == ["35"]
+  expect tab.texts(css(".gauge .cut .note")) == ["Cut to 40"]
+  tab.click("2625 mm")
+  expect tab.value("Wall height") == "2625" and tab.count(css(".gauge .cut")) == 0
+}
