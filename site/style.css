@@ -31,6 +31,7 @@ html, body { background: var(--desk) }
 .toasts { --toasts-inset: auto auto 1rem 1rem }
 
 .help { width: min(36rem, 100% - 2rem); max-width: none }
+.help .shortcuts { display: grid; grid-template-columns: repeat(auto-fit, minmax(14rem, 1fr)); column-gap: 24px }
 .help h2 { outline: none }
 
 .bench { display: grid; grid-template: "settings board" auto "settings inspector" 1fr "sheet sheet" / 272px minmax(0, 1fr); gap: 12px 20px; align-items: start }

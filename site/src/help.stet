@@ -15,9 +15,9 @@ pub view Help(on.close) {
       "The green pointers over the wall mark the suggested places for its left jamb. "
       "Pin an opening that mustn't move."
     </p>
-    <h3>"With an opening selected on the drawing"</h3>
+    <h3>"After clicking an opening, or tabbing to it"</h3>
     <shortcuts.Sheet commands={keys.opening_commands}/>
-    <h3>"Anywhere"</h3>
+    <h3>"For the whole wall"</h3>
     <shortcuts.Sheet commands={keys.page_commands}/>
     <footer><button on.click={on.close()}>"Close"</button></footer>
   </dialog.Dialog>

@@ -30,5 +30,5 @@ header [aria-pressed=true] { background: var(--ink); color: var(--sheet) }
 
 @media (max-width: 480px) {
   .suggestions { grid-template-columns: minmax(0, 1fr) }
-  .suggestions button { display: flex; flex-wrap: wrap; justify-content: space-between; gap: 0 12px }
+  .suggestions button { display: flex; flex-wrap: wrap; align-items: baseline; justify-content: space-between; gap: 0 12px }
 }

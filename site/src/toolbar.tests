@@ -32,7 +32,7 @@ test "fitting to a new brick leaves the pinned door where it is" {
 test "there's nothing to fit if what's out of place is pinned" {
   tab = open_tab("/")
   tab.click("Pin")
-  expect verdict(tab) == "Window 3 misses the bond" and tab.is_disabled("Fit to the bricks")
+  expect verdict(tab) == "Window 3 is pinned off the bond" and tab.is_disabled("Fit to the bricks")
 }
 
 test "a new door is selected, and another is refused when there's no room" {

@@ -99,6 +99,7 @@ pub fn verdict(survey: Survey) -> Text {
 
   match survey.misfits() {
     [] => "Some bricks need awkward cuts"
+    [opening] if opening.is_pinned => "{opening.name()} is pinned off the bond"
     [opening] => "{opening.name()} misses the bond"
     else => "{survey.misfits().size} openings miss the bond"
   }
