@@ -1,5 +1,7 @@
+import json
 import test_tabs { css, open_tab }
 import ./drawing { drawn_bricks, drawn_in, summary }
+import ./helpers { plain_wall, rect }
 
 with test_tabs
 
@@ -28,4 +30,13 @@ test "the page fits a phone" {
 test "clicking and typing at random breaks nothing" {
   set_time_limit(120s)
   open_tab("/").run_random_steps(60)
+}
+
+// The piers are 200 mm wide and stack bond doesn't halve them, so each row is two lone bricks.
+test "a wall with no vertical joints still has its figures" {
+  var wall = plain_wall(1310, 600, bond: :stack)
+  wall.apply(:add(:door, rect(200, 0, 910, 600)))
+  tab = open_tab("/")
+  tab.store(:local, "wall", json.encode(wall))
+  expect summary(tab) == ["0", "0", "16", "Allowed", "None", "10 mm"]
 }

@@ -1,6 +1,8 @@
 import ./bond { Bond }
 import ./examples { Standard, brick_of, cottage }
 import ./helpers { Sketch, rect, wall_from }
+import ./length { mm }
+import ./odd_walls { odd_wall }
 import ./suggest { better_sizes }
 
 test "fitting moves only what has to move" {
@@ -42,4 +44,9 @@ test "fitting a second time changes nothing, if the first time worked" (sketch: 
   fitted = fit_all(wall_from(sketch), :metric)
   if faults(fitted) == (0, 0) { expect fit_all(fitted, :metric) == fitted }
   expect faults(fitted) <= faults(wall_from(sketch))
+}
+
+test "fitting never makes any wall worse" (seed: u32, units: Units) {
+  wall = odd_wall(seed, units, largest: 3000 * mm)
+  expect faults(fit_all(wall, units)) <= faults(wall)
 }

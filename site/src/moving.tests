@@ -1,5 +1,6 @@
 import ./examples { cottage }
 import ./helpers { Sketch, plain_wall, rect, wall_from }
+import ./odd_walls { odd_wall }
 import ./survey { Survey }
 
 fn drag(wall: Wall, id: Int, across: (Grip, Int), up: (Grip, Int), snaps: Bool = true) -> Rect? {
@@ -53,4 +54,20 @@ test "a new opening goes on the bond, in the widest space" {
 test "the wall always takes the place that's found for a new opening" (sketch: Sketch, kind: Kind) {
   var wall = wall_from(sketch)
   if place_for_new(wall, kind, :metric) is some(place) { wall.apply(:add(kind, place)) }
+}
+
+test "any wall takes the place that a drag ends at" (
+  seed: u32,
+  units: Units,
+  across: (Grip, i16),
+  up: (Grip, i16),
+) {
+  wall = odd_wall(seed, units)
+  (sideways, upward) =
+    (Pull { grip: across.0, by: Int(across.1) * mm }, Pull { grip: up.0, by: Int(up.1) * mm })
+  for opening in wall.openings.filter(it => not it.is_pinned) {
+    var moved = copy wall
+    place = dragged(wall, opening, sideways, upward, true, units) else continue
+    expect moved.apply(:place(opening.id, place)) succeeds
+  }
 }

@@ -1,6 +1,7 @@
 import ./examples { cottage }
 import ./helpers { Sketch, plain_wall, rect, wall_from }
 import ./length { mm }
+import ./odd_walls { odd_wall }
 
 fn opening(wall: Wall, id: Int) -> Opening { wall.opening(id) else panic("no such opening") }
 
@@ -63,4 +64,18 @@ test "a length that leaves the openings no slack is offered easier ones" {
   expect better_sizes(Survey(wall), :across).is_empty()
   wall.apply(:add(:door, rect(690, 0, 910, 2100)))
   expect better_sizes(Survey(wall), :across) == [2240 * mm, 4705 * mm / 2]
+}
+
+test "any wall takes all that's suggested for it" (seed: u32, units: Units) {
+  wall = odd_wall(seed, units, largest: 3000 * mm)
+  for loose in wall.openings.filter(it => not it.is_pinned) {
+    var moved = copy wall
+    for place in suggestions(wall, loose, units) {
+      expect moved.apply(:place(loose.id, place)) succeeds
+    }
+  }
+
+  for axis in Axis.all {
+    expect better_sizes(Survey(wall), axis).all(size => wall.resized(axis, size) is not none)
+  }
 }

@@ -26,7 +26,10 @@ pub view Summary(survey: Survey, units: Units) {
         }
       }
     />
-    <Figure label="Vertical joints" value={units.range_text(@cross.least, @cross.most)}/>
+    <Figure
+      label="Vertical joints"
+      value={@cross.map(it => units.range_text(it.least, it.most)) else "None"}
+    />
     <Figure label="Bed joints" value={units.range_text(@beds.least, @beds.most)}/>
   </dl>
 }

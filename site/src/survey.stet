@@ -54,9 +54,8 @@ pub fn Survey.cross_joints_in(self, part: Span) -> Widths? {
   widths_of(@layout.rows.flat_map(row => row.joints().filter(joint => part.covers(joint))))
 }
 
-pub fn Survey.cross_joints(self) -> Widths {
-  @cross_joints_in(Span { from: 0, to: @wall.length }) else panic("a wall is longer than a brick")
-}
+// There are none if a doorway leaves only piers that are one brick wide.
+pub fn Survey.cross_joints(self) -> Widths? { @cross_joints_in(Span { from: 0, to: @wall.length }) }
 
 pub fn Survey.bed_joints(self) -> Widths {
   rows = @layout.rows

@@ -1,5 +1,6 @@
 import ./helpers { plain_wall, rect }
-import ./length { mm }
+import ./length { Units, mm }
+import ./odd_walls { odd_wall }
 
 test "the widths of the joints are measured from the laid wall" {
   var wall = plain_wall(2240, 912)
@@ -10,4 +11,16 @@ test "the widths of the joints are measured from the laid wall" {
   expect survey.cross_joints_in(Span { from: 1579 * mm, to: 2240 * mm })?.least == 8 * mm
   expect survey.cross_joints_in(Span { from: 0, to: 100 * mm }) is none
   expect survey.bed_joints() == Widths { least: 11 * mm, most: 11 * mm }
+}
+
+test "any wall has its joints measured, and they're in range" (seed: u32, units: Units) {
+  wall = odd_wall(seed, units, largest: 3000 * mm)
+  survey = Survey(wall)
+  (beds, cross) = (survey.bed_joints(), survey.cross_joints())
+  expect wall.joints.least <= beds.least <= beds.most <= wall.joints.most
+  expect if cross is some(widths) {
+    wall.joints.least <= widths.least <= widths.most <= wall.joints.most
+  } else {
+    survey.layout.rows.all(row => row.runs.all(run => run.bricks.size == 1))
+  }
 }

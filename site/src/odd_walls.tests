@@ -1,0 +1,59 @@
+// Makes walls from all over what the page accepts, with each figure often at one of its limits.
+import random { Rng }
+import ./bond { Bond }
+import ./length { Units }
+import ./masonry { Brick, JointRange, brick_heights, brick_lengths, brick_widths, joint_widths }
+import ./span { Rect, Span }
+import ./wall { Wall, least_opening, least_pier, wall_heights, wall_lengths }
+
+// A length within the limits that could be typed in these units.
+fn pick(edit rng: Rng, limits: (Int, Int), units: Units) -> Int {
+  (least, most) = (limits.0.ceil_div(units.finest), limits.1 / units.finest)
+  if most < least { return limits.0 }
+  units.finest * match rng.below(6) {
+    0 => least
+    1 => most
+    else => least + rng.below(most - least + 1)
+  }
+}
+
+fn pick_span(edit rng: Rng, within: Span, units: Units) -> Span {
+  most = if rng.below(3) == 0 { within.size() } else { min(within.size(), 4 * least_opening) }
+  size = pick(edit rng, (least_opening, most), units)
+  from = pick(edit rng, (within.from, within.to - size), units)
+  Span { from, to: from + size }
+}
+
+// The wall is no longer and no higher than `largest`, which keeps a slow test quick.
+pub fn odd_wall(seed: u32, units: Units, largest: Int = wall_lengths.1) -> Wall {
+  var rng = random.new(seed)
+  least = pick(edit rng, joint_widths, units)
+  joints = JointRange { least, most: pick(edit rng, (least, joint_widths.1), units) }
+
+  // Half the time, the width is one that makes whole headers.
+  length = pick(edit rng, brick_lengths, units)
+  header_widths = ((length - joints.most) / 2, (length - joints.least) / 2)
+  width = pick(edit rng, if rng.below(2) == 0 { header_widths } else { brick_widths }, units)
+  var wall = Wall(
+    pick(edit rng, (wall_lengths.0, min(wall_lengths.1, largest)), units),
+    pick(edit rng, (wall_heights.0, min(wall_heights.1, largest)), units),
+    Brick { length, height: pick(edit rng, brick_heights, units), width },
+    joints,
+    Bond.all[rng.below(Bond.all.size)],
+  )
+
+  for _ in 0..rng.below(8) {
+    across = pick_span(edit rng, Span { from: least_pier, to: wall.length - least_pier }, units)
+    up = pick_span(edit rng, Span { from: 0, to: wall.height }, units)
+    id = wall.next_id()
+
+    // An opening that doesn't fit is left out.
+    wall.apply(:add(if up.from == 0 { :door } else { :window }, Rect { across, up })) catch _ {
+      continue
+    }
+
+    wall.apply(:pin(id, rng.below(3) == 0)) catch _ { panic("it has just been added") }
+  }
+
+  wall
+}
