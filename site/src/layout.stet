@@ -3,7 +3,7 @@ import ./grid { Grid }
 import ./run { is_laid, joints_of, lay_run }
 import ./setting_out { grid_of, sizes_of }
 import ./span { Axis, Span }
-import ./wall { Wall }
+import ./wall { Wall, least_opening }
 
 // The bricks of one row between two jambs, or a jamb and an end of the wall.
 pub data Run { span: Span, bricks: List<Span> }
@@ -25,28 +25,51 @@ spec fn stops_only_at_openings(row: Row, wall: Wall) -> Bool {
   every at in 0..wall.length {
     is_in_run = any run in row.runs { run.span.from <= at < run.span.to }
     is_in_opening = any opening in wall.openings {
-      opening.rect.up.covers(row.band) and opening.rect.across.from <= at < opening.rect.across.to
+      opening.rect.up.from <= row.band.from
+        and row.band.to <= opening.rect.up.to
+        and opening.rect.across.from <= at < opening.rect.across.to
     }
 
     is_in_run != is_in_opening
   }
 }
 
-pub fn lay_wall(wall: Wall) -> Layout {
-  // Every vertical joint is within the builder's range, and so is the bed under every row.
-  claim every row in result.rows {
-    every run in row.runs {
-      is_laid(run.bricks, run.span, wall.brick.length, wall.joints)
+// The runs are inside the wall, in order and an opening's width apart. So none is laid twice or
+// over another, and no dry joint can pass for the space between two runs.
+spec fn has_runs_apart(row: Row, wall: Wall) -> Bool {
+  (every run in row.runs { 0 <= run.span.from and run.span.to <= wall.length })
+    and every i in 1..row.runs.size {
+      row.runs[i].span.from - row.runs[i - 1].span.to >= least_opening
     }
-  }
+}
 
-  claim every row in result.rows { stops_only_at_openings(row, wall) }
-  claim result.rows.size > 0 and wall.joints.allows(result.rows[0].band.from)
-  claim every i in 1..result.rows.size {
-    wall.joints.least <= result.rows[i].band.from - result.rows[i - 1].band.to <= wall.joints.most
-  }
+// Every vertical joint of the row is within the builder's range.
+spec fn is_row_of(row: Row, wall: Wall) -> Bool {
+  (every run in row.runs {
+    is_laid(run.bricks, run.span, wall.brick.length, wall.joints)
+  })
+    and stops_only_at_openings(row, wall)
+    and has_runs_apart(row, wall)
+}
 
-  claim result.rows[result.rows.size - 1].band.to == wall.height
+// The rows reach the top of the wall, none is higher than a brick, and the bed under each is
+// within the builder's range.
+spec fn are_bedded(rows: [Row], wall: Wall) -> Bool {
+  rows.size > 0
+    and wall.joints.least <= rows[0].band.from <= wall.joints.most
+    and rows[rows.size - 1].band.to == wall.height
+    and (every row in rows { 0 < row.band.to - row.band.from <= wall.brick.height })
+    and every i in 1..rows.size {
+      wall.joints.least <= rows[i].band.from - rows[i - 1].band.to <= wall.joints.most
+    }
+}
+
+pub spec fn is_layout_of(layout: Layout, wall: Wall) -> Bool {
+  are_bedded(layout.rows, wall) and every row in layout.rows { is_row_of(row, wall) }
+}
+
+pub fn lay_wall(wall: Wall) -> Layout {
+  claim is_layout_of(result, wall)
 
   (across, up) = (grid_of(wall, :across), grid_of(wall, :up))
   bands = lay_bands(wall, up.bed_joints())
@@ -82,10 +105,7 @@ fn lay_bands(wall: Wall, beds: [Span]) -> List<Span> {
 // the bricks in their bond, to be notched round it.
 fn lay_row(wall: Wall, band: Span, proposed: [Span], avoided: [Span]) -> Row {
   claim result.band == band
-  claim stops_only_at_openings(result, wall)
-  claim every run in result.runs {
-    is_laid(run.bricks, run.span, wall.brick.length, wall.joints)
-  }
+  claim is_row_of(result, wall)
 
   sizes = sizes_of(wall, :across)
   gaps = wall.openings.filter(opening => opening.rect.up.covers(band)).map(it => it.rect.across)

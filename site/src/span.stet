@@ -25,6 +25,13 @@ pub spec fn is_in_any(at: Int, spans: [Span]) -> Bool {
 pub fn Span.without(self, gaps: [Span]) -> List<Span> {
   claim every at in @from..@to { is_in_any(at, result) != is_in_any(at, gaps) }
 
+  // The parts come in order, and there's a whole gap between each and the next.
+  claim if every gap in gaps { @from <= gap.from <= gap.to <= @to } {
+    (every part in result { @from <= part.from < part.to <= @to }) and every i in 1..result.size {
+      any gap in gaps { result[i - 1].to <= gap.from and gap.to <= result[i].from }
+    }
+  }
+
   var left = List<Span>(), from = @from
   sorted = gaps.sorted_by(gap => gap.from)
   for i, gap in sorted {
