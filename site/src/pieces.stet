@@ -17,17 +17,44 @@ pub table Cut   | label: Str         | is_whole: Bool | is_awkward: Bool {
 
 pub data Piece { rect: Rect, cut: Cut }
 
-// A brick is whole just if it shows a full face or a full end, and no opening bites into it.
-pub spec fn is_uncut(wall: Wall, rect: Rect) -> Bool {
+// A brick is whole just if it shows a full face or a full end, and no opening bites into it. An end
+// only counts in a bond with headers, if two of them and an allowed joint make a stretcher.
+spec fn is_uncut(wall: Wall, rect: Rect) -> Bool {
   length = rect.across.to - rect.across.from
-  shows_end = has_whole_headers(wall) and length == wall.brick.width
+  shows_end = wall.bond.has_headers
+    and length == wall.brick.width
+    and wall.joints.least <= wall.brick.length - 2 * length <= wall.joints.most
   (length == wall.brick.length or shows_end)
     and rect.up.to - rect.up.from == wall.brick.height
-    and every opening in wall.openings { not opening.rect.overlaps(rect) }
+    and every opening in wall.openings {
+      opening.rect.across.to <= rect.across.from
+        or rect.across.to <= opening.rect.across.from
+        or opening.rect.up.to <= rect.up.from
+        or rect.up.to <= opening.rect.up.from
+    }
+}
+
+// The order allows one brick for two halves, so two have to come out of one.
+spec fn is_in_right_pile(wall: Wall, piece: Piece) -> Bool {
+  piece.cut.is_whole == is_uncut(wall, piece.rect)
+    and (piece.cut is not :half
+      or 2 * (piece.rect.across.to - piece.rect.across.from) < wall.brick.length)
+}
+
+// The face of each brick that was laid in a row, from the left.
+spec fn faces_in(row: Row) -> [Rect] {
+  row.runs.flat_map(run => run.bricks).map(across => Rect { across, up: row.band })
+}
+
+// The pieces are the bricks that were laid, one for one, and each is in the right pile.
+pub spec fn are_pieces_of(pieces: [Piece], wall: Wall, layout: Layout) -> Bool {
+  pieces.map(piece => piece.rect) == layout.rows.flat_map(row => faces_in(row))
+    and pieces.size == layout.rows.sum(row => row.runs.sum(run => run.bricks.size))
+    and every piece in pieces { is_in_right_pile(wall, piece) }
 }
 
 pub fn cut_of(wall: Wall, rect: Rect) -> Cut {
-  claim result.is_whole == is_uncut(wall, rect)
+  claim is_in_right_pile(wall, Piece { rect, cut: result })
 
   is_notched = wall.openings.any(opening => opening.rect.overlaps(rect))
   if is_notched or rect.up.size() != wall.brick.height { return :to_height }
@@ -45,8 +72,9 @@ pub fn cut_of(wall: Wall, rect: Rect) -> Cut {
 }
 
 pub fn pieces_in(wall: Wall, row: Row) -> List<Piece> {
+  claim result.map(piece => piece.rect) == faces_in(row)
   claim result.size == row.runs.sum(run => run.bricks.size)
-  claim every piece in result { piece.cut.is_whole == is_uncut(wall, piece.rect) }
+  claim every piece in result { is_in_right_pile(wall, piece) }
 
   row.runs.flat_map(run => run.bricks).map(across => piece_at(wall, across, row.band))
 }
@@ -56,8 +84,7 @@ fn piece_at(wall: Wall, across: Span, up: Span) -> Piece {
 }
 
 pub fn pieces_of(wall: Wall, layout: Layout) -> List<Piece> {
-  claim result.size == layout.rows.sum(row => row.runs.sum(run => run.bricks.size))
-  claim every piece in result { piece.cut.is_whole == is_uncut(wall, piece.rect) }
+  claim are_pieces_of(result, wall, layout)
 
   layout.rows.flat_map(row => pieces_in(wall, row))
 }
@@ -67,12 +94,17 @@ pub fn pile(pieces: [Piece], cut: Cut) -> List<Piece> { pieces.filter(piece => p
 
 pub data Tally { whole: Int, cut: Int, awkward: Int, halves: Int }
 
+// Each brick is in just one pile, so none is missed or counted twice.
+pub spec fn is_tally_of(counted: Tally, pieces: [Piece]) -> Bool {
+  counted.whole == pieces.count(piece => piece.cut.is_whole)
+    and counted.cut == pieces.count(piece => not piece.cut.is_whole)
+    and counted.awkward == pieces.count(piece => piece.cut.is_awkward)
+    and counted.halves == pieces.count(piece => piece.cut is :half)
+    and counted.whole + counted.cut == pieces.size
+}
+
 pub fn tally(pieces: [Piece]) -> Tally {
-  // Each brick is in just one pile, so none is missed or counted twice.
-  claim result.whole == pieces.count(piece => piece.cut.is_whole)
-  claim result.cut == pieces.count(piece => not piece.cut.is_whole)
-  claim result.awkward == pieces.count(piece => piece.cut.is_awkward)
-  claim result.whole + result.cut == pieces.size
+  claim is_tally_of(result, pieces)
 
   halves = pile(pieces, :half).size
   awkward = pile(pieces, :to_length).size + pile(pieces, :to_height).size
@@ -89,4 +121,10 @@ pub fn Tally.bricks_used(self) -> Int { @whole + @cut - @halves / 2 }
 
 pub const spare_percent = 5
 
-pub fn Tally.bricks_to_order(self) -> Int { (@bricks_used() * (100 + spare_percent)).ceil_div(100) }
+pub fn Tally.bricks_to_order(self) -> Int {
+  // The bricklayer never runs short, and has 5% to spare, rounded up to a brick.
+  spec needed = @whole + (@cut - @halves) + (@halves + 1) / 2
+  claim if @halves >= 0 { 0 <= 100 * result - 105 * needed < 100 }
+
+  (@bricks_used() * (100 + spare_percent)).ceil_div(100)
+}
