@@ -2,7 +2,7 @@
 import ./grid { Grid }
 import ./run { is_laid, joints_of, lay_run }
 import ./setting_out { grid_of, sizes_of }
-import ./span { Axis, Span }
+import ./span { Axis, Span, are_in_order, neighbors_give_order }
 import ./wall { Wall, least_opening }
 
 // The bricks of one row between two jambs, or a jamb and an end of the wall.
@@ -66,6 +66,37 @@ spec fn are_bedded(rows: [Row], wall: Wall) -> Bool {
 
 pub spec fn is_layout_of(layout: Layout, wall: Wall) -> Bool {
   are_bedded(layout.rows, wall) and every row in layout.rows { is_row_of(row, wall) }
+}
+
+// A brick that was hidden by another, or by an opening, would be counted and never seen.
+pub proof fn every_brick_shows(layout: Layout, wall: Wall) {
+  require is_layout_of(layout, wall)
+  claim are_in_order(layout.rows.map(row => row.band))
+  claim every row in layout.rows { shows_every_brick(row, wall) } by { row_shows(row, wall) }
+
+  neighbors_give_order(layout.rows.map(row => row.band))
+}
+
+spec fn shows_every_brick(row: Row, wall: Wall) -> Bool {
+  are_in_order(row.runs.map(run => run.span)) and every run in row.runs {
+    are_in_order(run.bricks) and every brick in run.bricks {
+      run.span.from <= brick.from and brick.to <= run.span.to and every opening in wall.openings {
+        not (opening.rect.up.covers(row.band) and opening.rect.across.covers(brick))
+      }
+    }
+  }
+}
+
+proof fn row_shows(row: Row, wall: Wall) {
+  require is_row_of(row, wall)
+  claim shows_every_brick(row, wall)
+
+  prove every run in row.runs { are_in_order(run.bricks) } by { neighbors_give_order(run.bricks) }
+  prove every run in row.runs {
+    every brick in run.bricks { run.span.from <= brick.from < brick.to <= run.span.to }
+  }
+
+  neighbors_give_order(row.runs.map(run => run.span))
 }
 
 pub fn lay_wall(wall: Wall) -> Layout {

@@ -21,6 +21,21 @@ pub spec fn is_in_any(at: Int, spans: [Span]) -> Bool {
   any span in spans { span.from <= at < span.to }
 }
 
+// Each span ends before any later one begins, so no two touch.
+pub spec fn are_in_order(spans: [Span]) -> Bool {
+  every later in 0..spans.size {
+    every earlier in 0..later { spans[earlier].to < spans[later].from }
+  }
+}
+
+pub proof fn neighbors_give_order(spans: [Span]) {
+  require every span in spans { span.from <= span.to }
+  require every i in 1..spans.size { spans[i - 1].to < spans[i].from }
+  claim are_in_order(spans)
+
+  if spans.size > 0 { neighbors_give_order(spans[..spans.size - 1]) }
+}
+
 // What's left of this span once the gaps, which are inside it, have been taken out.
 pub fn Span.without(self, gaps: [Span]) -> List<Span> {
   claim every at in @from..@to { is_in_any(at, result) != is_in_any(at, gaps) }
