@@ -17,7 +17,19 @@ pub fn Layout.grid(self, axis: Axis) -> read Grid {
   if axis is :across { @across } else { @up }
 }
 
-pub fn Row.joints(self) -> List<Span> { @runs.flat_map(run => joints_of(run.bricks)) }
+// The mortar between each brick of the row and the next one in its run.
+pub spec fn joints_in(row: Row) -> [Span] {
+  row.runs.flat_map(run => {
+    range_list(1, run.bricks.size)
+      .map(i => Span { from: run.bricks[i - 1].to, to: run.bricks[i].from })
+  })
+}
+
+pub fn Row.joints(self) -> List<Span> {
+  claim result == joints_in(self)
+
+  @runs.flat_map(run => joints_of(run.bricks))
+}
 
 // Every point of a row is in a run of bricks or else in an opening, so no wide joint can pass for
 // the space between two runs.

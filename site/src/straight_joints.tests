@@ -13,6 +13,15 @@ test "joints line up within an eighth of a brick, to either side" {
   }
 }
 
+test "joints that are just an eighth of a brick apart don't line up, unless they touch" {
+  expect not line_up(joint_at(100), joint_at(130), 240 * mm)
+  expect line_up(joint_at(100), joint_at(130).shifted(-1), 240 * mm)
+
+  wide = Span { from: 100 * mm, to: 125 * mm }
+  expect line_up(wide, wide.shifted(25 * mm), 150 * mm)
+  expect not line_up(wide, wide.shifted(25 * mm + 1), 150 * mm)
+}
+
 test "a door that's an inch out lines up a joint in each row beside it" {
   var wall = plain_wall(2240, 900)
   wall.apply(:add(:door, rect(690, 0, 910, 600)))
