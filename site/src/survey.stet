@@ -1,9 +1,10 @@
 // All that the page works out from a wall. Every view reads this one value.
-import ./layout { Layout, lay_wall }
-import ./pieces { Piece, Tally, pieces_of, tally }
+import ./layout { Layout, is_layout_of, joints_in, lay_wall }
+import ./masonry { JointRange }
+import ./pieces { Piece, Tally, are_pieces_of, is_tally_of, pieces_of, tally }
 import ./setting_out { marks_of }
 import ./span { Axis, Rect, Span }
-import ./straight_joints { StraightJoint, straight_joints }
+import ./straight_joints { StraightJoint, are_flags_of, straight_joints }
 import ./wall { Opening, Wall }
 
 pub type Survey {
@@ -13,8 +14,15 @@ pub type Survey {
   pub readonly tally: Tally,
   pub readonly straight_joints: List<StraightJoint>,
 }
+  // However a survey is made, its parts belong to its own wall and to each other.
+  claim is_layout_of(@layout, @wall)
+  claim are_pieces_of(@pieces, @wall, @layout)
+  claim is_tally_of(@tally, @pieces)
+  claim are_flags_of(@straight_joints, @wall, @layout)
 
 pub fn Survey.new(wall: Wall) -> Survey {
+  claim identical(result.wall, wall) and identical(result.layout, lay_wall(wall))
+
   layout = lay_wall(wall)
   pieces = pieces_of(wall, layout)
   Survey {
@@ -26,7 +34,12 @@ pub fn Survey.new(wall: Wall) -> Survey {
   }
 }
 
-pub fn Survey.is_clean(self) -> Bool { @tally.awkward == 0 and @straight_joints.is_empty() }
+pub fn Survey.is_clean(self) -> Bool {
+  claim result
+    == (@straight_joints.size == 0 and every piece in @pieces { not piece.cut.is_awkward })
+
+  @tally.awkward == 0 and @straight_joints.is_empty()
+}
 
 // Whether the bond meets an opening's near edge and its far one.
 pub fn Survey.meets(self, rect: Rect, axis: Axis) -> List<Bool> {
@@ -44,13 +57,32 @@ pub fn Survey.misfits(self) -> List<Opening> {
 // The thinnest and the thickest of some joints.
 pub data Widths { least: Int, most: Int }
 
+spec fn is_within(widths: Widths, range: JointRange) -> Bool {
+  range.least <= widths.least <= widths.most <= range.most
+}
+
 fn widths_of(joints: [Span]) -> Widths? {
+  claim (result is none) == joints.is_empty()
+  claim if result is some(widths) {
+    (every joint in joints { widths.least <= joint.to - joint.from <= widths.most })
+      and (any joint in joints { joint.to - joint.from == widths.least })
+      and (any joint in joints { joint.to - joint.from == widths.most })
+  }
+
   widths = joints.map(joint => joint.size())
   Widths { least: try widths.min(), most: try widths.max() }
 }
 
 // The vertical joints that lie within this part of the wall's length, if there are any.
 pub fn Survey.cross_joints_in(self, part: Span) -> Widths? {
+  claim if result is some(widths) { is_within(widths, @wall.joints) }
+
+  prove every row in @layout.rows {
+    every joint in joints_in(row) {
+      @wall.joints.least <= joint.to - joint.from <= @wall.joints.most
+    }
+  }
+
   widths_of(@layout.rows.flat_map(row => row.joints().filter(joint => part.covers(joint))))
 }
 
@@ -58,6 +90,8 @@ pub fn Survey.cross_joints_in(self, part: Span) -> Widths? {
 pub fn Survey.cross_joints(self) -> Widths? { @cross_joints_in(Span { from: 0, to: @wall.length }) }
 
 pub fn Survey.bed_joints(self) -> Widths {
+  claim is_within(result, @wall.joints)
+
   rows = @layout.rows
   beds = List.filled_by(rows.size, i => {
     Span { from: if i == 0 { 0 } else { rows[i - 1].band.to }, to: rows[i].band.from }
