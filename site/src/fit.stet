@@ -7,11 +7,20 @@ import ./suggest { places_among }
 import ./survey { Survey }
 import ./wall { Wall }
 
+// The same openings are pinned, in the same places, and the brickwork's rules are as they were.
+spec fn moves_only_loose(before: Wall, after: Wall) -> Bool {
+  (every opening in before.openings {
+    if opening.is_pinned { after.openings.has(opening) }
+  })
+    and (every opening in after.openings {
+      if opening.is_pinned { before.openings.has(opening) }
+    })
+    and (after.joints, after.brick, after.bond) == (before.joints, before.brick, before.bond)
+}
+
 // Gives the wall unchanged if it can't be improved.
 pub fn fit_all(wall: Wall, units: Units) -> Wall {
-  claim every opening in wall.openings {
-    if opening.is_pinned { result.openings.has(opening) }
-  }
+  claim moves_only_loose(wall, result)
 
   // Moving as little as possible can use up the slack that a later opening needs. Then it takes a
   // fresh start, in which every bay has its fair share.
@@ -38,9 +47,7 @@ fn faults(wall: Wall) -> (Int, Int) {
 
 // Each opening is fitted round the pinned ones and those before it. Any that work now go first.
 fn fit_in_turn(wall: Wall, units: Units) -> Wall {
-  claim every opening in wall.openings {
-    if opening.is_pinned { result.openings.has(opening) }
-  }
+  claim moves_only_loose(wall, result)
 
   survey = Survey(wall)
   var fitted = wall, settled = wall.pinned_rects()
@@ -58,9 +65,7 @@ fn fit_in_turn(wall: Wall, units: Units) -> Wall {
 
 // Moves every loose edge to its nearest step of the bond.
 fn spread_evenly(wall: Wall, units: Units) -> Wall {
-  claim every opening in wall.openings {
-    if opening.is_pinned { result.openings.has(opening) }
-  }
+  claim moves_only_loose(wall, result)
 
   loose = wall.openings.filter(opening => not opening.is_pinned)
   rects = loose.map(opening => opening.rect)

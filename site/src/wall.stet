@@ -46,6 +46,7 @@ pub type Wall {
         and are_apart(@openings[earlier].rect, @openings[later].rect)
     }
   }
+  claim every method { keeps_pinned(old self, self) }
 
 pub Wall is Json
 
@@ -124,11 +125,39 @@ pub spec fn keeps_pinned(before: Wall, after: Wall) -> Bool {
   }
 }
 
+// Neither the step from one wall to the other nor the step back moves a pinned opening.
+pub spec fn agree_on_pins(a: Wall, b: Wall) -> Bool { keeps_pinned(a, b) and keeps_pinned(b, a) }
+
+// Two openings never share any of the wall, and none runs off it.
+pub proof fn openings_are_clear(wall: Wall) {
+  claim every a in wall.openings {
+    0 < a.rect.across.from < a.rect.across.to < wall.length
+      and 0 <= a.rect.up.from < a.rect.up.to <= wall.height
+      and every b in wall.openings {
+        a.id == b.id
+          or a.rect.across.to < b.rect.across.from
+          or b.rect.across.to < a.rect.across.from
+          or a.rect.up.to < b.rect.up.from
+          or b.rect.up.to < a.rect.up.from
+      }
+  }
+}
+
 pub fn Wall.apply(edit self, change: Change) {
-  claim keeps_pinned(old self, self)
-  claim if change is not :pin(_, _) {
+  claim agree_on_pins(old self, self)
+
+  // A pin goes in or comes out just when that very opening is pinned or unpinned.
+  claim every opening in old @openings {
+    if opening.is_pinned and change != :pin(opening.id, false) { @openings.has(opening) }
+  }
+
+  claim every opening in @openings {
+    if opening.is_pinned and change != :pin(opening.id, true) { (old @openings).has(opening) }
+  }
+
+  claim if change is :pin(id, is_pinned) {
     every opening in old @openings {
-      if opening.is_pinned { @openings.has(opening) }
+      if opening.id == id { succeeds and @openings.has(Opening { ..opening, is_pinned }) }
     }
   }
 
@@ -136,6 +165,11 @@ pub fn Wall.apply(edit self, change: Change) {
   claim if succeeds and change is :place(id, rect) {
     any opening in @openings { opening.id == id and opening.rect == rect }
   }
+
+  // The range that the joints are kept to is the one that the builder last entered.
+  claim @joints == if change is :use_joints(joints) { joints } else { old @joints }
+  claim @brick == if change is :use_brick(brick) { brick } else { old @brick }
+  claim @bond == if change is :use_bond(bond) { bond } else { old @bond }
 
   match change {
     :add(kind, rect) => {
