@@ -11,6 +11,18 @@ import ./summary { Summary }
 import ./toolbar { Toolbar }
 import ./top_bar { TopBar }
 
+// Whatever the handler, a wall is only saved once it has been held to the pins, unless New wall, or
+// an Undo or Redo of that, is swapping it for another.
+claim never uses Storage.set except [
+  editor.save_version,
+  editor.swap_wall,
+  editor.use_units,
+  editor.use_snapping,
+]
+
+claim never uses editor.swap_wall except [editor.start_from, editor.bring_back]
+claim never uses editor.bring_back except [editor.undo, editor.redo]
+
 view Page() {
   var listener = shortcuts.Listener()
 

@@ -11,7 +11,7 @@ import ./snap { Grip }
 import ./span { Rect }
 import ./suggest
 import ./survey { Survey }
-import ./wall { Change, Kind, Opening, Wall }
+import ./wall { Change, Kind, Opening, Wall, keeps_pinned }
 import ./wording
 
 data Preferences { units: Units = :metric, snaps: Bool = true }
@@ -28,13 +28,18 @@ data Drag {
   rect: Rect? = none,
 }
 
+// A wall that Undo or Redo can bring back. `number` goes up at each New wall, so two versions of
+// one wall have the same.
+data Version { wall: Wall, number: Int }
+
 // A press that moves fewer pixels than this is a click.
 const least_drag = 4.0
 
 live saved = storage.slot("wall", examples.cottage(), on.outside_change: forget_edits())
 live preferences = storage.slot("preferences", Preferences {})
 
-var history = undo.History<Wall>.new()
+var history = undo.History<Version>.new()
+var wall_number = 0
 var drag: Drag? = none
 var selected_id: Int? = none
 
@@ -60,6 +65,8 @@ var previewed: Size? = none
 pub live preview = if @previewed is some(index) { @suggestions.get(index) } else { none }
 
 fn with_drag(wall: Wall, drag: Drag?) -> Wall {
+  claim keeps_pinned(wall, result)
+
   var shown = wall
   if drag is some(Drag { opening, rect: some(rect), .. }) {
     // Another tab may have just changed the wall, and the drag is then about to be forgotten.
@@ -92,20 +99,49 @@ pub fn apply(change: Change) -> ignorable Bool {
   }
 
   commit(next)
+}
+
+fn current() -> Version { Version { wall: @wall, number: @wall_number } }
+
+fn commit(next: Wall) -> ignorable Bool {
+  if next == @wall { return true }
+  before = current()
+  if not save_version(next) { return false }
+  @history.record(before)
   true
 }
 
-fn commit(next: Wall) {
-  if next == @wall { return }
-  @history.record(@wall)
-  save(next)
+// Every change to this wall ends here, and is held to its pins.
+fn save_version(next: Wall) -> ignorable Bool {
+  if not begin_save() { return false }
+  @saved.change(it => it.adopt(next)) catch refusal {
+    toasts.show(wording.explain(refusal, @units))
+    forget_edits()
+    return false
+  }
+
+  true
 }
 
-// A drag that's under way began on the old wall, so it ends here.
-fn save(next: Wall) {
+// A different wall has its own openings, so the pins of this one don't hold it back.
+fn swap_wall(next: Version) -> ignorable Bool {
+  if not begin_save() { return false }
+  @wall_number = next.number
+  @saved.set(next.wall)
+  true
+}
+
+// Returns false if this tab has slept through another's change, which may have been a pin.
+fn begin_save() -> Bool {
+  // A drag that's under way began on the old wall, so it ends here.
   (@drag, @previewed) = (none, none)
   @selected_id = @selected?.id
-  @saved.set(next)
+
+  seen = copy @wall
+  @saved.read_again()
+  if @wall == seen { return true }
+  toasts.show("Another tab has changed the wall, so that wasn't done.")
+  false
 }
 
 pub fn add(kind: Kind) {
@@ -119,29 +155,34 @@ pub fn add(kind: Kind) {
 
 pub fn fit_openings() {
   fitted = fit.fit_all(@wall, @units)
-  toasts.show(wording.describe_fit(@wall, fitted))
-  commit(fitted)
+  notice = wording.describe_fit(@wall, fitted)
+  if commit(fitted) { toasts.show(notice) }
 }
 
 pub fn start_from(example: examples.Example) {
-  next = example.wall(@wall)
+  (before, next) = (current(), example.wall(@wall))
   if next != @wall {
+    if not swap_wall(Version { wall: next, number: @wall_number + 1 }) { return }
+    @history.record(before)
     toasts.show("This is a new wall. Undo brings back the last one.")
   }
 
-  commit(next)
   @selected_id = none
   if example.units is some(units) { use_units(units) }
 }
 
 pub fn undo() {
-  var next = copy @wall
-  if @history.undo(edit next) { save(next) }
+  var next = current()
+  if @history.undo(edit next) { bring_back(next) }
 }
 
 pub fn redo() {
-  var next = copy @wall
-  if @history.redo(edit next) { save(next) }
+  var next = current()
+  if @history.redo(edit next) { bring_back(next) }
+}
+
+fn bring_back(version: Version) {
+  if version.number == @wall_number { save_version(version.wall) } else { swap_wall(version) }
 }
 
 pub fn begin_drag(id: Int, across: Grip, up: Grip, event: PointerEvent) {

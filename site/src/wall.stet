@@ -27,7 +27,7 @@ pub Opening is Json
 
 pub fn Opening.name(self) -> Text { "{@kind.label} {@id}" }
 
-// Only this file can write the fields, and `apply` is its only way of changing them.
+// Only this file can write the fields, and `apply` and `adopt` are its only ways of changing them.
 pub type Wall {
   pub readonly length: WallLength,
   pub readonly height: WallHeight,
@@ -194,6 +194,19 @@ pub fn Wall.apply(edit self, change: Change) {
     :use_joints(joints) => @joints = joints
     :use_bond(bond) => @bond = bond
   }
+}
+
+// Takes another version of this wall in its place, unless that would disturb a pinned opening.
+pub fn Wall.adopt(edit self, version: Wall) {
+  claim succeeds == keeps_pinned(old self, version)
+  claim identical(self, if succeeds { version } else { old self })
+
+  disturbed = @openings.first_where(opening => {
+    opening.is_pinned and version.opening(opening.id)?.rect != opening.rect
+  })
+
+  if disturbed is some(opening) { fail Refusal.pinned(opening) }
+  self = version
 }
 
 // This wall with another length or height, if it can have it.

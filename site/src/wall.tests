@@ -19,6 +19,21 @@ test "a pinned opening can't be moved, resized or removed until it's unpinned" {
   expect wall.openings == [Opening { id: 2, kind: :window, rect: rect(2001, 900, 1200, 1200) }]
 }
 
+test "another version of the wall is adopted, unless it disturbs a pinned opening" {
+  var wall = door_and_window()
+  wall.apply(:pin(2, true))
+  for change in [Change.place(2, rect(2000, 900, 1200, 1000)), :remove(2)] {
+    var version = door_and_window()
+    version.apply(change)
+    expect wall.adopt(version) fails :pinned(Opening { id: 2, .. })
+  }
+
+  var version = door_and_window()
+  version.apply(:remove(1))
+  wall.adopt(version)
+  expect wall == version
+}
+
 test "openings keep 50 mm from each other and from the ends" {
   var wall = door_and_window()
   expect wall.apply(:place(2, rect(1449, 900, 1200, 1200))) fails :too_close(Opening { id: 1, .. })
