@@ -1,6 +1,8 @@
 import json
-import test_tabs { BrowserTab, css, open_tab }
+import random
+import test_tabs { BrowserTab, css, open_blank_tab, open_tab }
 import ./drawing { drawn_opening, enter, notices }
+import ./helpers { plain_wall, rect }
 
 with test_tabs
 
@@ -40,4 +42,133 @@ test "a window can still be unpinned and moved when nothing can be saved" {
   expect drawn_opening(tab, 3)[0] == 3700
   tab.click("Undo")
   expect drawn_opening(tab, 3)[0] == 3615
+}
+
+// Window 3's left jamb, and whether it's pinned.
+fn window(tab: BrowserTab) -> (Int, Bool) {
+  (drawn_opening(tab, 3)[0], tab.count(css("#opening-3.pinned")) == 1)
+}
+
+test "Undo and Redo take a pin out before they move its window" {
+  tab = open_tab("/")
+  enter(tab, "From left", "3700")
+  tab.click("Pin")
+  tab.click("Pinned")
+  enter(tab, "From left", "3800")
+  tab.click("Pin")
+  states = [(3615, false), (3700, false), (3700, true), (3700, false), (3800, false), (3800, true)]
+  for i in reverse 0..5 {
+    tab.click("Undo")
+    expect window(tab) == states[i]
+  }
+
+  for i in 1..=5 {
+    tab.click("Redo")
+    expect window(tab) == states[i]
+  }
+}
+
+test "Redo can't move a window that has been pinned since the Undo" {
+  tab = open_tab("/")
+  enter(tab, "From left", "3700")
+  tab.click("Undo")
+  tab.click("Pin")
+  tab.press("ctrl+shift+z")
+  expect window(tab) == (3615, true) and tab.is_disabled("Redo")
+}
+
+test "Undo of a new wall brings back the old one's pins, and Redo the new one's" {
+  tab = open_tab("/")
+  tab.click("Pin")
+  tab.click("New wall")
+  tab.click("Town house")
+  town_house = saved_wall(tab)
+  tab.click("Undo")
+  expect window(tab) == (3615, true) and drawn_opening(tab, 2) == [2240, 0, 910, 2100]
+  tab.click("Redo")
+  expect saved_wall(tab) == town_house and tab.count(css(".opening.pinned")) == 1
+}
+
+// The weights make most sessions go back and forth over a few pins and moves.
+table Step  | weight: F64 {
+  pin       | 5.0
+  nudge     | 4.0
+  remove    | 1.0
+  add       | 1.0
+  fit       | 1.0
+  undo      | 7.0
+  redo      | 5.0
+  new_wall  | 0.5
+  other_tab | 0.5
+}
+
+// Small, since it's redrawn at every step. Its first window is off the bond.
+fn small_wall() -> Wall {
+  var small = plain_wall(3140, 900)
+  for left in [240, 1115] {
+    small.apply(:add(:window, rect(left, 300, 460, 450))) catch _ { panic("there's room") }
+  }
+
+  small
+}
+
+// `chosen` is the opening that a key is pressed on, if the wall has any.
+fn take_step(tab: BrowserTab, step: Step, chosen: Opening?) {
+  match step {
+    :pin => press_on(tab, chosen, "p")
+    :nudge => press_on(tab, chosen, "shift+right")
+    :remove => press_on(tab, chosen, "delete")
+    :add => tab.click("Add a window")
+    :fit => if tab.is_enabled("Fit to the bricks") { tab.click("Fit to the bricks") }
+    :undo => tab.press_in("Help", "ctrl+z")
+    :redo => tab.press_in("Help", "ctrl+shift+z")
+    :new_wall => {
+      tab.click("New wall")
+      tab.click("Blank, in this brick")
+    }
+    :other_tab => {
+      other = open_tab("/")
+      press_on(other, chosen, "p")
+      other.close()
+    }
+  }
+}
+
+fn press_on(tab: BrowserTab, chosen: Opening?, key: Str) {
+  if chosen is some(opening) { tab.press_in(css("#opening-{opening.id}"), key) }
+}
+
+// The model is a list of walls, each with whether New wall made it, and a place in that list.
+test "Undo and Redo agree with a plain list, and only a new wall disturbs a pin" {
+  set_time_limit(120s)
+  var rng = random.new(each(0..4))
+  tab = open_blank_tab()
+  tab.store(:local, "wall", json.encode(small_wall()))
+  tab.visit("/")
+  var walls: List<(Wall, Bool)> = [(small_wall(), false)], at = 0
+  for _ in 0..50 {
+    before = copy walls[at].0
+    step = Step.all[rng.weighted(Step.all.map(it => it.weight)) else panic("steps have weight")]
+    take_step(tab, step, rng.choice(before.openings))
+    after = saved_wall(tab) else panic("a wall is saved")
+    var is_swap = false
+    match step {
+      :undo => if at > 0 { (is_swap, at) = (walls[at].1, at - 1) }
+      :redo => if at + 1 < walls.size { (is_swap, at) = (walls[at + 1].1, at + 1) }
+      :other_tab => if after != before { (walls, at) = ([(after, false)], 0) }
+      else => if after != before {
+        is_swap = step is :new_wall
+        walls.truncate(at + 1)
+        walls.push((after, is_swap))
+        at += 1
+      }
+    }
+
+    expect after == walls[at].0
+    expect tab.is_enabled("Undo") == (at > 0) and tab.is_enabled("Redo") == (at + 1 < walls.size)
+    expect tab.count(css(".opening.pinned")) == after.openings.count(it => it.is_pinned)
+    for pinned in before.openings.filter(it => it.is_pinned and not is_swap) {
+      expect after.openings.any(it => it.id == pinned.id and it.rect == pinned.rect)
+    }
+  }
 }
