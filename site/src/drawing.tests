@@ -1,5 +1,17 @@
 // Reads the drawing back, as someone with a scale rule would.
-import test_tabs { BrowserTab, css }
+import json
+import test_tabs { BrowserTab, css, open_blank_tab }
+import ./length { Units }
+import ./wall { Wall }
+
+pub fn open_wall(wall: Wall, units: Units = :metric) -> BrowserTab {
+  tab = open_blank_tab()
+  tab.store(:local, "wall", json.encode(wall))
+  tab.store(:local, "preferences", "\{\"units\":{json.encode(units)}}")
+  tab.visit("/")
+  expect tab.value("Wall length") == units.figure(wall.length)
+  tab
+}
 
 // In tenths of a millimeter, from the wall's bottom left corner.
 pub data Drawn { left: Int, bottom: Int, right: Int, top: Int }

@@ -1,7 +1,7 @@
 import json
 import random
-import test_tabs { BrowserTab, css, open_blank_tab, open_tab }
-import ./drawing { drawn_opening, enter, notices }
+import test_tabs { BrowserTab, css, open_tab }
+import ./drawing { drawn_opening, enter, notices, open_wall }
 import ./helpers { plain_wall, rect }
 
 with test_tabs
@@ -142,9 +142,7 @@ fn press_on(tab: BrowserTab, chosen: Opening?, key: Str) {
 test "Undo and Redo agree with a plain list, and only a new wall disturbs a pin" {
   set_time_limit(120s)
   var rng = random.new(each(0..4))
-  tab = open_blank_tab()
-  tab.store(:local, "wall", json.encode(small_wall()))
-  tab.visit("/")
+  tab = open_wall(small_wall())
   var walls: List<(Wall, Bool)> = [(small_wall(), false)], at = 0
   for _ in 0..50 {
     before = copy walls[at].0
