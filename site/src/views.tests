@@ -1,0 +1,149 @@
+// The proofs stop at the survey. These tests read the page back for odd walls, and check that it
+// shows just what their surveys say.
+import test_tabs { BrowserTab, css }
+import ./drawing { Drawn, drawn_in, open_wall, summary }
+import ./helpers { plain_wall, rect }
+import ./length { Units, mm }
+import ./odd_walls { odd_wall }
+import ./pieces { Cut }
+import ./span { Rect, Span }
+import ./survey { Survey }
+import ./wall { Wall }
+
+with test_tabs
+
+// To the nearest tenth of a millimeter.
+fn as_drawn(rect: Rect) -> Drawn {
+  [left, bottom, right, top] = [rect.across.from, rect.up.from, rect.across.to, rect.up.to].map(
+    at => (20 * at + mm) / (2 * mm)
+  ) else panic("there are four")
+  Drawn { left, bottom, right, top }
+}
+
+fn check_bricks(tab: BrowserTab, survey: Survey) {
+  var paths = 0
+  for cut in Cut.all {
+    var drawn = List<Drawn>()
+    for shade in 0..5 {
+      bricks = drawn_in(tab, ".elevation .shade-{shade}[data-cut={cut.name}]")
+      if not bricks.is_empty() { paths += 1 }
+      drawn.append(bricks)
+    }
+
+    expect drawn.sorted_by(brick => (brick.bottom, brick.left))
+      == survey.pieces.filter(piece => piece.cut == cut).map(piece => as_drawn(piece.rect))
+  }
+
+  expect tab.count(css(".elevation .brick")) == paths
+}
+
+// A flag is as wide as its two joints, and reaches into both of their rows.
+fn check_flags(tab: BrowserTab, survey: Survey) {
+  flags = drawn_in(tab, ".flags")
+  expect flags.size == survey.straight_joints.size
+  for i, found in survey.straight_joints {
+    lower = as_drawn(Rect { across: found.lower, up: survey.layout.rows[found.row - 1].band })
+    upper = as_drawn(Rect { across: found.upper, up: survey.layout.rows[found.row].band })
+    expect flags[i].left == min(lower.left, upper.left)
+    expect flags[i].right == max(lower.right, upper.right)
+    expect lower.bottom < flags[i].bottom < lower.top and upper.bottom < flags[i].top < upper.top
+  }
+}
+
+fn number_in(text: Str) -> F64 { text.to_float() else panic("{text} isn't a number") }
+
+// The paths are measured before their transform, so that has to put them where the openings are.
+fn check_openings(tab: BrowserTab, survey: Survey) {
+  var transform = tab.attribute(css(".bricks"), "transform") else ""
+  expect tab.attribute(css(".flags"), "transform") == transform
+  for mark in ["translate(", "scale(", ")"] { transform = transform.replace(mark, " ") }
+  [left, base, across, up] = transform.words().list().map(number_in) else panic("there are four")
+  expect across > 0.0 and up == -across
+
+  expect tab.count(css(".opening")) == survey.wall.openings.size
+  for opening in survey.wall.openings {
+    [x, y, width, height] = ["x", "y", "width", "height"].map(name => {
+      number_in(tab.attribute(css("#opening-{opening.id} .surround"), name) else "")
+    }) else panic("there are four")
+
+    for (drawn, edge) in [
+      (x - left, opening.rect.across.from),
+      (x + width - left, opening.rect.across.to),
+      (base - y - height, opening.rect.up.from),
+      (base - y, opening.rect.up.to),
+    ] {
+      expect (drawn / across * F64(mm / 10) - F64(edge)).abs() < 1.0
+    }
+  }
+}
+
+fn check_counts(tab: BrowserTab, survey: Survey, units: Units) {
+  (pieces, flags) = (survey.pieces, survey.straight_joints.size)
+  whole = pieces.count(piece => piece.cut is :stretcher | :header)
+  awkward = pieces.count(piece => piece.cut is :to_length | :to_height)
+  expect summary(tab)[..3]
+    == [whole, pieces.size - whole - awkward, awkward].map(n => n.with_commas())
+  expect summary(tab)[3] == if survey.wall.bond is :stack { "Allowed" } else { flags.with_commas() }
+  expect tab.texts(css(".totals dd"))[..2] == [whole, pieces.size - whole].map(n => n.with_commas())
+
+  var lines = Map<Text, Int>()
+  for piece in pieces {
+    size = if piece.cut is :to_height { "To suit" } else { units.text(piece.rect.across.size()) }
+    lines.get_or_insert("{piece.cut.label} {size}", 0) += 1
+  }
+
+  expect tab.texts(css(".count tbody tr")).sorted()
+    == lines.map((line, count) => "{line} {count}").sorted()
+}
+
+fn range_of(widths: [Int], units: Units) -> Text {
+  units.range_text(widths.min() else return "None", widths.max() else return "None")
+}
+
+fn check_joints(tab: BrowserTab, survey: Survey, units: Units) {
+  var cross = List<Int>(), beds = List<Int>(), top = 0
+  for row in survey.layout.rows {
+    beds.push(row.band.from - top)
+    top = row.band.to
+    for run in row.runs {
+      for i in 1..run.bricks.size { cross.push(run.bricks[i].from - run.bricks[i - 1].to) }
+    }
+  }
+
+  expect summary(tab)[4..] == [range_of(cross, units), range_of(beds, units)]
+}
+
+fn check_marks(tab: BrowserTab, survey: Survey, units: Units) {
+  rows = survey.layout.rows
+  expect tab.texts(css(".gauge .height")) == rows.map(row => units.mark(row.band.to))
+  for i in 0..2 {
+    marks = rows[i].runs.flat_map(run => run.bricks.map(brick => brick.from) + [run.span.to])
+    expect tab.texts(css(".row-{i + 1} .mark")) == marks.map(at => units.mark(at))
+    expect tab.count(css(".row-{i + 1} .piece")) == rows[i].runs.sum(run => run.bricks.size)
+  }
+}
+
+fn check_page(wall: Wall, units: Units) {
+  (tab, survey) = (open_wall(wall, units), Survey(wall))
+  check_bricks(tab, survey)
+  check_flags(tab, survey)
+  check_openings(tab, survey)
+  check_counts(tab, survey, units)
+  check_joints(tab, survey, units)
+  check_marks(tab, survey, units)
+}
+
+test "the drawing and the sheet show an odd wall as it was surveyed" {
+  (seed, units) = (each(0..20), each(Units.all))
+  check_page(odd_wall(u32(2 * seed + Int(units)), units, largest: 4000 * mm), units)
+}
+
+test "the largest wall is shown in full" {
+  set_time_limit(120s)
+  var wall = plain_wall(20_000, 6000, bond: :flemish)
+  for i in 0..16 {
+    wall.apply(:add(:window, rect(690 + 1200 * i, 310 * i, 700, 1000)))
+  }
+
+  check_page(wall, :metric)
+}
