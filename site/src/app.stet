@@ -14,12 +14,13 @@ import ./top_bar { TopBar }
 // Whatever the handler, a wall is only saved once it has been held to the pins, unless New wall, or
 // an Undo or Redo of that, is swapping it for another.
 claim never uses Storage.set except [
-  editor.save_version,
+  editor.store,
   editor.swap_wall,
   editor.use_units,
   editor.use_snapping,
 ]
 
+claim never uses editor.store except [editor.save_version]
 claim never uses editor.swap_wall except [editor.start_from, editor.bring_back]
 claim never uses editor.bring_back except [editor.undo, editor.redo]
 

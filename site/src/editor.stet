@@ -111,16 +111,25 @@ fn commit(next: Wall) -> ignorable Bool {
   true
 }
 
-// Every change to this wall ends here, and is held to its pins.
+// Every change to this wall comes here, and is held to its pins.
 fn save_version(next: Wall) -> ignorable Bool {
   if not begin_save() { return false }
-  @saved.change(it => it.adopt(next)) catch refusal {
+  before = copy @wall
+  var after = copy before
+  after.adopt(next) catch refusal {
     toasts.show(wording.explain(refusal, @units))
     forget_edits()
     return false
   }
 
+  store(before, after)
   true
+}
+
+fn store(before: Wall, after: Wall) {
+  proved require keeps_pinned(before, after)
+
+  @saved.set(after)
 }
 
 // A different wall has its own openings, so the pins of this one don't hold it back.
