@@ -85,8 +85,6 @@ pub proof fn every_brick_shows(layout: Layout, wall: Wall) {
   require is_layout_of(layout, wall)
   claim are_in_order(layout.rows.map(row => row.band))
   claim every row in layout.rows { shows_every_brick(row, wall) } by { row_shows(row, wall) }
-
-  neighbors_give_order(layout.rows.map(row => row.band))
 }
 
 spec fn shows_every_brick(row: Row, wall: Wall) -> Bool {
@@ -104,11 +102,6 @@ proof fn row_shows(row: Row, wall: Wall) {
   claim shows_every_brick(row, wall)
 
   prove every run in row.runs { are_in_order(run.bricks) } by { neighbors_give_order(run.bricks) }
-  prove every run in row.runs {
-    every brick in run.bricks { run.span.from <= brick.from < brick.to <= run.span.to }
-  }
-
-  neighbors_give_order(row.runs.map(run => run.span))
 }
 
 pub fn lay_wall(wall: Wall) -> Layout {

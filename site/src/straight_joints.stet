@@ -59,7 +59,6 @@ pub fn straight_joints(wall: Wall, layout: Layout) -> List<StraightJoint> {
   if not wall.bond.forbids_straight_joints() { return [] }
   rows = layout.rows.map(row => row.joints())
   spec joints = layout.rows.map(row => joints_in(row))
-  prove rows == joints
   var found = List<StraightJoint>()
   for row in 1..rows.size {
     invariant every flag in found { is_true_alarm(flag, joints, wall.brick.length) }
