@@ -1,5 +1,5 @@
-import test_tabs { css, open_tab }
-import ./drawing { drawn_opening, notices, summary }
+import test_tabs { BrowserTab, css, open_tab }
+import ./drawing { drawn_opening, enter, notices, summary }
 
 with test_tabs
 
@@ -34,4 +34,24 @@ test "the help lists the keys, and closes" {
   expect tab.is_visible("Pin or unpin")
   tab.press("escape")
   expect not tab.is_visible("Pin or unpin")
+}
+
+// Presses Tab until this control has the focus.
+fn tab_to(tab: BrowserTab, target: Str) {
+  for _ in 0..20 {
+    if tab.is_focused(target) { return }
+    tab.press("tab")
+  }
+
+  panic("Tab doesn't lead to {target}")
+}
+
+test "a door between two windows can be resized with no mouse" {
+  tab = open_tab("/")
+  tab.press_in("Door 2", "p")
+  tab.press("enter")
+  tab_to(tab, "Height")
+  enter(tab, "Height", "2025")
+  expect drawn_opening(tab, 2) == [2240, 0, 910, 2025]
+  expect drawn_opening(tab, 3) == [3615, 900, 1135, 1200]
 }
