@@ -1,5 +1,6 @@
 import test_tabs { BrowserTab, css, open_tab }
-import ./drawing { drawn_opening, enter, notices, summary }
+import ./drawing { drawn_opening, enter, notices, open_wall, summary }
+import ./examples { Example, cottage }
 
 with test_tabs
 
@@ -54,4 +55,24 @@ test "a door between two windows can be resized with no mouse" {
   enter(tab, "Height", "2025")
   expect drawn_opening(tab, 2) == [2240, 0, 910, 2025]
   expect drawn_opening(tab, 3) == [3615, 900, 1135, 1200]
+}
+
+// An opening is a button, so Enter and Space both press it.
+test "every control that a click brings up for an opening can be reached by keys" {
+  set_time_limit(120s)
+  wall = each(Example.cottage, Example.townhouse).wall(cottage())
+  tab = open_wall(wall)
+  for i, opening in wall.openings {
+    tab.click(opening.name())
+    controls = ".inspector :is(button, input):enabled"
+    count = tab.count(css(controls))
+
+    tab.press_in(opening.name(), if i % 2 == 0 { "enter" } else { "space" })
+    tab_to(tab, css(".inspector [aria-pressed]"))
+    for _ in 0..count {
+      expect tab.texts(css(".inspector h2")) == [opening.name()]
+      expect tab.count(css("{controls}:focus")) == 1
+      tab.press("tab")
+    }
+  }
 }
