@@ -3,8 +3,8 @@
   grid-template-columns: repeat(auto-fit, minmax(min(100%, 380px), 1fr));
   gap: 16px 28px;
   padding: 12px 18px 16px;
-  outline: none;
 }
+.inspector:focus-visible { outline: 2px solid var(--ink) }
 
 .part { display: grid; gap: 8px; align-content: start }
 header { display: flex; align-items: center; gap: 6px }

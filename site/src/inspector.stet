@@ -7,7 +7,7 @@ import ./wall { Change, Opening, least_opening }
 import ./wording
 
 pub view Inspector() {
-  <section class="inspector" aria-label="Selected opening" tabindex="-1">
+  <section id="inspector" class="inspector" aria-label="Selected opening" tabindex="-1">
     if editor.selected is some(opening) {
       <Figures key={opening.id} opening={opening}/>
       <Suggestions opening={opening}/>

@@ -20,7 +20,12 @@ pub fn run_page_key(key: PageKey) {
   }
 }
 
-pub type OpeningKey = step(Axis, direction: Int) | nudge(Axis, direction: Int) | pin | remove
+pub type OpeningKey =
+  | step(Axis, direction: Int)
+  | nudge(Axis, direction: Int)
+  | inspect
+  | pin
+  | remove
 
 // These work while an opening on the drawing has the focus.
 pub const opening_commands: List<Command<OpeningKey>> = [
@@ -32,6 +37,7 @@ pub const opening_commands: List<Command<OpeningKey>> = [
   Command { id: :nudge(:across, 1), label: "Nudge right", keys: "shift+right" },
   Command { id: :nudge(:up, 1), label: "Nudge up", keys: "shift+up" },
   Command { id: :nudge(:up, -1), label: "Nudge down", keys: "shift+down" },
+  Command { id: :inspect, label: "Go to its figures", keys: "enter" },
   Command { id: :pin, label: "Pin or unpin", keys: "p" },
   Command { id: :remove, label: "Remove", keys: "delete" },
 ]
@@ -49,6 +55,8 @@ pub fn run_opening_key(id: Int, key: OpeningKey) {
       span = opening.rect.along(axis).shifted(direction * editor.units.tape)
       editor.apply(:place(id, opening.rect.with_span(axis, span)))
     }
+    // Tab would pass through the later openings on the way, and select each of them.
+    :inspect => Window.focus("inspector")
     :pin => editor.apply(:pin(id, not opening.is_pinned))
     :remove => editor.apply(:remove(id))
   }

@@ -28,6 +28,7 @@ pub view OpeningView(opening: Opening, paper: Paper) {
     aria-label={opening.name()}
     aria-pressed={@is_selected}
     on.keydown={press(event)}
+    on.keydown.space.prevent={keys.run_opening_key(opening.id, :inspect)}
     on.focus={editor.select(opening.id)}
     on.pointerdown={grab(
       opening,
