@@ -117,3 +117,15 @@ test "a suggestion's pointer and outline are where it puts the window" {
   window = tab.bounding_box(css("#opening-3 .surround"))
   expect (pointer.x + pointer.width / 2.0 - window.x).abs() < 1.5
 }
+
+test "a handle that's let go outside the drawing, after a press of Tab, has its change saved" {
+  tab = open_tab("/")
+  tab.click("Window 1")
+  hold(tab, (665, 1500), (870, 1500))
+  tab.press("tab")
+  point_at(tab, 870, 3500)
+  tab.pointer_up()
+  expect drawn_opening(tab, 1) == [890, 900, 910, 1200]
+  tab.reload()
+  expect drawn_opening(tab, 1) == [890, 900, 910, 1200]
+}
