@@ -129,3 +129,23 @@ test "a handle that's let go outside the drawing, after a press of Tab, has its 
   tab.reload()
   expect drawn_opening(tab, 1) == [890, 900, 910, 1200]
 }
+
+test "whatever interrupts a drag, the wall that shows once it's let go is the one that's saved" {
+  set_time_limit(120s)
+  (from, to) = each(((1000, 1200), (1225, 1200)), ((1232, 900), (1232, 745)))
+  tab = open_tab("/")
+  tab.click("Window 1")
+  tab.press("shift+right")
+  hold(tab, from, to)
+  match each("tab", "enter", "escape", "p", "right", "ctrl+z", "finger") {
+    "finger" => tab.tap("Window 3")
+    key => tab.press(key)
+  }
+
+  point_at(tab, to.0, 3500)
+  tab.pointer_up()
+  point_at(tab, 1400, 400)
+  shown = tab.texts(css(".openings tbody tr"))
+  tab.reload()
+  expect shown.size == 3 and tab.texts(css(".openings tbody tr")) == shown
+}
