@@ -53,8 +53,9 @@ pub live can_redo = @history.can_redo()
 live shown_wall = with_drag(@wall, @drag)
 pub live survey = Survey(@shown_wall)
 
+// An opening stays selected while it's held, or its handles would go and the drag would never end.
 // Until one is chosen, the opening that needs attention is selected.
-pub live selected = @survey.wall.opening(@selected_id else 0)
+pub live selected = @survey.wall.opening(@drag?.opening.id else @selected_id else 0)
   else @survey.wall.openings.min_by(opening => @survey.fits(opening.rect))
 
 pub live suggestions: List<Rect> =
