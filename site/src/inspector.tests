@@ -73,3 +73,15 @@ test "a double click takes one suggestion, and removes one opening" {
   tab.double_click("Remove")
   expect tab.count(css(".opening")) == 2
 }
+
+// Pressing the button sends the figure, and the suggestions are worked out afresh before it's let
+// go.
+test "a press on a suggestion, with a figure half typed, doesn't take another in its place" {
+  tab = open_tab("/")
+  tab.type("From left", "3590")
+  expect offered(tab)[0] == "25 mm left"
+  tab.hover(css(".suggestions button:first-child"))
+  tab.pointer_down()
+  tab.pointer_up()
+  expect tab.value("From left") == "3590"
+}
