@@ -85,3 +85,16 @@ test "a press on a suggestion, with a figure half typed, doesn't take another in
   tab.pointer_up()
   expect tab.value("From left") == "3590"
 }
+
+test "a press on a suggestion leaves the window where that one said, or else where it was typed" {
+  set_time_limit(120s)
+  (left, place) = (each("3590", "3640", "3900"), each(1..=3))
+  tab = open_tab("/")
+  tab.type("From left", left)
+  button = ".suggestions button:nth-child({place})"
+  [said] = tab.texts(css("{button} small")) else panic("there are three suggestions")
+  tab.hover(css(button))
+  tab.pointer_down()
+  tab.pointer_up()
+  expect tab.value("From left") == left or said == "{tab.value("From left")} mm from left"
+}
