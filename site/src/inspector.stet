@@ -111,7 +111,9 @@ view Suggestions(opening: Opening) {
     </p>
     if not opening.is_pinned {
       <div class="suggestions" role="group" aria-label="Suggestions">
-        for i, rect in editor.suggestions key i {
+        // A press sends any figure that's being typed, so the list can change before it's let go.
+        // Each button keeps to its own place, and goes if that's no longer suggested.
+        for i, rect in editor.suggestions key rect {
           <button
             class.best={i == 0 and not @fits}
             on.click={apply_once(:place(opening.id, rect), event)}
