@@ -1,6 +1,7 @@
 import ./examples { cottage }
 import ./helpers { Sketch, plain_wall, rect, wall_from }
 import ./length { mm }
+import ./masonry { JointRange }
 import ./odd_walls { odd_wall }
 
 fn opening(wall: Wall, id: Int) -> Opening { wall.opening(id) else panic("no such opening") }
@@ -27,6 +28,17 @@ test "a suggestion mends the size and the height too" {
   var wall = plain_wall(2240, 2400)
   wall.apply(:add(:window, rect(690, 310, 960, 620)))
   expect suggestions(wall, opening(wall, 1), :metric)[0] == rect(665, 300, 910, 600)
+}
+
+// A 29th row would be 20 mm high, so it's shared with the 28th, which no longer ends at 2100.
+test "a head isn't offered a row that the wall's top has disturbed" {
+  var wall = plain_wall(2240, 2130)
+  wall.apply(:use_joints(JointRange { least: 10 * mm, most: 10 * mm }))
+  wall.apply(:add(:door, rect(665, 0, 910, 2090)))
+  expect suggestions(wall, opening(wall, 1), :metric)[0] == rect(665, 0, 910, 2025)
+
+  wall.apply(:place(1, rect(665, 0, 910, 2100)))
+  expect Survey(wall).meets(opening(wall, 1).rect, :up) == [true, false]
 }
 
 test "taking a suggestion leaves no awkward cut and no straight joint" (sketch: Sketch) {
