@@ -91,3 +91,30 @@ test "any wall takes all that's suggested for it" (seed: u32, units: Units) {
     expect better_sizes(Survey(wall), axis).all(size => wall.resized(axis, size) is not none)
   }
 }
+
+// This goes by the bricks that were laid, and asks nothing of the grid that proposed them.
+fn check_what_works(wall: Wall, place: Rect) {
+  survey = Survey(wall)
+  tops = [0] + survey.layout.rows.map(row => row.band.to)
+  expect survey.fits(place)
+  expect tops.has(place.up.from) and tops.has(place.up.to)
+  for pier in [place.across.from, wall.length - place.across.to] {
+    expect 2 * pier + wall.joints.most >= wall.brick.length
+  }
+}
+
+test "in any wall, a place that's said to work has whole rows, and no sliver at an end" (
+  seed: u32,
+  units: Units,
+) {
+  wall = odd_wall(seed, units, largest: 2000 * mm)
+  for tried in wall.openings {
+    if Survey(wall).fits(tried.rect) { check_what_works(wall, tried.rect) }
+    if tried.is_pinned { continue }
+    for place in suggestions(wall, tried, units) {
+      var moved = copy wall
+      moved.apply(:place(tried.id, place))
+      check_what_works(moved, place)
+    }
+  }
+}
