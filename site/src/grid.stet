@@ -33,6 +33,11 @@ pub fn Spacing.steps_in(self, distance: Int) -> Int? {
   choices.first_where(steps => @reach(steps).from <= distance <= @reach(steps).to)
 }
 
+// No sliver is laid, so a joint needs half a brick between it and the wall's end.
+pub fn Spacing.leaves_no_sliver(self, at: Int, end: Int) -> Bool {
+  at == end or end - at >= @sizes.joint + @sizes.half()
+}
+
 // A place where a joint ought to begin. Its weight is the length of edge that's cut if none does.
 pub data Mark { at: Int, weight: Int }
 
@@ -49,6 +54,7 @@ pub fn Grid.new(spacing: Spacing, extent: Span, marks: [Mark]) -> Grid {
   end = Mark { at: extent.to, weight: marks.sum(mark => mark.weight) + 1 }
   var chains: List<Chain> = [Chain { weight: 0, stations: [Station { at: extent.from, steps: 0 }] }]
   for mark in marks.sorted_by(mark => mark.at) + [end] {
+    if not spacing.leaves_no_sliver(mark.at, end.at) { continue }
     if best_chain_to(mark, chains, spacing) is some(chain) { chains.push(chain) }
   }
 

@@ -1,7 +1,7 @@
 // Finds the places near an opening where its edges would meet the bond, in one direction at a time.
 //
 // Two bays that work also work as one. So a set of marks can all be met just if every pair of them
-// is a working distance apart, and that's the only test that this file needs.
+// is a working distance apart, and none leaves a sliver at the wall's end.
 import ./grid { Grid, Mark }
 import ./length { Units, round_to }
 import ./setting_out { grid_for, marks_of, setback }
@@ -106,5 +106,8 @@ fn shift_near(grid: Grid, moving: [Int], ideal: Int) -> Int? {
 
 fn can_meet(grid: Grid, marks: [Int]) -> Bool {
   everything = grid.stations.map(station => station.at) + marks
-  marks.all(at => everything.all(other => grid.spacing.steps_in((at - other).abs()) is not none))
+  marks.all(at => {
+    grid.spacing.leaves_no_sliver(at, grid.end)
+      and everything.all(other => grid.spacing.steps_in((at - other).abs()) is not none)
+  })
 }
