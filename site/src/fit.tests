@@ -17,13 +17,26 @@ test "fitting leaves a pinned window out of place" {
   expect fit_all(wall, :metric) == wall
 }
 
-test "loose windows give way to a pinned door" {
+// The cottage, with all its windows on the bond and its pinned door this much bigger.
+fn with_bigger_door(wider: Int, taller: Int) -> Wall {
   var wall = fit_all(cottage(), :metric)
   wall.apply(:pin(2, false))
-  wall.apply(:place(2, rect(2240, 0, 910, 2110)))
+  wall.apply(:place(2, rect(2240, 0, 910 + wider, 2100 + taller)))
   wall.apply(:pin(2, true))
+  wall
+}
+
+test "loose windows give way to a pinned door" {
+  wall = with_bigger_door(0, 10)
   expect Survey(wall).misfits() == [wall.openings[1]] and may_help(Survey(wall))
   expect Survey(fit_all(wall, :metric)).is_clean()
+}
+
+test "fitting is offered for a pinned door's head, though its width can never work" {
+  wall = with_bigger_door(40, 12)
+  expect Survey(wall).meets(wall.openings[1].rect, :up) == [true, false]
+  expect Survey(fit_all(wall, :metric)).meets(wall.openings[1].rect, :up) == [true, true]
+  expect may_help(Survey(wall))
 }
 
 test "the cottage can be fitted to every standard brick and bond" {
