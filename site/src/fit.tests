@@ -39,6 +39,19 @@ test "fitting is offered for a pinned door's head, though its width can never wo
   expect may_help(Survey(wall))
 }
 
+test "fitting is offered whenever it would bring a pinned door's edge onto the bond" (
+  wider: u8,
+  taller: u8,
+) {
+  wall = with_bigger_door(wider, taller)
+  (before, after, door) = (Survey(wall), Survey(fit_all(wall, :metric)), wall.openings[1].rect)
+  for axis in Axis.all {
+    if after.meets(door, axis).count(it => it) > before.meets(door, axis).count(it => it) {
+      expect may_help(before)
+    }
+  }
+}
+
 test "the cottage can be fitted to every standard brick and bond" {
   var wall = cottage()
   wall.apply(:pin(2, false))
