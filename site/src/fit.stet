@@ -30,12 +30,13 @@ pub fn fit_all(wall: Wall, units: Units) -> Wall {
   if faults(best) < faults(wall) { best } else { wall }
 }
 
-// A pinned opening that misses the bond can still be helped, if it's a loose one that's in its way.
+// A pinned opening's edge can still be helped, if it's a loose opening that keeps it off the bond.
 pub fn may_help(survey: Survey) -> Bool {
   survey.misfits().any(opening => {
-    not opening.is_pinned or Axis.all.all(axis => {
-      grid = pinned_grid(survey.wall, axis)
-      marks_of(survey.wall, axis, opening.rect).all(mark => grid.meets(mark.at))
+    not opening.is_pinned or Axis.all.any(axis => {
+      (laid, unhindered) = (survey.layout.grid(axis), pinned_grid(survey.wall, axis))
+      marks_of(survey.wall, axis, opening.rect)
+        .any(mark => unhindered.meets(mark.at) and not laid.meets(mark.at))
     })
   })
 }
