@@ -2,6 +2,7 @@
 // shows just what their surveys say.
 import test_tabs { BrowserTab, css }
 import ./drawing { Drawn, drawn_in, open_wall, summary }
+import ./examples { brick_of }
 import ./helpers { plain_wall, rect }
 import ./length { Units, mm }
 import ./odd_walls { odd_wall }
@@ -146,4 +147,21 @@ test "the largest wall is shown in full" {
   }
 
   check_page(wall, :metric)
+}
+
+// The window is so low that it notches two rows of blocks, and leaves no row between them. The
+// wall's end has the joints behind it line up.
+fn with_low_window(length: Int, sill: Int) -> Wall {
+  var wall = plain_wall(length, 1350)
+  wall.apply(:use_brick(brick_of(:block)))
+  wall.apply(:add(:window, rect(length - 700, sill, 600, 300)))
+  wall
+}
+
+test "a flag between two rows that a window notches isn't hidden by that window" {
+  tab = open_wall(with_low_window(1360, 300))
+  flags = drawn_in(tab, ".flags")
+  expect summary(tab)[3] == "5" and flags.size == 5
+  expect flags.any(it => 6600 < it.left and it.right < 12_600 and 3000 < it.bottom < it.top < 6000)
+  expect tab.count(css(".flags ~ #opening-1")) == 0
 }
