@@ -51,6 +51,21 @@ fn check_flags(tab: BrowserTab, survey: Survey) {
   }
 }
 
+// Whatever comes later in the drawing is painted on top.
+fn check_flags_show(tab: BrowserTab, survey: Survey) {
+  flags = drawn_in(tab, ".flags")
+  for opening in survey.wall.openings {
+    if tab.count(css(".flags ~ #opening-{opening.id}")) == 0 { continue }
+    over = as_drawn(opening.rect)
+    expect flags.all(flag => {
+      flag.right <= over.left
+        or over.right <= flag.left
+        or flag.top <= over.bottom
+        or over.top <= flag.bottom
+    })
+  }
+}
+
 fn number_in(text: Str) -> F64 { text.to_float() else panic("{text} isn't a number") }
 
 // The paths are measured before their transform, so that has to put them where the openings are.
@@ -128,6 +143,7 @@ fn check_page(wall: Wall, units: Units) {
   (tab, survey) = (open_wall(wall, units), Survey(wall))
   check_bricks(tab, survey)
   check_flags(tab, survey)
+  check_flags_show(tab, survey)
   check_openings(tab, survey)
   check_counts(tab, survey, units)
   check_joints(tab, survey, units)
@@ -164,4 +180,8 @@ test "a flag between two rows that a window notches isn't hidden by that window"
   expect summary(tab)[3] == "5" and flags.size == 5
   expect flags.any(it => 6600 < it.left and it.right < 12_600 and 3000 < it.bottom < it.top < 6000)
   expect tab.count(css(".flags ~ #opening-1")) == 0
+}
+
+test "a wall of blocks is shown as it was surveyed, wherever a low window notches it" {
+  check_page(with_low_window(each(1360, 1580), each(80, 300, 380, 520)), :metric)
 }
