@@ -69,7 +69,7 @@ svg text { fill: var(--ink); font-size: 12px; font-variant-numeric: tabular-nums
 .shade-2 { --burn: #ffc48a }
 .shade-3 { --burn: #6d3550 }
 .shade-4 { --burn: #f08030 }
-.flags { fill: #1450e040; stroke: var(--flag); stroke-width: 1.5px; vector-effect: non-scaling-stroke }
+.flags { fill: #1450e040; stroke: var(--flag); stroke-width: 1.5px; vector-effect: non-scaling-stroke; pointer-events: none }
 
 .surround { fill: #f7f3ea; stroke: #5c4a3d; stroke-width: 0.6 }
 .glass { fill: #9dbccb; stroke: #6f8f9f; stroke-width: 0.6 }

@@ -33,12 +33,13 @@ pub view Elevation(survey: Survey) {
         brick_length={@wall.brick.length}
         paper={@sheet}
       />
-      <Flags survey={survey} paper={@sheet}/>
       <line class="ground" x1="12" x2={paper.width - 12.0} y1={@sheet.base} y2={@sheet.base}/>
       <Widths wall={@wall} paper={@sheet} units={editor.units}/>
       <Levels wall={@wall} paper={@sheet} units={editor.units}/>
       <Stretch survey={survey} paper={@sheet} units={editor.units}/>
       for opening in @wall.openings { <OpeningView opening={opening} paper={@sheet}/> }
+      // These come after the openings, since a low one can notch both rows of a straight joint.
+      <Flags survey={survey} paper={@sheet}/>
       if editor.selected is some(opening) and not opening.is_pinned { <Suggested sheet={@sheet}/> }
     </svg>
   </Zoomable>
