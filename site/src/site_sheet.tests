@@ -1,5 +1,5 @@
 import json
-import test_tabs { css, open_tab }
+import test_tabs { BoundingBox, css, open_tab }
 import ./drawing { enter }
 import ./helpers { plain_wall, rect }
 
@@ -100,4 +100,21 @@ test "a top row that has to be cut says so on the gauge, until the height is men
   expect tab.texts(css(".gauge .cut .note")) == ["Cut to 40"]
   tab.click("2625 mm")
   expect tab.value("Wall height") == "2625" and tab.count(css(".gauge .cut")) == 0
+}
+
+// Whether this brick is what's painted last at a point, which is given as shares of its face from
+// the bottom left corner.
+fn shows_at(brick: BoundingBox, painted: [BoundingBox], across: F64, up: F64) -> Bool {
+  (x, y) = (brick.x + across * brick.width, brick.y + (1.0 - up) * brick.height)
+  painted.last_where(it => it.x <= x <= it.x + it.width and it.y <= y <= it.y + it.height) == brick
+}
+
+// The second row is from 85 to 150 mm up, and the second brick that's cut is wholly under the
+// window.
+test "a window whose sill is in the second row bites into that row on the sheet" {
+  tab = open_tab("/")
+  enter(tab, "Sill", "110")
+  brick = tab.bounding_boxes(css(".row-2 .piece[data-cut=to_height]"))[1]
+  painted = tab.bounding_boxes(css(".strip rect"))
+  expect shows_at(brick, painted, 0.5, 0.2) and not shows_at(brick, painted, 0.5, 0.7)
 }
