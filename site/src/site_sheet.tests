@@ -1,7 +1,10 @@
 import json
 import test_tabs { BoundingBox, css, open_tab }
-import ./drawing { enter }
+import ./drawing { enter, open_wall }
+import ./examples { Standard, brick_of }
 import ./helpers { plain_wall, rect }
+import ./span { Span }
+import ./survey { Survey }
 
 with test_tabs
 
@@ -117,4 +120,32 @@ test "a window whose sill is in the second row bites into that row on the sheet"
   brick = tab.bounding_boxes(css(".row-2 .piece[data-cut=to_height]"))[1]
   painted = tab.bounding_boxes(css(".strip rect"))
   expect shows_at(brick, painted, 0.5, 0.2) and not shows_at(brick, painted, 0.5, 0.7)
+}
+
+fn is_within(span: Span, share: F64, other: Span) -> Bool {
+  F64(other.from) < F64(span.from) + share * F64(span.size()) < F64(other.to)
+}
+
+// The openings are 300 mm high, so with blocks a head falls in the second row too.
+test "each brick of the first two rows shows just where no opening is" {
+  var wall = plain_wall(5390, 1350)
+  wall.apply(:use_brick(brick_of(each(Standard.british, Standard.block))))
+  for i, sill in [0, 35, 75, 120, 300] {
+    wall.apply(:add(:window, rect(190 + 1010 * i, sill, 730, 300)))
+  }
+
+  (tab, survey) = (open_wall(wall), Survey(wall))
+  painted = tab.bounding_boxes(css(".strip rect"))
+  for i, row in survey.layout.rows[..2] {
+    drawn = tab.bounding_boxes(css(".row-{i + 1} .piece"))
+    for at, brick in row.runs.flat_map(run => run.bricks) {
+      for (across, up) in [(0.1, 0.1), (0.1, 0.9), (0.5, 0.25), (0.9, 0.1), (0.9, 0.9)] {
+        is_in_opening = wall.openings.any(it => {
+          is_within(brick, across, it.rect.across) and is_within(row.band, up, it.rect.up)
+        })
+
+        expect shows_at(drawn[at], painted, across, up) != is_in_opening
+      }
+    }
+  }
 }
