@@ -8,6 +8,7 @@
 .piece:is([data-cut=half], [data-cut=three_quarter]) { fill: #fcf1e8 }
 .piece:is([data-cut=to_length], [data-cut=to_height]) { fill: var(--awkward) }
 .size { fill: #3a3029; font-size: 10px; text-anchor: middle }
+.gap + .size { stroke: var(--awkward); stroke-width: 4; paint-order: stroke }
 
 .mark path { stroke: var(--ink) }
 .mark text { text-anchor: middle; transform: translateY(-10px); stroke: var(--sheet); stroke-width: 4; paint-order: stroke }

@@ -45,18 +45,11 @@ view Strip(survey: Survey, part: Span, module: Int, units: Units) {
     role="img"
     aria-label="The first two rows, from {units.text(part.from)}"
   >
-    for opening in survey.wall.openings {
-      across = opening.rect.across
-      if opening.rect.up.from >= @height or not across.overlaps(part) { continue }
-      shown = Span { from: max(across.from, part.from), to: min(across.to, part.to) }
-      <Outline
-        class="gap"
-        frame={@sheet.frame(Rect {
-          across: shown,
-          up: Span { from: opening.rect.up.from, to: @height },
-        })}
-      />
-    }
+    <Gaps
+      wall={survey.wall}
+      area={Rect { across: part, up: Span { from: 0, to: @height } }}
+      sheet={@sheet}
+    />
     for jamb in edges(survey.wall, :across) {
       names = names_at(survey.wall, jamb)
       if names.is_empty() or not (part.from <= jamb < part.to) { continue }
@@ -84,6 +77,15 @@ view Strip(survey: Survey, part: Span, module: Int, units: Units) {
   </svg>
 }
 
+// As much of each opening as is within this area.
+view Gaps(wall: Wall, area: Rect, sheet: Paper) {
+  for opening in wall.openings {
+    if opening.rect.overlaps(area) {
+      <Outline class="gap" frame={sheet.frame(opening.rect.within(area))}/>
+    }
+  }
+}
+
 fn names_at(wall: Wall, jamb: Int) -> Text {
   here = wall.openings.filter(it => it.rect.across.from == jamb or it.rect.across.to == jamb)
   here.map(opening => opening.name()).join(", ")
@@ -99,6 +101,7 @@ view StripRow(wall: Wall, row: Row, number: Int, part: Span, sheet: Paper, units
       across = piece.rect.across
       if not (part.from <= across.from < part.to) { continue }
       <Outline class="piece" data-cut={piece.cut.name} frame={sheet.frame(piece.rect)}/>
+      <Gaps wall={wall} area={piece.rect} sheet={sheet}/>
       if not piece.cut.is_whole {
         <text class="size" x={sheet.x(across.middle())} y={sheet.y(row.band.middle()) + 3.5}>
           {units.figure(across.size())}

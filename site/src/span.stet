@@ -17,6 +17,11 @@ pub fn Span.overlaps(self, other: Span) -> Bool { @from < other.to and other.fro
 
 pub fn Span.covers(self, other: Span) -> Bool { @from <= other.from and other.to <= @to }
 
+// The part that two spans share, given that they overlap.
+pub fn Span.within(self, other: Span) -> Span {
+  Span { from: max(@from, other.from), to: min(@to, other.to) }
+}
+
 pub spec fn is_in_any(at: Int, spans: [Span]) -> Bool {
   any span in spans { span.from <= at < span.to }
 }
@@ -77,4 +82,8 @@ pub fn Rect.with_span(self, axis: Axis, span: Span) -> Rect {
 
 pub fn Rect.overlaps(self, other: Rect) -> Bool {
   @across.overlaps(other.across) and @up.overlaps(other.up)
+}
+
+pub fn Rect.within(self, other: Rect) -> Rect {
+  Rect { across: @across.within(other.across), up: @up.within(other.up) }
 }
