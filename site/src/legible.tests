@@ -1,0 +1,37 @@
+// The figures have to be read as well as be there, so these tests measure where they fall.
+import test_tabs { BrowserTab, css }
+import ./drawing { open_wall }
+import ./helpers { plain_wall, rect }
+import ./length { Units }
+import ./wall { Wall }
+
+with test_tabs
+
+// A sheet of A4 is this many pixels wide, inside its margins.
+const a4_width = 703
+
+fn print_on_a4(wall: Wall, units: Units) -> BrowserTab {
+  tab = open_wall(wall, units)
+  tab.resize(a4_width, 1000)
+  tab.set_printing(true)
+  tab
+}
+
+// In inches it's 16' 11 13/16" high, and its other figures are about as long.
+fn with_long_figures() -> Wall {
+  var wall = plain_wall(12_365, 5177)
+  wall.apply(:add(:window, rect(3631, 3326, 1217, 1522)))
+  wall.apply(:add(:door, rect(6683, 0, 3324, 2132)))
+  wall
+}
+
+test "a height in inches keeps its feet, at the left of the drawing" {
+  tab = print_on_a4(with_long_figures(), :imperial)
+  expect tab.bounding_box(css(".levels text", text: `16' 11 13/16"`)).x >= 0.0
+}
+
+test "a gauge in inches isn't printed over itself, and the openings' table stays on the paper" {
+  tab = print_on_a4(with_long_figures(), :imperial)
+  expect not tab.overflows_horizontally(css(".gauge li"))
+  expect not tab.overflows_horizontally(css(".openings"))
+}
