@@ -1,8 +1,9 @@
 // The figures have to be read as well as be there, so these tests measure where they fall.
-import test_tabs { BrowserTab, css }
+import test_tabs { BoundingBox, BrowserTab, css }
 import ./drawing { open_wall }
 import ./helpers { plain_wall, rect }
 import ./length { Units }
+import ./odd_walls { odd_wall }
 import ./wall { Wall }
 
 with test_tabs
@@ -34,4 +35,41 @@ test "a gauge in inches isn't printed over itself, and the openings' table stays
   tab = print_on_a4(with_long_figures(), :imperial)
   expect not tab.overflows_horizontally(css(".gauge li"))
   expect not tab.overflows_horizontally(css(".openings"))
+}
+
+fn is_inside(inner: BoundingBox, outer: BoundingBox) -> Bool {
+  outer.x <= inner.x
+    and inner.x + inner.width <= outer.x + outer.width
+    and outer.y <= inner.y
+    and inner.y + inner.height <= outer.y + outer.height
+}
+
+// A drawing cuts off whatever is outside it.
+fn check_figures(tab: BrowserTab) {
+  for (drawing, figure) in [(".elevation", "text"), (".strip", ":is(.mark text, .size)")] {
+    drawings = tab.bounding_boxes(css(drawing))
+    for text in tab.bounding_boxes(css("{drawing} {figure}")) {
+      expect drawings.any(it => is_inside(text, it))
+    }
+  }
+
+  expect not tab.overflows_horizontally(css(".gauge li"))
+  expect not tab.overflows_horizontally(css("html"))
+}
+
+test "every figure of any wall has room, on paper, on a desk and on a phone" {
+  set_time_limit(120s)
+  (seed, units) = (each(0..5), each(Units.all))
+
+  // A wall that was entered in the other units has the longest figures.
+  wall = if seed == 0 { with_long_figures() } else { odd_wall(u32(seed), :metric) }
+  tab = print_on_a4(wall, units)
+  check_figures(tab)
+  expect not tab.overflows_horizontally(css(":is(.count, .openings)"))
+
+  tab.set_printing(false)
+  for width in [1280, 800, 360] {
+    tab.resize(width, 800)
+    check_figures(tab)
+  }
 }
