@@ -11,7 +11,7 @@ import ./survey { Survey }
 
 pub view Elevation(survey: Survey) {
   live wall = survey.wall
-  live sheet = paper.for_elevation(@wall)
+  live sheet = paper.for_elevation(@wall, editor.units)
   live face = Rect {
     across: Span { from: 0, to: @wall.length },
     up: Span { from: 0, to: @wall.height },

@@ -18,3 +18,5 @@
 
 .jamb path { stroke: var(--good); stroke-dasharray: 4 3 }
 .jamb text { fill: var(--good); font-size: 11px; text-anchor: middle }
+
+@media print { .strip { min-width: 0 } }

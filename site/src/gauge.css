@@ -1,4 +1,6 @@
-.gauge { display: grid; grid-template-columns: repeat(auto-fit, minmax(100px, 1fr)); gap: 16px 8px; align-items: end; margin-top: 18px }
+/* A rod has room for its longest figure, and beside that the longest word of a note. */
+.gauge { --rod: 8rem; display: grid; grid-template-columns: repeat(auto-fit, minmax(var(--rod), 1fr)); gap: 16px 8px; align-items: end; margin-top: 18px }
+.in-inches { --rod: 12.5rem }
 
 ol { display: flex; flex-direction: column-reverse; margin: 0; padding: 0; list-style: none; break-inside: avoid }
 li { display: flex; font-size: 0.8rem; font-variant-numeric: tabular-nums; line-height: 1.2 }

@@ -11,7 +11,7 @@ pub view Gauge(survey: Survey, units: Units) {
   live rods = min(@rows.size.ceil_div(rows_to_a_rod), most_rods)
   live length = @rows.size.ceil_div(@rods)
 
-  <div class="gauge">
+  <div class="gauge" class.in-inches={units is :imperial}>
     for rod in 0..@rods {
       <ol>
         for i in rod * @length..min((rod + 1) * @length, @rows.size) {

@@ -1,5 +1,5 @@
 // Where things go on a drawing, whose own units are a thousandth of its width.
-import ./length { mm, round_to }
+import ./length { Units, mm, round_to }
 import ./span { Rect, Span }
 import ./wall { Wall }
 
@@ -11,12 +11,14 @@ pub data Paper { scale: F64, left: F64, base: F64 }
 pub data Frame { x: F64, y: F64, width: F64, height: F64 }
 
 // Fits the elevation in, with room for its dimensions at the left and below, and for the zoom
-// buttons at the right.
-pub fn for_elevation(wall: Wall) -> Paper {
-  scale = min(876.0 / F64(wall.length), 430.0 / F64(wall.height))
+// buttons at the right. A height in inches can be as long as 10' 10 15/16".
+pub fn for_elevation(wall: Wall, units: Units) -> Paper {
+  margin = if units is :metric { 72.0 } else { 100.0 }
+  room = width - margin - 52.0
+  scale = min(room / F64(wall.length), 430.0 / F64(wall.height))
   Paper {
     scale,
-    left: 72.0 + (876.0 - scale * F64(wall.length)) / 2.0,
+    left: margin + (room - scale * F64(wall.length)) / 2.0,
     base: 26.0 + max(scale * F64(wall.height), 200.0),
   }
 }

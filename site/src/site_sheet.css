@@ -12,7 +12,9 @@ h3 { margin: 0 0 6px; padding-bottom: 4px; border-bottom: 1.5px solid var(--ink)
 .tables { display: grid; grid-template-columns: minmax(0, 1fr); gap: 28px }
 
 @media print {
-  .pair { break-inside: avoid }
+  /* Half a sheet is too narrow for the gauge, or for a table in inches. */
+  .pair, .tables { display: block }
+  .pair section { break-inside: avoid }
   .site-sheet { display: block; margin: 0; padding: 0 }
   section { margin-top: 16px }
   h2, button { display: none }
