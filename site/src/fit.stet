@@ -5,9 +5,10 @@ import ./setting_out { marks_of, pinned_grid, setback }
 import ./span { Axis, Rect, Span }
 import ./suggest { places_among }
 import ./survey { Survey }
-import ./wall { Wall }
+import ./wall { Wall, has_same_openings }
 
-// The same openings are pinned, in the same places, and the brickwork's rules are as they were.
+// No opening is lost or added, and the same ones are pinned, in the same places. The wall's size
+// and the brickwork's rules are as they were.
 spec fn moves_only_loose(before: Wall, after: Wall) -> Bool {
   (every opening in before.openings {
     if opening.is_pinned { after.openings.has(opening) }
@@ -15,6 +16,8 @@ spec fn moves_only_loose(before: Wall, after: Wall) -> Bool {
     and (every opening in after.openings {
       if opening.is_pinned { before.openings.has(opening) }
     })
+    and has_same_openings(before, after)
+    and (after.length, after.height) == (before.length, before.height)
     and (after.joints, after.brick, after.bond) == (before.joints, before.brick, before.bond)
 }
 

@@ -128,6 +128,20 @@ pub spec fn keeps_pinned(before: Wall, after: Wall) -> Bool {
 // Neither the step from one wall to the other nor the step back moves a pinned opening.
 pub spec fn agree_on_pins(a: Wall, b: Wall) -> Bool { keeps_pinned(a, b) and keeps_pinned(b, a) }
 
+// The same doors and windows, wherever they are and whatever their sizes.
+pub spec fn has_same_openings(a: Wall, b: Wall) -> Bool {
+  a.openings.size == b.openings.size and every i in 0..a.openings.size {
+    a.openings[i].id == b.openings[i].id and a.openings[i].kind == b.openings[i].kind
+  }
+}
+
+spec fn names(change: Change, id: Int) -> Bool {
+  match change {
+    :place(named, _) | :pin(named, _) | :remove(named) => named == id
+    else => false
+  }
+}
+
 // Two openings never share any of the wall, and none runs off it.
 pub proof fn openings_are_clear(wall: Wall) {
   claim every a in wall.openings {
@@ -160,6 +174,11 @@ pub fn Wall.apply(edit self, change: Change) {
       if opening.id == id { succeeds and @openings.has(Opening { ..opening, is_pinned }) }
     }
   }
+
+  // An edit leaves alone every opening but the one that it names, and only removing loses that.
+  claim every opening in old @openings { names(change, opening.id) or @openings.has(opening) }
+  claim if change is not :add(_, _) | :remove(_) { has_same_openings(old self, self) }
+  claim change is :resize(_, _) or (@length == old @length and @height == old @height)
 
   claim if fails { identical(self, old self) }
   claim if succeeds and change is :place(id, rect) {
