@@ -115,20 +115,19 @@ fn commit(next: Wall) -> ignorable Bool {
 // Every change to this wall comes here, and is held to its pins.
 fn save_version(next: Wall) -> ignorable Bool {
   if not begin_save() { return false }
-  before = copy @wall
-  var after = copy before
+  var after = copy @wall
   after.adopt(next) catch refusal {
     toasts.show(wording.explain(refusal, @units))
     forget_edits()
     return false
   }
 
-  store(before, after)
+  store(after)
   true
 }
 
-fn store(before: Wall, after: Wall) {
-  proved require keeps_pinned(before, after)
+fn store(after: Wall) {
+  proved require keeps_pinned(@wall, after)
 
   @saved.set(after)
 }
