@@ -13,6 +13,10 @@ pub fn open_wall(wall: Wall, units: Units = :metric) -> BrowserTab {
   tab
 }
 
+pub fn saved_wall(tab: BrowserTab) -> Wall? {
+  json.try_decode<Wall>(try tab.stored(:local, "wall"))
+}
+
 // In tenths of a millimeter, from the wall's bottom left corner.
 pub data Drawn { left: Int, bottom: Int, right: Int, top: Int }
 
@@ -47,6 +51,17 @@ pub fn summary(tab: BrowserTab) -> List<Text> { tab.texts(css(".summary dd")) }
 pub fn enter(tab: BrowserTab, field: Str, text: Str) {
   tab.type(field, text)
   tab.press("enter")
+}
+
+pub fn choose_new_wall(tab: BrowserTab, example: Str) {
+  tab.click("New wall")
+  tab.click(example)
+}
+
+pub fn is_asking(tab: BrowserTab) -> Bool { tab.count(css("dialog")) == 1 }
+
+pub fn shown_units(tab: BrowserTab) -> Text {
+  tab.texts(css("[aria-label=Units] [aria-pressed=true]")).join("")
 }
 
 pub fn notices(tab: BrowserTab) -> Text { tab.texts(css(".toast")).join(" ") }

@@ -1,12 +1,10 @@
 import json
 import random
 import test_tabs { BrowserTab, css, open_tab }
-import ./drawing { drawn_opening, enter, notices, open_wall }
+import ./drawing { drawn_opening, enter, notices, open_wall, saved_wall }
 import ./helpers { plain_wall, rect }
 
 with test_tabs
-
-fn saved_wall(tab: BrowserTab) -> Wall? { json.try_decode<Wall>(try tab.stored(:local, "wall")) }
 
 test "a tab that missed another's pin can't move that window, or lose the pin" {
   tab = open_tab("/")

@@ -3,7 +3,7 @@ import ./bond { Bond }
 import ./length { mm }
 import ./masonry { Brick, JointRange }
 import ./span { Rect, Span }
-import ./wall { Wall }
+import ./wall { Kind, Wall }
 
 pub const standard_brick = Brick { length: 215 * mm, height: 65 * mm, width: 205 * mm / 2 }
 pub const usual_joints = JointRange { least: 8 * mm, most: 12 * mm }
@@ -17,6 +17,22 @@ pub fn rect(left: Int, sill: Int, width: Int, height: Int) -> Rect {
     across: Span { from: left * mm, to: (left + width) * mm },
     up: Span { from: sill * mm, to: (sill + height) * mm },
   }
+}
+
+// A wall of 4490 by 2400, with these openings pinned in it.
+pub fn with_pinned(openings: [(Kind, Rect)]) -> Wall {
+  var wall = plain_wall(4490, 2400)
+  for i, (kind, place) in openings {
+    wall.apply(:add(kind, place)) catch _ { panic("there's room") }
+    wall.apply(:pin(i + 1, true)) catch _ { panic("it has just been added") }
+  }
+
+  wall
+}
+
+// The window's head is at 2105, in the bed over a row that ends at 2100.
+pub fn with_head_in_bed() -> Wall {
+  with_pinned([(:door, rect(665, 0, 910, 2100)), (:window, rect(2465, 900, 910, 1205))])
 }
 
 // The plain values that a test generates, from which `wall_from` makes a wall.
