@@ -1,8 +1,10 @@
+import widgets/dialog
 import widgets/shortcuts
 import widgets/toasts
 import widgets/tooltips
 import ./editor
 import ./elevation { Elevation }
+import ./examples
 import ./inspector { Inspector }
 import ./keys
 import ./settings { Settings }
@@ -23,6 +25,9 @@ claim never uses Storage.set except [
 claim never uses editor.store except [editor.save_version]
 claim never uses editor.swap_wall except [editor.start_from, editor.bring_back]
 claim never uses editor.bring_back except [editor.undo, editor.redo]
+
+// New wall never replaces a wall of the builder's own until they've agreed.
+claim before editor.start_from(_) { examples.is_example(editor.wall) returned true or dialog.confirm returned true }
 
 view Page() {
   var listener = shortcuts.Listener()

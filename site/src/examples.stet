@@ -47,6 +47,11 @@ pub fn Example.wall(self, current: Wall) -> Wall {
   }
 }
 
+// Any other wall is the builder's own, even a blank one, since it has their brick and their size.
+pub fn is_example(wall: Wall) -> Bool {
+  wall == cottage() or wall == townhouse() or wall == garage()
+}
+
 // The first visit shows a window that's an inch out of place, so there's something to mend.
 pub fn cottage() -> Wall {
   var wall = Wall(6515 * mm, 2550 * mm, brick_of(:british), usual_joints(:metric), :stretcher)

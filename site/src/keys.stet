@@ -6,7 +6,8 @@ import ./span { Axis }
 
 pub type PageKey = undo | redo | cancel_drag
 
-pub const page_commands: List<Command<PageKey>> = [
+// As a constant, this would stall the proof of app.stet's claim about New wall.
+pub live page_commands: List<Command<PageKey>> = [
   Command { id: :undo, label: "Undo", keys: "mod+z" },
   Command { id: :redo, label: "Redo", keys: "mod+shift+z" },
   Command { id: :cancel_drag, label: "Cancel a drag", keys: "escape" },

@@ -1,7 +1,12 @@
-import test_tabs { css, open_tab }
-import ./drawing { choose_new_wall, enter, is_asking, open_wall, saved_wall, shown_units, summary }
-import ./examples { Example }
+import test_tabs { BrowserTab, css, open_tab }
+import ./drawing {
+  choose_new_wall, enter, is_asking, notices, open_wall, saved_wall, shown_units, summary,
+}
+import ./examples { Example, Standard, brick_of, cottage }
 import ./helpers { with_head_in_bed }
+import ./length { Units, mm }
+import ./masonry { JointRange }
+import ./wall { Change }
 
 with test_tabs
 
@@ -42,4 +47,62 @@ test "New wall doesn't ask about an example, until that's been changed" {
   enter(tab, "From left", "3590")
   choose_new_wall(tab, "Town house")
   expect is_asking(tab) and saved_wall(tab)?.openings.size == 3
+}
+
+test "New wall asks about an example that differs in any one way, and not about one that doesn't" {
+  example = each(Example.cottage, Example.townhouse, Example.garage).wall(cottage())
+  changes: List<Change> = [
+    :pin(3, true),
+    :remove(3),
+    :resize(example.length, example.height + mm),
+    :use_brick(brick_of(Standard.block)),
+    :use_joints(JointRange { ..example.joints, most: 13 * mm }),
+    :use_bond(:stack),
+  ]
+
+  var wall = copy example
+  if changes.get(each(0..=changes.size)) is some(change) { wall.apply(change) }
+  tab = open_wall(wall)
+  choose_new_wall(tab, "Blank, in this brick")
+  expect is_asking(tab) == (wall != example) and (saved_wall(tab) == wall) == is_asking(tab)
+}
+
+// A step back and a step forward are waiting, so the question could disturb either.
+fn open_between_steps(units: Units) -> BrowserTab {
+  tab = open_wall(with_head_in_bed(), units)
+  for button in ["Flemish", "English", "Undo"] { tab.click(button) }
+  tab
+}
+
+test "turning the question down changes nothing, even what Undo and Redo will do" {
+  (example, units) = each(
+    (Example.blank, Units.metric),
+    (Example.cottage, Units.imperial),
+    (Example.townhouse, Units.imperial),
+    (Example.garage, Units.metric),
+  )
+
+  tab = open_between_steps(units)
+  before = tab.screen()
+  choose_new_wall(tab, example.label)
+  expect is_asking(tab)
+  tab.press("ctrl+z")
+  if each(true, false) { tab.click("Cancel") } else { tab.press("escape") }
+  expect tab.screen() == before
+  for (button, bond) in [("Redo", "english"), ("Undo", "flemish"), ("Undo", "stretcher")] {
+    tab.click(button)
+    expect saved_wall(tab)?.bond.name == bond and shown_units(tab) == units.label
+  }
+
+  expect saved_wall(tab) == with_head_in_bed() and tab.is_disabled("Undo")
+}
+
+test "agreeing doesn't replace what another tab has saved since the question was asked" {
+  (tab, other) = (open_wall(with_head_in_bed()), open_tab("/"))
+  choose_new_wall(tab, "Garage, in inches")
+  other.click("Flemish")
+  theirs = saved_wall(other)
+  tab.click("Replace the wall")
+  expect saved_wall(tab) == theirs and shown_units(tab) == "mm"
+  expect notices(tab) == "Another tab has changed the wall, so that wasn't done. ×"
 }
