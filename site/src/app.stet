@@ -49,6 +49,7 @@ view Page() {
       <Settings/>
       <SiteSheet survey={editor.survey} units={editor.units}/>
     </main>
+    <dialog.ConfirmDialog/>
     <toasts.ToastList/>
     <tooltips.Tooltips/>
   </div>

@@ -2,6 +2,7 @@
 import json { Json }
 import storage
 import extra/undo
+import widgets/dialog
 import widgets/toasts
 import ./examples
 import ./fit
@@ -34,6 +35,8 @@ data Version { wall: Wall, number: Int }
 
 // A press that moves fewer pixels than this is a click.
 const least_drag = 4.0
+
+const changed_elsewhere = "Another tab has changed the wall, so that wasn't done."
 
 live saved = storage.slot("wall", examples.cottage(), on.outside_change: forget_edits())
 live preferences = storage.slot("preferences", Preferences {})
@@ -149,7 +152,7 @@ fn begin_save() -> Bool {
   seen = copy @wall
   @saved.read_again()
   if @wall == seen { return true }
-  toasts.show("Another tab has changed the wall, so that wasn't done.")
+  toasts.show(changed_elsewhere)
   false
 }
 
@@ -168,7 +171,25 @@ pub fn fit_openings() {
   if commit(fitted) { toasts.show(notice) }
 }
 
-pub fn start_from(example: examples.Example) {
+pub action new_wall(example: examples.Example) {
+  skip if running
+
+  seen = copy @wall
+  agrees = examples.is_example(seen)
+    or await dialog.confirm(
+      "Replace this wall?",
+      detail: "The present wall can't be brought back once the page is reloaded or closed.",
+      accept: "Replace the wall",
+      is_destructive: true,
+    )
+
+  if not agrees { return }
+
+  // The answer was about the wall that showed when the question was asked.
+  if @wall == seen { start_from(example) } else { toasts.show(changed_elsewhere) }
+}
+
+fn start_from(example: examples.Example) {
   (before, next) = (current(), example.wall(@wall))
   if next != @wall {
     if not swap_wall(Version { wall: next, number: @wall_number + 1 }) { return }

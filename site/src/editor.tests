@@ -1,7 +1,7 @@
 import json
 import random
 import test_tabs { BrowserTab, css, open_tab }
-import ./drawing { drawn_opening, enter, notices, open_wall, saved_wall }
+import ./drawing { choose_new_wall, drawn_opening, enter, notices, open_wall, saved_wall }
 import ./helpers { plain_wall, rect }
 
 with test_tabs
@@ -15,8 +15,8 @@ test "a tab that missed another's pin can't move that window, or lose the pin" {
   match each("move", "Undo", "Fit to the bricks", "Remove", "English", "New wall") {
     "move" => enter(tab, "From left", "3800")
     "New wall" => {
-      tab.click("New wall")
-      tab.click("Garage, in inches")
+      choose_new_wall(tab, "Garage, in inches")
+      tab.click("Replace the wall")
     }
     button => tab.click(button)
   }
@@ -78,8 +78,8 @@ test "Redo can't move a window that has been pinned since the Undo" {
 test "Undo of a new wall brings back the old one's pins, and Redo the new one's" {
   tab = open_tab("/")
   tab.click("Pin")
-  tab.click("New wall")
-  tab.click("Town house")
+  choose_new_wall(tab, "Town house")
+  tab.click("Replace the wall")
   town_house = saved_wall(tab)
   tab.click("Undo")
   expect window(tab) == (3615, true) and drawn_opening(tab, 2) == [2240, 0, 910, 2100]
@@ -121,8 +121,8 @@ fn take_step(tab: BrowserTab, step: Step, chosen: Opening?) {
     :undo => tab.press_in("Help", "ctrl+z")
     :redo => tab.press_in("Help", "ctrl+shift+z")
     :new_wall => {
-      tab.click("New wall")
-      tab.click("Blank, in this brick")
+      choose_new_wall(tab, "Blank, in this brick")
+      tab.click("Replace the wall")
     }
     :other_tab => {
       other = open_tab("/")

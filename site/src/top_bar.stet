@@ -43,7 +43,7 @@ pub view TopBar() {
       <menus.Menu class="ghost">
         view label() { "New wall" }
         for example in Example.all {
-          <menus.MenuItem on.click={editor.start_from(example)}>{example.label}</menus.MenuItem>
+          <menus.MenuItem on.click={editor.new_wall(example)}>{example.label}</menus.MenuItem>
         }
       </menus.Menu>
       <div class="segmented" role="group" aria-label="Units">
