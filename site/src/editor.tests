@@ -1,8 +1,8 @@
 import json
 import random
-import test_tabs { BrowserTab, css, open_tab }
+import test_tabs { BrowserTab, css, open_blank_tab, open_tab, wait }
 import ./drawing { choose_new_wall, drawn_opening, enter, notices, open_wall, saved_wall }
-import ./helpers { plain_wall, rect }
+import ./helpers { plain_wall, rect, with_head_in_bed }
 
 with test_tabs
 
@@ -40,6 +40,31 @@ test "a window can still be unpinned and moved when nothing can be saved" {
   expect drawn_opening(tab, 3)[0] == 3700
   tab.click("Undo")
   expect drawn_opening(tab, 3)[0] == 3615
+}
+
+fn open_saved_text(text: Str) -> BrowserTab {
+  tab = open_blank_tab()
+  tab.store(:local, "wall", text)
+  tab.visit("/")
+  tab
+}
+
+fn cut_short() -> Text { json.encode(with_head_in_bed()).first_bytes(200) }
+
+fn says_unreadable(tab: BrowserTab) -> Bool {
+  notices(tab).contains("The saved wall couldn't be read, so this is an example.")
+}
+
+test "a saved wall that's cut short gets a notice, until the wall is changed" {
+  expect notices(open_tab("/", browser: "new")) == ""
+  tab = open_saved_text(cut_short())
+  expect tab.value("Wall length") == "6515" and says_unreadable(tab)
+  wait(5m)
+  expect says_unreadable(tab)
+  enter(tab, "From left", "3590")
+  expect notices(tab) == ""
+  tab.reload()
+  expect drawn_opening(tab, 3)[0] == 3590 and notices(tab) == ""
 }
 
 // Window 3's left jamb, and whether it's pinned.
