@@ -3,6 +3,7 @@ import random
 import test_tabs { BrowserTab, css, open_blank_tab, open_tab, wait }
 import ./drawing { choose_new_wall, drawn_opening, enter, notices, open_wall, saved_wall }
 import ./helpers { plain_wall, rect, with_head_in_bed }
+import ./length { mm }
 
 with test_tabs
 
@@ -65,6 +66,62 @@ test "a saved wall that's cut short gets a notice, until the wall is changed" {
   expect notices(tab) == ""
   tab.reload()
   expect drawn_opening(tab, 3)[0] == 3590 and notices(tab) == ""
+}
+
+// Each is nothing like a wall, is missing a part, or breaks one of a wall's rules.
+fn damaged_texts() -> List<Text> {
+  whole = json.encode(with_head_in_bed())
+  ["", "null", `{}`, "[1]", cut_short(), whole.first_bytes(whole.size - 1)] + [
+    whole.replace("stretcher", "herringbone"),
+    whole.replace("{4490 * mm}", "{3000 * mm}"),
+    whole.replace("{2465 * mm}", "{1500 * mm}"),
+  ]
+}
+
+test "the page says so whenever it shows the example in place of what's saved, and only then" {
+  text = each(damaged_texts())
+  tab = open_saved_text(text)
+  expect tab.value("Wall length") == "6515" and says_unreadable(tab)
+
+  // Another tab can mend the text, or damage it again.
+  tab.store(:local, "wall", json.encode(with_head_in_bed()))
+  expect tab.value("Wall length") == "4490" and notices(tab) == ""
+  tab.store(:local, "wall", text)
+  expect tab.value("Wall length") == "6515" and says_unreadable(tab)
+}
+
+test "the notice outlasts whatever leaves the wall as it is, until it's dismissed" {
+  tab = open_saved_text(cut_short())
+  for button in ["inches", "Snap as I drag", "Window 1"] { tab.click(button) }
+  choose_new_wall(tab, "Cottage")
+  tab.press("ctrl+z")
+  for refused in ["3000", "x", "-", "?"] { enter(tab, "From left", refused) }
+  wait(1m)
+  expect says_unreadable(tab)
+  tab.click(each("OK", "Dismiss"))
+  wait(1m)
+  expect notices(tab) == "" and tab.stored(:local, "wall") == cut_short()
+}
+
+test "any change to the wall ends the notice for good, even one that can't be saved" {
+  tab = open_saved_text(cut_short())
+  expect says_unreadable(tab)
+  tab.set_storage_full(each(false, true))
+  match each("Pin", "Fit to the bricks", "Flemish", "New wall") {
+    "New wall" => choose_new_wall(tab, "Town house")
+    button => tab.click(button)
+  }
+
+  expect not says_unreadable(tab)
+  tab.click("Undo")
+  expect not says_unreadable(tab)
+}
+
+test "the notice isn't printed" {
+  tab = open_saved_text(cut_short())
+  expect says_unreadable(tab)
+  tab.set_printing(true)
+  expect not tab.screen().contains("couldn't be read")
 }
 
 // Window 3's left jamb, and whether it's pinned.
