@@ -68,6 +68,19 @@ pub live suggestions: List<Rect> =
 var previewed: Size? = none
 pub live preview = if @previewed is some(index) { @suggestions.get(index) } else { none }
 
+// The notice goes when it's dismissed, or when this task stops. The saved text may stay unreadable
+// after the page has a wall of its own, as when the storage is full.
+task report_unreadable_wall {
+  run while @saved.is_unreadable and @saved.found is none
+
+  _ = await toasts.show_with_button(
+    "The saved wall couldn't be read, so this is an example.",
+    "OK",
+    kind: :warning,
+    duration: 0s,
+  )
+}
+
 fn with_drag(wall: Wall, drag: Drag?) -> Wall {
   claim keeps_pinned(wall, result)
 

@@ -83,10 +83,12 @@ test "the page says so whenever it shows the example in place of what's saved, a
   tab = open_saved_text(text)
   expect tab.value("Wall length") == "6515" and says_unreadable(tab)
 
-  // Another tab can mend the text, or damage it again.
+  // Another tab can mend the text. If it's damaged again, this tab keeps its wall until a reload.
   tab.store(:local, "wall", json.encode(with_head_in_bed()))
   expect tab.value("Wall length") == "4490" and notices(tab) == ""
   tab.store(:local, "wall", text)
+  expect tab.value("Wall length") == "4490" and notices(tab) == ""
+  tab.reload()
   expect tab.value("Wall length") == "6515" and says_unreadable(tab)
 }
 
