@@ -48,6 +48,9 @@ pub fn drawn_bricks(tab: BrowserTab, within: Str = ".elevation") -> List<Drawn> 
 // The figures under the drawing.
 pub fn summary(tab: BrowserTab) -> List<Text> { tab.texts(css(".summary dd")) }
 
+// What the site sheet says of the openings that miss the bond.
+pub fn sheet_misfits(tab: BrowserTab) -> List<Text> { tab.texts(css(".site-sheet .misfits li")) }
+
 pub fn enter(tab: BrowserTab, field: Str, text: Str) {
   tab.type(field, text)
   tab.press("enter")

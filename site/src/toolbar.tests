@@ -1,5 +1,6 @@
 import test_tabs { BrowserTab, css, open_tab, wait }
-import ./drawing { drawn_opening, enter, notices, point_at, summary }
+import ./drawing { drawn_opening, enter, notices, open_wall, point_at, sheet_misfits, summary }
+import ./helpers { rect, with_head_in_bed, with_pinned }
 
 with test_tabs
 
@@ -64,4 +65,36 @@ test "with snapping off, a window stays where it's dropped" {
   point_at(tab, 4145, 1200)
   tab.pointer_up()
   expect 3752 <= drawn_opening(tab, 3)[0] <= 3768 and summary(tab)[2] != "0"
+}
+
+fn is_green(tab: BrowserTab) -> Bool { tab.count(css(".verdict.clean")) == 1 }
+
+test "a head that falls in a bed gets a warning, and is named on the sheet and on paper" {
+  tab = open_wall(with_head_in_bed())
+  expect summary(tab)[..4] == ["426", "76", "0", "0"]
+  expect verdict(tab) == "Window 2 is pinned off the bond" and not is_green(tab)
+  expect sheet_misfits(tab) == ["Window 2's head misses the bond."]
+  tab.set_printing(true)
+  expect sheet_misfits(tab) == ["Window 2's head misses the bond."]
+}
+
+test "a sill that falls in a bed gets a warning, and is named on the sheet" {
+  tab = open_wall(with_pinned([
+    (:window, rect(665, 900, 910, 1200)), (:window, rect(2465, 905, 910, 1195)),
+  ]))
+  expect summary(tab)[..4] == ["480", "64", "0", "0"]
+  expect verdict(tab) == "Window 2 is pinned off the bond" and not is_green(tab)
+  expect sheet_misfits(tab) == ["Window 2's sill misses the bond."]
+}
+
+test "the all-clear comes once a head is taken out of its bed" {
+  tab = open_tab("/")
+  enter(tab, "From left", "3590")
+  enter(tab, "Height", "1205")
+  expect verdict(tab) == "Window 3 misses the bond" and not is_green(tab)
+  expect sheet_misfits(tab) == ["Window 3's head misses the bond."]
+  expect tab.texts(css(".best")) == ["5 mm shorter 3590 mm from left"]
+  tab.click(css(".best"))
+  expect verdict(tab) == "No awkward cuts" and is_green(tab)
+  expect not tab.has_text(css(".site-sheet"), "the bond")
 }
