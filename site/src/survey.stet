@@ -36,7 +36,9 @@ pub fn Survey.new(wall: Wall) -> Survey {
 
 pub fn Survey.is_clean(self) -> Bool {
   claim result
-    == (@straight_joints.size == 0 and every piece in @pieces { not piece.cut.is_awkward })
+    == (@straight_joints.size == 0
+      and (every piece in @pieces { not piece.cut.is_awkward })
+      and every opening in @wall.openings { @fits(opening.rect) })
 
   @tally.awkward == 0 and @straight_joints.is_empty()
 }

@@ -1,4 +1,4 @@
-import ./helpers { plain_wall, rect }
+import ./helpers { plain_wall, rect, with_pinned }
 import ./length { Units, mm }
 import ./odd_walls { odd_wall }
 
@@ -23,4 +23,19 @@ test "any wall has its joints measured, and they're in range" (seed: u32, units:
   } else {
     survey.layout.rows.all(row => row.runs.all(run => run.bricks.size == 1))
   }
+}
+
+// This goes by the rows that were laid. The wider window holds them still, so the other's edges can
+// fall in a row or in a bed.
+test "the all-clear is given just when each sill and head is level with the top of a row" {
+  (sill, head) = (each(897..=912), each(2097..=2112))
+  wall = with_pinned([
+    (:window, rect(665, 900, 1135, 1200)),
+    (:window, rect(2465, sill, 910, head - sill)),
+  ])
+
+  survey = Survey(wall)
+  tops = survey.layout.rows.map(row => row.band.to)
+  expect survey.is_clean()
+    == wall.openings.all(it => tops.has(it.rect.up.from) and tops.has(it.rect.up.to))
 }

@@ -1,7 +1,7 @@
 // The proofs stop at the survey. These tests read the page back for odd walls, and check that it
 // shows just what their surveys say.
 import test_tabs { BrowserTab, css }
-import ./drawing { Drawn, drawn_in, open_wall, summary }
+import ./drawing { Drawn, drawn_in, open_wall, sheet_misfits, summary }
 import ./examples { brick_of }
 import ./helpers { plain_wall, rect }
 import ./length { Units, mm }
@@ -139,6 +139,20 @@ fn check_marks(tab: BrowserTab, survey: Survey, units: Units) {
   }
 }
 
+fn check_misfits(tab: BrowserTab, survey: Survey) {
+  (lines, misfits) = (sheet_misfits(tab), survey.misfits())
+  expect lines.size == misfits.size
+  for i, opening in misfits {
+    expect lines[i].starts_with("{opening.name()}'s ")
+    expect ["left jamb", "right jamb", "sill", "head"].map(edge => not lines[i].contains(edge))
+      == survey.meets(opening.rect, :across) + survey.meets(opening.rect, :up)
+  }
+
+  is_clear = misfits.is_empty() and survey.tally.awkward == 0 and survey.straight_joints.is_empty()
+  expect (tab.count(css(".verdict.clean")) == 1) == is_clear
+  expect (tab.texts(css(".verdict")) == ["No awkward cuts"]) == is_clear
+}
+
 fn check_page(wall: Wall, units: Units) {
   (tab, survey) = (open_wall(wall, units), Survey(wall))
   check_bricks(tab, survey)
@@ -148,6 +162,7 @@ fn check_page(wall: Wall, units: Units) {
   check_counts(tab, survey, units)
   check_joints(tab, survey, units)
   check_marks(tab, survey, units)
+  check_misfits(tab, survey)
 }
 
 test "the drawing and the sheet show an odd wall as it was surveyed" {
