@@ -27,7 +27,9 @@ claim never uses editor.swap_wall except [editor.start_from, editor.bring_back]
 claim never uses editor.bring_back except [editor.undo, editor.redo]
 
 // New wall never replaces a wall of the builder's own until they've agreed.
-claim before editor.start_from(_) { examples.is_example(editor.wall) returned true or dialog.confirm returned true }
+claim before editor.start_from(_) {
+  examples.is_example(editor.wall) returned true or dialog.confirm returned true
+}
 
 view Page() {
   var listener = shortcuts.Listener()

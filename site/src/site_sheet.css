@@ -6,6 +6,8 @@ h2 { margin: 0; font-size: 1.45rem }
 
 h3 { margin: 0 0 6px; padding-bottom: 4px; border-bottom: 1.5px solid var(--ink); font-size: 1.1rem; break-after: avoid }
 
+.misfits { margin: 0; padding-inline-start: 1.2em; font-weight: 600 }
+
 .strips { overflow-x: auto }
 
 .pair { display: grid; grid-template-columns: repeat(auto-fit, minmax(min(100%, 330px), 1fr)); gap: 28px; align-items: start }

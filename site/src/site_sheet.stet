@@ -5,8 +5,11 @@ import ./gauge { Gauge }
 import ./length { Units }
 import ./schedules { BrickCount, OpeningSchedule }
 import ./survey { Survey }
+import ./wording
 
 pub view SiteSheet(survey: Survey, units: Units) {
+  live misfits = survey.misfits()
+
   <article class="site-sheet" aria-label="Site sheet">
     <header>
       <hgroup>
@@ -15,6 +18,16 @@ pub view SiteSheet(survey: Survey, units: Units) {
       </hgroup>
       <button on.click={Window.print()}><Icon name={icons.printer}/>"Print the sheet"</button>
     </header>
+    if not @misfits.is_empty() {
+      <section>
+        <h3>"Off the bond"</h3>
+        <ul class="misfits">
+          for opening in @misfits {
+            <li>{wording.diagnose(survey, opening.rect, whose: "{opening.name()}'s")}</li>
+          }
+        </ul>
+      </section>
+    }
     <section>
       <h3>"First two rows"</h3>
       <p class="hint">

@@ -40,7 +40,7 @@ pub fn Survey.is_clean(self) -> Bool {
       and (every piece in @pieces { not piece.cut.is_awkward })
       and every opening in @wall.openings { @fits(opening.rect) })
 
-  @tally.awkward == 0 and @straight_joints.is_empty()
+  @tally.awkward == 0 and @straight_joints.is_empty() and @misfits().is_empty()
 }
 
 // Whether the bond meets an opening's near edge and its far one.

@@ -53,20 +53,22 @@ pub fn describe_move(from: Rect, to: Rect, units: Units) -> Text {
     .join(", ")
 }
 
-// Which of an opening's edges the bond doesn't meet.
-pub fn diagnose(survey: Survey, rect: Rect) -> Text {
+// As in "sill", or "left jamb, sill and head".
+fn listed(names: [Text]) -> Text {
+  if names.size < 2 { return names.join("") }
+  "{names[..names.size - 1].join(", ")} and {names[names.size - 1]}"
+}
+
+// Which of an opening's edges the bond doesn't meet. `whose` is the word that they follow.
+pub fn diagnose(survey: Survey, rect: Rect, whose: Str = "Its") -> Text {
   met = survey.meets(rect, :across) + survey.meets(rect, :up)
   var missed = List<Text>()
   for i, edge in ["left jamb", "right jamb", "sill", "head"] {
     if not met[i] { missed.push(edge) }
   }
 
-  last = missed.pop() else return "It works in whole and half bricks."
-  if missed.is_empty() {
-    "Its {last} misses the bond."
-  } else {
-    "Its {missed.join(", ")} and {last} miss the bond."
-  }
+  if missed.is_empty() { return "It works in whole and half bricks." }
+  "{whose} {listed(missed)} {if missed.size == 1 { "misses" } else { "miss" }} the bond."
 }
 
 pub fn describe_fit(before: Wall, after: Wall) -> Text {
