@@ -35,6 +35,21 @@ pub fn with_head_in_bed() -> Wall {
   with_pinned([(:door, rect(665, 0, 910, 2100)), (:window, rect(2465, 900, 910, 1205))])
 }
 
+// Only Window 3 works, and the nearest place that suits the door doesn't suit that window.
+pub fn with_rival_openings() -> Wall {
+  var wall = plain_wall(7300, 2550)
+  for (kind, place) in [
+    (Kind.door, rect(550, 0, 932, 2100)),
+    (Kind.window, rect(2482, 900, 910, 1200)),
+    (Kind.window, rect(4042, 1050, 685, 1050)),
+    (Kind.window, rect(5477, 1050, 685, 1050)),
+  ] {
+    wall.apply(:add(kind, place)) catch _ { panic("there's room") }
+  }
+
+  wall
+}
+
 // The plain values that a test generates, from which `wall_from` makes a wall.
 pub data Sketch {
   length: u16,

@@ -1,5 +1,6 @@
 import test_tabs { BrowserTab, css, open_tab }
-import ./drawing { drawn_opening, enter, notices, summary }
+import ./drawing { drawn_opening, enter, notices, open_wall, sheet_misfits, summary }
+import ./helpers { with_rival_openings }
 
 with test_tabs
 
@@ -97,4 +98,16 @@ test "a press on a suggestion leaves the window where that one said, or else whe
   tab.pointer_down()
   tab.pointer_up()
   expect tab.value("From left") == left or said == "{tab.value("From left")} mm from left"
+}
+
+// The openings that the sheet has as missing the bond.
+fn misfits(tab: BrowserTab) -> List<Text> { sheet_misfits(tab).map(line => line.cut('\'').0) }
+
+test "a suggestion says which window it would put off the bond" {
+  tab = open_wall(with_rival_openings())
+  expect misfits(tab) == ["Door 1", "Window 2", "Window 4"]
+  expect offered(tab)[0] == "6.5 mm right, 16 mm narrower"
+  expect tab.texts(css(".best .warning")) == ["Puts Window 3 off the bond"]
+  tab.click(css(".best"))
+  expect misfits(tab) == ["Window 3", "Window 4"]
 }
