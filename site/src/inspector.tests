@@ -1,6 +1,7 @@
 import test_tabs { BrowserTab, css, open_tab }
 import ./drawing { drawn_opening, enter, notices, open_wall, sheet_misfits, summary }
-import ./helpers { with_rival_openings }
+import ./helpers { rect, with_rival_openings }
+import ./odd_walls { jostled_wall }
 
 with test_tabs
 
@@ -110,4 +111,53 @@ test "a suggestion says which window it would put off the bond" {
   expect tab.texts(css(".best .warning")) == ["Puts Window 3 off the bond"]
   tab.click(css(".best"))
   expect misfits(tab) == ["Window 3", "Window 4"]
+}
+
+// Takes each suggestion in turn, and gives the most openings that any one of them spoiled.
+fn check_warnings(tab: BrowserTab, name: Str) -> Int {
+  tab.focus(name)
+  var most = 0
+  for place in 1..=offered(tab).size {
+    button = ".suggestions button:nth-child({place})"
+    (said, before) = (tab.texts(css("{button} .warning")), misfits(tab))
+    tab.click(css(button))
+    spoiled = misfits(tab).filter(other => other != name and not before.has(other))
+    expect said.map(it => it.replace(" and ", ", "))
+      == if spoiled.is_empty() { [] } else { ["Puts {spoiled.join(", ")} off the bond"] }
+    most = max(most, spoiled.size)
+    tab.click("Undo")
+  }
+
+  most
+}
+
+// These walls were picked for having a suggestion that spoils a jamb, a sill or a head.
+test "each suggestion names just the other openings that taking it puts off the bond" {
+  set_time_limit(120s)
+  wall = jostled_wall(each(1, 52, 109, 121))
+  tab = open_wall(wall)
+  expect wall.openings.map(opening => check_warnings(tab, opening.name())).max() == 1
+}
+
+test "a suggestion that spoils two windows names both, pinned or not" {
+  var wall = with_rival_openings()
+  wall.apply(:place(3, rect(4042, 1050, 685, 450)))
+  wall.apply(:add(:window, rect(4042, 1650, 685, 450)))
+  wall.apply(:pin(5, true))
+  tab = open_wall(wall)
+  expect check_warnings(tab, "Door 1") == 2
+  expect tab.texts(css(".best .warning")) == ["Puts Window 3 and Window 5 off the bond"]
+}
+
+// With the door at 560, Window 3 misses already. The press sends the 550, which mends that window.
+test "a press on a suggestion doesn't take it if its warning has only just appeared" {
+  tab = open_wall(with_rival_openings())
+  enter(tab, "From left", "560")
+  tab.type("From left", "550")
+  expect tab.texts(css(".best small")) == ["556.5 mm from left"]
+  expect tab.count(css(".best .warning")) == 0
+  tab.hover(css(".best"))
+  tab.pointer_down()
+  tab.pointer_up()
+  expect tab.value("From left") == "550" and not misfits(tab).has("Window 3")
 }

@@ -1,6 +1,7 @@
 // Makes walls from all over what the page accepts, with each figure often at one of its limits.
 import random { Rng }
 import ./bond { Bond }
+import ./helpers { plain_wall, rect }
 import ./length { Units }
 import ./masonry { Brick, JointRange, brick_heights, brick_lengths, brick_widths, joint_widths }
 import ./span { Rect, Span }
@@ -53,6 +54,23 @@ pub fn odd_wall(seed: u32, units: Units, largest: Int = wall_lengths.1) -> Wall 
     }
 
     wall.apply(:pin(id, rng.below(3) == 0)) catch _ { panic("it has just been added") }
+  }
+
+  wall
+}
+
+fn slip(edit rng: Rng) -> Int { rng.below(25) - 12 }
+
+// Four windows, each within a few millimeters of working, so that they compete for the joints.
+pub fn jostled_wall(seed: u32) -> Wall {
+  var rng = random.new(seed)
+  var wall = plain_wall(4490 + slip(edit rng), 900)
+  for i in 0..4 {
+    left = 440 + 900 * i + slip(edit rng)
+    sill = 225 + rng.below(2) * slip(edit rng)
+    width = 685 + rng.below(2) * slip(edit rng)
+    height = 375 + 75 * rng.below(2) + rng.below(2) * slip(edit rng)
+    wall.apply(:add(:window, rect(left, sill, width, height))) catch _ { panic("there's room") }
   }
 
   wall
