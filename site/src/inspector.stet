@@ -3,6 +3,7 @@ import icons { Icon }
 import ./editor
 import ./length_field { LengthField }
 import ./span { Axis, Span }
+import ./suggest { spoiled_by }
 import ./wall { Change, Opening, least_opening }
 import ./wording
 
@@ -94,6 +95,9 @@ view SpanFields(opening: Opening, axis: Axis, start: Str, size: Str, most: Int) 
 
 view Suggestions(opening: Opening) {
   live fits = editor.survey.fits(opening.rect)
+  live offers = editor.suggestions.map(
+    rect => (rect, wording.warn_of(spoiled_by(editor.survey, opening.id, rect)))
+  )
 
   <div class="part">
     <p class="diagnosis">
@@ -112,8 +116,9 @@ view Suggestions(opening: Opening) {
     if not opening.is_pinned {
       <div class="suggestions" role="group" aria-label="Suggestions">
         // A press sends any figure that's being typed, so the list can change before it's let go.
-        // Each button keeps to its own place, and goes if that's no longer suggested.
-        for i, rect in editor.suggestions key rect {
+        // Each button keeps to its own place and warning, and goes if either changes.
+        for i, offer in @offers key offer {
+          (rect, warning) = offer
           <button
             class.best={i == 0 and not @fits}
             on.click={apply_once(:place(opening.id, rect), event)}
@@ -124,6 +129,7 @@ view Suggestions(opening: Opening) {
           >
             <strong>{wording.describe_move(opening.rect, rect, editor.units)}</strong>
             <small>"{editor.units.text(rect.across.from)} from left"</small>
+            if warning is some(text) { <span class="warning">{text}</span> }
           </button>
         }
       </div>

@@ -106,6 +106,8 @@ proof fn row_shows(row: Row, wall: Wall) {
 
 pub fn lay_wall(wall: Wall) -> Layout {
   claim is_layout_of(result, wall)
+  claim identical(result.across, grid_of(wall, :across))
+    and identical(result.up, grid_of(wall, :up))
 
   (across, up) = (grid_of(wall, :across), grid_of(wall, :up))
   bands = lay_bands(wall, up.bed_joints())

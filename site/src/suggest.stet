@@ -3,7 +3,7 @@ import ./length { Units }
 import ./setting_out { pinned_grid, spacing_of }
 import ./snap { Snapper }
 import ./span { Axis, Rect, Span }
-import ./survey { Survey }
+import ./survey { Survey, misfits_of }
 import ./wall { Opening, Wall }
 
 const most_suggestions = 3
@@ -18,6 +18,18 @@ pub fn suggestions(wall: Wall, opening: Opening, units: Units) -> List<Rect> {
   found.truncate(most_suggestions)
   found.retain(rect => rect != opening.rect)
   found
+}
+
+// The other openings that work now, and wouldn't if this one were put in that place.
+pub fn spoiled_by(survey: Survey, id: Int, place: Rect) -> List<Opening> {
+  claim if survey.wall.placed(id, place) is some(moved) {
+    if Survey(moved) returns after {
+      result == after.misfits().filter(other => other.id != id and survey.fits(other.rect))
+    }
+  }
+
+  moved = survey.wall.placed(id, place) else return []
+  misfits_of(moved).filter(other => other.id != id and survey.fits(other.rect))
 }
 
 // The places that work beside the `others`, which may start with the one that the opening has.

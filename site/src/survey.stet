@@ -1,8 +1,9 @@
 // All that the page works out from a wall. Every view reads this one value.
+import ./grid { Grid }
 import ./layout { Layout, is_layout_of, joints_in, lay_wall }
 import ./masonry { JointRange }
 import ./pieces { Piece, Tally, are_pieces_of, is_tally_of, pieces_of, tally }
-import ./setting_out { marks_of }
+import ./setting_out { grid_of, marks_of }
 import ./span { Axis, Rect, Span }
 import ./straight_joints { StraightJoint, are_flags_of, straight_joints }
 import ./wall { Opening, Wall }
@@ -43,17 +44,32 @@ pub fn Survey.is_clean(self) -> Bool {
   @tally.awkward == 0 and @straight_joints.is_empty() and @misfits().is_empty()
 }
 
+fn edges_met(wall: Wall, axis: Axis, grid: Grid, rect: Rect) -> List<Bool> {
+  marks_of(wall, axis, rect).map(mark => grid.meets(mark.at))
+}
+
+fn fits_on(wall: Wall, across: Grid, up: Grid, rect: Rect) -> Bool {
+  not (edges_met(wall, :across, across, rect) + edges_met(wall, :up, up, rect)).has(false)
+}
+
+fn misfits_on(wall: Wall, across: Grid, up: Grid) -> List<Opening> {
+  wall.openings.filter(opening => not fits_on(wall, across, up, opening.rect))
+}
+
 // Whether the bond meets an opening's near edge and its far one.
 pub fn Survey.meets(self, rect: Rect, axis: Axis) -> List<Bool> {
-  marks_of(@wall, axis, rect).map(mark => @layout.grid(axis).meets(mark.at))
+  edges_met(@wall, axis, @layout.grid(axis), rect)
 }
 
-pub fn Survey.fits(self, rect: Rect) -> Bool {
-  Axis.all.all(axis => not @meets(rect, axis).has(false))
-}
+pub fn Survey.fits(self, rect: Rect) -> Bool { fits_on(@wall, @layout.across, @layout.up, rect) }
 
-pub fn Survey.misfits(self) -> List<Opening> {
-  @wall.openings.filter(opening => not @fits(opening.rect))
+pub fn Survey.misfits(self) -> List<Opening> { misfits_on(@wall, @layout.across, @layout.up) }
+
+// This lays no bricks, so it's quick enough to ask of each suggestion during a drag.
+pub fn misfits_of(wall: Wall) -> List<Opening> {
+  claim if Survey(wall) returns survey { result == survey.misfits() }
+
+  misfits_on(wall, grid_of(wall, :across), grid_of(wall, :up))
 }
 
 // The thinnest and the thickest of some joints.

@@ -228,6 +228,13 @@ pub fn Wall.adopt(edit self, version: Wall) {
   self = version
 }
 
+// This wall with one opening in another place, if it can go there.
+pub fn Wall.placed(self, id: Int, rect: Rect) -> Wall? {
+  var wall = self
+  wall.apply(:place(id, rect)) catch _ { return none }
+  wall
+}
+
 // This wall with another length or height, if it can have it.
 pub fn Wall.resized(self, axis: Axis, size: Int) -> Wall? {
   length = try WallLength.of(if axis is :across { size } else { @length })

@@ -2,7 +2,7 @@
 import ./length { Units }
 import ./span { Axis, Rect }
 import ./survey { Survey }
-import ./wall { Refusal, Wall, least_opening, least_pier }
+import ./wall { Opening, Refusal, Wall, least_opening, least_pier }
 
 pub fn explain(refusal: Refusal, units: Units) -> Text {
   pier = at_least(least_pier, units)
@@ -69,6 +69,12 @@ pub fn diagnose(survey: Survey, rect: Rect, whose: Str = "Its") -> Text {
 
   if missed.is_empty() { return "It works in whole and half bricks." }
   "{whose} {listed(missed)} {if missed.size == 1 { "misses" } else { "miss" }} the bond."
+}
+
+// What a suggestion would do to other openings, if anything.
+pub fn warn_of(spoiled: [Opening]) -> Text? {
+  if spoiled.is_empty() { return none }
+  "Puts {listed(spoiled.map(opening => opening.name()))} off the bond"
 }
 
 pub fn describe_fit(before: Wall, after: Wall) -> Text {
