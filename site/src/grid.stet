@@ -66,9 +66,11 @@ fn Chain.last(self) -> Station { @stations[@stations.size - 1] }
 
 fn best_chain_to(mark: Mark, chains: [Chain], spacing: Spacing) -> Chain? {
   var best: (Size, Int)? = none
-  for index, chain in chains {
+
+  // The later chains tend to weigh more, and rule out most of the others. The earliest wins a tie.
+  for index, chain in reverse chains {
+    if best is some((rival, _)) and chains[rival].weight > chain.weight { continue }
     steps = spacing.steps_in(mark.at - chain.last().at) else continue
-    if best is some((rival, _)) and chains[rival].weight >= chain.weight { continue }
     best = (index, steps)
   }
 
