@@ -37,6 +37,19 @@ test "New wall asks before it replaces a wall of my own, and Cancel keeps that" 
   expect saved_wall(tab) == Example.garage.wall(mine) and shown_units(tab) == "inches"
 }
 
+test "Undo of the garage gives a metric wall back in mm, and Redo the garage in inches" {
+  mine = with_head_in_bed()
+  tab = open_wall(mine)
+  choose_new_wall(tab, "Garage, in inches")
+  tab.click("Replace the wall")
+  tab.click("Undo")
+  expect saved_wall(tab) == mine and not is_asking(tab)
+  expect shown_units(tab) == "mm" and tab.value("Wall length") == "4490"
+  tab.click("Redo")
+  expect saved_wall(tab) == Example.garage.wall(mine) and not is_asking(tab)
+  expect shown_units(tab) == "inches" and tab.value("Wall length") == `22' 10 1/2"`
+}
+
 test "New wall doesn't ask about an example, until that's been changed" {
   tab = open_tab("/")
   for (example, length) in [("Town house", "6290"), ("Cottage", "6515")] {
