@@ -1,7 +1,10 @@
 import json
 import random
 import test_tabs { BrowserTab, css, open_blank_tab, open_tab, wait }
-import ./drawing { choose_new_wall, drawn_opening, enter, notices, open_wall, saved_wall }
+import ./drawing {
+  choose_new_wall, drawn_opening, enter, is_asking, notices, open_wall, saved_wall, shown_units,
+}
+import ./examples { Example, cottage }
 import ./helpers { plain_wall, rect, with_head_in_bed }
 import ./length { mm }
 
@@ -251,4 +254,76 @@ test "Undo and Redo agree with a plain list, and only a new wall disturbs a pin"
       expect after.openings.any(it => it.id == pinned.id and it.rect == pinned.rect)
     }
   }
+}
+
+// One step of the model below. `units` is what New wall changed them from and to, if it did.
+data Done { before: Wall, after: Wall, units: (Units, Units)? }
+
+test "Undo and Redo change the units just where New wall did" {
+  set_time_limit(120s)
+  var rng = random.new(each(0..4))
+  tab = open_wall(cottage())
+  var shown = cottage(), in_use = Units.metric, done = List<Done>(), undone = List<Done>()
+  for _ in 0..40 {
+    var next = copy shown, change: (Units, Units)? = none
+    match rng.below(10) {
+      0 | 1 => {
+        in_use = if in_use is :metric { :imperial } else { :metric }
+        tab.click(in_use.label)
+      }
+      2 | 3 | 4 => {
+        tab.press_in("Help", "ctrl+z")
+        if done.pop() is some(step) {
+          (shown, next, in_use) = (step.before, step.before, step.units?.0 else in_use)
+          undone.push(step)
+        }
+      }
+      5 | 6 => {
+        tab.press_in("Help", "ctrl+shift+z")
+        if undone.pop() is some(step) {
+          (shown, next, in_use) = (step.after, step.after, step.units?.1 else in_use)
+          done.push(step)
+        }
+      }
+      7 => {
+        tab.click("Flemish")
+        next.apply(:use_bond(:flemish))
+      }
+      else => {
+        example = [Example.blank, Example.cottage, Example.garage][rng.below(3)]
+        choose_new_wall(tab, example.label)
+        if is_asking(tab) { tab.click("Replace the wall") }
+        next = example.wall(shown)
+        if example.units is some(to) and to != in_use { (change, in_use) = ((in_use, to), to) }
+      }
+    }
+
+    if next != shown or change is not none {
+      done.push(Done { before: shown, after: next, units: change })
+      (shown, undone) = (next, [])
+    }
+
+    expect saved_wall(tab) == shown and shown_units(tab) == in_use.label
+    expect tab.is_disabled("Undo") == done.is_empty()
+      and tab.is_disabled("Redo") == undone.is_empty()
+  }
+}
+
+test "a New wall that changes only the units can be undone, and isn't a change to the wall" {
+  tab = open_saved_text(cut_short())
+  tab.click("inches")
+  choose_new_wall(tab, "Cottage")
+  expect tab.is_enabled("Undo")
+  for (button, units) in [("Undo", "inches"), ("Redo", "mm")] {
+    tab.click(button)
+    expect shown_units(tab) == units and says_unreadable(tab)
+  }
+}
+
+test "an Undo that's refused for another tab's change leaves the units alone" {
+  tab = open_tab("/")
+  choose_new_wall(tab, "Garage, in inches")
+  tab.store(:local, "wall", json.encode(with_head_in_bed()), is_heard: false)
+  tab.click("Undo")
+  expect saved_wall(tab) == with_head_in_bed() and shown_units(tab) == "inches"
 }
