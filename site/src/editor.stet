@@ -29,9 +29,14 @@ data Drag {
   rect: Rect? = none,
 }
 
-// A wall that Undo or Redo can bring back. `number` goes up at each New wall, so two versions of
-// one wall have the same.
-data Version { wall: Wall, number: Int }
+data UnitsChange { from: Units, to: Units }
+
+// The New wall that a wall began with. `number` goes up at each, so two versions of one wall have
+// the same.
+data Origin { number: Int, units_change: UnitsChange? = none }
+
+// A wall that Undo or Redo can bring back.
+data Version { wall: Wall, origin: Origin }
 
 // A press that moves fewer pixels than this is a click.
 const least_drag = 4.0
@@ -42,7 +47,7 @@ live saved = storage.slot("wall", examples.cottage(), on.outside_change: forget_
 live preferences = storage.slot("preferences", Preferences {})
 
 var history = undo.History<Version>.new()
-var wall_number = 0
+var origin = Origin { number: 0 }
 var drag: Drag? = none
 var selected_id: Int? = none
 
@@ -118,7 +123,7 @@ pub fn apply(change: Change) -> ignorable Bool {
   commit(next)
 }
 
-fn current() -> Version { Version { wall: @wall, number: @wall_number } }
+fn current() -> Version { Version { wall: @wall, origin: @origin } }
 
 fn commit(next: Wall) -> ignorable Bool {
   if next == @wall { return true }
@@ -151,8 +156,10 @@ fn store(after: Wall) {
 // A different wall has its own openings, so the pins of this one don't hold it back.
 fn swap_wall(next: Version) -> ignorable Bool {
   if not begin_save() { return false }
-  @wall_number = next.number
-  @saved.set(next.wall)
+  @origin = next.origin
+
+  // A step that changes only the units mustn't save the example over a wall that can't be read.
+  if next.wall != @wall { @saved.set(next.wall) }
   true
 }
 
@@ -204,10 +211,20 @@ pub action new_wall(example: examples.Example) {
 
 fn start_from(example: examples.Example) {
   (before, next) = (current(), example.wall(@wall))
-  if next != @wall {
-    if not swap_wall(Version { wall: next, number: @wall_number + 1 }) { return }
+  units_change = if example.units is some(to) and to != @units {
+    UnitsChange { from: @units, to }
+  } else {
+    none
+  }
+
+  if next != @wall or units_change is not none {
+    started = Origin { number: @origin.number + 1, units_change }
+    if not swap_wall(Version { wall: next, origin: started }) { return }
+    if next != before.wall {
+      toasts.show("This is a new wall. Undo brings back the last one.")
+    }
+
     @history.record(before)
-    toasts.show("This is a new wall. Undo brings back the last one.")
   }
 
   @selected_id = none
@@ -225,7 +242,14 @@ pub fn redo() {
 }
 
 fn bring_back(version: Version) {
-  if version.number == @wall_number { save_version(version.wall) } else { swap_wall(version) }
+  if version.origin == @origin {
+    save_version(version.wall)
+    return
+  }
+
+  is_undo = version.origin.number < @origin.number
+  restored = if is_undo { @origin.units_change?.from } else { version.origin.units_change?.to }
+  if swap_wall(version) and restored is some(units) { use_units(units) }
 }
 
 pub fn begin_drag(id: Int, across: Grip, up: Grip, event: PointerEvent) {
