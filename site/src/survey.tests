@@ -39,3 +39,12 @@ test "the all-clear is given just when each sill and head is level with the top 
   expect survey.is_clean()
     == wall.openings.all(it => tops.has(it.rect.up.from) and tops.has(it.rect.up.to))
 }
+
+test "a split is counted however thin it is" {
+  survey = Survey(with_pinned([
+    (:window, rect(665, 900, 1135, 1200)), (:window, rect(2465, 911, 910, 1189)),
+  ]))
+  splits = survey.pieces.filter(piece => piece.cut is :to_height)
+  expect splits.size == 4 and survey.tally.awkward == 4
+  expect splits.all(piece => piece.rect.up.from == 910 * mm)
+}
