@@ -12,7 +12,7 @@ import ./snap { Grip }
 import ./span { Rect }
 import ./suggest
 import ./survey { Survey }
-import ./wall { Change, Kind, Opening, Wall, keeps_pinned }
+import ./wall { Change, Kind, Opening, Wall, keeps_pinned, keeps_sizes }
 import ./wording
 
 data Preferences { units: Units = :metric, snaps: Bool = true }
@@ -87,7 +87,7 @@ task report_unreadable_wall {
 }
 
 fn with_drag(wall: Wall, drag: Drag?) -> Wall {
-  claim keeps_pinned(wall, result)
+  claim keeps_pinned(wall, result) and keeps_sizes(wall, result)
 
   var shown = wall
   if drag is some(Drag { opening, rect: some(rect), .. }) {
@@ -133,7 +133,7 @@ fn commit(next: Wall) -> ignorable Bool {
   true
 }
 
-// Every change to this wall comes here, and is held to its pins.
+// Every change to this wall comes here, and is held to its pins and the sizes that it keeps.
 fn save_version(next: Wall) -> ignorable Bool {
   if not begin_save() { return false }
   var after = copy @wall
@@ -148,7 +148,7 @@ fn save_version(next: Wall) -> ignorable Bool {
 }
 
 fn store(after: Wall) {
-  proved require keeps_pinned(@wall, after)
+  proved require keeps_pinned(@wall, after) and keeps_sizes(@wall, after)
 
   @saved.set(after)
 }

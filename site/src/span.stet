@@ -80,6 +80,10 @@ pub fn Rect.with_span(self, axis: Axis, span: Span) -> Rect {
   if axis is :across { Rect { ..self, across: span } } else { Rect { ..self, up: span } }
 }
 
+pub fn Rect.has_size_of(self, other: Rect) -> Bool {
+  @across.size() == other.across.size() and @up.size() == other.up.size()
+}
+
 pub fn Rect.overlaps(self, other: Rect) -> Bool {
   @across.overlaps(other.across) and @up.overlaps(other.up)
 }

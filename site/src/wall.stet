@@ -22,7 +22,14 @@ pub table Kind | label: Str {
 
 pub Kind is Json
 
-pub data Opening { key id: Int, kind: Kind, rect: Rect, is_pinned: Bool = false }
+pub data Opening {
+  key id: Int,
+  kind: Kind,
+  rect: Rect,
+  is_pinned: Bool = false,
+  keeps_size: Bool = false,
+}
+
 pub Opening is Json
 
 pub fn Opening.name(self) -> Text { "{@kind.label} {@id}" }
@@ -47,6 +54,7 @@ pub type Wall {
     }
   }
   claim every method { keeps_pinned(old self, self) }
+  claim every method { keeps_sizes(old self, self) }
 
 pub Wall is Json
 
@@ -80,6 +88,7 @@ pub type Change =
   | add(Kind, Rect)
   | place(id: Int, Rect)
   | pin(id: Int, Bool)
+  | keep_size(id: Int, Bool)
   | remove(id: Int)
   | resize(WallLength, WallHeight)
   | use_brick(Brick)
@@ -89,6 +98,7 @@ pub type Change =
 pub type Refusal =
   | no_such_opening
   | pinned(Opening)
+  | keeps_size(Opening)
   | misshapen
   | outside
   | too_close(to: Opening)
@@ -128,6 +138,25 @@ pub spec fn keeps_pinned(before: Wall, after: Wall) -> Bool {
 // Neither the step from one wall to the other nor the step back moves a pinned opening.
 pub spec fn agree_on_pins(a: Wall, b: Wall) -> Bool { keeps_pinned(a, b) and keeps_pinned(b, a) }
 
+// No opening that kept its size has another width or height, though it may have moved or gone.
+pub spec fn keeps_sizes(before: Wall, after: Wall) -> Bool {
+  every kept in before.openings {
+    every opening in after.openings {
+      if kept.keeps_size and opening.id == kept.id {
+        (was, now) = (kept.rect, opening.rect)
+        now.across.to - now.across.from == was.across.to - was.across.from
+          and now.up.to - now.up.from == was.up.to - was.up.from
+      }
+    }
+  }
+}
+
+// The same openings keep their size.
+pub spec fn has_same_keeps(a: Wall, b: Wall) -> Bool {
+  a.openings.size == b.openings.size
+    and every i in 0..a.openings.size { a.openings[i].keeps_size == b.openings[i].keeps_size }
+}
+
 // The same doors and windows, wherever they are and whatever their sizes.
 pub spec fn has_same_openings(a: Wall, b: Wall) -> Bool {
   a.openings.size == b.openings.size and every i in 0..a.openings.size {
@@ -137,8 +166,17 @@ pub spec fn has_same_openings(a: Wall, b: Wall) -> Bool {
 
 spec fn names(change: Change, id: Int) -> Bool {
   match change {
-    :place(named, _) | :pin(named, _) | :remove(named) => named == id
+    :place(named, _) | :pin(named, _) | :keep_size(named, _) | :remove(named) => named == id
     else => false
+  }
+}
+
+// Whether an opening keeps its size is all that can change while it's pinned.
+spec fn kept_as(opening: Opening, change: Change) -> Opening {
+  if change is :keep_size(id, keeps_size) and id == opening.id {
+    Opening { ..opening, keeps_size }
+  } else {
+    opening
   }
 }
 
@@ -162,17 +200,34 @@ pub fn Wall.apply(edit self, change: Change) {
 
   // A pin goes in or comes out just when that very opening is pinned or unpinned.
   claim every opening in old @openings {
-    if opening.is_pinned and change != :pin(opening.id, false) { @openings.has(opening) }
+    if opening.is_pinned and change != :pin(opening.id, false) {
+      @openings.has(kept_as(opening, change))
+    }
   }
 
   claim every opening in @openings {
-    if opening.is_pinned and change != :pin(opening.id, true) { (old @openings).has(opening) }
+    if opening.is_pinned and change != :pin(opening.id, true) {
+      any before in old @openings { kept_as(before, change) == opening }
+    }
   }
 
   claim if change is :pin(id, is_pinned) {
     every opening in old @openings {
       if opening.id == id { succeeds and @openings.has(Opening { ..opening, is_pinned }) }
     }
+  }
+
+  // Keep size goes on or off when it's asked for, pinned or not, and at no other time.
+  claim if change is :keep_size(id, keeps_size) {
+    every opening in old @openings {
+      if opening.id == id {
+        succeeds and @openings.has(Opening { ..opening, keeps_size })
+      }
+    }
+  }
+
+  claim if change is not :add(_, _) | :remove(_) | :keep_size(_, _) {
+    has_same_keeps(old self, self)
   }
 
   // An edit leaves alone every opening but the one that it names, and only removing loses that.
@@ -198,11 +253,16 @@ pub fn Wall.apply(edit self, change: Change) {
     }
     :place(id, rect) => {
       at = @position_of_unpinned(id)
+      if @openings[at].keeps_size and not rect.has_size_of(@openings[at].rect) {
+        fail Refusal.keeps_size(@openings[at])
+      }
+
       opening = Opening { ..@openings[at], rect }
       if @objection_to(opening) is some(refusal) { fail refusal }
       @openings[at] = opening
     }
     :pin(id, is_pinned) => @openings[@position_of(id)].is_pinned = is_pinned
+    :keep_size(id, keeps_size) => @openings[@position_of(id)].keeps_size = keeps_size
     :remove(id) => _ = @openings.remove(@position_of_unpinned(id))
     :resize(length, height) => {
       lost = @openings.first_where(opening => not is_inside(opening.rect, length, height))
@@ -215,9 +275,10 @@ pub fn Wall.apply(edit self, change: Change) {
   }
 }
 
-// Takes another version of this wall in its place, unless that would disturb a pinned opening.
+// Takes another version of this wall in its place, unless that would disturb a pinned opening,
+// or resize one that keeps its size.
 pub fn Wall.adopt(edit self, version: Wall) {
-  claim succeeds == keeps_pinned(old self, version)
+  claim succeeds == (keeps_pinned(old self, version) and keeps_sizes(old self, version))
   claim identical(self, if succeeds { version } else { old self })
 
   disturbed = @openings.first_where(opening => {
@@ -225,6 +286,13 @@ pub fn Wall.adopt(edit self, version: Wall) {
   })
 
   if disturbed is some(opening) { fail Refusal.pinned(opening) }
+  resized = @openings.first_where(opening => {
+    opening.keeps_size
+      and version.opening(opening.id) is some(other)
+      and not other.rect.has_size_of(opening.rect)
+  })
+
+  if resized is some(opening) { fail Refusal.keeps_size(opening) }
   self = version
 }
 

@@ -34,6 +34,37 @@ test "another version of the wall is adopted, unless it disturbs a pinned openin
   expect wall == version
 }
 
+test "an opening that keeps its size can be moved or removed, but not resized" {
+  var wall = door_and_window()
+  wall.apply(:keep_size(2, true))
+  expect wall.apply(:place(2, rect(2000, 900, 1201, 1200))) fails :keeps_size(_)
+  expect wall.apply(:place(2, rect(2000, 901, 1200, 1199))) fails :keeps_size(_)
+  wall.apply(:place(2, rect(2100, 800, 1200, 1200)))
+  wall.apply(:place(1, rect(500, 0, 910, 2100)))
+  expect wall.openings.map(opening => opening.keeps_size) == [false, true]
+  wall.apply(:remove(2))
+}
+
+test "Keep size goes on and off while an opening is pinned" {
+  var wall = door_and_window()
+  wall.apply(:pin(2, true))
+  for keeps_size in [true, false] {
+    wall.apply(:keep_size(2, keeps_size))
+    expect wall.openings[1]
+      == Opening { ..door_and_window().openings[1], is_pinned: true, keeps_size }
+  }
+}
+
+test "another version of the wall isn't adopted if it resizes an opening that keeps its size" {
+  var wall = door_and_window(), version = door_and_window()
+  wall.apply(:keep_size(2, true))
+  version.apply(:place(2, rect(2000, 900, 1200, 1000)))
+  expect wall.adopt(version) fails :keeps_size(Opening { id: 2, .. })
+  version.apply(:place(2, rect(2100, 800, 1200, 1200)))
+  wall.adopt(version)
+  expect wall == version
+}
+
 test "openings keep 50 mm from each other and from the ends" {
   var wall = door_and_window()
   expect wall.apply(:place(2, rect(1449, 900, 1200, 1200))) fails :too_close(Opening { id: 1, .. })

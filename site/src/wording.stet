@@ -9,6 +9,7 @@ pub fn explain(refusal: Refusal, units: Units) -> Text {
   match refusal {
     :no_such_opening => "That opening has been removed."
     :pinned(opening) => "{opening.name()} is pinned. Unpin it first."
+    :keeps_size(opening) => "{opening.name()} keeps its size. Switch Keep size off first."
     :misshapen => "An opening has to be at least {at_least(least_opening, units)} each way."
     :outside => "An opening has to be inside the wall, and {pier} from its ends."
     :too_close(other) => "That would be less than {pier} from {other.name()}."
