@@ -50,6 +50,29 @@ pub fn with_rival_openings() -> Wall {
   wall
 }
 
+// A wall with these openings in it, of which those on the base are doors.
+pub fn wall_with(length: Int, height: Int, places: [Rect]) -> Wall {
+  var wall = plain_wall(length, height)
+  for place in places {
+    kind: Kind = if place.up.from == 0 { :door } else { :window }
+    wall.apply(:add(kind, place)) catch _ { panic("there's room") }
+  }
+
+  wall
+}
+
+// The window's frame is 47.5 mm too narrow for the bond.
+pub fn with_bought_frame() -> Wall { wall_with(3205, 2400, [rect(665, 900, 1200, 1200)]) }
+
+pub fn keeping_sizes(wall: Wall) -> Wall {
+  var kept = copy wall
+  for opening in wall.openings {
+    kept.apply(:keep_size(opening.id, true)) catch _ { panic("it's in the wall") }
+  }
+
+  kept
+}
+
 // The plain values that a test generates, from which `wall_from` makes a wall.
 pub data Sketch {
   length: u16,

@@ -14,10 +14,34 @@ pub fn rects_besides(wall: Wall, id: Int) -> List<Rect> {
 
 // Other places where the opening would work in whole and half bricks, with the nearest first.
 pub fn suggestions(wall: Wall, opening: Opening, units: Units) -> List<Rect> {
-  var found = places_among(wall, opening, rects_besides(wall, opening.id), units)
+  others = rects_besides(wall, opening.id)
+  var found = places_among(wall, opening, others, units)
+
+  // If one direction can't be mended, a move has to do some good in the other.
+  is_partial = not stuck_axes(wall, opening, others, units).is_empty()
+  if is_partial and found.find(opening.rect) is some(present) { found.truncate(present) }
   found.truncate(most_suggestions)
   found.retain(rect => rect != opening.rect)
   found
+}
+
+// The directions in which an opening that keeps its size has no place beside the `others`.
+pub fn stuck_axes(wall: Wall, opening: Opening, others: [Rect], units: Units) -> List<Axis> {
+  if not opening.keeps_size { return [] }
+  Axis.all.filter(axis => is_stuck(opening, axis, Snapper(wall, axis, others, units)))
+}
+
+fn is_stuck(opening: Opening, axis: Axis, snapper: Snapper) -> Bool {
+  if not opening.keeps_size or snapper.accepts(opening.rect) { return false }
+  (axis is :up and opening.kind is :door)
+    or snapper.places(opening.rect, :both).all(place => place.from < 0)
+}
+
+// The directions in which its size is at fault, and no other opening is to blame.
+pub fn unworkable_axes(wall: Wall, opening: Opening, units: Units) -> List<Axis> {
+  stuck_axes(wall, opening, [], units).filter(axis => {
+    is_stuck(opening, axis, Snapper(wall, axis, rects_besides(wall, opening.id), units))
+  })
 }
 
 // The other openings that work now, and wouldn't if this one were put in that place.
@@ -34,6 +58,7 @@ pub fn spoiled_by(survey: Survey, id: Int, place: Rect) -> List<Opening> {
 
 // The places that work beside the `others`, which may start with the one that the opening has.
 // There is one for each position along the wall, at the nearest height that works there.
+// A direction in which the opening is stuck is left as it is.
 pub fn places_among(wall: Wall, opening: Opening, others: [Rect], units: Units) -> List<Rect> {
   heights = spans_for(wall, opening, :up, Snapper(wall, :up, others, units))
   positions = spans_for(wall, opening, :across, Snapper(wall, :across, others, units))
@@ -49,12 +74,13 @@ fn spans_for(wall: Wall, opening: Opening, axis: Axis, snapper: Snapper) -> List
   span = opening.rect.along(axis)
   step = spacing_of(wall, axis).step
   is_door_head = axis is :up and opening.kind is :door
+  if opening.keeps_size and is_door_head or is_stuck(opening, axis, snapper) { return [span] }
   moved = snapper.places(opening.rect, if is_door_head { :far } else { :both })
   if snapper.accepts(opening.rect) {
     return [span] + moved.filter(place => not is_same_step(place.to, span.to, step))
   }
 
-  if is_door_head { return moved }
+  if is_door_head or opening.keeps_size { return moved }
   resized = snapper.resized_places(opening.rect).filter(place => {
     not moved.any(other => is_same_step(other.from, place.from, step))
   })

@@ -1,5 +1,5 @@
 import ./examples { cottage }
-import ./helpers { Sketch, plain_wall, rect, wall_from }
+import ./helpers { Sketch, keeping_sizes, plain_wall, rect, wall_from, wall_with }
 import ./length { mm }
 import ./masonry { JointRange }
 import ./odd_walls { odd_wall }
@@ -115,6 +115,48 @@ test "in any wall, a place that's said to work has whole rows, and no sliver at 
       var moved = copy wall
       moved.apply(:place(tried.id, place))
       check_what_works(moved, place)
+    }
+  }
+}
+
+// What can't work for a lone opening that keeps its size, and the places that it's offered.
+fn advice(place: Rect) -> (List<Axis>, List<Rect>) {
+  wall = keeping_sizes(wall_with(3140, 2400, [place]))
+  (unworkable_axes(wall, opening(wall, 1), :metric), suggestions(wall, opening(wall, 1), :metric))
+}
+
+test "a width that can't work is left alone, and the sill is still mended" {
+  expect advice(rect(690, 930, 1200, 1200)) == ([:across], [rect(690, 900, 1200, 1200)])
+  expect advice(rect(690, 900, 1200, 1200)) == ([:across], [])
+  expect advice(rect(690, 930, 1200, 640)) == ([:across, :up], [])
+}
+
+test "a height that can't work is left alone, and the jambs are still mended" {
+  (axes, places) = advice(rect(690, 1460, 910, 640))
+  expect axes == [:up] and places[0] == rect(665, 1460, 910, 640)
+  expect advice(places[0]) == ([:up], [])
+}
+
+// Twenty-eight rows can reach 2150, but the 250 above them can't be filled.
+test "a door's head stays where it is, even if it's the wall's top that it doesn't suit" {
+  (axes, places) = advice(rect(690, 0, 910, 2150))
+  expect axes == [:up] and places[0] == rect(665, 0, 910, 2150)
+}
+
+test "a size isn't blamed if it's another opening that's in the way" {
+  wall = keeping_sizes(wall_with(4490, 2400, [rect(690, 0, 910, 2105), rect(2465, 0, 1135, 2100)]))
+  expect unworkable_axes(wall, opening(wall, 1), :metric).is_empty()
+  expect suggestions(wall, opening(wall, 1), :metric)[0] == rect(665, 0, 910, 2105)
+}
+
+test "in any wall, an opening that keeps its size is only offered moves" (seed: u32, units: Units) {
+  wall = keeping_sizes(odd_wall(seed, units, largest: 3000 * mm))
+  for kept in wall.openings {
+    for place in suggestions(wall, kept, units) {
+      expect Axis.all.all(axis => place.along(axis).size() == kept.rect.along(axis).size())
+      for axis in unworkable_axes(wall, kept, units) {
+        expect place.along(axis) == kept.rect.along(axis)
+      }
     }
   }
 }
