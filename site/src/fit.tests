@@ -1,9 +1,9 @@
 import ./bond { Bond }
 import ./examples { Standard, brick_of, cottage }
-import ./helpers { Sketch, rect, wall_from }
+import ./helpers { Sketch, keeping_sizes, rect, wall_from, wall_with, with_bought_frame }
 import ./length { mm }
 import ./odd_walls { odd_wall }
-import ./suggest { better_sizes }
+import ./suggest { better_sizes, unworkable_axes }
 
 test "fitting moves only what has to move" {
   (wall, fitted) = (cottage(), fit_all(cottage(), :metric))
@@ -75,4 +75,53 @@ test "fitting a second time changes nothing, if the first time worked" (sketch: 
 test "fitting never makes any wall worse" (seed: u32, units: Units) {
   wall = odd_wall(seed, units, largest: 3000 * mm)
   expect faults(fit_all(wall, units)) <= faults(wall)
+}
+
+fn fitted_rects(wall: Wall) -> List<Rect> {
+  fit_all(wall, :metric).openings.map(opening => opening.rect)
+}
+
+test "fitting widens a window, unless it keeps its size" {
+  expect fitted_rects(with_bought_frame())[0].across.size() > 1240 * mm
+  expect fitted_rects(keeping_sizes(with_bought_frame())) == [rect(665, 900, 1200, 1200)]
+}
+
+test "fitting leaves alone the direction that can't work, and mends the other" {
+  (place, mended) = each(
+    (rect(690, 930, 1200, 1200), rect(690, 900, 1200, 1200)),
+    (rect(690, 1460, 910, 640), rect(665, 1460, 910, 640)),
+    (rect(690, 0, 910, 2150), rect(665, 0, 910, 2150)),
+  )
+
+  expect fitted_rects(keeping_sizes(wall_with(3140, 2400, [place]))) == [mended]
+}
+
+test "a window gives way to a door that keeps its height" {
+  var wall = wall_with(4490, 2400, [rect(665, 0, 910, 2107), rect(2465, 900, 1135, 1200)])
+  wall.apply(:keep_size(1, true))
+  fitted = fit_all(wall, :metric)
+  expect Survey(fitted).is_clean() and fitted.openings[0] == wall.openings[0]
+}
+
+// Each frame is 6 mm over, so the four piers have to tighten by 18 mm between them.
+test "the piers share what the frames take" {
+  lefts = [690, 2200, 3900]
+  wall = keeping_sizes(wall_with(5390, 2400, lefts.map(left => rect(left, 900, 916, 1200))))
+  expect Survey(fit_all(wall, :metric)).is_clean()
+}
+
+test "in any wall, fitting only moves an opening that keeps its size" (
+  seed: u32,
+  units: Units,
+  freed: u8,
+) {
+  var wall = keeping_sizes(odd_wall(seed, units, largest: 3000 * mm))
+  if wall.openings.get(freed % 4) is some(opening) { wall.apply(:keep_size(opening.id, false)) }
+  fitted = fit_all(wall, units)
+  expect faults(fitted) <= faults(wall)
+  for i, opening in wall.openings {
+    (was, now) = (opening.rect, fitted.openings[i].rect)
+    expect not opening.keeps_size or now.has_size_of(was)
+    expect unworkable_axes(wall, opening, units).all(axis => now.along(axis) == was.along(axis))
+  }
 }

@@ -47,6 +47,12 @@ pub fn marks_of(wall: Wall, axis: Axis, rect: Rect) -> List<Mark> {
   [Mark { at: span.from, weight }, Mark { at: span.to - setback(wall, axis), weight }]
 }
 
+// From the mark for an opening's near edge to the one for its far edge.
+pub fn between_marks(wall: Wall, axis: Axis, rect: Rect) -> Span {
+  span = rect.along(axis)
+  Span { from: span.from, to: span.to - setback(wall, axis) }
+}
+
 pub fn size_of(wall: Wall, axis: Axis) -> Int {
   if axis is :across { wall.length } else { wall.height }
 }
