@@ -327,3 +327,17 @@ test "an Undo that's refused for another tab's change leaves the units alone" {
   tab.click("Undo")
   expect saved_wall(tab) == with_head_in_bed() and shown_units(tab) == "inches"
 }
+
+test "a tab that missed another's Keep size can't resize that window" {
+  tab = open_tab("/")
+  enter(tab, "Width", "1200")
+  var kept = saved_wall(tab) else panic("the width was saved")
+  kept.apply(:keep_size(3, true))
+  tab.store(:local, "wall", json.encode(kept), is_heard: false)
+  match each("type", "Undo", "Fit to the bricks") {
+    "type" => enter(tab, "Width", "910")
+    button => tab.click(button)
+  }
+
+  expect saved_wall(tab) == kept and tab.value("Width") == "1200" and tab.is_disabled("Width")
+}

@@ -15,6 +15,11 @@ pub view Help(on.close) {
       "The green pointers over the wall mark the suggested places for its left jamb. "
       "Pin an opening that mustn't move."
     </p>
+    <p>
+      <strong>"Keep size"</strong>
+      " is for a frame that you've bought. The opening gets a padlock and can still be moved, but nothing resizes it. "
+      "If its width or its height can't work, the page says which, and suggestions and Fit only mend the other direction."
+    </p>
     <h3>"After clicking an opening, or tabbing to it"</h3>
     <shortcuts.Sheet commands={keys.opening_commands}/>
     <h3>"For the whole wall"</h3>

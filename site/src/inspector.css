@@ -7,7 +7,7 @@
 .inspector:focus-visible { outline: 2px solid var(--ink) }
 
 .part { display: grid; gap: 8px; align-content: start }
-header { display: flex; align-items: center; gap: 6px }
+header { display: flex; flex-wrap: wrap; align-items: center; gap: 6px }
 h2 { margin: 0 auto 0 0; font-size: 1.1rem }
 header [aria-pressed=true] { background: var(--ink); color: var(--sheet) }
 

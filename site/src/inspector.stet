@@ -3,7 +3,7 @@ import icons { Icon }
 import ./editor
 import ./length_field { LengthField }
 import ./span { Axis, Span }
-import ./suggest { spoiled_by }
+import ./suggest { rects_besides, spoiled_by, stuck_axes, unworkable_axes }
 import ./wall { Change, Opening, least_opening }
 import ./wording
 
@@ -36,6 +36,14 @@ view Figures(opening: Opening) {
       >
         <Icon name={icons.pin}/>
         if opening.is_pinned { "Pinned" } else { "Pin" }
+      </button>
+      <button
+        class="small"
+        aria-pressed={opening.keeps_size}
+        on.click={editor.apply(:keep_size(opening.id, not opening.keeps_size))}
+      >
+        <Icon name={icons.lock}/>
+        "Keep size"
       </button>
       <button
         class="small ghost"
@@ -88,13 +96,17 @@ view SpanFields(opening: Opening, axis: Axis, start: Str, size: Str, most: Int) 
     name={size}
     length={@span.size()}
     limits={(least_opening, most)}
-    disabled={opening.is_pinned}
+    disabled={opening.is_pinned or opening.keeps_size}
     on.enter={place(Span { ..@span, to: @span.from + value })}
   />
 }
 
 view Suggestions(opening: Opening) {
   live fits = editor.survey.fits(opening.rect)
+  live wall = editor.survey.wall
+  live unworkable = wording.warn_of_size(unworkable_axes(@wall, opening, editor.units))
+  live is_stuck = stuck_axes(@wall, opening, rects_besides(@wall, opening.id), editor.units)
+    .any(axis => editor.survey.meets(opening.rect, axis).has(false))
   live offers = editor.suggestions.map(
     rect => (rect, wording.warn_of(spoiled_by(editor.survey, opening.id, rect)))
   )
@@ -103,12 +115,15 @@ view Suggestions(opening: Opening) {
     <p class="diagnosis">
       <strong class.good={@fits}>{wording.diagnose(editor.survey, opening.rect)}</strong>
       " "
+      if @unworkable is some(text) { <strong class="warning">{text}</strong> " " }
       if opening.is_pinned {
         "It's pinned, so it never moves."
       } else if @fits {
         if not editor.suggestions.is_empty() { "So would these:" }
       } else if editor.suggestions.is_empty() {
-        "No place nearby works with these joints."
+        if @unworkable is none { "No place nearby works with these joints." }
+      } else if @is_stuck {
+        "These would help:"
       } else {
         "These would work:"
       }

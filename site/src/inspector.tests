@@ -1,6 +1,6 @@
 import test_tabs { BrowserTab, css, open_tab }
-import ./drawing { drawn_opening, enter, notices, open_wall, sheet_misfits, summary }
-import ./helpers { rect, with_rival_openings }
+import ./drawing { drawn_opening, enter, notices, open_wall, saved_wall, sheet_misfits, summary }
+import ./helpers { keeping_sizes, rect, wall_with, with_bought_frame, with_rival_openings }
 import ./odd_walls { jostled_wall }
 
 with test_tabs
@@ -160,4 +160,57 @@ test "a press on a suggestion doesn't take it if its warning has only just appea
   tab.pointer_down()
   tab.pointer_up()
   expect tab.value("From left") == "550" and not misfits(tab).has("Window 3")
+}
+
+fn diagnosis(tab: BrowserTab) -> Text { tab.texts(css(".diagnosis")).join("") }
+
+fn keeps_size(tab: BrowserTab) -> Bool { tab.attribute("Keep size", "aria-pressed") == "true" }
+
+test "a window that keeps its size can be moved, but nothing on the page resizes it" {
+  tab = open_wall(with_bought_frame())
+  expect tab.count(css(".handle")) == 4 and offered(tab).has("47.5 mm wider")
+  tab.click("Keep size")
+  expect tab.count(css(".handle")) == 0 and tab.is_disabled("Width") and tab.is_disabled("Height")
+  expect diagnosis(tab) == "Its right jamb misses the bond. Its width can't work in this wall."
+  expect offered(tab).is_empty()
+  tab.click("Fit to the bricks")
+  expect saved_wall(tab) == keeping_sizes(with_bought_frame())
+
+  enter(tab, "From left", "700")
+  expect saved_wall(tab)?.opening(1)?.rect == rect(700, 900, 1200, 1200)
+  tab.click("Undo")
+  expect tab.value("From left") == "665" and keeps_size(tab)
+  tab.click("Undo")
+  expect saved_wall(tab) == with_bought_frame() and not keeps_size(tab)
+  expect tab.count(css(".handle")) == 4 and tab.is_enabled("Width")
+}
+
+test "Keep size is switched while a window is pinned, is saved, and is marked in both places" {
+  tab = open_wall(with_bought_frame())
+  tab.click("Pin")
+  tab.click("Keep size")
+  tab.reload()
+  expect keeps_size(tab) and tab.count(css("#opening-1 :is(.pin, .padlock)")) == 2
+  expect tab.texts(css(".openings tbody tr"))
+    == ["Window 1, pinned, keeps its size 665 1200 900 2100"]
+  expect diagnosis(tab).ends_with("can't work in this wall. It's pinned, so it never moves.")
+  tab.click("Keep size")
+  expect not keeps_size(tab) and tab.count(css(".padlock")) == 0 and tab.is_visible("Pinned")
+}
+
+test "a move that mends only one direction isn't said to work" {
+  tab = open_wall(keeping_sizes(wall_with(3140, 2400, [rect(690, 1460, 910, 640)])))
+  expect diagnosis(tab).ends_with("Its height can't work in this wall. These would help:")
+  expect offered(tab)[0] == "25 mm left"
+}
+
+test "a width that's half typed is sent before Keep size takes hold, and can be undone after it" {
+  tab = open_wall(with_bought_frame())
+  tab.type("Width", "910")
+  tab.click("Keep size")
+  expect tab.value("Width") == "910" and keeps_size(tab)
+  for button in ["Undo", "Undo"] { tab.click(button) }
+  expect saved_wall(tab) == with_bought_frame()
+  for button in ["Redo", "Redo"] { tab.click(button) }
+  expect tab.value("Width") == "910" and keeps_size(tab) and notices(tab) == ""
 }

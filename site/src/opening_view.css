@@ -9,7 +9,7 @@
 
 .tag :is(rect, circle) { fill: #fffcf6; stroke: #3a3029; stroke-width: 0.75 }
 .tag text { fill: #3a3029; font-size: 11px; font-weight: 700; text-anchor: middle }
-.pin { fill: none; stroke: #3a3029; stroke-width: 1.3; stroke-linecap: round; stroke-linejoin: round }
+.pin, .padlock { fill: none; stroke: #3a3029; stroke-width: 1.3; stroke-linecap: round; stroke-linejoin: round }
 
 .handle { fill: #fff; stroke: #16120f; stroke-width: 2 }
 .left, .right { cursor: ew-resize }

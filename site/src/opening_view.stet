@@ -41,7 +41,7 @@ pub view OpeningView(opening: Opening, paper: Paper) {
     <Joinery opening={opening} paper={paper}/>
     <Outline class="halo" frame={@frame}/>
     <Tag opening={opening} frame={@frame}/>
-    if @is_selected and not opening.is_pinned { <Handles opening={opening} frame={@frame}/> }
+    if @is_selected and not opening.is_pinned and not opening.keeps_size { <Handles opening={opening} frame={@frame}/> }
   </g>
 }
 
@@ -51,15 +51,23 @@ fn grab(opening: Opening, across: Grip, up: Grip, event: PointerEvent) {
   editor.begin_drag(opening.id, across, up, event)
 }
 
+// The opening's number, with a pin if it's pinned and a padlock if it keeps its size.
 view Tag(opening: Opening, frame: Frame) {
+  live half = if opening.is_pinned and opening.keeps_size { 25 } else { 18 }
+
   <g
     class="tag"
     transform="translate({frame.x + frame.width / 2.0} {frame.y + min(frame.height / 2.0, 24.0)})"
   >
-    if opening.is_pinned {
-      <rect x="-18" y="-9" width="36" height="18" rx="9"/>
-      <text x="-7" y="4">"{opening.id}"</text>
-      <path class="pin" d="M3 -5h7M4.5 -5v4L2.5 2h8L8.5 -1v-4M6.5 2v4"/>
+    if opening.is_pinned or opening.keeps_size {
+      <rect x={-@half} y="-9" width={2 * @half} height="18" rx="9"/>
+      <text x={11 - @half} y="4">"{opening.id}"</text>
+      if opening.is_pinned {
+        <path class="pin" d="M{21 - @half} -5h7m-5.5 0v4l-2 3h8l-2 -3v-4m-2 7v4"/>
+      }
+      if opening.keeps_size {
+        <path class="padlock" role="img" aria-label="Keeps its size" d="M{@half - 15} -1h8v6h-8zm2 0v-2.5a2 2 0 0 1 4 0v2.5"/>
+      }
     } else {
       <circle r="9"/>
       <text y="4">"{opening.id}"</text>

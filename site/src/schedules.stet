@@ -54,7 +54,9 @@ OpeningLine is fields.Fields
 
 pub view OpeningSchedule(survey: Survey, units: Units) {
   live lines = survey.wall.openings.map(opening => OpeningLine {
-    name: if opening.is_pinned { "{opening.name()}, pinned" } else { opening.name() },
+    name: opening.name()
+      + (if opening.is_pinned { ", pinned" } else { "" })
+      + (if opening.keeps_size { ", keeps its size" } else { "" }),
     left: units.figure(opening.rect.across.from),
     width: units.figure(opening.rect.across.size()),
     sill: units.figure(opening.rect.up.from),

@@ -33,7 +33,13 @@ pub view Toolbar() {
     <button
       class="small"
       class.primary={@can_fit}
-      data-tip="Moves the unpinned openings, and resizes them if it must"
+      data-tip={
+        if editor.wall.openings.any(opening => opening.keeps_size) {
+          "Moves the unpinned openings, and may resize those that don't keep their size"
+        } else {
+          "Moves the unpinned openings, and resizes them if it must"
+        }
+      }
       disabled={not @can_fit}
       on.click={editor.fit_openings()}
     >

@@ -72,6 +72,13 @@ pub fn diagnose(survey: Survey, rect: Rect, whose: Str = "Its") -> Text {
   "{whose} {listed(missed)} {if missed.size == 1 { "misses" } else { "miss" }} the bond."
 }
 
+// Which of an opening's width and height can't work, if either.
+pub fn warn_of_size(unworkable: [Axis]) -> Text? {
+  if unworkable.is_empty() { return none }
+  names: List<Text> = unworkable.map(axis => if axis is :across { "width" } else { "height" })
+  "Its {listed(names)} can't work in this wall."
+}
+
 // What a suggestion would do to other openings, if anything.
 pub fn warn_of(spoiled: [Opening]) -> Text? {
   if spoiled.is_empty() { return none }
