@@ -21,6 +21,7 @@ spec fn moves_only_loose(before: Wall, after: Wall) -> Bool {
     and keeps_sizes(before, after)
     and (after.length, after.height) == (before.length, before.height)
     and (after.joints, after.brick, after.bond) == (before.joints, before.brick, before.bond)
+    and after.allows_broken_bond == before.allows_broken_bond
 }
 
 // Gives the wall unchanged if it can't be improved.

@@ -4,12 +4,22 @@
 // and the next until whole and half bricks fill that bay. A mark that can be met in this way is a
 // station. The bond runs straight past any other, and bricks have to be cut there. The height is
 // set out likewise, with rows between the sills and heads.
+//
+// With broken bond, a bay that the joints can't fill has its cuts in the middle, so its marks are
+// still met.
+import ./breaking { can_break, joint_at }
 import ./masonry { Sizes }
 import ./span { Span }
 
 // A step is half a brick along the wall, or a row up it, with its share of mortar. Every row of a
 // bay has at least one joint that can stretch for each `steps_per_joint`, after its `stiff_steps`.
-pub data Spacing { sizes: Sizes, step: Int, stiff_steps: Int, steps_per_joint: Int }
+pub data Spacing {
+  sizes: Sizes,
+  step: Int,
+  stiff_steps: Int,
+  steps_per_joint: Int,
+  may_break: Bool = false,
+}
 
 pub fn Spacing.joints_in(self, steps: Int) -> Int {
   max(steps - @stiff_steps, 0) / @steps_per_joint
@@ -33,6 +43,15 @@ pub fn Spacing.steps_in(self, distance: Int) -> Int? {
   choices.first_where(steps => @reach(steps).from <= distance <= @reach(steps).to)
 }
 
+// The steps that make up a bay, and whether it has to be broken for that.
+pub data Filling { steps: Int, is_broken: Bool }
+
+pub fn Spacing.filling(self, distance: Int) -> Filling? {
+  if @steps_in(distance) is some(steps) { return Filling { steps, is_broken: false } }
+  if not (@may_break and can_break(distance, @sizes)) { return none }
+  Filling { steps: distance.ceil_div(@step), is_broken: true }
+}
+
 // No sliver is laid, so a joint needs half a brick between it and the wall's end.
 pub fn Spacing.leaves_no_sliver(self, at: Int, end: Int) -> Bool {
   at == end or end - at >= @sizes.joint + @sizes.half()
@@ -47,9 +66,10 @@ pub data Station { at: Int, steps: Int }
 pub data Grid { spacing: Spacing, stations: List<Station>, end: Int }
 
 // The best way to reach a mark from the start, by bays that all work.
-data Chain { weight: Int, stations: List<Station> }
+data Chain { weight: Int, breaks: Int = 0, stations: List<Station> }
 
-// Meets the wall's end if that's possible at all, and as much of the marks' weight as it can.
+// Meets the wall's end if that's possible at all, and as much of the marks' weight as it can. Of
+// the ways to do that, it takes one with the fewest broken bays.
 pub fn Grid.new(spacing: Spacing, extent: Span, marks: [Mark]) -> Grid {
   end = Mark { at: extent.to, weight: marks.sum(mark => mark.weight) + 1 }
   var chains: List<Chain> = [Chain { weight: 0, stations: [Station { at: extent.from, steps: 0 }] }]
@@ -58,25 +78,34 @@ pub fn Grid.new(spacing: Spacing, extent: Span, marks: [Mark]) -> Grid {
     if best_chain_to(mark, chains, spacing) is some(chain) { chains.push(chain) }
   }
 
-  best = chains.max_by(chain => chain.weight) else panic("the start is always a chain")
+  best =
+    chains.max_by(chain => (chain.weight, -chain.breaks)) else panic("the start is always a chain")
   Grid { spacing, stations: best.stations, end: extent.to }
 }
 
 fn Chain.last(self) -> Station { @stations[@stations.size - 1] }
 
 fn best_chain_to(mark: Mark, chains: [Chain], spacing: Spacing) -> Chain? {
-  var best: (Size, Int)? = none
+  var best: (Size, Int, Int)? = none
 
   // The later chains tend to weigh more, and rule out most of the others. The earliest wins a tie.
   for index, chain in reverse chains {
-    if best is some((rival, _)) and chains[rival].weight > chain.weight { continue }
-    steps = spacing.steps_in(mark.at - chain.last().at) else continue
-    best = (index, steps)
+    if best is some((rival, _, _)) and chains[rival].weight > chain.weight { continue }
+    filling = spacing.filling(mark.at - chain.last().at) else continue
+    breaks = chain.breaks + if filling.is_broken { 1 } else { 0 }
+    if best is some((rival, _, fewest))
+        and chains[rival].weight == chain.weight
+        and fewest < breaks {
+      continue
+    }
+
+    best = (index, filling.steps, breaks)
   }
 
-  (chosen, steps) = try best
+  (chosen, steps, breaks) = try best
   var chain = chains[chosen]
   chain.weight += mark.weight
+  chain.breaks = breaks
   if steps > 0 {
     chain.stations.push(Station { at: mark.at, steps: chain.last().steps + steps })
   }
@@ -90,6 +119,8 @@ pub data Bay { from: Station, to: Station }
 
 pub fn Bay.steps(self) -> Int { @to.steps - @from.steps }
 
+pub fn Bay.span(self) -> Span { Span { from: @from.at, to: @to.at } }
+
 // If the wall's end isn't a station, the last bay runs on past it with no stretching.
 pub fn Grid.bays(self) -> List<Bay> {
   var bays =
@@ -102,6 +133,13 @@ pub fn Grid.bays(self) -> List<Bay> {
   }
 
   bays
+}
+
+fn Grid.is_broken(self, bay: Bay) -> Bool { @spacing.steps_in(bay.span().size()) is none }
+
+// The marks on the two sides of each broken bay.
+pub fn Grid.broken_bays(self) -> List<Span> {
+  @bays().filter(bay => @is_broken(bay)).map(bay => bay.span())
 }
 
 pub fn Grid.stretch_of(self, bay: Bay) -> Int {
@@ -148,6 +186,10 @@ pub fn Grid.cross_joints(self, has_joint: fn(Size) -> Bool) -> List<Span> {
 // A joint within a quarter of a station keeps its plain width. That way, a brick that's cut to meet
 // a jamb is an exact half or three quarters, and the joints are plumb above and below the opening.
 fn Grid.lay_out(self, bay: Bay, quarters: [Int]) -> List<Span> {
+  if @is_broken(bay) {
+    return quarters.map(quarter => joint_at(quarter / 2, bay.span(), @spacing.sizes))
+  }
+
   free = Span { from: 2, to: 2 * bay.steps() - 2 }
   stretchy = quarters.count(quarter => free.from <= quarter <= free.to)
   var joints = List<Span>(), stretched = 0

@@ -73,6 +73,12 @@ pub fn keeping_sizes(wall: Wall) -> Wall {
   kept
 }
 
+pub fn with_broken_bond(wall: Wall) -> Wall {
+  var broken = copy wall
+  broken.apply(:allow_broken_bond(true)) catch _ { panic("any wall can have it") }
+  broken
+}
+
 // The plain values that a test generates, from which `wall_from` makes a wall.
 pub data Sketch {
   length: u16,

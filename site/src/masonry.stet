@@ -34,3 +34,5 @@ pub fn Sizes.three_quarters(self) -> Int { @whole - @quarter_step() }
 
 // A quarter of a brick with its joint, which is the step that every bond's pattern is made of.
 pub fn Sizes.quarter_step(self) -> Int { (@whole + @joint) / 4 }
+
+pub fn Sizes.half_step(self) -> Int { 2 * @quarter_step() }

@@ -1,7 +1,7 @@
 // Makes walls from all over what the page accepts, with each figure often at one of its limits.
 import random { Rng }
 import ./bond { Bond }
-import ./helpers { plain_wall, rect }
+import ./helpers { plain_wall, rect, with_broken_bond }
 import ./length { Units }
 import ./masonry { Brick, JointRange, brick_heights, brick_lengths, brick_widths, joint_widths }
 import ./span { Rect, Span }
@@ -56,6 +56,13 @@ pub fn odd_wall(seed: u32, units: Units, largest: Int = wall_lengths.1) -> Wall 
     wall.apply(:pin(id, rng.below(3) == 0)) catch _ { panic("it has just been added") }
   }
 
+  wall
+}
+
+// An odd wall in stretcher bond, with Broken bond on.
+pub fn odd_broken_wall(seed: u32, units: Units, largest: Int = wall_lengths.1) -> Wall {
+  var wall = with_broken_bond(odd_wall(seed, units, largest))
+  wall.apply(:use_bond(:stretcher)) catch _ { panic("any wall can have it") }
   wall
 }
 

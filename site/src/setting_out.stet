@@ -29,7 +29,8 @@ pub fn spacing_of(wall: Wall, axis: Axis) -> Spacing {
     :across => {
       // The rows that start with three quarters of a brick have one step less to stretch in.
       stiff_steps = if wall.bond.has_headers { 2 } else { 1 }
-      Spacing { sizes, step: 2 * sizes.quarter_step(), stiff_steps, steps_per_joint: 2 }
+      may_break = wall.breaks_bond()
+      Spacing { sizes, step: sizes.half_step(), stiff_steps, steps_per_joint: 2, may_break }
     }
   }
 }

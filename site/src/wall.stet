@@ -42,6 +42,7 @@ pub type Wall {
   pub readonly joints: JointRange,
   pub readonly bond: Bond,
   pub readonly openings: List<Opening>,
+  pub readonly allows_broken_bond: Bool = false,
 }
   claim every opening in @openings {
     is_inside(opening.rect, @length, @height) and has_shape(opening.kind, opening.rect)
@@ -64,9 +65,13 @@ pub fn Wall.new(
   brick: Brick,
   joints: JointRange,
   bond: Bond,
+  allows_broken_bond: Bool = false,
 ) -> Wall {
-  Wall { length, height, brick, joints, bond, openings: [] }
+  Wall { length, height, brick, joints, bond, openings: [], allows_broken_bond }
 }
+
+// In any other bond the setting is kept, and does nothing.
+pub fn Wall.breaks_bond(self) -> Bool { @allows_broken_bond and @bond is :stretcher }
 
 fn is_inside(rect: Rect, length: WallLength, height: WallHeight) -> Bool {
   least_pier <= rect.across.from <= rect.across.to <= length - least_pier
@@ -94,6 +99,7 @@ pub type Change =
   | use_brick(Brick)
   | use_joints(JointRange)
   | use_bond(Bond)
+  | allow_broken_bond(Bool)
 
 pub type Refusal =
   | no_such_opening
@@ -244,6 +250,8 @@ pub fn Wall.apply(edit self, change: Change) {
   claim @joints == if change is :use_joints(joints) { joints } else { old @joints }
   claim @brick == if change is :use_brick(brick) { brick } else { old @brick }
   claim @bond == if change is :use_bond(bond) { bond } else { old @bond }
+  claim @allows_broken_bond
+    == if change is :allow_broken_bond(allows) { allows } else { old @allows_broken_bond }
 
   match change {
     :add(kind, rect) => {
@@ -272,6 +280,7 @@ pub fn Wall.apply(edit self, change: Change) {
     :use_brick(brick) => @brick = brick
     :use_joints(joints) => @joints = joints
     :use_bond(bond) => @bond = bond
+    :allow_broken_bond(allows) => @allows_broken_bond = allows
   }
 }
 
