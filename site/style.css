@@ -12,6 +12,7 @@
   --mortar: #e3d9c6;
   --brick: #b2563a;
   --bond-cut: #d98d68;
+  --broken-bond: #b79be0;
   --awkward: #ffd02e;
   --flag: #1450e0;
   --good: light-dark(#1b7a4b, #5fd39a);
@@ -64,6 +65,7 @@ svg text { fill: var(--ink); font-size: 12px; font-variant-numeric: tabular-nums
 .brick { --clay: var(--brick); fill: color-mix(in oklab, var(--clay), var(--burn, var(--clay)) 12%) }
 .brick[data-cut=header] { --clay: #8e4434 }
 .brick:is([data-cut=half], [data-cut=three_quarter]) { --clay: var(--bond-cut) }
+.brick[data-cut=broken_bond] { fill: var(--broken-bond) }
 .brick:is([data-cut=to_length], [data-cut=to_height]) { fill: var(--awkward) }
 .shade-1 { --burn: #3a1c18 }
 .shade-2 { --burn: #ffc48a }

@@ -1,5 +1,5 @@
 import ./bond { Bond }
-import ./helpers { rect, wall_with, with_bought_frame, with_broken_bond }
+import ./helpers { rect, wall_with, with_bought_frame, with_broken_bond, with_pier }
 import ./layout { Row, lay_wall }
 import ./length { Units, mm }
 import ./odd_walls { odd_broken_wall }
@@ -23,25 +23,20 @@ test "the cuts go under the middle of a window, and its jambs stay clean" {
   expect rows[31].runs == rows[1].runs
 }
 
-fn door_and_window(pier: Int) -> Wall {
-  places = [rect(665, 0, 910, 2100), rect(1575 + pier, 900, 910, 1200)]
-  with_broken_bond(wall_with(3150 + pier, 2400, places))
-}
-
 fn broken_bays(wall: Wall) -> List<(Int, Int)> {
   lay_wall(wall).across.broken_bays().map(bay => (bay.from / mm, bay.to / mm))
 }
 
 test "a pier of four half bricks can be broken, and one of three can't" {
-  rows = lay_wall(door_and_window(350)).rows
+  rows = lay_wall(with_pier(350)).rows
   expect odd_bricks(rows[12]) == [(1575.0, 170.0), (1755.0, 170.0)]
   expect odd_bricks(rows[13]) == [(1687.5, 125.0)]
-  expect broken_bays(door_and_window(330)) == [(1565, 1905)]
-  expect broken_bays(door_and_window(329)).is_empty()
+  expect broken_bays(with_pier(330)) == [(1565, 1905)]
+  expect broken_bays(with_pier(329)).is_empty()
 
   // The door's jamb is the longer, so it's the window's that misses.
-  expect broken_bays(door_and_window(310)) == [(1565, 2785)]
-  expect broken_bays(door_and_window(160)) == [(1565, 2635)]
+  expect broken_bays(with_pier(310)) == [(1565, 2785)]
+  expect broken_bays(with_pier(160)) == [(1565, 2635)]
 }
 
 test "of two jambs that weigh the same, the one that needs no break is met" {

@@ -36,7 +36,7 @@ pub fn drawn_in(tab: BrowserTab, selector: Str) -> List<Drawn> {
 
 pub fn drawn_bricks(tab: BrowserTab, within: Str = ".elevation") -> List<Drawn> {
   var bricks = List<Drawn>()
-  for cut in ["stretcher", "header", "half", "three_quarter", "to_length", "to_height"] {
+  for cut in ["stretcher", "header", "half", "three_quarter", "broken_bond", "to_length", "to_height"] {
     for shade in 0..5 {
       bricks.append(drawn_in(tab, "{within} .shade-{shade}[data-cut={cut}]"))
     }
@@ -47,6 +47,10 @@ pub fn drawn_bricks(tab: BrowserTab, within: Str = ".elevation") -> List<Drawn> 
 
 // The figures under the drawing.
 pub fn summary(tab: BrowserTab) -> List<Text> { tab.texts(css(".summary dd")) }
+
+pub fn verdict(tab: BrowserTab) -> Text { tab.texts(css(".verdict")).join("") }
+
+pub fn is_green(tab: BrowserTab) -> Bool { tab.count(css(".verdict.clean")) == 1 }
 
 // What the site sheet says of the openings that miss the bond.
 pub fn sheet_misfits(tab: BrowserTab) -> List<Text> { tab.texts(css(".site-sheet .misfits li")) }

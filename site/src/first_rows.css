@@ -6,6 +6,7 @@
 .piece { fill: #ecc3ad; stroke: #8a4630; stroke-width: 0.8 }
 .piece[data-cut=header] { fill: #dba48c }
 .piece:is([data-cut=half], [data-cut=three_quarter]) { fill: #fcf1e8 }
+.piece[data-cut=broken_bond] { fill: var(--broken-bond) }
 .piece:is([data-cut=to_length], [data-cut=to_height]) { fill: var(--awkward) }
 .size { fill: #3a3029; font-size: 10px; text-anchor: middle }
 .gap + .size { stroke: var(--awkward); stroke-width: 4; paint-order: stroke }

@@ -31,6 +31,7 @@ pub view FirstRows(survey: Survey, units: Units) {
 view Strip(survey: Survey, part: Span, module: Int, units: Units) {
   live scale = 910.0 / F64((bricks_to_a_strip + 1) * module)
   live height = survey.layout.rows[1].band.to
+  live broken_cuts = survey.layout.across.broken_cuts()
   live margin = if units is :metric { 24.0 } else { 84.0 }
   live top = 22.0 + @margin
   live sheet = Paper {
@@ -60,6 +61,7 @@ view Strip(survey: Survey, part: Span, module: Int, units: Units) {
     }
     <StripRow
       wall={survey.wall}
+      broken_cuts={@broken_cuts}
       row={survey.layout.rows[0]}
       number={1}
       part={part}
@@ -68,6 +70,7 @@ view Strip(survey: Survey, part: Span, module: Int, units: Units) {
     />
     <StripRow
       wall={survey.wall}
+      broken_cuts={@broken_cuts}
       row={survey.layout.rows[1]}
       number={2}
       part={part}
@@ -92,12 +95,12 @@ fn names_at(wall: Wall, jamb: Int) -> Text {
 }
 
 // The first row's marks hang below it, and the second's stand above.
-view StripRow(wall: Wall, row: Row, number: Int, part: Span, sheet: Paper, units: Units) {
+view StripRow(wall: Wall, broken_cuts: [Span], row: Row, number: Int, part: Span, sheet: Paper, units: Units) {
   live edge = sheet.y(if number == 1 { row.band.from } else { row.band.to })
 
   <g class="row-{number}">
     <text class="name" x="0" y={sheet.y(row.band.middle()) + 4.0}>"Row {number}"</text>
-    for i, piece in pieces_in(wall, row) key i {
+    for i, piece in pieces_in(wall, row, broken_cuts) key i {
       across = piece.rect.across
       if not (part.from <= across.from < part.to) { continue }
       <Outline class="piece" data-cut={piece.cut.name} frame={sheet.frame(piece.rect)}/>

@@ -7,7 +7,7 @@
 //
 // With broken bond, a bay that the joints can't fill has its cuts in the middle, so its marks are
 // still met.
-import ./breaking { can_break, joint_at }
+import ./breaking { can_break, cuts_in, joint_at }
 import ./masonry { Sizes }
 import ./span { Span }
 
@@ -140,6 +140,14 @@ fn Grid.is_broken(self, bay: Bay) -> Bool { @spacing.steps_in(bay.span().size())
 // The marks on the two sides of each broken bay.
 pub fn Grid.broken_bays(self) -> List<Span> {
   @bays().filter(bay => @is_broken(bay)).map(bay => bay.span())
+}
+
+// The bricks that are cut for them, in one row or the next.
+pub fn Grid.broken_cuts(self) -> List<Span> {
+  @broken_bays().flat_map(bay => {
+    cuts = cuts_in(bay, @spacing.sizes)
+    [cuts.left, cuts.lapping, cuts.right]
+  })
 }
 
 pub fn Grid.stretch_of(self, bay: Bay) -> Int {

@@ -20,6 +20,12 @@ pub view Help(on.close) {
       " is for a frame that you've bought. The opening gets a padlock and can still be moved, but nothing resizes it. "
       "If its width or its height can't work, the page says which, and suggestions and Fit only mend the other direction."
     </p>
+    <p>
+      <strong>"Broken bond"</strong>
+      " keeps the jambs clean, in stretcher bond. A bay runs from one jamb or end of the wall to the next. "
+      "If the joints can't fill it, it's broken: the cuts go in its middle, all the way up, and are drawn in purple. "
+      "A bay of three half bricks or less can't be broken."
+    </p>
     <h3>"After clicking an opening, or tabbing to it"</h3>
     <shortcuts.Sheet commands={keys.opening_commands}/>
     <h3>"For the whole wall"</h3>

@@ -79,6 +79,21 @@ pub fn with_broken_bond(wall: Wall) -> Wall {
   broken
 }
 
+// The window's left jamb is `pier` from the door's right one, and both would work by themselves.
+pub fn with_pier(pier: Int) -> Wall {
+  places = [rect(665, 0, 910, 2100), rect(1575 + pier, 900, 910, 1200)]
+  with_broken_bond(wall_with(3150 + pier, 2400, places))
+}
+
+pub fn all_pinned(wall: Wall) -> Wall {
+  var pinned = copy wall
+  for opening in wall.openings {
+    pinned.apply(:pin(opening.id, true)) catch _ { panic("it's in the wall") }
+  }
+
+  pinned
+}
+
 // The plain values that a test generates, from which `wall_from` makes a wall.
 pub data Sketch {
   length: u16,

@@ -5,14 +5,16 @@ import ./setting_out { has_whole_headers, sizes_of }
 import ./span { Rect, Span }
 import ./wall { Wall }
 
-// Halves and three quarters belong to the bond. An awkward cut is one that a better place avoids.
-pub table Cut   | label: Str         | is_whole: Bool | is_awkward: Bool {
-  stretcher     | "Whole"            | true           | false
-  header        | "Whole, end on"    | true           | false
-  half          | "Half"             | false          | false
-  three_quarter | "Three-quarter"    | false          | false
-  to_length     | "Cut to length"    | false          | true
-  to_height     | "Split or notched" | false          | true
+// Halves and three quarters belong to the bond, and so do the cuts in the middle of a broken bay.
+// An awkward cut is one that a better place avoids.
+pub table Cut   | label: Str            | is_whole: Bool | is_awkward: Bool {
+  stretcher     | "Whole"               | true           | false
+  header        | "Whole, end on"       | true           | false
+  half          | "Half"                | false          | false
+  three_quarter | "Three-quarter"       | false          | false
+  broken_bond   | "Cut for broken bond" | false          | false
+  to_length     | "Cut to length"       | false          | true
+  to_height     | "Split or notched"    | false          | true
 }
 
 pub data Piece { rect: Rect, cut: Cut }
@@ -53,8 +55,15 @@ pub spec fn are_pieces_of(pieces: [Piece], wall: Wall, layout: Layout) -> Bool {
     and every piece in pieces { is_in_right_pile(wall, piece) }
 }
 
-pub fn cut_of(wall: Wall, rect: Rect) -> Cut {
+pub fn cut_of(wall: Wall, rect: Rect, broken_cuts: [Span]) -> Cut {
   claim is_in_right_pile(wall, Piece { rect, cut: result })
+
+  // A brick that's split or notched, or cut again at a jamb, never passes as a broken bay's.
+  claim if result is :broken_bond {
+    broken_cuts.has(rect.across)
+      and rect.up.size() == wall.brick.height
+      and every opening in wall.openings { not opening.rect.overlaps(rect) }
+  }
 
   is_notched = wall.openings.any(opening => opening.rect.overlaps(rect))
   if is_notched or rect.up.size() != wall.brick.height { return :to_height }
@@ -66,33 +75,36 @@ pub fn cut_of(wall: Wall, rect: Rect) -> Cut {
 
   if length == sizes.three_quarters() and wall.bond.has_headers {
     :three_quarter
+  } else if broken_cuts.has(rect.across) {
+    :broken_bond
   } else {
     :to_length
   }
 }
 
-pub fn pieces_in(wall: Wall, row: Row) -> List<Piece> {
+pub fn pieces_in(wall: Wall, row: Row, broken_cuts: [Span]) -> List<Piece> {
   claim result.map(piece => piece.rect) == faces_in(row)
   claim result.size == row.runs.sum(run => run.bricks.size)
   claim every piece in result { is_in_right_pile(wall, piece) }
 
-  row.runs.flat_map(run => run.bricks).map(across => piece_at(wall, across, row.band))
+  row.runs.flat_map(run => run.bricks).map(across => piece_at(wall, across, row.band, broken_cuts))
 }
 
-fn piece_at(wall: Wall, across: Span, up: Span) -> Piece {
-  Piece { rect: Rect { across, up }, cut: cut_of(wall, Rect { across, up }) }
+fn piece_at(wall: Wall, across: Span, up: Span, broken_cuts: [Span]) -> Piece {
+  Piece { rect: Rect { across, up }, cut: cut_of(wall, Rect { across, up }, broken_cuts) }
 }
 
 pub fn pieces_of(wall: Wall, layout: Layout) -> List<Piece> {
   claim are_pieces_of(result, wall, layout)
 
-  layout.rows.flat_map(row => pieces_in(wall, row))
+  broken_cuts = layout.across.broken_cuts()
+  layout.rows.flat_map(row => pieces_in(wall, row, broken_cuts))
 }
 
 // The bricks that are drawn in one color, and counted on one line.
 pub fn pile(pieces: [Piece], cut: Cut) -> List<Piece> { pieces.filter(piece => piece.cut == cut) }
 
-pub data Tally { whole: Int, cut: Int, awkward: Int, halves: Int }
+pub data Tally { whole: Int, cut: Int, awkward: Int, halves: Int, broken_bond: Int = 0 }
 
 // Each brick is in just one pile, so none is missed or counted twice.
 pub spec fn is_tally_of(counted: Tally, pieces: [Piece]) -> Bool {
@@ -100,6 +112,7 @@ pub spec fn is_tally_of(counted: Tally, pieces: [Piece]) -> Bool {
     and counted.cut == pieces.count(piece => not piece.cut.is_whole)
     and counted.awkward == pieces.count(piece => piece.cut.is_awkward)
     and counted.halves == pieces.count(piece => piece.cut is :half)
+    and counted.broken_bond == pieces.count(piece => piece.cut is :broken_bond)
     and counted.whole + counted.cut == pieces.size
 }
 
@@ -107,12 +120,14 @@ pub fn tally(pieces: [Piece]) -> Tally {
   claim is_tally_of(result, pieces)
 
   halves = pile(pieces, :half).size
+  broken_bond = pile(pieces, :broken_bond).size
   awkward = pile(pieces, :to_length).size + pile(pieces, :to_height).size
   Tally {
     whole: pile(pieces, :stretcher).size + pile(pieces, :header).size,
-    cut: halves + pile(pieces, :three_quarter).size + awkward,
+    cut: halves + pile(pieces, :three_quarter).size + broken_bond + awkward,
     awkward,
     halves,
+    broken_bond,
   }
 }
 

@@ -21,3 +21,5 @@ select { width: auto }
 .bonds rect { fill: var(--brick) }
 .bonds path { fill: none; stroke: var(--mortar) }
 .bonds [aria-pressed=true] { background: var(--ink); color: var(--sheet) }
+
+.broken-bond { margin-top: 4px; font-size: 0.9rem }

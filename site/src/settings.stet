@@ -111,6 +111,24 @@ view BondSettings(chosen: Bond) {
         "Two widths of this brick and a joint don't make its length, so half bricks stand in for the headers."
       </p>
     }
+    <label class="broken-bond">
+      <input
+        type="checkbox"
+        role="switch"
+        checked={editor.wall.allows_broken_bond}
+        disabled={chosen is not :stretcher}
+        aria-describedby="about-broken-bond"
+        on.change={editor.apply(:allow_broken_bond(checked))}
+      />
+      "Broken bond"
+    </label>
+    <p id="about-broken-bond" class="hint">
+      if chosen is :stretcher {
+        "Keeps the jambs clean, and puts the cuts mid-pier or under the window."
+      } else {
+        "Broken bond only works in stretcher bond."
+      }
+    </p>
   </section>
 }
 

@@ -13,6 +13,7 @@ dd { margin: 0; font-size: 1.15rem; font-weight: 600; font-variant-numeric: tabu
 .swatch { flex: none; width: 16px; height: 8px; border-radius: 1px; print-color-adjust: exact }
 .whole { background: var(--brick) }
 .bond-cut { background: var(--bond-cut) }
+.broken-bond { background: var(--broken-bond) }
 .awkward { background: var(--awkward); outline: 1px solid #b98f00 }
 .flag { width: 4px; height: 14px; background: var(--flag) }
 

@@ -63,6 +63,8 @@ pub fn Survey.meets(self, rect: Rect, axis: Axis) -> List<Bool> {
 
 pub fn Survey.fits(self, rect: Rect) -> Bool { fits_on(@wall, @layout.across, @layout.up, rect) }
 
+pub fn Survey.broken_bays(self) -> List<Span> { @layout.across.broken_bays() }
+
 pub fn Survey.misfits(self) -> List<Opening> { misfits_on(@wall, @layout.across, @layout.up) }
 
 // This lays no bricks, so it's quick enough to ask of each suggestion during a drag.

@@ -1,10 +1,10 @@
-import test_tabs { BrowserTab, css, open_tab, wait }
-import ./drawing { drawn_opening, enter, notices, open_wall, point_at, sheet_misfits, summary }
+import test_tabs { css, open_tab, wait }
+import ./drawing {
+  drawn_opening, enter, is_green, notices, open_wall, point_at, sheet_misfits, summary, verdict,
+}
 import ./helpers { rect, with_head_in_bed, with_pinned }
 
 with test_tabs
-
-fn verdict(tab: BrowserTab) -> Text { tab.texts(css(".verdict")).join("") }
 
 test "one press fits the wall, and says what it did" {
   tab = open_tab("/")
@@ -66,8 +66,6 @@ test "with snapping off, a window stays where it's dropped" {
   tab.pointer_up()
   expect 3752 <= drawn_opening(tab, 3)[0] <= 3768 and summary(tab)[2] != "0"
 }
-
-fn is_green(tab: BrowserTab) -> Bool { tab.count(css(".verdict.clean")) == 1 }
 
 test "a head that falls in a bed gets a warning, and is named on the sheet and on paper" {
   tab = open_wall(with_head_in_bed())

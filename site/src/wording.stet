@@ -105,9 +105,15 @@ pub fn describe_fit(before: Wall, after: Wall) -> Text {
   }
 }
 
+fn broken_bays(count: Int) -> Text { count.with_noun("broken bay", "broken bays") }
+
 // One line on the whole wall, which names the first thing to put right.
 pub fn verdict(survey: Survey) -> Text {
-  if survey.is_clean() { return "No awkward cuts" }
+  if survey.is_clean() {
+    broken = survey.broken_bays().size
+    return if broken == 0 { "No awkward cuts" } else { "No awkward cuts, {broken_bays(broken)}" }
+  }
+
   for (axis, name) in [(Axis.across, "length"), (Axis.up, "height")] {
     grid = survey.layout.grid(axis)
     if not grid.meets(grid.end) { return "The wall's {name} misses the bond" }

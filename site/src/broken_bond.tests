@@ -1,0 +1,101 @@
+// What the page shows of a wall in broken bond.
+import test_tabs { BrowserTab, css, open_blank_tab, open_tab }
+import ./drawing {
+  choose_new_wall, drawn_bricks, enter, is_asking, is_green, open_wall, saved_wall, sheet_misfits,
+  summary, verdict,
+}
+import ./helpers {
+  all_pinned, rect, wall_with, with_bought_frame, with_broken_bond, with_pier, with_rival_openings,
+}
+
+with test_tabs
+
+fn count_lines(tab: BrowserTab) -> List<Text> { tab.texts(css(".count tbody tr")) }
+
+// The wall with the bought frame, as it was saved before there was Keep size or Broken bond.
+const saved_before = `{"length":4102400,"height":3072000,"brick":{"length":275200,"height":83200,"width":131200},"joints":{"least":10240,"most":15360},"bond":"stretcher","openings":[{"id":1,"kind":"window","rect":{"across":{"from":851200,"to":2387200},"up":{"from":1152000,"to":2688000}},"is_pinned":false}]}`
+
+test "a wall that was saved before opens as it was, and Broken bond clears its awkward cuts" {
+  tab = open_blank_tab()
+  tab.store(:local, "wall", saved_before)
+  tab.visit("/")
+  expect not tab.is_checked("Broken bond") and tab.attribute("Keep size", "aria-pressed") == "false"
+  expect summary(tab).size == 6 and summary(tab)[2] == "48"
+  tab.click("Broken bond")
+  for _ in 0..2 {
+    expect verdict(tab) == "No awkward cuts, 1 broken bay" and is_green(tab)
+    expect tab.texts(css(".summary div"))[..4]
+      == ["Whole bricks 328", "Cut for the bond 48", "Cut for broken bond 24", "Awkward cuts 0"]
+    expect count_lines(tab) == [
+      "Whole 215 mm 328",
+      "Half 102.5 mm 48",
+      "Cut for broken bond 191.3 mm 16",
+      "Cut for broken bond 167.5 mm 8",
+    ]
+    expect tab.texts(css(".totals dd")) == ["328", "72", "376", "395"]
+    expect tab.texts(css(".row-2 .size")) == ["102.5", "191.3", "191.3"]
+    expect tab.texts(css(".row-2 .mark"))[5..7] == ["1013", "1214"]
+    expect tab.texts(css(".row-1 .size")) == ["167.5", "102.5"]
+    expect tab.texts(css(".row-1 .mark"))[5] == "1125"
+    expect tab.count(css(".strip [data-cut=broken_bond]")) == 3
+    tab.reload()
+  }
+}
+
+test "in another bond the switch is disabled, says why, does nothing and keeps its setting" {
+  tab = open_wall(with_bought_frame())
+  tab.click("Flemish")
+  (bricks, figures) = (drawn_bricks(tab), summary(tab))
+  tab.click("Stretcher")
+  tab.click("Broken bond")
+  tab.click("Flemish")
+  expect tab.is_disabled("Broken bond") and tab.is_checked("Broken bond")
+  expect tab.is_visible("Broken bond only works in stretcher bond.")
+  expect drawn_bricks(tab) == bricks and summary(tab) == figures
+  tab.click("Stretcher")
+  expect tab.is_enabled("Broken bond") and verdict(tab) == "No awkward cuts, 1 broken bay"
+}
+
+test "four pinned openings are built round with no awkward cut, until that's undone" {
+  tab = open_wall(all_pinned(with_rival_openings()))
+  expect summary(tab)[2..4] == ["88", "30"]
+  tab.click("Broken bond")
+  expect summary(tab)[..5] == ["650", "106", "162", "0", "0"]
+  expect verdict(tab) == "No awkward cuts, 4 broken bays"
+  tab.press("ctrl+z")
+  expect summary(tab)[2..4] == ["88", "30"] and not tab.is_checked("Broken bond")
+}
+
+test "a pier of 350 is broken, and one of 160 puts the window's jamb off the bond" {
+  tab = open_wall(with_pier(350))
+  expect verdict(tab) == "No awkward cuts, 1 broken bay" and summary(tab)[4] == "0"
+  expect count_lines(tab)[2..] == ["Cut for broken bond 170 mm 32", "Cut for broken bond 125 mm 16"]
+  tab.focus("Window 2")
+  enter(tab, "From left", "1735")
+  enter(tab, "Wall length", "3310")
+  expect sheet_misfits(tab) == ["Window 2's left jamb misses the bond."]
+  expect verdict(tab) == "Window 2 misses the bond" and not is_green(tab)
+}
+
+test "one window over another shares its broken bay" {
+  tab = open_wall(wall_with(3205, 5100, [rect(665, 900, 1200, 1200), rect(665, 3450, 1200, 1200)]))
+  tab.click("Broken bond")
+  expect verdict(tab) == "No awkward cuts, 1 broken bay"
+  expect count_lines(tab) == [
+    "Whole 215 mm 706",
+    "Half 102.5 mm 100",
+    "Cut for broken bond 191.3 mm 36",
+    "Cut for broken bond 167.5 mm 18",
+  ]
+}
+
+test "an example with Broken bond on is a wall of your own, and a blank wall keeps the setting" {
+  tab = open_tab("/")
+  tab.click("Broken bond")
+  for (example, is_on) in [("Blank, in this brick", true), ("Cottage", false)] {
+    choose_new_wall(tab, example)
+    expect is_asking(tab)
+    tab.click("Replace the wall")
+    expect tab.is_checked("Broken bond") == is_on
+  }
+}
