@@ -1,8 +1,8 @@
 // What the page shows of a wall in broken bond.
 import test_tabs { BrowserTab, css, open_blank_tab, open_tab }
 import ./drawing {
-  choose_new_wall, drawn_bricks, enter, is_asking, is_green, open_wall, saved_wall, sheet_misfits,
-  summary, verdict,
+  choose_new_wall, diagnosis, drawn_bricks, enter, is_asking, is_green, open_wall, saved_wall,
+  sheet_misfits, summary, verdict,
 }
 import ./helpers {
   all_pinned, rect, wall_with, with_bought_frame, with_broken_bond, with_pier, with_rival_openings,
@@ -11,6 +11,8 @@ import ./helpers {
 with test_tabs
 
 fn count_lines(tab: BrowserTab) -> List<Text> { tab.texts(css(".count tbody tr")) }
+
+fn listed_bays(tab: BrowserTab) -> List<Text> { tab.texts(css(".site-sheet .bays tbody tr")) }
 
 // The wall with the bought frame, as it was saved before there was Keep size or Broken bond.
 const saved_before = `{"length":4102400,"height":3072000,"brick":{"length":275200,"height":83200,"width":131200},"joints":{"least":10240,"most":15360},"bond":"stretcher","openings":[{"id":1,"kind":"window","rect":{"across":{"from":851200,"to":2387200},"up":{"from":1152000,"to":2688000}},"is_pinned":false}]}`
@@ -33,6 +35,7 @@ test "a wall that was saved before opens as it was, and Broken bond clears its a
       "Cut for broken bond 167.5 mm 8",
     ]
     expect tab.texts(css(".totals dd")) == ["328", "72", "376", "395"]
+    expect listed_bays(tab) == ["665 1865 1013 191.3 167.5"]
     expect tab.texts(css(".row-2 .size")) == ["102.5", "191.3", "191.3"]
     expect tab.texts(css(".row-2 .mark"))[5..7] == ["1013", "1214"]
     expect tab.texts(css(".row-1 .size")) == ["167.5", "102.5"]
@@ -62,7 +65,16 @@ test "four pinned openings are built round with no awkward cut, until that's und
   tab.click("Broken bond")
   expect summary(tab)[..5] == ["650", "106", "162", "0", "0"]
   expect verdict(tab) == "No awkward cuts, 4 broken bays"
+  tab.set_printing(true)
+  expect listed_bays(tab) == [
+    "550 1482 785 169.8 124.5",
+    "3392 4042 3505 207.5 200",
+    "4727 5477 4840 201.3 187.5",
+    "6162 7300 6500 170.3 125.5",
+  ]
+  tab.set_printing(false)
   tab.press("ctrl+z")
+  expect not tab.has_text(css(".site-sheet"), "Broken bays")
   expect summary(tab)[2..4] == ["88", "30"] and not tab.is_checked("Broken bond")
 }
 
@@ -70,9 +82,14 @@ test "a pier of 350 is broken, and one of 160 puts the window's jamb off the bon
   tab = open_wall(with_pier(350))
   expect verdict(tab) == "No awkward cuts, 1 broken bay" and summary(tab)[4] == "0"
   expect count_lines(tab)[2..] == ["Cut for broken bond 170 mm 32", "Cut for broken bond 125 mm 16"]
+  expect listed_bays(tab) == ["1575 1925 1575 170 125"]
   tab.focus("Window 2")
   enter(tab, "From left", "1735")
   enter(tab, "Wall length", "3310")
+  expect listed_bays(tab).map(line => line.first_bytes(9)) == ["1575 2645"]
+  expect diagnosis(tab).starts_with("Its left jamb misses the bond. It has 1 broken bay across it.")
+  tab.focus("Door 1")
+  expect diagnosis(tab).starts_with("It works. It has 1 broken bay on its right.")
   expect sheet_misfits(tab) == ["Window 2's left jamb misses the bond."]
   expect verdict(tab) == "Window 2 misses the bond" and not is_green(tab)
 }
@@ -98,4 +115,16 @@ test "an example with Broken bond on is a wall of your own, and a blank wall kee
     tab.click("Replace the wall")
     expect tab.is_checked("Broken bond") == is_on
   }
+}
+
+test "a diagnosis names the broken bays beside an opening and across it, and no others" {
+  tab = open_wall(with_broken_bond(wall_with(3205, 2400, [rect(700, 900, 1200, 1200)])))
+  expect diagnosis(tab)
+    .starts_with("It works. It has 1 broken bay on its left, 1 across it and 1 on its right.")
+  expect listed_bays(tab)[0] == "0 700 113 176.3 137.5"
+
+  cottage = open_tab("/", browser: "other")
+  cottage.click("Broken bond")
+  cottage.focus("Window 1")
+  expect diagnosis(cottage) == "It works in whole and half bricks. So would these:"
 }

@@ -48,6 +48,8 @@ pub fn drawn_bricks(tab: BrowserTab, within: Str = ".elevation") -> List<Drawn> 
 // The figures under the drawing.
 pub fn summary(tab: BrowserTab) -> List<Text> { tab.texts(css(".summary dd")) }
 
+pub fn diagnosis(tab: BrowserTab) -> Text { tab.texts(css(".diagnosis")).join("") }
+
 pub fn verdict(tab: BrowserTab) -> Text { tab.texts(css(".verdict")).join("") }
 
 pub fn is_green(tab: BrowserTab) -> Bool { tab.count(css(".verdict.clean")) == 1 }

@@ -107,6 +107,7 @@ view Suggestions(opening: Opening) {
   live unworkable = wording.warn_of_size(unworkable_axes(@wall, opening, editor.units))
   live is_stuck = stuck_axes(@wall, opening, rects_besides(@wall, opening.id), editor.units)
     .any(axis => editor.survey.meets(opening.rect, axis).has(false))
+  live breaks = wording.breaks_round(editor.survey, opening.rect)
   live offers = editor.suggestions.map(
     rect => (rect, wording.warn_of(spoiled_by(editor.survey, opening.id, rect)))
   )
@@ -115,11 +116,12 @@ view Suggestions(opening: Opening) {
     <p class="diagnosis">
       <strong class.good={@fits}>{wording.diagnose(editor.survey, opening.rect)}</strong>
       " "
+      if @breaks is some(text) { "{text} " }
       if @unworkable is some(text) { <strong class="warning">{text}</strong> " " }
       if opening.is_pinned {
         "It's pinned, so it never moves."
       } else if @fits {
-        if not editor.suggestions.is_empty() { "So would these:" }
+        if not editor.suggestions.is_empty() { if @breaks is none { "So would these:" } else { "These would work too:" } }
       } else if editor.suggestions.is_empty() {
         if @unworkable is none { "No place nearby works with these joints." }
       } else if @is_stuck {

@@ -1,5 +1,5 @@
 import test_tabs { BrowserTab, css, open_tab }
-import ./drawing { drawn_opening, enter, notices, open_wall, saved_wall, sheet_misfits, summary }
+import ./drawing { diagnosis, drawn_opening, enter, notices, open_wall, saved_wall, sheet_misfits, summary }
 import ./helpers { keeping_sizes, rect, wall_with, with_bought_frame, with_rival_openings }
 import ./odd_walls { jostled_wall }
 
@@ -161,8 +161,6 @@ test "a press on a suggestion doesn't take it if its warning has only just appea
   tab.pointer_up()
   expect tab.value("From left") == "550" and not misfits(tab).has("Window 3")
 }
-
-fn diagnosis(tab: BrowserTab) -> Text { tab.texts(css(".diagnosis")).join("") }
 
 fn keeps_size(tab: BrowserTab) -> Bool { tab.attribute("Keep size", "aria-pressed") == "true" }
 

@@ -1,8 +1,10 @@
-// The sheet's two tables.
+// The sheet's tables.
 import fields
 import extra/data_table { Query, column }
+import ./breaking { cuts_in }
 import ./length { Units }
 import ./pieces { Cut, Piece, pile, spare_percent }
+import ./setting_out { sides_of, sizes_of }
 import ./survey { Survey }
 
 // An unpaged table draws only the rows that are in view, and a printout needs them all.
@@ -79,4 +81,31 @@ pub view OpeningSchedule(survey: Survey, units: Units) {
     empty="There are no openings."
     cards={false}
   />
+}
+
+data BayLine { from: Text, to: Text, mark: Text, pair: Text, lapping: Text }
+BayLine is fields.Fields
+
+pub view BrokenBays(survey: Survey, units: Units) {
+  live lines = survey.broken_bays().map(bay => {
+    (sides, cuts) = (sides_of(survey.wall, bay), cuts_in(bay, sizes_of(survey.wall, :across)))
+    BayLine {
+      from: units.figure(sides.from),
+      to: units.figure(sides.to),
+      mark: units.mark(cuts.left.from),
+      pair: units.figure(cuts.left.size()),
+      lapping: units.figure(cuts.lapping.size()),
+    }
+  })
+
+  live columns = [
+    column("from", "From", sortable: false, numeric: true),
+    column("to", "To", sortable: false, numeric: true),
+    column("mark", "Cuts begin at", sortable: false, numeric: true),
+    column("pair", "Each of the pair", sortable: false, numeric: true),
+    column("lapping", "Lapping brick", sortable: false, numeric: true),
+  ]
+  live table = data_table.table(@lines, line => line.mark, @columns, one_page(@lines.size))
+
+  <data_table.Table class="bays" table={@table} label="Broken bays" cards={false}/>
 }

@@ -54,6 +54,16 @@ pub fn between_marks(wall: Wall, axis: Axis, rect: Rect) -> Span {
   Span { from: span.from, to: span.to - setback(wall, axis) }
 }
 
+// The jambs or ends of the wall on the two sides of a bay, given their marks.
+pub fn sides_of(wall: Wall, bay: Span) -> Span {
+  (lefts, rights) = (wall.openings.map(it => it.rect.across.from), wall.openings.map(it => it.rect.across.to))
+  joint = setback(wall, :across)
+  Span {
+    from: if bay.from < 0 or rights.has(bay.from + joint) { bay.from + joint } else { bay.from },
+    to: if bay.to == wall.length or lefts.has(bay.to) { bay.to } else { bay.to + joint },
+  }
+}
+
 pub fn size_of(wall: Wall, axis: Axis) -> Int {
   if axis is :across { wall.length } else { wall.height }
 }

@@ -3,7 +3,7 @@ import icons { Icon }
 import ./first_rows { FirstRows }
 import ./gauge { Gauge }
 import ./length { Units }
-import ./schedules { BrickCount, OpeningSchedule }
+import ./schedules { BrickCount, BrokenBays, OpeningSchedule }
 import ./survey { Survey }
 import ./wording
 
@@ -36,6 +36,16 @@ pub view SiteSheet(survey: Survey, units: Units) {
       </p>
       <div class="strips"><FirstRows survey={survey} units={units}/></div>
     </section>
+    if not survey.broken_bays().is_empty() {
+      <section>
+        <h3>"Broken bays"</h3>
+        <p class="hint">
+          "Each runs the wall's whole height, so look out for one over a door. "
+          "In alternate rows, a pair of cut bricks begins at the running mark. In the rows between, one cut brick laps them both."
+        </p>
+        <BrokenBays survey={survey} units={units}/>
+      </section>
+    }
     <div class="pair">
       <section>
         <h3>"Height gauge"</h3>

@@ -1,5 +1,6 @@
 // The sentences that the page builds from figures.
 import ./length { Units }
+import ./setting_out { between_marks }
 import ./span { Axis, Rect }
 import ./survey { Survey }
 import ./wall { Opening, Refusal, Wall, least_opening, least_pier }
@@ -68,8 +69,27 @@ pub fn diagnose(survey: Survey, rect: Rect, whose: Str = "Its") -> Text {
     if not met[i] { missed.push(edge) }
   }
 
-  if missed.is_empty() { return "It works in whole and half bricks." }
+  if missed.is_empty() {
+    return if breaks_round(survey, rect) is none { "It works in whole and half bricks." } else { "It works." }
+  }
+
   "{whose} {listed(missed)} {if missed.size == 1 { "misses" } else { "miss" }} the bond."
+}
+
+// The broken bays that are beside an opening or across it, if there are any.
+pub fn breaks_round(survey: Survey, rect: Rect) -> Text? {
+  (marks, bays) = (between_marks(survey.wall, :across, rect), survey.broken_bays())
+  var parts = List<Text>()
+  for (count, place) in [
+    (bays.count(bay => bay.to == marks.from), "on its left"),
+    (bays.count(bay => bay.overlaps(marks)), "across it"),
+    (bays.count(bay => bay.from == marks.to), "on its right"),
+  ] {
+    if count > 0 { parts.push("{if parts.is_empty() { broken_bays(count) } else { "{count}" }} {place}") }
+  }
+
+  if parts.is_empty() { return none }
+  "It has {listed(parts)}."
 }
 
 // Which of an opening's width and height can't work, if either.
