@@ -135,7 +135,7 @@ pub fn Grid.bays(self) -> List<Bay> {
   bays
 }
 
-fn Grid.is_broken(self, bay: Bay) -> Bool { @spacing.steps_in(bay.span().size()) is none }
+pub fn Grid.is_broken(self, bay: Bay) -> Bool { @spacing.steps_in(bay.span().size()) is none }
 
 // The marks on the two sides of each broken bay.
 pub fn Grid.broken_bays(self) -> List<Span> {

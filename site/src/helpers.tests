@@ -3,6 +3,7 @@ import ./bond { Bond }
 import ./length { mm }
 import ./masonry { Brick, JointRange }
 import ./span { Rect, Span }
+import ./survey { Survey }
 import ./wall { Kind, Wall }
 
 pub const standard_brick = Brick { length: 215 * mm, height: 65 * mm, width: 205 * mm / 2 }
@@ -92,6 +93,12 @@ pub fn all_pinned(wall: Wall) -> Wall {
   }
 
   pinned
+}
+
+// This goes by the broken bays that were laid, and asks nothing of the code that finds places.
+pub fn has_unbroken_side(survey: Survey, place: Rect) -> Bool {
+  (bays, joint) = (survey.broken_bays(), survey.wall.joints.middle())
+  not (bays.any(bay => bay.to == place.across.from) and bays.any(bay => bay.from + joint == place.across.to))
 }
 
 // The plain values that a test generates, from which `wall_from` makes a wall.

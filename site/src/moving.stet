@@ -45,7 +45,7 @@ fn pulled_spans(
 
   // An unsteady hand shouldn't disturb a direction that already works.
   snapper = Snapper(wall, axis, rects_besides(wall, opening.id), units)
-  is_tremor = 2 * by.abs() < spacing_of(wall, axis).step and snapper.accepts(opening.rect)
+  is_tremor = 2 * by.abs() < spacing_of(wall, axis).step and snapper.holds(opening.rect)
   if is_tremor { return [span] }
   snapped(snapper, opening.rect.with_span(axis, wanted), axis, pull.grip) + [wanted]
 }
@@ -75,9 +75,11 @@ fn held_inside(wall: Wall, axis: Axis, span: Span, pull: Pull) -> Int {
 pub fn stepped(wall: Wall, opening: Opening, axis: Axis, direction: Int, units: Units) -> Rect {
   (span, step) = (opening.rect.along(axis), spacing_of(wall, axis).step)
   snapper = Snapper(wall, axis, rects_besides(wall, opening.id), units)
-  least_move = if snapper.accepts(opening.rect) { step / 2 } else { 0 }
-  next = snapped(snapper, opening.rect, axis, :both)
-    .first_where(place => { (place.from - span.from) * direction > least_move })
+  works = snapper.accepts(opening.rect)
+  next = snapped(snapper, opening.rect, axis, :both).first_where(place => {
+    least_move = if works and snapper.suit_same_side(span, place) { step / 2 } else { 0 }
+    (place.from - span.from) * direction > least_move
+  })
 
   opening.rect.with_span(axis, next else span.shifted(direction * step))
 }

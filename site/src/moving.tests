@@ -1,6 +1,9 @@
 import ./examples { cottage }
-import ./helpers { Sketch, plain_wall, rect, wall_from }
-import ./odd_walls { odd_wall }
+import ./helpers {
+  Sketch, plain_wall, rect, wall_from, wall_with, with_bought_frame, with_broken_bond,
+  has_unbroken_side,
+}
+import ./odd_walls { odd_broken_wall, odd_wall }
 import ./survey { Survey }
 
 fn drag(wall: Wall, id: Int, across: (Grip, Int), up: (Grip, Int), snaps: Bool = true) -> Rect? {
@@ -69,5 +72,74 @@ test "any wall takes the place that a drag ends at" (
     var moved = copy wall
     place = dragged(wall, opening, sideways, upward, true, units) else continue
     expect moved.apply(:place(opening.id, place)) succeeds
+  }
+}
+
+// The left pier is whole and half bricks with the window at 665, and the right one at 700.
+fn with_two_kinds_of_place(left: Int) -> Wall {
+  with_broken_bond(wall_with(3240, 2400, [rect(left, 900, 1200, 1200)]))
+}
+
+fn left_of(place: Rect?) -> Text { Units.metric.figure(place?.across.from else 0) }
+
+test "with broken bond, a drag snaps to the nearest place that suits either side" {
+  wall = with_two_kinds_of_place(665)
+  expect [100, 140, 200].map(by => left_of(drag(wall, 1, (:both, by), (:both, 0))))
+    == ["777.5", "812.5", "890"]
+  expect drag(with_broken_bond(with_bought_frame()), 1, (:both, 200), (:both, -160))
+    == rect(890, 750, 1200, 1200)
+}
+
+test "with broken bond, the keys step through the places that suit each side in turn" {
+  var wall = with_two_kinds_of_place(680), lefts = List<Text>()
+  for direction in [1, 1, 1, -1, -1, -1, -1] {
+    place = stepped(wall, wall.openings[0], :across, direction, :metric)
+    wall.apply(:place(1, place))
+    lefts.push(left_of(place))
+  }
+
+  expect lefts == ["700", "777.5", "812.5", "777.5", "700", "665", "587.5"]
+}
+
+test "an unsteady hand leaves a window that suits one side, or that's in line with another" {
+  expect left_of(drag(with_two_kinds_of_place(662), 1, (:both, 30), (:both, 0))) == "662"
+  expect left_of(drag(with_two_kinds_of_place(680), 1, (:both, -5), (:both, 0))) == "665"
+  var wall = with_two_kinds_of_place(680)
+  wall.apply(:add(:window, rect(680, 150, 1200, 450)))
+  expect drag(wall, 2, (:both, -5), (:both, 70)) == rect(680, 225, 1200, 450)
+}
+
+test "with broken bond, a handle snaps to suit the pier or the opening" {
+  wall = with_broken_bond(with_bought_frame())
+  expect [60, 120].map(by => drag(wall, 1, (:far, by), (:neither, 0))?.across.size())
+    == [some(2495 * mm / 2), some(2625 * mm / 2)]
+}
+
+test "with nothing to break, the switch changes no snap" {
+  var wall = cottage()
+  wall.apply(:place(3, rect(3590, 900, 1135, 1200)))
+  by = each(0..30) * 37 - 200
+  expect drag(with_broken_bond(wall), 3, (:both, by), (:both, 0))
+    == drag(wall, 3, (:both, by), (:both, 0))
+}
+
+test "in any wall, each place to snap to is met, and has no break on at least one side" (
+  seed: u32,
+  units: Units,
+) {
+  wall = odd_broken_wall(seed, units, largest: 4000 * mm)
+  for opening in wall.openings.filter(it => not it.is_pinned) {
+    others = rects_besides(wall, opening.id)
+
+    // If the others can't all be met, the bond may choose afresh between them.
+    var rest = copy wall
+    rest.apply(:remove(opening.id))
+    if others.any(other => Survey(rest).meets(other, :across).has(false)) { continue }
+    for across in Snapper(wall, :across, others, units).places(opening.rect, :both) {
+      place = Rect { ..opening.rect, across }
+      survey = Survey(wall.placed(opening.id, place) else continue)
+      expect (others + [place]).all(it => survey.meets(it, :across) == [true, true])
+      expect has_unbroken_side(survey, place)
+    }
   }
 }
