@@ -5,7 +5,8 @@ import ./drawing {
   sheet_misfits, summary, verdict,
 }
 import ./helpers {
-  all_pinned, rect, wall_with, with_bought_frame, with_broken_bond, with_pier, with_rival_openings,
+  all_pinned, keeping_sizes, rect, wall_with, with_bought_frame, with_broken_bond, with_pier,
+  with_rival_openings,
 }
 
 with test_tabs
@@ -127,4 +128,46 @@ test "a diagnosis names the broken bays beside an opening and across it, and no 
   cottage.click("Broken bond")
   cottage.focus("Window 1")
   expect diagnosis(cottage) == "It works in whole and half bricks. So would these:"
+}
+
+fn best_offer(tab: BrowserTab) -> List<Text> {
+  tab.texts(css(".suggestions button:first-child > *"))
+}
+
+test "a window that works is offered the move that leaves no broken bay" {
+  tab = open_tab("/")
+  tab.click("Broken bond")
+  tab.click("Keep size")
+  expect tab.texts(css(".inspector h2")) == ["Window 3"]
+    and summary(tab)[..3] == ["582", "94", "102"]
+  expect listed_bays(tab).map(line => line.first_bytes(9)) == ["3150 3615", "4750 6515"]
+  expect best_offer(tab) == ["25 mm left", "3590 mm from left", "Leaves no broken bay"]
+  tab.click(css(".suggestions button:first-child"))
+  bricks = drawn_bricks(tab)
+  expect verdict(tab) == "No awkward cuts"
+  tab.click("Broken bond")
+  expect drawn_bricks(tab) == bricks and tab.count(css(".leaves")) == 0
+}
+
+test "a window whose height can't work is still offered fewer broken bays" {
+  wall = keeping_sizes(wall_with(3205, 2400, [rect(700, 1460, 1200, 640)]))
+  tab = open_wall(with_broken_bond(wall))
+  expect listed_bays(tab).size == 3
+  expect diagnosis(tab).ends_with("Its height can't work in this wall. These would help:")
+  expect best_offer(tab) == ["35 mm left", "665 mm from left", "Leaves 1 broken bay"]
+  tab.click(css(".best"))
+  expect saved_wall(tab)?.opening(1)?.rect == rect(665, 1460, 1200, 640)
+  expect listed_bays(tab).size == 1
+}
+
+fn better_lengths(tab: BrowserTab) -> List<Text> {
+  tab.texts(css("[aria-label='Better length'] button"))
+}
+
+test "another length is offered only if it leaves fewer broken bays" {
+  expect better_lengths(open_wall(with_broken_bond(with_bought_frame()))).is_empty()
+  tab = open_wall(with_broken_bond(all_pinned(with_rival_openings())))
+  expect better_lengths(tab) == ["7277 mm", "7389.5 mm"]
+  tab.click("7277 mm")
+  expect verdict(tab) == "No awkward cuts, 3 broken bays" and better_lengths(tab).is_empty()
 }

@@ -24,7 +24,8 @@ pub view Help(on.close) {
       <strong>"Broken bond"</strong>
       " keeps the jambs clean, in stretcher bond. A bay runs from one jamb or end of the wall to the next. "
       "If the joints can't fill it, it's broken: the cuts go in its middle, all the way up, and are drawn in purple. "
-      "A bay of three half bricks or less can't be broken."
+      "A bay of three half bricks or less can't be broken. "
+      "Openings snap to places where at least one side needs no break, and suggestions and Fit look for the fewest broken bays."
     </p>
     <h3>"After clicking an opening, or tabbing to it"</h3>
     <shortcuts.Sheet commands={keys.opening_commands}/>

@@ -26,7 +26,8 @@ header [aria-pressed=true] { background: var(--ink); color: var(--sheet) }
   white-space: normal;
 }
 .suggestions small { color: var(--faint-ink); font-weight: 400 }
-.suggestions .warning { font-size: 0.8rem }
+.suggestions .leaves { font-weight: 400 }
+.suggestions :is(.leaves, .warning) { font-size: 0.8rem }
 .suggestions .best { border-color: var(--good); background: color-mix(in oklab, var(--good) 12%, var(--sheet)) }
 
 @media (max-width: 480px) {

@@ -3,7 +3,7 @@ import icons { Icon }
 import ./editor
 import ./length_field { LengthField }
 import ./span { Axis, Span }
-import ./suggest { rects_besides, spoiled_by, stuck_axes, unworkable_axes }
+import ./suggest { broken_bays_left, rects_besides, spoiled_by, stuck_axes, unworkable_axes }
 import ./wall { Change, Opening, least_opening }
 import ./wording
 
@@ -108,9 +108,11 @@ view Suggestions(opening: Opening) {
   live is_stuck = stuck_axes(@wall, opening, rects_besides(@wall, opening.id), editor.units)
     .any(axis => editor.survey.meets(opening.rect, axis).has(false))
   live breaks = wording.breaks_round(editor.survey, opening.rect)
-  live offers = editor.suggestions.map(
-    rect => (rect, wording.warn_of(spoiled_by(editor.survey, opening.id, rect)))
-  )
+  live offers = editor.suggestions.map(rect => (
+    rect,
+    broken_bays_left(@wall, opening.id, rect),
+    wording.warn_of(spoiled_by(editor.survey, opening.id, rect)),
+  ))
 
   <div class="part">
     <p class="diagnosis">
@@ -133,9 +135,9 @@ view Suggestions(opening: Opening) {
     if not opening.is_pinned {
       <div class="suggestions" role="group" aria-label="Suggestions">
         // A press sends any figure that's being typed, so the list can change before it's let go.
-        // Each button keeps to its own place and warning, and goes if either changes.
+        // Each button keeps to its own place and notes, and goes if any of them changes.
         for i, offer in @offers key offer {
-          (rect, warning) = offer
+          (rect, broken_bays, warning) = offer
           <button
             class.best={i == 0 and not @fits}
             on.click={apply_once(:place(opening.id, rect), event)}
@@ -146,6 +148,7 @@ view Suggestions(opening: Opening) {
           >
             <strong>{wording.describe_move(opening.rect, rect, editor.units)}</strong>
             <small>"{editor.units.text(rect.across.from)} from left"</small>
+            if broken_bays is some(count) { <span class="leaves">{wording.describe_left(count)}</span> }
             if warning is some(text) { <span class="warning">{text}</span> }
           </button>
         }

@@ -1,7 +1,7 @@
 // Makes walls from all over what the page accepts, with each figure often at one of its limits.
 import random { Rng }
 import ./bond { Bond }
-import ./helpers { plain_wall, rect, with_broken_bond }
+import ./helpers { keeping_sizes, plain_wall, rect, wall_with, with_broken_bond }
 import ./length { Units }
 import ./masonry { Brick, JointRange, brick_heights, brick_lengths, brick_widths, joint_widths }
 import ./span { Rect, Span }
@@ -78,6 +78,37 @@ pub fn jostled_wall(seed: u32) -> Wall {
     width = 685 + rng.below(2) * slip(edit rng)
     height = 375 + 75 * rng.below(2) + rng.below(2) * slip(edit rng)
     wall.apply(:add(:window, rect(left, sill, width, height))) catch _ { panic("there's room") }
+  }
+
+  wall
+}
+
+const frame_widths = [460, 600, 630, 910, 932, 1200, 1770]
+
+// Bought frames with piers of any width, in broken bond. Their sills and heads are on the gauge.
+// If `is_mixed`, some are pinned or may be resized, and some have another frame over them.
+pub fn framed_wall(seed: u32, is_mixed: Bool) -> Wall {
+  var rng = random.new(seed)
+  var places = List<Rect>(), left = 200 + rng.below(900)
+  for _ in 0..1 + rng.below(4) {
+    width = frame_widths[rng.below(frame_widths.size)]
+    places.push(rect(left, 150, width, 450))
+    if is_mixed and rng.below(4) == 0 {
+      places.push(rect(left + rng.below(2) * rng.below(120), 750, width, 300))
+    }
+
+    left += width + 200 + rng.below(900)
+  }
+
+  var wall = with_broken_bond(keeping_sizes(wall_with(left, 1200, places)))
+  if not is_mixed { return wall }
+  for id in 1..=places.size {
+    {
+      wall.apply(:keep_size(id, rng.below(2) == 0))
+      wall.apply(:pin(id, rng.below(4) == 0))
+    } catch _ {
+      panic("it's in the wall")
+    }
   }
 
   wall

@@ -181,7 +181,11 @@ view BetterSizes(axis: Axis, name: Str, on.choose: Int) {
   live sizes = better_sizes(editor.survey, axis)
 
   if not @sizes.is_empty() {
-    <p class="hint warning">"This {name} doesn't suit the brick. Try:"</p>
+    if axis is :across and editor.wall.breaks_bond() {
+      <p class="hint">"Another length would leave fewer broken bays. Try:"</p>
+    } else {
+      <p class="hint warning">"This {name} doesn't suit the brick. Try:"</p>
+    }
     <div class="fields" role="group" aria-label="Better {name}">
       for size in @sizes {
         <button class="small" on.click={on.choose(size)}>{editor.units.text(size)}</button>

@@ -82,6 +82,17 @@ pub fn Snapper.places(self, rect: Rect, grip: Grip) -> List<Span> {
   places
 }
 
+// The places nearby where one of its edges would be in line with another opening's. With broken
+// bond that saves a bay, even if neither side is clear.
+pub fn Snapper.places_in_line(self, rect: Rect) -> List<Span> {
+  span = rect.along(@axis)
+  @marks(span)
+    .flat_map(at => @grid.stations.map(station => station.at - at))
+    .filter(shift => shift.abs() <= reach * @grid.spacing.step)
+    .map(shift => span.shifted(shift))
+    .filter(place => can_meet(@grid, @marks(place)))
+}
+
 // The places that work if the size may change too. Each has the nearest size that works there,
 // of those that need the fewest breaks.
 pub fn Snapper.resized_places(self, rect: Rect) -> List<Span> {

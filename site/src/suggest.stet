@@ -1,9 +1,11 @@
 // Suggests better places for openings, and better sizes for the wall.
+import ./grid { Grid }
 import ./length { Units }
-import ./setting_out { pinned_grid, spacing_of }
+import ./setting_out { between_marks, grid_of, pinned_grid, spacing_of }
+import ./sides { has_clear_side }
 import ./snap { Snapper }
 import ./span { Axis, Rect, Span }
-import ./survey { Survey, misfits_of }
+import ./survey { Survey, broken_bays_of, misfits_of }
 import ./wall { Opening, Wall }
 
 const most_suggestions = 3
@@ -12,17 +14,38 @@ pub fn rects_besides(wall: Wall, id: Int) -> List<Rect> {
   wall.openings.filter(other => other.id != id).map(other => other.rect)
 }
 
-// Other places where the opening would work in whole and half bricks, with the nearest first.
+// Other places where the opening would work in whole and half bricks, with the nearest first. With
+// broken bond, those that leave the fewest broken bays come before that.
 pub fn suggestions(wall: Wall, opening: Opening, units: Units) -> List<Rect> {
   others = rects_besides(wall, opening.id)
   var found = places_among(wall, opening, others, units)
 
   // If one direction can't be mended, a move has to do some good in the other.
-  is_partial = not stuck_axes(wall, opening, others, units).is_empty()
-  if is_partial and found.find(opening.rect) is some(present) { found.truncate(present) }
+  stuck = stuck_axes(wall, opening, others, units)
+  if not stuck.is_empty() and found.find(opening.rect) is some(present) { found.truncate(present) }
+  if wall.breaks_bond() and not stuck.has(:across) { found = by_broken_bays(wall, opening, found) }
   found.truncate(most_suggestions)
   found.retain(rect => rect != opening.rect)
   found
+}
+
+// This sets the whole wall out for each place, since the bond may then choose afresh between edges
+// that can't all be met.
+fn by_broken_bays(wall: Wall, opening: Opening, places: [Rect]) -> List<Rect> {
+  works = not misfits_of(wall).has(opening)
+  present = broken_bays_of(wall)
+  places
+    .filter_map(place => {
+      grid = grid_of(try wall.placed(opening.id, place), :across)
+      (marks, count) = (between_marks(wall, :across, place), grid.broken_bays().size)
+      if works and count > present or not has_clear_side(grid, [marks.from, marks.to]) {
+        return none
+      }
+
+      (place, count)
+    })
+    .sorted_by(it => it.1)
+    .map(it => it.0)
 }
 
 // The directions in which an opening that keeps its size has no place beside the `others`.
@@ -56,6 +79,18 @@ pub fn spoiled_by(survey: Survey, id: Int, place: Rect) -> List<Opening> {
   misfits_of(moved).filter(other => other.id != id and survey.fits(other.rect))
 }
 
+// How many broken bays the wall would have if this opening were put in that place.
+pub fn broken_bays_left(wall: Wall, id: Int, place: Rect) -> Int? {
+  claim if wall.placed(id, place) is some(moved) {
+    if Survey(moved) returns after {
+      result == if wall.breaks_bond() { some(after.broken_bays().size) } else { none }
+    }
+  }
+
+  if not wall.breaks_bond() { return none }
+  broken_bays_of(try wall.placed(id, place))
+}
+
 // The places that work beside the `others`, which may start with the one that the opening has.
 // There is one for each position along the wall, at the nearest height that works there.
 // A direction in which the opening is stuck is left as it is.
@@ -75,6 +110,7 @@ fn spans_for(wall: Wall, opening: Opening, axis: Axis, snapper: Snapper) -> List
   step = spacing_of(wall, axis).step
   is_door_head = axis is :up and opening.kind is :door
   if opening.keeps_size and is_door_head or is_stuck(opening, axis, snapper) { return [span] }
+  if axis is :across and wall.breaks_bond() { return broken_spans_for(opening, snapper, step) }
   moved = snapper.places(opening.rect, if is_door_head { :far } else { :both })
   if snapper.accepts(opening.rect) {
     return [span] + moved.filter(place => not is_same_step(place.to, span.to, step))
@@ -85,17 +121,53 @@ fn spans_for(wall: Wall, opening: Opening, axis: Axis, snapper: Snapper) -> List
     not moved.any(other => is_same_step(other.from, place.from, step))
   })
 
-  (moved + resized).sorted_by(place => {
-    (place.middle() - span.middle()).abs() + if place.size() == span.size() { 0 } else { step }
-  })
+  (moved + resized).sorted_by(place => upset(span, place, step))
+}
+
+fn upset(span: Span, place: Span, step: Int) -> Int {
+  (place.middle() - span.middle()).abs() + if place.size() == span.size() { 0 } else { step }
+}
+
+// A width that works is only changed to save a break.
+fn broken_spans_for(opening: Opening, snapper: Snapper, step: Int) -> List<Span> {
+  (span, present) = (opening.rect.across, snapper.breaks_at(opening.rect.across))
+  var places = [span] + snapper.places(opening.rect, :both) + snapper.places_in_line(opening.rect)
+  if not opening.keeps_size { places.append(snapper.resized_places(opening.rect)) }
+  ranked = places
+    .filter_map(place => (try snapper.breaks_at(place), upset(span, place, step), place))
+    .sorted_by(it => (it.0, it.1))
+
+  var spans = List<Span>()
+  for (breaks, _, place) in ranked {
+    is_resized = place.size() != span.size()
+    if is_resized and present is some(most) and breaks >= most { continue }
+    is_repeat = spans.any(other => {
+      other == place
+        or place != span
+          and is_same_step(other.from, place.from, step)
+          and (is_resized or other.size() == place.size() and snapper.suit_same_side(other, place))
+    })
+
+    if not is_repeat { spans.push(place) }
+  }
+
+  spans
 }
 
 fn is_same_step(a: Int, b: Int, step: Int) -> Bool { 2 * (a - b).abs() < step }
 
 // Sizes on either side of the wall's own, if that's the cause of its cuts. Either the bond doesn't
 // meet the wall's end, or meeting it leaves the joints too little slack to fit the openings.
+// With broken bond, it's only a length that leaves fewer broken bays.
 pub fn better_sizes(survey: Survey, axis: Axis) -> List<Int> {
   (wall, laid) = (survey.wall, survey.layout.grid(axis))
+  if axis is :across and wall.breaks_bond() {
+    return whole_step_ends(laid).filter(length => {
+      wall.resized(axis, length) is some(other)
+        and broken_bays_of(other) < survey.broken_bays().size
+    })
+  }
+
   grid = if laid.meets(laid.end) { pinned_grid(wall, axis) } else { laid }
   bay = grid.bays().last() else panic("a wall has a bay")
   if laid.meets(laid.end) {
@@ -105,6 +177,12 @@ pub fn better_sizes(survey: Survey, axis: Axis) -> List<Int> {
     if not (has_misfit and is_strained) { return [] }
   }
 
+  whole_step_ends(grid).filter(size => wall.resized(axis, size) is not none)
+}
+
+// The ends on either side of the grid's own that would make its last bay a whole number of steps.
+fn whole_step_ends(grid: Grid) -> List<Int> {
+  bay = grid.bays().last() else panic("a wall has a bay")
   smaller = grid.end - (grid.end - bay.from.at) % grid.spacing.step
-  [smaller, smaller + grid.spacing.step].filter(size => wall.resized(axis, size) is not none)
+  [smaller, smaller + grid.spacing.step]
 }

@@ -1,8 +1,11 @@
 import ./examples { cottage }
-import ./helpers { Sketch, keeping_sizes, plain_wall, rect, wall_from, wall_with }
+import ./helpers {
+  Sketch, has_unbroken_side, with_broken_bond, keeping_sizes, plain_wall, rect, wall_from,
+  wall_with,
+}
 import ./length { mm }
 import ./masonry { JointRange }
-import ./odd_walls { odd_wall }
+import ./odd_walls { framed_wall, odd_broken_wall, odd_wall }
 
 fn opening(wall: Wall, id: Int) -> Opening { wall.opening(id) else panic("no such opening") }
 
@@ -159,4 +162,61 @@ test "in any wall, an opening that keeps its size is only offered moves" (seed: 
       }
     }
   }
+}
+
+test "with broken bond, a width that works is only changed to save a break" {
+  var wall = with_broken_bond(wall_with(3140, 2400, [rect(665, 900, 1200, 1200)]))
+  best = suggestions(wall, opening(wall, 1), :metric)[0]
+  expect best.across == Span { from: 665 * mm, to: 3825 * mm / 2 }
+  wall.apply(:place(1, best))
+  others = suggestions(wall, opening(wall, 1), :metric)
+  expect others.size == 2 and others.all(place => place.has_size_of(best))
+}
+
+test "with broken bond, a width that's too narrow to break can't work" {
+  for (width, axes) in [(345, [Axis.across][..]), (346, []), (350, []), (1200, [])] {
+    wall = with_broken_bond(keeping_sizes(wall_with(3140, 2400, [rect(665, 900, width, 1200)])))
+    expect unworkable_axes(wall, opening(wall, 1), :metric) == axes
+  }
+}
+
+fn check_broken_suggestions(wall: Wall, units: Units) {
+  before = Survey(wall)
+  for loose in wall.openings.filter(it => not it.is_pinned) {
+    stuck = stuck_axes(wall, loose, rects_besides(wall, loose.id), units)
+    var counts = List<Int>()
+    for place in suggestions(wall, loose, units) {
+      after = Survey(wall.placed(loose.id, place) else panic("the wall takes a suggestion"))
+      for axis in Axis.all {
+        expect if stuck.has(axis) {
+          place.along(axis) == loose.rect.along(axis)
+        } else {
+          after.meets(place, axis) == [true, true]
+        }
+      }
+
+      expect stuck.has(:across) or has_unbroken_side(after, place)
+      expect broken_bays_left(wall, loose.id, place) == after.broken_bays().size
+      counts.push(after.broken_bays().size)
+    }
+
+    expect counts == counts.sorted()
+    if before.fits(loose.rect) {
+      expect counts.all(count => count <= before.broken_bays().size)
+    }
+  }
+
+  for length in better_sizes(before, :across) {
+    longer = wall.resized(:across, length) else panic("a suggested size is allowed")
+    expect Survey(longer).broken_bays().size < before.broken_bays().size
+  }
+}
+
+test "in any wall with broken bond, each suggestion does what the rules say" (
+  seed: u32,
+  units: Units,
+) {
+  wall = odd_broken_wall(seed, units, largest: 3000 * mm)
+  check_broken_suggestions(if seed % 2 == 0 { keeping_sizes(wall) } else { wall }, units)
+  check_broken_suggestions(framed_wall(seed, true), units)
 }

@@ -74,6 +74,12 @@ pub fn misfits_of(wall: Wall) -> List<Opening> {
   misfits_on(wall, grid_of(wall, :across), grid_of(wall, :up))
 }
 
+pub fn broken_bays_of(wall: Wall) -> Int {
+  claim if Survey(wall) returns survey { result == survey.broken_bays().size }
+
+  grid_of(wall, :across).broken_bays().size
+}
+
 // The thinnest and the thickest of some joints.
 pub data Widths { least: Int, most: Int }
 

@@ -127,6 +127,10 @@ pub fn describe_fit(before: Wall, after: Wall) -> Text {
 
 fn broken_bays(count: Int) -> Text { count.with_noun("broken bay", "broken bays") }
 
+pub fn describe_left(count: Int) -> Text {
+  if count == 0 { "Leaves no broken bay" } else { "Leaves {broken_bays(count)}" }
+}
+
 // One line on the whole wall, which names the first thing to put right.
 pub fn verdict(survey: Survey) -> Text {
   if survey.is_clean() {
