@@ -1,12 +1,12 @@
 // What the page shows of a wall in broken bond.
 import test_tabs { BrowserTab, css, open_blank_tab, open_tab }
 import ./drawing {
-  choose_new_wall, diagnosis, drawn_bricks, enter, is_asking, is_green, open_wall, saved_wall,
-  sheet_misfits, summary, verdict,
+  choose_new_wall, diagnosis, drawn_bricks, enter, is_asking, is_green, notices, open_wall,
+  saved_wall, sheet_misfits, summary, verdict,
 }
 import ./helpers {
-  all_pinned, keeping_sizes, rect, wall_with, with_bought_frame, with_broken_bond, with_pier,
-  with_rival_openings,
+  all_pinned, with_three_frames, keeping_sizes, rect, wall_with, with_bought_frame,
+  with_broken_bond, with_pier, with_rival_openings,
 }
 
 with test_tabs
@@ -170,4 +170,14 @@ test "another length is offered only if it leaves fewer broken bays" {
   expect better_lengths(tab) == ["7277 mm", "7389.5 mm"]
   tab.click("7277 mm")
   expect verdict(tab) == "No awkward cuts, 3 broken bays" and better_lengths(tab).is_empty()
+}
+
+test "Fit can be pressed under the all-clear, and leaves a broken bay across each frame" {
+  tab = open_wall(with_three_frames(7237))
+  expect verdict(tab) == "No awkward cuts, 7 broken bays"
+  tab.click("Fit to the bricks")
+  expect verdict(tab) == "No awkward cuts, 3 broken bays"
+    and notices(tab).contains("Moved 3 openings.")
+  expect tab.texts(css(".bays td:first-child")) == tab.texts(css(".openings td:nth-child(2)"))
+  expect tab.is_disabled("Fit to the bricks")
 }

@@ -1,9 +1,9 @@
 // Fits all the openings that aren't pinned to the bond at once.
-import ./grid { Bay, Grid, Station }
-import ./length { Units, round_to }
-import ./setting_out { between_marks, grid_for, marks_of, pinned_grid, setback }
+import ./length { Units }
+import ./setting_out { between_marks, grid_for, grid_of, marks_of, pinned_grid, setback }
+import ./sharing { even_marks }
 import ./span { Axis, Rect, Span }
-import ./suggest { places_among, stuck_axes }
+import ./suggest { places_among, rects_besides, stuck_axes }
 import ./survey { Survey }
 import ./wall { Opening, Wall, has_same_keeps, has_same_openings, keeps_sizes }
 
@@ -28,17 +28,31 @@ spec fn moves_only_loose(before: Wall, after: Wall) -> Bool {
 pub fn fit_all(wall: Wall, units: Units) -> Wall {
   claim moves_only_loose(wall, result)
 
+  // Mending one broken bay can make way for mending another.
+  var best = fit_once(wall, units)
+  while best.breaks_bond() and best != wall {
+    next = fit_once(best, units)
+    if next == best { break }
+    best = next
+  }
+
+  best
+}
+
+fn fit_once(wall: Wall, units: Units) -> Wall {
+  claim moves_only_loose(wall, result)
+
   // Moving as little as possible can use up the slack that a later opening needs. Then it takes a
   // fresh start, in which every bay has its fair share.
-  gently = fit_in_turn(wall, units)
-  afresh = fit_in_turn(spread_evenly(wall, units), units)
+  gently = mend_breaks(fit_in_turn(wall, units), units)
+  afresh = mend_breaks(fit_in_turn(spread_evenly(wall, units), units), units)
   best = if faults(afresh) < faults(gently) { afresh } else { gently }
   if faults(best) < faults(wall) { best } else { wall }
 }
 
 // A pinned opening's edge can still be helped, if it's a loose opening that keeps it off the bond.
 pub fn may_help(survey: Survey) -> Bool {
-  survey.misfits().any(opening => {
+  may_mend_a_break(survey) or survey.misfits().any(opening => {
     not opening.is_pinned or Axis.all.any(axis => {
       (laid, unhindered) = (survey.layout.grid(axis), pinned_grid(survey.wall, axis))
       marks_of(survey.wall, axis, opening.rect)
@@ -47,9 +61,29 @@ pub fn may_help(survey: Survey) -> Bool {
   })
 }
 
-fn faults(wall: Wall) -> (Int, Int) {
+// A stretch between pinned jambs that can't be filled needs one break, wherever that goes. So does
+// a frame that keeps a width which can't be filled.
+fn may_mend_a_break(survey: Survey) -> Bool {
+  (wall, broken) = (survey.wall, survey.broken_bays())
+  if broken.is_empty() { return false }
+  frames =
+    wall.openings.filter(it => it.keeps_size).map(it => between_marks(wall, :across, it.rect))
+  grid = pinned_grid(wall, :across)
+  grid.bays().any(stretch => {
+    inside = broken.filter(bay => bay.overlaps(stretch.span()))
+    needed = if grid.is_broken(stretch) { 1 } else { 0 }
+    inside.size > needed and inside.any(bay => not frames.has(bay))
+  })
+}
+
+// With the worst kind first.
+fn faults(wall: Wall) -> (Int, Int, Int) {
   survey = Survey(wall)
-  (survey.tally.awkward + survey.straight_joints.size, survey.misfits().size)
+  (
+    survey.tally.awkward + survey.straight_joints.size,
+    survey.misfits().size,
+    survey.broken_bays().size,
+  )
 }
 
 // Each opening is fitted round the pinned ones and those before it. Any that work now go first,
@@ -63,12 +97,33 @@ fn fit_in_turn(wall: Wall, units: Units) -> Wall {
       .filter(it => not it.is_pinned)
       .sorted_by(it => (not survey.fits(it.rect), not it.keeps_size)) {
     places = places_among(fitted, opening, settled, units)
-    rect = places.first() else continue
+
+    // A break can't be judged until the later openings are in, so jambs that work stay for now.
+    rect =
+      places.first_where(it => it.across == opening.rect.across) else places.first() else continue
     fitted.apply(:place(opening.id, rect)) catch _ { panic("there was room for it") }
     settled.push(rect)
   }
 
   fitted
+}
+
+// Takes the best place for each opening that has a broken bay, beside all the others.
+fn mend_breaks(wall: Wall, units: Units) -> Wall {
+  claim moves_only_loose(wall, result)
+
+  if not wall.breaks_bond() { return wall }
+  var mended = wall, broken = grid_of(wall, :across).broken_bays()
+  for opening in wall.openings.filter(it => not it.is_pinned) {
+    marks = between_marks(wall, :across, opening.rect)
+    if not broken.any(bay => bay.gap_to(marks) <= 0) { continue }
+    rect =
+      places_among(mended, opening, rects_besides(mended, opening.id), units).first() else continue
+    mended.apply(:place(opening.id, rect)) catch _ { panic("there was room for it") }
+    broken = grid_of(mended, :across).broken_bays()
+  }
+
+  if faults(mended) < faults(wall) { mended } else { wall }
 }
 
 // Moves every loose edge to its nearest step of the bond. The openings that keep their size go
@@ -83,7 +138,10 @@ fn spread_some(wall: Wall, moves_kept: Bool, units: Units) -> Wall {
   claim moves_only_loose(wall, result)
 
   across = even_spans(wall, :across, moves_kept, units)
-  up = even_spans(wall, :up, moves_kept, units)
+
+  // A broken bay is no reason to disturb sills and heads that all work.
+  keeps_levels = wall.breaks_bond() and meets_every_level(wall)
+  up = if keeps_levels { Map<Int, Span>() } else { even_spans(wall, :up, moves_kept, units) }
   var spread = wall
   for opening in wall.openings {
     if opening.is_pinned or opening.keeps_size != moves_kept { continue }
@@ -97,6 +155,11 @@ fn spread_some(wall: Wall, moves_kept: Bool, units: Units) -> Wall {
   }
 
   spread
+}
+
+fn meets_every_level(wall: Wall) -> Bool {
+  grid = grid_of(wall, :up)
+  wall.openings.all(it => marks_of(wall, :up, it.rect).all(mark => grid.meets(mark.at)))
 }
 
 fn is_fixed(wall: Wall, opening: Opening, axis: Axis, moves_kept: Bool, units: Units) -> Bool {
@@ -126,44 +189,4 @@ fn even_spans(wall: Wall, axis: Axis, moves_kept: Bool, units: Units) -> Map<Int
   }
 
   spans
-}
-
-// The `rigid` spans can't give, so each bay is shared out as if they'd been closed up.
-fn even_marks(grid: Grid, marks: [Int], rigid: [Span], precision: Int) -> List<Int> {
-  bays = grid.bays()
-  free = Span { from: bays[0].from.at, to: bays[bays.size - 1].to.at }.without(rigid)
-  closed = marks.map(at => length_before(at, free))
-  List.filled_by(marks.size, i => {
-    bay = bays.first_where(it => marks[i] <= it.to.at) else panic("a mark is inside the wall")
-    (from, to) = (length_before(bay.from.at, free), length_before(bay.to.at, free))
-    step = grid.spacing.step
-    steps = grid.spacing.steps_in(to - from) else round_to(to - from, step) / step
-    shorter = Bay { from: Station { at: from, steps: 0 }, to: Station { at: to, steps } }
-    if from == to { return marks[i] }
-    marks[i] + even_mark(grid, shorter, closed[i], closed, precision) - closed[i]
-  })
-}
-
-fn length_before(at: Int, parts: [Span]) -> Int {
-  parts.sum(part => at.clamp(part.from, part.to) - part.from)
-}
-
-// The marks divide a bay into parts, which share its stretch by how many joints each has.
-fn even_mark(grid: Grid, bay: Bay, at: Int, marks: [Int], precision: Int) -> Int {
-  inside = marks.filter(other => bay.from.at < other < bay.to.at)
-  steps = (inside.map(other => nearest_step(bay, other)) + [bay.steps()]).sorted()
-  var joints_before = 0, joints = 0, last = 0
-  for step in steps {
-    joints += grid.spacing.joints_in(step - last)
-    if step <= nearest_step(bay, at) { joints_before = joints }
-    last = step
-  }
-
-  stretch = if joints == 0 { 0 } else { grid.stretch_of(bay) * joints_before / joints }
-  bay.from.at + nearest_step(bay, at) * grid.spacing.step + round_to(stretch, precision)
-}
-
-fn nearest_step(bay: Bay, at: Int) -> Int {
-  length = bay.to.at - bay.from.at
-  round_to((at - bay.from.at) * bay.steps(), length) / length
 }

@@ -1,8 +1,11 @@
 import ./bond { Bond }
 import ./examples { Standard, brick_of, cottage }
-import ./helpers { Sketch, keeping_sizes, rect, wall_from, wall_with, with_bought_frame }
+import ./helpers {
+  Sketch, all_pinned, with_rival_openings, with_three_frames, keeping_sizes, rect, wall_from,
+  wall_with, with_bought_frame, with_broken_bond,
+}
 import ./length { mm }
-import ./odd_walls { odd_wall }
+import ./odd_walls { framed_wall, odd_broken_wall, odd_wall }
 import ./suggest { better_sizes, unworkable_axes }
 
 test "fitting moves only what has to move" {
@@ -68,7 +71,7 @@ test "the cottage can be fitted to every standard brick and bond" {
 
 test "fitting a second time changes nothing, if the first time worked" (sketch: Sketch) {
   fitted = fit_all(wall_from(sketch), :metric)
-  if faults(fitted) == (0, 0) { expect fit_all(fitted, :metric) == fitted }
+  if faults(fitted) == (0, 0, 0) { expect fit_all(fitted, :metric) == fitted }
   expect faults(fitted) <= faults(wall_from(sketch))
 }
 
@@ -114,8 +117,15 @@ test "in any wall, fitting only moves an opening that keeps its size" (
   seed: u32,
   units: Units,
   freed: u8,
+  breaks_bond: Bool,
 ) {
-  var wall = keeping_sizes(odd_wall(seed, units, largest: 3000 * mm))
+  drawn = if breaks_bond {
+    odd_broken_wall(seed, units, largest: 3000 * mm)
+  } else {
+    odd_wall(seed, units, largest: 3000 * mm)
+  }
+
+  var wall = keeping_sizes(drawn)
   if wall.openings.get(freed % 4) is some(opening) { wall.apply(:keep_size(opening.id, false)) }
   fitted = fit_all(wall, units)
   expect faults(fitted) <= faults(wall)
@@ -123,5 +133,76 @@ test "in any wall, fitting only moves an opening that keeps its size" (
     (was, now) = (opening.rect, fitted.openings[i].rect)
     expect not opening.keeps_size or now.has_size_of(was)
     expect unworkable_axes(wall, opening, units).all(axis => now.along(axis) == was.along(axis))
+  }
+}
+
+// The fewest broken bays for a row of frames that keep their size: one for each width that can't be
+// filled, and one more unless the piers can be, however the half bricks are shared between them.
+fn fewest_broken(wall: Wall) -> Int {
+  widths = wall.openings.map(opening => opening.rect.across.size() / mm)
+  piers = wall.length / mm - widths.sum() + 10 * (widths.size + 1)
+  widths.count(width => not can_fill(width - 10, 1))
+    + if can_fill(piers, widths.size + 1) { 0 } else { 1 }
+}
+
+fn can_fill(length: Int, bays: Int) -> Bool {
+  List
+    .filled_by(100, halves => halves)
+    .any(halves => (2 * length - 225 * halves).abs() <= 2 * 2 * ((halves - bays) / 2))
+}
+
+test "a row of frames is left with the fewest broken bays that it can have" (seed: u32) {
+  wall = framed_wall(seed, false)
+  expect faults(fit_all(wall, :metric)) == (0, 0, fewest_broken(wall))
+}
+
+test "three frames are left with a break across each, and one more if the length doesn't suit" {
+  for (length, before, after) in [(7237, 7, 3), (7290, 7, 4)] {
+    wall = with_three_frames(length)
+    fitted = fit_all(wall, :metric)
+    expect faults(wall) == (0, 0, before) and faults(fitted) == (0, 0, after)
+    for i, opening in fitted.openings {
+      expect opening.rect.up == wall.openings[i].rect.up
+      expect opening.rect.across.size() == wall.openings[i].rect.across.size()
+      expect Survey(fitted).broken_bays().has(between_marks(wall, :across, opening.rect))
+    }
+  }
+}
+
+test "mending broken bays leaves sills and heads that work where they are" {
+  var wall = with_three_frames(each(7225..7250))
+  for (id, width) in [(2, 1200), (3, 1770)] {
+    wall.apply(:keep_size(id, false))
+    wall.apply(:place(id, rect(wall.openings[id - 1].rect.across.from / mm, 905, width, 1195)))
+  }
+
+  expect fitted_rects(wall).map(it => it.up) == wall.openings.map(it => it.rect.up)
+}
+
+test "fitting resizes a window to mend a broken bay, and moves only what has to move" {
+  wall = with_broken_bond(wall_with(3140, 2400, [rect(665, 900, 1200, 1200)]))
+  expect faults(fit_all(wall, :metric)) == (0, 0, 0)
+  expect fitted_rects(with_broken_bond(cottage())) == fitted_rects(cottage())
+}
+
+test "fitting isn't offered for broken bays that nothing could mend" {
+  for wall in [
+    with_broken_bond(all_pinned(with_rival_openings())),
+    with_broken_bond(with_bought_frame()),
+    with_broken_bond(wall_with(1400, 2400, [])),
+    fit_all(with_three_frames(7237), :metric),
+  ] {
+    expect not Survey(wall).broken_bays().is_empty() and not may_help(Survey(wall))
+  }
+}
+
+test "with broken bond, fitting is offered whenever it helps, and leaves nothing for a second go" (
+  seed: u32,
+  units: Units,
+) {
+  for wall in [framed_wall(seed, true), odd_broken_wall(seed, units, largest: 3000 * mm)] {
+    fitted = fit_all(wall, units)
+    expect fitted == wall or faults(fitted) < faults(wall) and may_help(Survey(wall))
+    expect fit_all(fitted, units) == fitted
   }
 }

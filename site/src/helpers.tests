@@ -86,6 +86,12 @@ pub fn with_pier(pier: Int) -> Wall {
   with_broken_bond(wall_with(3150 + pier, 2400, places))
 }
 
+// None of these three widths can be filled.
+pub fn with_three_frames(length: Int, sill: Int = 900) -> Wall {
+  places = [rect(700, 0, 932, 2100), rect(2450, sill, 1200, 1200), rect(4830, sill, 1770, 1200)]
+  with_broken_bond(keeping_sizes(wall_with(length, 2550, places)))
+}
+
 pub fn all_pinned(wall: Wall) -> Wall {
   var pinned = copy wall
   for opening in wall.openings {
