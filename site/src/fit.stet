@@ -119,6 +119,7 @@ fn mend_breaks(wall: Wall, units: Units) -> Wall {
     if not broken.any(bay => bay.gap_to(marks) <= 0) { continue }
     rect =
       places_among(mended, opening, rects_besides(mended, opening.id), units).first() else continue
+    if rect == opening.rect { continue }
     mended.apply(:place(opening.id, rect)) catch _ { panic("there was room for it") }
     broken = grid_of(mended, :across).broken_bays()
   }

@@ -73,7 +73,7 @@ data Chain { weight: Int, breaks: Int = 0, stations: List<Station> }
 pub fn Grid.new(spacing: Spacing, extent: Span, marks: [Mark]) -> Grid {
   end = Mark { at: extent.to, weight: marks.sum(mark => mark.weight) + 1 }
   var chains: List<Chain> = [Chain { weight: 0, stations: [Station { at: extent.from, steps: 0 }] }]
-  for mark in marks.sorted_by(mark => mark.at) + [end] {
+  for mark in merged(marks) + [end] {
     if not spacing.leaves_no_sliver(mark.at, end.at) { continue }
     if best_chain_to(mark, chains, spacing) is some(chain) { chains.push(chain) }
   }
@@ -81,6 +81,13 @@ pub fn Grid.new(spacing: Spacing, extent: Span, marks: [Mark]) -> Grid {
   best =
     chains.max_by(chain => (chain.weight, -chain.breaks)) else panic("the start is always a chain")
   Grid { spacing, stations: best.stations, end: extent.to }
+}
+
+// In order, with one for each place. Openings that are in line share their marks.
+fn merged(marks: [Mark]) -> List<Mark> {
+  var weights = Map<Int, Int>()
+  for mark in marks { weights.get_or_insert(mark.at, 0) += mark.weight }
+  weights.map((at, weight) => Mark { at, weight }).sorted_by(mark => mark.at)
 }
 
 fn Chain.last(self) -> Station { @stations[@stations.size - 1] }

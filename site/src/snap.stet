@@ -111,9 +111,15 @@ fn Snapper.shifts(self, grid: Grid, moving: [Int]) -> List<Int> {
   })
 }
 
-// An edge of this opening that stays still gives way to the other openings.
+// An edge of this opening that stays still gives way to the other openings. With broken bond it
+// hardly ever has to choose between them, so the marks that miss are left out, which is quicker.
 fn Snapper.grid_with(self, still: [Int]) -> Grid {
-  marks = @others.flat_map(rect => marks_of(@wall, @axis, rect))
+  marks = if @grid.spacing.may_break {
+    @grid.stations.map(station => Mark { at: station.at, weight: 2 })
+  } else {
+    @others.flat_map(rect => marks_of(@wall, @axis, rect))
+  }
+
   grid_for(@wall, @axis, marks + still.map(at => Mark { at, weight: 1 }))
 }
 
