@@ -24,9 +24,15 @@ spec fn moves_only_loose(before: Wall, after: Wall) -> Bool {
     and after.allows_broken_bond == before.allows_broken_bond
 }
 
+proof fn in_two_goes(first: Wall, second: Wall, third: Wall) {
+  require moves_only_loose(first, second) and moves_only_loose(second, third)
+  claim moves_only_loose(first, third)
+}
+
 // Gives the wall unchanged if it can't be improved.
 pub fn fit_all(wall: Wall, units: Units) -> Wall {
   claim moves_only_loose(wall, result)
+  claim identical(result, wall) or faults(result) < faults(wall)
 
   // Mending one broken bay can make way for mending another.
   var best = fit_once(wall, units)
@@ -41,13 +47,21 @@ pub fn fit_all(wall: Wall, units: Units) -> Wall {
 
 fn fit_once(wall: Wall, units: Units) -> Wall {
   claim moves_only_loose(wall, result)
+  claim identical(result, wall) or faults(result) < faults(wall)
 
   // Moving as little as possible can use up the slack that a later opening needs. Then it takes a
   // fresh start, in which every bay has its fair share.
-  gently = mend_breaks(fit_in_turn(wall, units), units)
-  afresh = mend_breaks(fit_in_turn(spread_evenly(wall, units), units), units)
+  spread = spread_evenly(wall, units)
+  (gently, afresh) = (settle(wall, units), settle(spread, units))
+  proof in_two_goes(wall, spread, afresh)
   best = if faults(afresh) < faults(gently) { afresh } else { gently }
   if faults(best) < faults(wall) { best } else { wall }
+}
+
+fn settle(wall: Wall, units: Units) -> Wall {
+  claim moves_only_loose(wall, result)
+
+  mend_breaks(fit_in_turn(wall, units), units)
 }
 
 // A pinned opening's edge can still be helped, if it's a loose opening that keeps it off the bond.
