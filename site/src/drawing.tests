@@ -36,7 +36,9 @@ pub fn drawn_in(tab: BrowserTab, selector: Str) -> List<Drawn> {
 
 pub fn drawn_bricks(tab: BrowserTab, within: Str = ".elevation") -> List<Drawn> {
   var bricks = List<Drawn>()
-  for cut in ["stretcher", "header", "half", "three_quarter", "broken_bond", "to_length", "to_height"] {
+  for cut in [
+    "stretcher", "header", "half", "three_quarter", "broken_bond", "to_length", "to_height",
+  ] {
     for shade in 0..5 {
       bricks.append(drawn_in(tab, "{within} .shade-{shade}[data-cut={cut}]"))
     }

@@ -40,7 +40,14 @@ pub table Example | label: Str             | units: Units? {
 
 pub fn Example.wall(self, current: Wall) -> Wall {
   match self {
-    :blank => Wall(current.length, current.height, current.brick, current.joints, current.bond, allows_broken_bond: current.allows_broken_bond)
+    :blank => Wall(
+      current.length,
+      current.height,
+      current.brick,
+      current.joints,
+      current.bond,
+      allows_broken_bond: current.allows_broken_bond,
+    )
     :cottage => cottage()
     :townhouse => townhouse()
     :garage => garage()

@@ -95,7 +95,15 @@ fn names_at(wall: Wall, jamb: Int) -> Text {
 }
 
 // The first row's marks hang below it, and the second's stand above.
-view StripRow(wall: Wall, broken_cuts: [Span], row: Row, number: Int, part: Span, sheet: Paper, units: Units) {
+view StripRow(
+  wall: Wall,
+  broken_cuts: [Span],
+  row: Row,
+  number: Int,
+  part: Span,
+  sheet: Paper,
+  units: Units,
+) {
   live edge = sheet.y(if number == 1 { row.band.from } else { row.band.to })
 
   <g class="row-{number}">

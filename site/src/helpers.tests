@@ -104,7 +104,8 @@ pub fn all_pinned(wall: Wall) -> Wall {
 // This goes by the broken bays that were laid, and asks nothing of the code that finds places.
 pub fn has_unbroken_side(survey: Survey, place: Rect) -> Bool {
   (bays, joint) = (survey.broken_bays(), survey.wall.joints.middle())
-  not (bays.any(bay => bay.to == place.across.from) and bays.any(bay => bay.from + joint == place.across.to))
+  not (bays.any(bay => bay.to == place.across.from)
+    and bays.any(bay => bay.from + joint == place.across.to))
 }
 
 // The plain values that a test generates, from which `wall_from` makes a wall.

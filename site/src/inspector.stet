@@ -108,11 +108,13 @@ view Suggestions(opening: Opening) {
   live is_stuck = stuck_axes(@wall, opening, rects_besides(@wall, opening.id), editor.units)
     .any(axis => editor.survey.meets(opening.rect, axis).has(false))
   live breaks = wording.breaks_round(editor.survey, opening.rect)
-  live offers = editor.suggestions.map(rect => (
-    rect,
-    broken_bays_left(@wall, opening.id, rect),
-    wording.warn_of(spoiled_by(editor.survey, opening.id, rect)),
-  ))
+  live offers = editor.suggestions.map(
+    rect => (
+      rect,
+      broken_bays_left(@wall, opening.id, rect),
+      wording.warn_of(spoiled_by(editor.survey, opening.id, rect)),
+    )
+  )
 
   <div class="part">
     <p class="diagnosis">
@@ -123,7 +125,9 @@ view Suggestions(opening: Opening) {
       if opening.is_pinned {
         "It's pinned, so it never moves."
       } else if @fits {
-        if not editor.suggestions.is_empty() { if @breaks is none { "So would these:" } else { "These would work too:" } }
+        if not editor.suggestions.is_empty() {
+          if @breaks is none { "So would these:" } else { "These would work too:" }
+        }
       } else if editor.suggestions.is_empty() {
         if @unworkable is none { "No place nearby works with these joints." }
       } else if @is_stuck {
@@ -148,7 +152,9 @@ view Suggestions(opening: Opening) {
           >
             <strong>{wording.describe_move(opening.rect, rect, editor.units)}</strong>
             <small>"{editor.units.text(rect.across.from)} from left"</small>
-            if broken_bays is some(count) { <span class="leaves">{wording.describe_left(count)}</span> }
+            if broken_bays is some(count) {
+              <span class="leaves">{wording.describe_left(count)}</span>
+            }
             if warning is some(text) { <span class="warning">{text}</span> }
           </button>
         }

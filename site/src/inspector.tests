@@ -1,5 +1,7 @@
 import test_tabs { BrowserTab, css, open_tab }
-import ./drawing { diagnosis, drawn_opening, enter, notices, open_wall, saved_wall, sheet_misfits, summary }
+import ./drawing {
+  diagnosis, drawn_opening, enter, notices, open_wall, saved_wall, sheet_misfits, summary,
+}
 import ./helpers { keeping_sizes, rect, wall_with, with_bought_frame, with_rival_openings }
 import ./odd_walls { jostled_wall }
 

@@ -41,7 +41,9 @@ pub view OpeningView(opening: Opening, paper: Paper) {
     <Joinery opening={opening} paper={paper}/>
     <Outline class="halo" frame={@frame}/>
     <Tag opening={opening} frame={@frame}/>
-    if @is_selected and not opening.is_pinned and not opening.keeps_size { <Handles opening={opening} frame={@frame}/> }
+    if @is_selected and not opening.is_pinned and not opening.keeps_size {
+      <Handles opening={opening} frame={@frame}/>
+    }
   </g>
 }
 
@@ -66,7 +68,12 @@ view Tag(opening: Opening, frame: Frame) {
         <path class="pin" d="M{21 - @half} -5h7m-5.5 0v4l-2 3h8l-2 -3v-4m-2 7v4"/>
       }
       if opening.keeps_size {
-        <path class="padlock" role="img" aria-label="Keeps its size" d="M{@half - 15} -1h8v6h-8zm2 0v-2.5a2 2 0 0 1 4 0v2.5"/>
+        <path
+          class="padlock"
+          role="img"
+          aria-label="Keeps its size"
+          d="M{@half - 15} -1h8v6h-8zm2 0v-2.5a2 2 0 0 1 4 0v2.5"
+        />
       }
     } else {
       <circle r="9"/>

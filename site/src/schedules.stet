@@ -102,8 +102,8 @@ pub view BrokenBays(survey: Survey, units: Units) {
     column("from", "From", sortable: false, numeric: true),
     column("to", "To", sortable: false, numeric: true),
     column("mark", "Cuts begin at", sortable: false, numeric: true),
-    column("pair", "Each of the pair", sortable: false, numeric: true),
-    column("lapping", "Lapping brick", sortable: false, numeric: true),
+    column("pair", "Pair", sortable: false, numeric: true),
+    column("lapping", "Lapping", sortable: false, numeric: true),
   ]
   live table = data_table.table(@lines, line => line.mark, @columns, one_page(@lines.size))
 

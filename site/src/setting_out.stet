@@ -56,7 +56,8 @@ pub fn between_marks(wall: Wall, axis: Axis, rect: Rect) -> Span {
 
 // The jambs or ends of the wall on the two sides of a bay, given their marks.
 pub fn sides_of(wall: Wall, bay: Span) -> Span {
-  (lefts, rights) = (wall.openings.map(it => it.rect.across.from), wall.openings.map(it => it.rect.across.to))
+  (lefts, rights) =
+    (wall.openings.map(it => it.rect.across.from), wall.openings.map(it => it.rect.across.to))
   joint = setback(wall, :across)
   Span {
     from: if bay.from < 0 or rights.has(bay.from + joint) { bay.from + joint } else { bay.from },

@@ -31,7 +31,12 @@ fn even_mark(grid: Grid, bay: Bay, at: Int, marks: [Int], precision: Int) -> Int
   inside = marks.filter(other => bay.from.at < other < bay.to.at)
   nearest = (inside.map(other => nearest_step(bay, other)) + [0, bay.steps()]).sorted()
   own = nearest.find(nearest_step(bay, at)) else panic("it's one of the marks")
-  steps = if needs_break(spacing, nearest, stretch) { with_odd_parts(nearest) } else { copy nearest }
+  steps = if needs_break(spacing, nearest, stretch) {
+    with_odd_parts(nearest)
+  } else {
+    copy nearest
+  }
+
   if needs_break(spacing, steps, stretch) {
     parts = parts_between(nearest)
     is_past_break = parts[..own].max() == parts.max()

@@ -41,7 +41,8 @@ pub view SiteSheet(survey: Survey, units: Units) {
         <h3>"Broken bays"</h3>
         <p class="hint">
           "Each runs the wall's whole height, so look out for one over a door. "
-          "In alternate rows, a pair of cut bricks begins at the running mark. In the rows between, one cut brick laps them both."
+          "In alternate rows, a pair of cut bricks begins at the running mark. In the rows between, one cut brick laps them both. "
+          "The last two columns are the length of each brick."
         </p>
         <BrokenBays survey={survey} units={units}/>
       </section>

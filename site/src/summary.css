@@ -18,3 +18,8 @@ dd { margin: 0; font-size: 1.15rem; font-weight: 600; font-variant-numeric: tabu
 .flag { width: 4px; height: 14px; background: var(--flag) }
 
 @media print { .summary { display: flex; justify-content: space-between; padding-inline: 0 } }
+
+/* With the figure for broken bond, equal columns would leave the last on a line by itself. */
+@media print, (min-width: 961px) {
+  .summary:has(.broken-bond) { display: flex; flex-wrap: wrap; justify-content: space-between }
+}

@@ -15,7 +15,11 @@ pub view Summary(survey: Survey, units: Units) {
       value={(@tally.cut - @tally.awkward - @tally.broken_bond).with_commas()}
     />
     if survey.wall.breaks_bond() {
-      <Figure swatch="broken-bond" label="Cut for broken bond" value={@tally.broken_bond.with_commas()}/>
+      <Figure
+        swatch="broken-bond"
+        label="Cut for broken bond"
+        value={@tally.broken_bond.with_commas()}
+      />
     }
     <Figure swatch="awkward" label="Awkward cuts" value={@tally.awkward.with_commas()}/>
     <Figure

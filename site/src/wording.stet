@@ -70,7 +70,11 @@ pub fn diagnose(survey: Survey, rect: Rect, whose: Str = "Its") -> Text {
   }
 
   if missed.is_empty() {
-    return if breaks_round(survey, rect) is none { "It works in whole and half bricks." } else { "It works." }
+    return if breaks_round(survey, rect) is none {
+      "It works in whole and half bricks."
+    } else {
+      "It works."
+    }
   }
 
   "{whose} {listed(missed)} {if missed.size == 1 { "misses" } else { "miss" }} the bond."
@@ -85,7 +89,9 @@ pub fn breaks_round(survey: Survey, rect: Rect) -> Text? {
     (bays.count(bay => bay.overlaps(marks)), "across it"),
     (bays.count(bay => bay.from == marks.to), "on its right"),
   ] {
-    if count > 0 { parts.push("{if parts.is_empty() { broken_bays(count) } else { "{count}" }} {place}") }
+    if count > 0 {
+      parts.push("{if parts.is_empty() { broken_bays(count) } else { "{count}" }} {place}")
+    }
   }
 
   if parts.is_empty() { return none }
