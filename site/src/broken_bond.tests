@@ -181,3 +181,14 @@ test "Fit can be pressed under the all-clear, and leaves a broken bay across eac
   expect tab.texts(css(".bays td:first-child")) == tab.texts(css(".openings td:nth-child(2)"))
   expect tab.is_disabled("Fit to the bricks")
 }
+
+test "the help explains both settings" {
+  tab = open_tab("/")
+  tab.click("Help")
+  expect tab.texts(css("dialog p strong")) == ["Keep size", "Broken bond"]
+}
+
+test "clicking and typing at random breaks nothing with both settings on" {
+  set_time_limit(120s)
+  open_wall(with_three_frames(7237)).run_random_steps(40)
+}

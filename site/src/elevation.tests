@@ -1,5 +1,5 @@
 import test_tabs { BrowserTab, css, open_tab }
-import ./drawing { drawn_opening, notices, point_at, summary }
+import ./drawing { drawn_opening, enter, notices, point_at, summary, verdict }
 
 with test_tabs
 
@@ -148,4 +148,20 @@ test "whatever interrupts a drag, the wall that shows once it's let go is the on
   shown = tab.texts(css(".openings tbody tr"))
   tab.reload()
   expect shown.size == 3 and tab.texts(css(".openings tbody tr")) == shown
+}
+
+test "a window that keeps its size is relaid in broken bond as it's dragged" {
+  tab = open_tab("/")
+  enter(tab, "Width", "1200")
+  for button in ["Keep size", "Broken bond"] { tab.click(button) }
+  expect verdict(tab) == "No awkward cuts, 3 broken bays"
+
+  // The press is on the right jamb, where a handle would be. At 3815 the left pier needs no break.
+  hold(tab, (4810, 1500), (5010, 1500))
+  expect drawn_opening(tab, 3) == [3815, 900, 1200, 1200]
+  expect tab.texts(css(".bays td:first-child")) == ["3815", "5015"]
+  tab.pointer_up()
+  tab.press("right")
+  expect drawn_opening(tab, 3) == [3863, 900, 1200, 1200]
+  expect tab.texts(css(".bays td:first-child")) == ["3150", "3862.5"]
 }

@@ -3,7 +3,7 @@ import ./drawing {
   diagnosis, drawn_opening, enter, notices, open_wall, saved_wall, sheet_misfits, summary,
 }
 import ./helpers { keeping_sizes, rect, wall_with, with_bought_frame, with_rival_openings }
-import ./odd_walls { jostled_wall }
+import ./odd_walls { framed_wall, jostled_wall }
 
 with test_tabs
 
@@ -139,6 +139,12 @@ test "each suggestion names just the other openings that taking it puts off the 
   wall = jostled_wall(each(1, 52, 109, 121))
   tab = open_wall(wall)
   expect wall.openings.map(opening => check_warnings(tab, opening.name())).max() == 1
+}
+
+test "with broken bond, a suggestion still names the openings that it puts off the bond" {
+  set_time_limit(120s)
+  (seed, name) = each((37, "Window 4"), (57, "Window 2"))
+  expect check_warnings(open_wall(framed_wall(u32(seed), true)), name) >= 1
 }
 
 test "a suggestion that spoils two windows names both, pinned or not" {

@@ -68,7 +68,7 @@ test "every control that a click brings up for an opening can be reached by keys
     count = tab.count(css(controls))
 
     tab.press_in(opening.name(), if i % 2 == 0 { "enter" } else { "space" })
-    tab_to(tab, css(".inspector [aria-pressed]"))
+    tab_to(tab, css(".inspector h2 + [aria-pressed]"))
     for _ in 0..count {
       expect tab.texts(css(".inspector h2")) == [opening.name()]
       expect tab.count(css("{controls}:focus")) == 1

@@ -1,7 +1,7 @@
 // The figures have to be read as well as be there, so these tests measure where they fall.
 import test_tabs { BoundingBox, BrowserTab, css }
 import ./drawing { open_wall }
-import ./helpers { plain_wall, rect }
+import ./helpers { keeping_sizes, plain_wall, rect, with_broken_bond }
 import ./length { Units }
 import ./odd_walls { odd_wall }
 import ./wall { Wall }
@@ -59,13 +59,18 @@ fn check_figures(tab: BrowserTab) {
 
 test "every figure of any wall has room, on paper, on a desk and on a phone" {
   set_time_limit(120s)
-  (seed, units) = (each(0..5), each(Units.all))
+  (seed, units) = (each(0..6), each(Units.all))
 
   // A wall that was entered in the other units has the longest figures.
-  wall = if seed == 0 { with_long_figures() } else { odd_wall(u32(seed), :metric) }
+  wall = match seed {
+    0 => with_long_figures()
+    5 => with_broken_bond(keeping_sizes(with_long_figures()))
+    else => odd_wall(u32(seed), :metric)
+  }
+
   tab = print_on_a4(wall, units)
   check_figures(tab)
-  expect not tab.overflows_horizontally(css(":is(.count, .openings)"))
+  expect not tab.overflows_horizontally(css(":is(.count, .openings, .bays, .summary)"))
 
   tab.set_printing(false)
   for width in [1280, 800, 360] {

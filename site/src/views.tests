@@ -3,9 +3,9 @@
 import test_tabs { BrowserTab, css }
 import ./drawing { Drawn, drawn_in, open_wall, sheet_misfits, summary }
 import ./examples { brick_of }
-import ./helpers { plain_wall, rect }
+import ./helpers { keeping_sizes, plain_wall, rect, wall_with, with_broken_bond }
 import ./length { Units, mm }
-import ./odd_walls { odd_wall }
+import ./odd_walls { framed_wall, odd_broken_wall, odd_wall }
 import ./pieces { Cut }
 import ./span { Rect, Span }
 import ./survey { Survey }
@@ -97,9 +97,13 @@ fn check_counts(tab: BrowserTab, survey: Survey, units: Units) {
   (pieces, flags) = (survey.pieces, survey.straight_joints.size)
   whole = pieces.count(piece => piece.cut is :stretcher | :header)
   awkward = pieces.count(piece => piece.cut is :to_length | :to_height)
-  expect summary(tab)[..3]
-    == [whole, pieces.size - whole - awkward, awkward].map(n => n.with_commas())
-  expect summary(tab)[3] == if survey.wall.bond is :stack { "Allowed" } else { flags.with_commas() }
+  broken = pieces.count(piece => piece.cut is :broken_bond)
+  var figures: List<Int> = [whole, pieces.size - whole - broken - awkward, awkward]
+  if survey.wall.breaks_bond() { figures.insert(2, broken) } else { expect broken == 0 }
+  expect summary(tab).size == figures.size + 3
+  expect summary(tab)[..figures.size] == figures.map(n => n.with_commas())
+  expect summary(tab)[figures.size]
+    == if survey.wall.bond is :stack { "Allowed" } else { flags.with_commas() }
   expect tab.texts(css(".totals dd"))[..2] == [whole, pieces.size - whole].map(n => n.with_commas())
 
   var lines = Map<Text, Int>()
@@ -126,7 +130,7 @@ fn check_joints(tab: BrowserTab, survey: Survey, units: Units) {
     }
   }
 
-  expect summary(tab)[4..] == [range_of(cross, units), range_of(beds, units)]
+  expect summary(tab)[summary(tab).size - 2..] == [range_of(cross, units), range_of(beds, units)]
 }
 
 fn check_marks(tab: BrowserTab, survey: Survey, units: Units) {
@@ -150,7 +154,33 @@ fn check_misfits(tab: BrowserTab, survey: Survey) {
 
   is_clear = misfits.is_empty() and survey.tally.awkward == 0 and survey.straight_joints.is_empty()
   expect (tab.count(css(".verdict.clean")) == 1) == is_clear
-  expect (tab.texts(css(".verdict")) == ["No awkward cuts"]) == is_clear
+  all_clear = match survey.broken_bays().size {
+    0 => "No awkward cuts"
+    count => "No awkward cuts, {count.with_noun("broken bay", "broken bays")}"
+  }
+
+  expect (tab.texts(css(".verdict")) == [all_clear]) == is_clear
+}
+
+// Each side is a jamb or an end, and any brick that's drawn as cut for the bay has a listed length.
+fn check_broken_bays(tab: BrowserTab, survey: Survey, units: Units) {
+  (wall, bays) = (survey.wall, survey.broken_bays())
+  jambs = wall.openings.flat_map(opening => [opening.rect.across.from, opening.rect.across.to])
+  cells = tab.texts(css(".bays td"))
+  expect cells.size == 5 * bays.size
+  for i, bay in bays {
+    [from, to, mark, pair, lapping] = cells[5 * i..5 * i + 5] else panic("there are five")
+    for (said, at) in [(from, bay.from), (to, bay.to)] {
+      expect (jambs + [0, wall.length]).any(side => {
+        0 <= side - at <= wall.joints.most and units.figure(side) == said
+      })
+    }
+
+    for piece in survey.pieces.filter(it => it.cut is :broken_bond and bay.covers(it.rect.across)) {
+      length = units.figure(piece.rect.across.size())
+      expect length == pair or length == lapping and units.mark(piece.rect.across.from) != mark
+    }
+  }
 }
 
 fn check_page(wall: Wall, units: Units) {
@@ -163,11 +193,30 @@ fn check_page(wall: Wall, units: Units) {
   check_joints(tab, survey, units)
   check_marks(tab, survey, units)
   check_misfits(tab, survey)
+  check_broken_bays(tab, survey, units)
 }
 
 test "the drawing and the sheet show an odd wall as it was surveyed" {
   (seed, units) = (each(0..20), each(Units.all))
   check_page(odd_wall(u32(2 * seed + Int(units)), units, largest: 4000 * mm), units)
+}
+
+test "the drawing and the sheet show a wall in broken bond as it was surveyed" {
+  set_time_limit(120s)
+  (seed, units) = (u32(each(0..10)), each(Units.all))
+  wall = if seed < 3 {
+    framed_wall(seed, true)
+  } else {
+    odd_broken_wall(seed, units, largest: 4000 * mm)
+  }
+
+  check_page(wall, units)
+}
+
+test "the largest wall is shown in full in broken bond" {
+  set_time_limit(120s)
+  places = List.filled_by(16, i => rect(690 + 1200 * i, 300 + 300 * i, 700, 900))
+  check_page(with_broken_bond(keeping_sizes(wall_with(20_000, 6000, places))), :metric)
 }
 
 test "the largest wall is shown in full" {
