@@ -1,4 +1,5 @@
 // What the page shows of a wall in broken bond.
+import json
 import test_tabs { BrowserTab, css, open_blank_tab, open_tab }
 import ./drawing {
   choose_new_wall, diagnosis, drawn_bricks, enter, is_asking, is_green, notices, open_wall,
@@ -191,4 +192,11 @@ test "the help explains both settings" {
 test "clicking and typing at random breaks nothing with both settings on" {
   set_time_limit(120s)
   open_wall(with_three_frames(7237)).run_random_steps(40)
+}
+
+test "the switch stays off if another tab has changed the wall meanwhile" {
+  tab = open_wall(with_bought_frame())
+  tab.store(:local, "wall", json.encode(keeping_sizes(with_bought_frame())), is_heard: false)
+  tab.click("Broken bond")
+  expect not tab.is_checked("Broken bond") and saved_wall(tab) == keeping_sizes(with_bought_frame())
 }

@@ -36,11 +36,15 @@ spec fn is_uncut(wall: Wall, rect: Rect) -> Bool {
     }
 }
 
-// The order allows one brick for two halves, so two have to come out of one.
+// The order allows one brick for two halves, so two have to come out of one. A brick that's split
+// or notched never passes as a broken bay's.
 spec fn is_in_right_pile(wall: Wall, piece: Piece) -> Bool {
   piece.cut.is_whole == is_uncut(wall, piece.rect)
     and (piece.cut is not :half
       or 2 * (piece.rect.across.to - piece.rect.across.from) < wall.brick.length)
+    and (piece.cut is not :broken_bond
+      or piece.rect.up.to - piece.rect.up.from == wall.brick.height
+        and every opening in wall.openings { not opening.rect.overlaps(piece.rect) })
 }
 
 // The face of each brick that was laid in a row, from the left.
@@ -58,12 +62,8 @@ pub spec fn are_pieces_of(pieces: [Piece], wall: Wall, layout: Layout) -> Bool {
 pub fn cut_of(wall: Wall, rect: Rect, broken_cuts: [Span]) -> Cut {
   claim is_in_right_pile(wall, Piece { rect, cut: result })
 
-  // A brick that's split or notched, or cut again at a jamb, never passes as a broken bay's.
-  claim if result is :broken_bond {
-    broken_cuts.has(rect.across)
-      and rect.up.size() == wall.brick.height
-      and every opening in wall.openings { not opening.rect.overlaps(rect) }
-  }
+  // One of a broken bay's that has to be cut again at a jamb is awkward.
+  claim if result is :broken_bond { broken_cuts.has(rect.across) }
 
   is_notched = wall.openings.any(opening => opening.rect.overlaps(rect))
   if is_notched or rect.up.size() != wall.brick.height { return :to_height }
