@@ -23,3 +23,4 @@ dd { margin: 0; font-size: 1.15rem; font-weight: 600; font-variant-numeric: tabu
 @media print, (min-width: 961px) {
   .summary:has(.broken-bond) { display: flex; flex-wrap: wrap; justify-content: space-between }
 }
+@media print { .summary:has(.broken-bond) dt { font-size: 0.68rem } }
