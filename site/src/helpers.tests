@@ -65,6 +65,12 @@ pub fn wall_with(length: Int, height: Int, places: [Rect]) -> Wall {
 // The window's frame is 47.5 mm too narrow for the bond.
 pub fn with_bought_frame() -> Wall { wall_with(3205, 2400, [rect(665, 900, 1200, 1200)]) }
 
+// Door 2's head is at 2100. Unless they're given other sills, the windows' are at 2175 and 2025.
+pub fn with_uneven_heads(first: Int = 975, third: Int = 975) -> Wall {
+  places = [rect(665, first, 1135, 1200), rect(2240, 0, 910, 2100), rect(3590, third, 1135, 1050)]
+  wall_with(5390, 2550, places)
+}
+
 pub fn keeping_sizes(wall: Wall) -> Wall {
   var kept = copy wall
   for opening in wall.openings {
