@@ -7,6 +7,7 @@ import widgets/toasts
 import ./examples
 import ./fit
 import ./length { Units }
+import ./leveling
 import ./moving { Pull }
 import ./snap { Grip }
 import ./span { Rect }
@@ -65,6 +66,9 @@ pub live survey = Survey(@shown_wall)
 // Until one is chosen, the opening that needs attention is selected.
 pub live selected = @survey.wall.opening(@drag?.opening.id else @selected_id else 0)
   else @survey.wall.openings.min_by(opening => @survey.fits(opening.rect))
+
+pub live can_level = @selected is some(chosen)
+  and @survey.wall.openings.any(other => leveling.is_out_of_level(other, chosen.rect.up.to))
 
 pub live suggestions: List<Rect> =
   @selected.map(it => suggest.suggestions(@survey.wall, it, @units)) else []
@@ -189,6 +193,15 @@ pub fn fit_openings() {
   fitted = fit.fit_all(@wall, @units)
   notice = wording.describe_fit(@wall, fitted)
   if commit(fitted) { toasts.show(notice) }
+}
+
+pub fn level_heads(id: Int) {
+  chosen = @wall.opening(id) else return
+  leveled = leveling.level_heads(@wall, chosen.rect.up.to)
+  if not commit(leveled.wall) { return }
+
+  // Each opening that's named adds a sentence to read.
+  toasts.show(wording.describe_leveling(leveled, @units), duration: 5s + 3s * leveled.held.size)
 }
 
 pub action new_wall(example: examples.Example) {

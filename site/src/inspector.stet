@@ -46,6 +46,14 @@ view Figures(opening: Opening) {
         "Keep size"
       </button>
       <button
+        class="small"
+        disabled={not editor.can_level}
+        on.click={editor.level_heads(opening.id)}
+      >
+        <Icon name={icons.align_start_horizontal}/>
+        "Level heads"
+      </button>
+      <button
         class="small ghost"
         disabled={opening.is_pinned}
         on.click={apply_once(:remove(opening.id), event)}

@@ -1,5 +1,6 @@
 // The sentences that the page builds from figures.
 import ./length { Units }
+import ./leveling { Held, Leveling }
 import ./setting_out { between_marks }
 import ./span { Axis, Rect }
 import ./survey { Survey }
@@ -128,6 +129,27 @@ pub fn describe_fit(before: Wall, after: Wall) -> Text {
     (_, 0) => "Moved {moved.with_noun("opening", "openings")}."
     (0, _) => "Resized {resized.with_noun("opening", "openings")}."
     else => "Moved {moved.with_noun("opening", "openings")} and resized {resized}."
+  }
+}
+
+pub fn describe_leveling(leveling: Leveling, units: Units) -> Text {
+  var message = if leveling.changed == 0 {
+    "No head was leveled."
+  } else {
+    "Leveled {leveling.changed.with_noun("head", "heads")}."
+  }
+
+  for held in leveling.held { message.add(" {held.opening.name()} {why_held(held, units)}.") }
+  message
+}
+
+fn why_held(held: Held, units: Units) -> Text {
+  match held.refusal {
+    :pinned(_) => "is pinned"
+    :keeps_size(_) => "keeps its size"
+    :outside => "would go below the base"
+    :too_close(other) => "would be less than {at_least(least_pier, units)} from {other.name()}"
+    :no_such_opening | :misshapen | :would_lose(_) => panic("leveling is never refused for that")
   }
 }
 

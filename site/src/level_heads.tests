@@ -1,0 +1,156 @@
+// The Level heads button. The first six tests are the owner's own cases.
+import json
+import test_tabs { BrowserTab, css, wait }
+import ./drawing { open_wall, saved_wall, summary, verdict }
+import ./helpers { all_pinned, rect, wall_with, with_uneven_heads }
+import ./length { Units, mm }
+import ./wall { Change }
+
+with test_tabs
+
+fn level_to(tab: BrowserTab, name: Str) {
+  tab.focus(name)
+  tab.click("Level heads")
+}
+
+// The newest notice.
+fn message(tab: BrowserTab) -> Text { (tab.texts(css(".toast")).first() else "").replace(" ×", "") }
+
+fn selected(tab: BrowserTab) -> Text { tab.texts(css(".inspector h2")).join("") }
+
+// Each opening's sill and head, as the sheet lists them.
+fn levels(tab: BrowserTab) -> List<Text> {
+  heads = tab.texts(css(".openings td:nth-child(5)"))
+  sills = tab.texts(css(".openings td:nth-child(4)"))
+  List.filled_by(heads.size, i => "{sills[i]} to {heads[i]}")
+}
+
+test "the windows come level with the door, in one step that's saved" {
+  tab = open_wall(with_uneven_heads())
+  level_to(tab, "Door 2")
+  expect saved_wall(tab) == with_uneven_heads(900, 1050) and message(tab) == "Leveled 2 heads."
+  expect tab.texts(css(".gauge .noted")).last() == "28 2100 Head of 1, 2, 3"
+  expect summary(tab)[..2] == ["508", "92"]
+  expect selected(tab) == "Door 2" and tab.is_disabled("Level heads")
+  tab.click("Undo")
+  expect saved_wall(tab) == with_uneven_heads() and tab.is_disabled("Undo")
+  expect tab.is_enabled("Level heads")
+  tab.click("Redo")
+  tab.reload()
+  expect levels(tab) == ["900 to 2100", "0 to 2100", "1050 to 2100"]
+}
+
+test "a door gets taller to come level with a window" {
+  tab = open_wall(with_uneven_heads())
+  level_to(tab, "Window 1")
+  expect levels(tab) == ["975 to 2175", "0 to 2175", "1125 to 2175"]
+  expect message(tab) == "Leveled 2 heads." and summary(tab)[..2] == ["504", "92"]
+}
+
+test "a head that's 300 mm off is on the story, and one that's 301 off isn't" {
+  tab = open_wall(with_uneven_heads(1200, 749))
+  level_to(tab, "Door 2")
+  expect saved_wall(tab) == with_uneven_heads(900, 749) and message(tab) == "Leveled 1 head."
+  expect tab.is_disabled("Level heads")
+}
+
+test "nothing is snapped, though the new level misses the bond" {
+  tab = open_wall(with_uneven_heads(930, 1050))
+  expect tab.is_checked("Snap as I drag")
+  level_to(tab, "Window 1")
+  expect levels(tab) == ["930 to 2130", "0 to 2130", "1080 to 2130"]
+  expect verdict(tab) == "3 openings miss the bond" and summary(tab)[2] == "24"
+}
+
+test "a window that would go below the base is named each time, and adds no step to undo" {
+  var wall = with_uneven_heads()
+  wall.apply(:place(1, rect(665, 75, 1135, 2250)))
+  tab = open_wall(wall)
+  level_to(tab, "Door 2")
+  expect levels(tab) == ["75 to 2325", "0 to 2100", "1050 to 2100"]
+  expect message(tab) == "Leveled 1 head. Window 1 would go below the base."
+  tab.click("Level heads")
+  expect message(tab) == "No head was leveled. Window 1 would go below the base."
+  tab.click("Undo")
+  expect saved_wall(tab) == wall and tab.is_disabled("Undo")
+}
+
+test "leveling upstairs leaves the heads downstairs alone" {
+  tab = open_wall(wall_with(5390, 5100, [
+    rect(665, 975, 1135, 1200), rect(2240, 0, 910, 2100),
+    rect(665, 3600, 1135, 1050), rect(3590, 3675, 1135, 1050),
+  ]))
+  level_to(tab, "Window 3")
+  expect levels(tab) == ["975 to 2175", "0 to 2100", "3600 to 4650", "3600 to 4650"]
+  expect message(tab) == "Leveled 1 head."
+}
+
+test "the message gives each reason in the units in use, and stays long enough to read" {
+  var wall = wall_with(7000, 3000, [
+    rect(200, 975, 910, 1200), rect(1300, 900, 910, 1200), rect(2400, 0, 910, 2100),
+    rect(3500, 0, 910, 2100), rect(3500, 2200, 910, 600), rect(4600, 900, 910, 1200),
+  ])
+  for change in [Change.pin(1, true), :pin(2, true), :keep_size(3, true)] { wall.apply(change) }
+  (units, pier) = each((Units.metric, "50 mm"), (Units.imperial, `2"`))
+  tab = open_wall(wall, units)
+  level_to(tab, "Window 1")
+  wait(13s)
+  expect message(tab)
+    == "Leveled 1 head. Window 2 is pinned. Door 3 keeps its size. Door 4 would be less than {pier} from Window 5."
+  wall.apply(:place(6, rect(4600, 975, 910, 1200)))
+  expect saved_wall(tab) == wall
+  wait(2s)
+  expect message(tab) == ""
+}
+
+test "in inches, heads that read the same are still made exactly level" {
+  var wall = with_uneven_heads(900, 1050)
+  up = wall.openings[0].rect.up.shifted(mm / 10)
+  wall.apply(:place(1, wall.openings[0].rect.with_span(:up, up)))
+  tab = open_wall(wall, :imperial)
+  level_to(tab, "Door 2")
+  expect saved_wall(tab) == with_uneven_heads(900, 1050) and message(tab) == "Leveled 1 head."
+}
+
+test "the button is disabled for an opening that's alone on its story, but not by pins" {
+  tab = open_wall(all_pinned(with_uneven_heads(1200, 749)))
+  for (name, is_enabled) in [("Window 1", true), ("Door 2", true), ("Window 3", false)] {
+    tab.focus(name)
+    expect tab.is_enabled("Level heads") == is_enabled
+  }
+}
+
+// The page picks Window 3 for missing the bond, and afterward Window 1 misses it too.
+test "an opening that the page had picked stays selected" {
+  tab = open_wall(with_uneven_heads(900, 1080))
+  expect selected(tab) == "Window 3"
+  tab.click("Level heads")
+  expect verdict(tab) == "3 openings miss the bond" and selected(tab) == "Window 3"
+}
+
+test "a press that changes nothing leaves Redo as it was" {
+  tab = open_wall(all_pinned(with_uneven_heads()))
+  tab.click("Flemish")
+  tab.click("Undo")
+  level_to(tab, "Door 2")
+  expect message(tab) == "No head was leveled. Window 1 is pinned. Window 3 is pinned."
+  expect tab.is_disabled("Undo") and tab.is_enabled("Redo")
+}
+
+test "a height that's half typed is sent first, and the others come level with that" {
+  tab = open_wall(with_uneven_heads())
+  tab.focus("Door 2")
+  tab.type("Height", "2250")
+  tab.click("Level heads")
+  expect levels(tab) == ["1050 to 2250", "0 to 2250", "1200 to 2250"]
+}
+
+test "a tab that missed another's pin levels nothing, and says just that" {
+  var pinned = with_uneven_heads()
+  pinned.apply(:pin(1, true))
+  tab = open_wall(with_uneven_heads())
+  tab.store(:local, "wall", json.encode(pinned), is_heard: false)
+  level_to(tab, "Door 2")
+  expect saved_wall(tab) == pinned and tab.count(css(".toast")) == 1
+  expect message(tab) == "Another tab has changed the wall, so that wasn't done."
+}
