@@ -31,6 +31,10 @@ html, body { background: var(--desk) }
 /* At the right, a notice would cover the suggestions. */
 .toasts { --toasts-inset: auto auto 1rem 1rem }
 
+/* A notice that names many openings has to be scrolled, and its × stays in view. */
+.toast { max-height: 25dvh; overflow-y: auto; align-items: safe center }
+.toast button { position: sticky; inset-block: 8px }
+
 .help { width: min(36rem, 100% - 2rem); max-width: none }
 .help .shortcuts { display: grid; grid-template-columns: repeat(auto-fit, minmax(14rem, 1fr)); column-gap: 24px }
 .help h2 { outline: none }

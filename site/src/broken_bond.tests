@@ -183,10 +183,10 @@ test "Fit can be pressed under the all-clear, and leaves a broken bay across eac
   expect tab.is_disabled("Fit to the bricks")
 }
 
-test "the help explains both settings" {
+test "the help explains both settings, and Level heads" {
   tab = open_tab("/")
   tab.click("Help")
-  expect tab.texts(css("dialog p strong")) == ["Keep size", "Broken bond"]
+  expect tab.texts(css("dialog p strong")) == ["Keep size", "Broken bond", "Level heads"]
 }
 
 test "clicking and typing at random breaks nothing with both settings on" {

@@ -27,6 +27,13 @@ pub view Help(on.close) {
       "A bay of three half bricks or less can't be broken. "
       "Openings snap to places where at least one side needs no break, and suggestions and Fit look for the fewest broken bays."
     </p>
+    <p>
+      <strong>"Level heads"</strong>
+      " brings the other heads on a story to exactly the height of the selected opening's, with no snapping. "
+      "That's every head within 300 mm of it, which is just under a foot. "
+      "A window goes up or down, and a door gets taller or shorter. "
+      "Any that can't, such as one that's pinned, stays as it is, and the page says why."
+    </p>
     <h3>"After clicking an opening, or tabbing to it"</h3>
     <shortcuts.Sheet commands={keys.opening_commands}/>
     <h3>"For the whole wall"</h3>

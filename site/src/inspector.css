@@ -4,12 +4,16 @@
   gap: 16px 28px;
   padding: 12px 18px 16px;
 }
-.inspector:focus-visible { outline: 2px solid var(--ink) }
+.inspector:focus-visible, .leveling:focus-visible { outline: 2px solid var(--ink) }
 
 .part { display: grid; gap: 8px; align-content: start }
 header { display: flex; flex-wrap: wrap; align-items: center; gap: 6px }
 h2 { margin: 0 auto 0 0; font-size: 1.1rem }
 header [aria-pressed=true] { background: var(--ink); color: var(--sheet) }
+
+.leveling { display: flex; align-items: center; gap: 10px; border-radius: var(--radius) }
+.leveling button { flex: none }
+.leveling span { white-space: nowrap }
 
 .diagnosis { margin: 4px 0; font-size: 0.9rem }
 .good { color: var(--good) }

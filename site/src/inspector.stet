@@ -46,14 +46,6 @@ view Figures(opening: Opening) {
         "Keep size"
       </button>
       <button
-        class="small"
-        disabled={not editor.can_level}
-        on.click={editor.level_heads(opening.id)}
-      >
-        <Icon name={icons.align_start_horizontal}/>
-        "Level heads"
-      </button>
-      <button
         class="small ghost"
         disabled={opening.is_pinned}
         on.click={apply_once(:remove(opening.id), event)}
@@ -78,6 +70,27 @@ view Figures(opening: Opening) {
         most={editor.wall.height}
       />
     </div>
+    <LevelHeads opening={opening}/>
+  </div>
+}
+
+view LevelHeads(opening: Opening) {
+  fn press() {
+    editor.level_heads(opening.id)
+
+    // A button that's disabled can't keep the focus.
+    if not editor.can_level { Window.focus("leveling") }
+  }
+
+  <div id="leveling" class="leveling" tabindex="-1">
+    <button class="small" disabled={not editor.can_level} on.click={press()}>
+      <Icon name={icons.align_start_horizontal}/>
+      "Level heads"
+    </button>
+    <p class="hint">
+      "Brings this story's heads to "
+      <span>"{editor.units.text(opening.rect.up.to)}."</span>
+    </p>
   </div>
 }
 

@@ -1,6 +1,7 @@
 import test_tabs { BrowserTab, css, open_tab }
-import ./drawing { drawn_opening, enter, notices, open_wall, summary }
+import ./drawing { drawn_opening, enter, notices, open_wall, saved_wall, summary }
 import ./examples { Example, cottage }
+import ./helpers { with_uneven_heads }
 
 with test_tabs
 
@@ -55,6 +56,18 @@ test "a door between two windows can be resized with no mouse" {
   enter(tab, "Height", "2025")
   expect drawn_opening(tab, 2) == [2240, 0, 910, 2025]
   expect drawn_opening(tab, 3) == [3615, 900, 1135, 1200]
+}
+
+test "heads can be leveled with no mouse, and the focus keeps its place" {
+  tab = open_wall(with_uneven_heads())
+  tab.press_in("Door 2", "enter")
+  tab_to(tab, "Level heads")
+  tab.press(each("enter", "space"))
+  expect saved_wall(tab) == with_uneven_heads(900, 1050) and tab.is_focused(css(".leveling"))
+  tab.press("ctrl+z")
+  expect saved_wall(tab) == with_uneven_heads()
+  tab.press("tab")
+  expect tab.is_focused("Level heads")
 }
 
 // An opening is a button, so Enter and Space both press it.

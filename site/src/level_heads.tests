@@ -1,9 +1,10 @@
 // The Level heads button. The first six tests are the owner's own cases.
 import json
-import test_tabs { BrowserTab, css, wait }
+import test_tabs { BrowserTab, css, open_blank_tab, wait }
 import ./drawing { open_wall, saved_wall, summary, verdict }
 import ./helpers { all_pinned, rect, wall_with, with_uneven_heads }
 import ./length { Units, mm }
+import ./span { Rect }
 import ./wall { Change }
 
 with test_tabs
@@ -110,6 +111,7 @@ test "in inches, heads that read the same are still made exactly level" {
   tab = open_wall(wall, :imperial)
   level_to(tab, "Door 2")
   expect saved_wall(tab) == with_uneven_heads(900, 1050) and message(tab) == "Leveled 1 head."
+  expect tab.texts(css(".leveling .hint")) == [`Brings this story's heads to 6' 10 11/16".`]
 }
 
 test "the button is disabled for an opening that's alone on its story, but not by pins" {
@@ -153,4 +155,37 @@ test "a tab that missed another's pin levels nothing, and says just that" {
   level_to(tab, "Door 2")
   expect saved_wall(tab) == pinned and tab.count(css(".toast")) == 1
   expect message(tab) == "Another tab has changed the wall, so that wasn't done."
+}
+
+test "on a phone, a tap levels the heads, and the longest message can be scrolled and dismissed" {
+  set_time_limit(120s)
+
+  // These pairs are each other's obstacles, and they fill the longest wall.
+  var places: List<Rect> = [rect(50, 900, 300, 1200), rect(400, 975, 300, 1200)]
+  for i in 2..57 {
+    places.extend([rect(50 + 350 * i, 900, 300, 900), rect(50 + 350 * i, 2100, 300, 300)])
+  }
+
+  tab = open_blank_tab()
+  tab.add_touch_screen()
+  tab.resize(360, 740)
+  tab.store(:local, "wall", json.encode(wall_with(20_000, 2550, places)))
+  tab.visit("/")
+  tab.focus("Window 1")
+  tab.tap("Level heads")
+  expect message(tab)
+    .starts_with("Leveled 1 head. Window 3 would be less than 50 mm from Window 4.")
+  expect message(tab).ends_with("Window 112 would be less than 50 mm from Window 111.")
+  expect not tab.overflows_horizontally(css("html"))
+
+  // The text's first line is inside the notice to begin with, and its last once it's scrolled.
+  notice = tab.bounding_box(css(".toast"))
+  bottom = notice.y + notice.height
+  expect 0.0 <= notice.y <= tab.bounding_box(css(".toast > :first-child")).y and bottom <= 740.0
+  tab.scroll_by(css(".toast"), 0.0, 9000.0)
+  text = tab.bounding_box(css(".toast > :first-child"))
+  expect text.y < notice.y and text.y + text.height <= bottom
+  expect notice.y <= tab.bounding_box("Dismiss").y < bottom
+  tab.tap("Dismiss")
+  expect message(tab) == ""
 }
