@@ -139,7 +139,10 @@ pub fn describe_leveling(leveling: Leveling, units: Units) -> Text {
     "Leveled {leveling.changed.with_noun("head", "heads")}."
   }
 
-  for held in leveling.held { message.add(" {held.opening.name()} {why_held(held, units)}.") }
+  for held in leveling.held {
+    message.add(" {held.opening.name()} {why_held(held, units)}.")
+  }
+
   message
 }
 
