@@ -13,6 +13,15 @@ pub fn open_wall(wall: Wall, units: Units = :metric) -> BrowserTab {
   tab
 }
 
+// A first visit, on a phone.
+pub fn open_phone() -> BrowserTab {
+  tab = open_blank_tab()
+  tab.add_touch_screen()
+  tab.resize(390, 800)
+  tab.visit("/")
+  tab
+}
+
 pub fn saved_wall(tab: BrowserTab) -> Wall? {
   json.try_decode<Wall>(try tab.stored(:local, "wall"))
 }
