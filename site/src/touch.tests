@@ -1,5 +1,5 @@
 // Fingers on the drawing of the cottage, on a phone.
-import test_tabs { BrowserTab, css }
+import test_tabs { BrowserTab, css, wait }
 import ./drawing { drawn_opening, open_phone, saved_wall }
 
 with test_tabs
@@ -68,4 +68,104 @@ test "a second finger takes back the drag that the first had begun" {
   expect drawn_opening(tab, 1)[0] == 665 and scale(tab) > 1.1
   tab.tap("Undo")
   expect drawn_opening(tab, 3)[0] == 3615 and tab.is_disabled("Undo")
+}
+
+// Every kind of thing that a finger can land on, with Window 1 selected.
+fn landings(tab: BrowserTab) -> List<Spot> {
+  [middle_of(tab, ".handle.left"), on_opening(tab, 1), on_opening(tab, 2), on_opening(tab, 3)]
+    + [on_bricks(tab)]
+}
+
+fn distance(a: Spot, b: Spot) -> F64 {
+  ((a.x - b.x) * (a.x - b.x) + (a.y - b.y) * (a.y - b.y)).sqrt()
+}
+
+// `lead` is how far the first finger has gone when the second lands.
+test "two fingers zoom by as much as they spread, and change nothing, wherever they land" {
+  set_time_limit(120s)
+  (i, lead) = (each(0..5), each(0.0, -15.0))
+  tab = open_fitted()
+  tab.tap("Window 1")
+  (fitted, spots) = (saved_wall(tab), landings(tab))
+  for second in spots.filter(it => it != spots[i]) {
+    first = spots[i].right(lead)
+    put_down(tab, 1, spots[i])
+    slide(tab, 1, first)
+    put_down(tab, 2, second)
+    expect drawn_opening(tab, 1) == [665, 900, 1135, 1200] and drawn_opening(tab, 3)[0] == 3590
+    spread(tab, first, second)
+    expect saved_wall(tab) == fitted
+    outward = if first.x < second.x { 48.0 } else { -48.0 }
+    expect (
+      scale(tab) * distance(first, second) / distance(first, second.right(outward)) - 1.0
+    ).abs() < 0.05
+    tab.press_in(css(".zoomable-frame"), "0")
+    tab.focus("Window 1")
+    wait(1s)
+  }
+
+  tab.tap("Undo")
+  expect drawn_opening(tab, 3)[0] == 3615 and tab.is_disabled("Undo")
+}
+
+// The drawing is small on a phone, so a finger can easily miss it.
+test "a pinch changes nothing if one of its fingers is off the drawing" {
+  tab = open_fitted()
+  (fitted, window, outside) = (saved_wall(tab), on_opening(tab, 1), middle_of(tab, ".summary"))
+  (first, second) = each((window, outside), (outside, window))
+  put_down(tab, 1, first)
+  put_down(tab, 2, second)
+  spread(tab, first, second)
+  expect saved_wall(tab) == fitted
+}
+
+test "the finger that's left after a pinch drags nothing, and nor does one that joins it" {
+  tab = open_fitted()
+  (fitted, window) = (saved_wall(tab), on_opening(tab, 1))
+  put_down(tab, 1, window)
+  put_down(tab, 2, on_bricks(tab))
+  tab.finger_up(finger: 2)
+  slide(tab, 1, window.right(-20.0))
+  other = on_opening(tab, 3)
+  put_down(tab, 2, other)
+  spread(tab, window.right(-20.0), other)
+  expect saved_wall(tab) == fitted
+}
+
+test "one finger drags a window or its handle, and the drawing only pans by its bricks" {
+  tab = open_fitted()
+  tab.tap("Zoom in")
+  wait(1s)
+  drawn = tab.bounding_box(css(".elevation"))
+  for (part, expected) in [
+    ("#opening-3 .surround", [3815, 900, 1135, 1200]),
+    ("#opening-3 .handle.left", [4040, 900, 910, 1200]),
+    ("#opening-2 .surround", [4040, 900, 910, 1200]),
+  ] {
+    start = middle_of(tab, part)
+    put_down(tab, 1, start)
+    slide(tab, 1, start.right(22.0))
+    tab.finger_up()
+    wait(1s)
+    expect drawn_opening(tab, 3) == expected and tab.bounding_box(css(".elevation")) == drawn
+  }
+
+  pier = on_opening(tab, 2).right(70.0)
+  put_down(tab, 1, pier)
+  slide(tab, 1, pier.right(22.0))
+  tab.finger_up()
+  expect tab.bounding_box(css(".elevation")).x > drawn.x + 20.0
+}
+
+test "a double tap zooms on the bricks, and not on a window" {
+  tab = open_fitted()
+  for (spot, zooms) in [(on_opening(tab, 1), false), (on_bricks(tab), true)] {
+    for _ in 0..2 {
+      put_down(tab, 1, spot)
+      tab.finger_up()
+    }
+
+    wait(1s)
+    expect (scale(tab) > 1.1) == zooms
+  }
 }
