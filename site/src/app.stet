@@ -5,6 +5,7 @@ import widgets/tooltips
 import ./editor
 import ./elevation { Elevation }
 import ./examples
+import ./fingers
 import ./inspector { Inspector }
 import ./keys
 import ./settings { Settings }
@@ -34,8 +35,10 @@ claim before editor.start_from(_) {
 view Page() {
   var listener = shortcuts.Listener()
 
+  // A pinch takes a drag back, even if its second finger misses the drawing.
   <div
     class="app"
+    on.pointerdown={if fingers.is_second(event) { editor.cancel_drag() }}
     on.keydown={
       if @listener.press(event, keys.page_commands) is some(key) { keys.run_page_key(key) }
     }

@@ -55,6 +55,7 @@ var selected_id: Int? = none
 pub live wall = @saved.value
 pub live units = @preferences.value.units
 pub live snaps = @preferences.value.snaps
+pub live is_dragging = @drag is not none
 pub live can_undo = @history.can_undo()
 pub live can_redo = @history.can_redo()
 

@@ -1,8 +1,9 @@
 // The drawing of the wall.
-import extra/zoomable { Zoomable }
+import extra/zoomable { Zoom, Zoomable }
 import ./brickwork { Bricks, Flags }
 import ./dimensions { Levels, Stretch, Widths }
 import ./editor
+import ./fingers
 import ./joinery { Outline }
 import ./opening_view { OpeningView }
 import ./paper { Paper }
@@ -10,6 +11,12 @@ import ./span { Rect, Span }
 import ./survey { Survey }
 
 pub view Elevation(survey: Survey) {
+  var zoom = Zoom.new()
+
+  // The frame hears every finger, since any may turn out to be half of a pinch. So while just one
+  // is down, and that's on an opening, the frame is put back as it was.
+  var held_zoom: Zoom? = none
+
   live wall = survey.wall
   live sheet = paper.for_elevation(@wall, editor.units)
   live face = Rect {
@@ -17,15 +24,36 @@ pub view Elevation(survey: Survey) {
     up: Span { from: 0, to: @wall.height },
   }
 
-  <Zoomable label="Drawing">
+  fn hold_still() {
+    if @held_zoom is some(zoom) { @zoom = zoom }
+  }
+
+  // These handlers come after the frame's. With a pointerdown among them, they'd take its fingers.
+  <Zoomable
+    label="Drawing"
+    zoom={edit @zoom}
+    on.pointermove={
+      hold_still()
+      editor.continue_drag(event, paper.width / (event.width * @zoom.scale) / @sheet.scale)
+    }
+    on.pointerup={
+      hold_still()
+      @held_zoom = none
+      editor.end_drag(event)
+    }
+    on.pointercancel={
+      @held_zoom = none
+      editor.cancel_drag()
+    }
+  >
     <svg
       class="elevation"
       viewBox="0 0 {paper.width} {@sheet.base + 68.0}"
       role="group"
       aria-label="Elevation"
-      on.pointermove={editor.continue_drag(event, paper.width / event.width / @sheet.scale)}
-      on.pointerup={editor.end_drag(event)}
-      on.pointercancel={editor.cancel_drag()}
+      on.pointerdown={
+        @held_zoom = if editor.is_dragging and not fingers.is_second(event) { @zoom } else { none }
+      }
     >
       <Bricks
         pieces={survey.pieces}

@@ -1,6 +1,7 @@
 // An opening on the elevation, with the parts by which it's dragged and resized.
 import widgets/shortcuts
 import ./editor
+import ./fingers
 import ./joinery { Joinery, Outline }
 import ./keys
 import ./paper { Frame, Paper }
@@ -30,27 +31,26 @@ pub view OpeningView(opening: Opening, paper: Paper) {
     on.keydown={press(event)}
     on.keydown.space.prevent={keys.run_opening_key(opening.id, :inspect)}
     on.focus={editor.select(opening.id)}
-    on.pointerdown={grab(
-      opening,
-      :both,
-      if opening.kind is :door { :neither } else { :both },
-      event,
-    )}
-    on.pointermove={}
   >
-    <Joinery opening={opening} paper={paper}/>
-    <Outline class="halo" frame={@frame}/>
-    <Tag opening={opening} frame={@frame}/>
+    <g
+      on.pointerdown={grab(opening, :both, if opening.kind is :door { :neither } else { :both }, event)}
+      on.pointermove={}
+    >
+      <Joinery opening={opening} paper={paper}/>
+      <Outline class="halo" frame={@frame}/>
+      <Tag opening={opening} frame={@frame}/>
+    </g>
     if @is_selected and not opening.is_pinned and not opening.keeps_size {
       <Handles opening={opening} frame={@frame}/>
     }
   </g>
 }
 
-// The press is kept from whatever is round the part, which would otherwise be dragged too.
+// A mouse's press is kept from the frame, which would otherwise pan. A finger's goes on to it, since
+// that may be half of a pinch.
 fn grab(opening: Opening, across: Grip, up: Grip, event: PointerEvent) {
-  event.stop_propagation()
-  editor.begin_drag(opening.id, across, up, event)
+  if not event.touch { event.stop_propagation() }
+  if not fingers.is_second(event) { editor.begin_drag(opening.id, across, up, event) }
 }
 
 // The opening's number, with a pin if it's pinned and a padlock if it keeps its size.

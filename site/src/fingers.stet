@@ -1,0 +1,7 @@
+// What a touch screen needs that a mouse doesn't.
+import browser
+
+// Whether this is a finger that came down while another was on the screen.
+pub fn is_second(event: PointerEvent) -> Bool {
+  event.touch and browser.event_of(event.handle)?.as<browser.PointerEvent>()?.is_primary == false
+}
