@@ -1,6 +1,6 @@
 // Fingers on the drawing of the cottage, on a phone.
 import test_tabs { BrowserTab, css, wait }
-import ./drawing { drawn_opening, open_phone, saved_wall }
+import ./drawing { drawn_opening, notices, open_phone, saved_wall, verdict }
 
 with test_tabs
 
@@ -168,4 +168,23 @@ test "a double tap zooms on the bricks, and not on a window" {
     wait(1s)
     expect (scale(tab) > 1.1) == zooms
   }
+}
+
+// The figure is still in its field.
+fn open_typing(field: Str, figure: Str) -> BrowserTab {
+  tab = open_phone()
+  tab.tap("Window 3")
+  tab.tap(field)
+  tab.type(field, figure)
+  tab
+}
+
+test "a typed figure goes to its own window when another opening is tapped" {
+  (name, tab) = (each("Window 1", "Door 2"), open_typing("From left", "3590"))
+  tab.tap(name)
+  expect drawn_opening(tab, 3)[0] == 3590 and drawn_opening(tab, 1)[0] == 665
+  expect tab.texts(css(".inspector h2")) == [name] and tab.is_focused(name)
+  expect verdict(tab) == "No awkward cuts"
+  tab.tap("Undo")
+  expect drawn_opening(tab, 3)[0] == 3615 and tab.is_disabled("Undo")
 }
