@@ -1,6 +1,9 @@
 // Fingers on the drawing of the cottage, on a phone.
 import test_tabs { BrowserTab, css, wait }
 import ./drawing { drawn_opening, notices, open_phone, saved_wall, verdict }
+import ./examples { cottage }
+import ./helpers { rect }
+import ./length { mm }
 
 with test_tabs
 
@@ -187,4 +190,56 @@ test "a typed figure goes to its own window when another opening is tapped" {
   expect verdict(tab) == "No awkward cuts"
   tab.tap("Undo")
   expect drawn_opening(tab, 3)[0] == 3615 and tab.is_disabled("Undo")
+}
+
+// "Window 3" is tapped, and "drag 3" is dragged far enough to move.
+const ways_to_leave: List<Text> = [
+  "Window 1", "Window 3", "drag 1", "drag 2", "drag 3", "handle", "pinch", "Width", "Wall length",
+  "Pin", "Keep size", "Remove", "Add a window", "Fit to the bricks", "Flemish", "inches", "Help",
+  "New wall", "Zoom in", css(".best"),
+]
+
+fn leave_by(tab: BrowserTab, way: Str) {
+  start = match way {
+    "drag 1" | "pinch" => on_opening(tab, 1)
+    "drag 2" => on_opening(tab, 2)
+    "drag 3" => on_opening(tab, 3)
+    "handle" => middle_of(tab, ".handle.right")
+    else => return tab.tap(way)
+  }
+
+  put_down(tab, 1, start)
+  if way == "pinch" {
+    bricks = on_bricks(tab)
+    put_down(tab, 2, bricks)
+    spread(tab, start, bricks)
+  } else {
+    slide(tab, 1, start.right(13.0))
+    tab.finger_up()
+  }
+}
+
+test "however a finger leaves a field, its figure is the first step that's saved" {
+  set_time_limit(120s)
+  tab = open_typing("Sill", "975")
+  leave_by(tab, each(ways_to_leave))
+  tab.press("escape")
+  while tab.is_enabled("Undo") { tab.click("Undo") }
+  tab.click("Redo")
+  expect saved_wall(tab) == cottage().placed(3, rect(3615, 975, 1135, 1200))
+}
+
+test "however a finger leaves a field, a figure that can't be used gets its reason" {
+  set_time_limit(120s)
+  (figure, reason) = each(("3000", "less than 50 mm from Door 2"), ("35,90", "isn't a length"))
+  tab = open_typing("From left", figure)
+  leave_by(tab, each("Window 1", "drag 1", "drag 3", "pinch", "Add a window"))
+  expect notices(tab).contains(reason)
+}
+
+test "a figure for the whole wall is saved before a finger drags an opening" {
+  tab = open_typing("Wall height", "2400")
+  leave_by(tab, "drag 3")
+  expect saved_wall(tab)?.height == 2400 * mm
+    and saved_wall(tab)?.opening(3) != cottage().opening(3)
 }
