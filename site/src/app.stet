@@ -13,6 +13,7 @@ import ./site_sheet { SiteSheet }
 import ./summary { Summary }
 import ./toolbar { Toolbar }
 import ./top_bar { TopBar }
+import ./typing
 
 // Whatever the handler, a wall is only saved once it has been held to the pins, unless New wall, or
 // an Undo or Redo of that, is swapping it for another.
@@ -38,6 +39,7 @@ view Page() {
   // A pinch takes a drag back, even if its second finger misses the drawing.
   <div
     class="app"
+    on.mount={typing.send_when_hidden()}
     on.pointerdown={if fingers.is_second(event) { editor.cancel_drag() }}
     on.keydown={
       if @listener.press(event, keys.page_commands) is some(key) { keys.run_page_key(key) }

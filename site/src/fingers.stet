@@ -1,4 +1,4 @@
-// What a touch screen needs that a mouse doesn't.
+// Tells a pinch from a drag.
 import browser
 
 // Whether this is a finger that came down while another was on the screen.

@@ -1,4 +1,5 @@
 // An opening on the elevation, with the parts by which it's dragged and resized.
+import browser
 import widgets/shortcuts
 import ./editor
 import ./fingers
@@ -6,6 +7,7 @@ import ./joinery { Joinery, Outline }
 import ./keys
 import ./paper { Frame, Paper }
 import ./snap { Grip }
+import ./typing
 import ./wall { Opening }
 
 pub view OpeningView(opening: Opening, paper: Paper) {
@@ -30,6 +32,7 @@ pub view OpeningView(opening: Opening, paper: Paper) {
     aria-pressed={@is_selected}
     on.keydown={press(event)}
     on.keydown.space.prevent={keys.run_opening_key(opening.id, :inspect)}
+    on.mount={typing.send_before_press(element)}
     on.focus={editor.select(opening.id)}
   >
     <g

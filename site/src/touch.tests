@@ -243,3 +243,9 @@ test "a figure for the whole wall is saved before a finger drags an opening" {
   expect saved_wall(tab)?.height == 2400 * mm
     and saved_wall(tab)?.opening(3) != cottage().opening(3)
 }
+
+test "a figure that's still in its field is saved when the page is left" {
+  tab = open_typing("From left", "3590")
+  if each(true, false) { tab.hide() } else { tab.reload() }
+  expect saved_wall(tab)?.opening(3)?.rect == rect(3590, 900, 1135, 1200)
+}
