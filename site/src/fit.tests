@@ -2,7 +2,7 @@ import ./bond { Bond }
 import ./examples { Standard, brick_of, cottage }
 import ./helpers {
   Sketch, all_pinned, with_rival_openings, with_three_frames, keeping_sizes, rect, wall_from,
-  wall_with, with_bought_frame, with_broken_bond,
+  wall_with, with_bought_frame, with_broken_bond, with_tight_joints, with_window_at_end,
 }
 import ./length { mm }
 import ./odd_walls { framed_wall, odd_broken_wall, odd_wall }
@@ -205,4 +205,25 @@ test "with broken bond, fitting is offered whenever it helps, and leaves nothing
     expect fitted == wall or faults(fitted) < faults(wall) and may_help(Survey(wall))
     expect fit_all(fitted, units) == fitted
   }
+}
+
+// The left jamb and the width of each opening, once the wall is fitted.
+fn fitted_jambs(wall: Wall) -> List<Text> {
+  fitted_rects(wall)
+    .map(it => "{Units.metric.figure(it.across.from)} {Units.metric.figure(it.across.size())}")
+}
+
+test "a window near the wall's end is moved, sooner than lose much of its width" {
+  expect fitted_jambs(with_window_at_end()) == ["3252.5 572.5"]
+  expect Survey(fit_all(with_window_at_end(), :metric)).tally.awkward == 32
+  expect fitted_jambs(wall_with(3100, 2400, [rect(1850, 900, 1200, 1200)])) == ["1790 1135"]
+}
+
+test "a width isn't changed by more than half a brick, though that would save cuts" {
+  wall = with_tight_joints()
+  for i, place in fitted_rects(wall) {
+    expect 2 * (place.across.size() - wall.openings[i].rect.across.size()).abs() <= 215 * mm
+  }
+
+  expect faults(fit_all(wall, :metric)) < faults(wall)
 }

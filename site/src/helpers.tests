@@ -52,8 +52,8 @@ pub fn with_rival_openings() -> Wall {
 }
 
 // A wall with these openings in it, of which those on the base are doors.
-pub fn wall_with(length: Int, height: Int, places: [Rect]) -> Wall {
-  var wall = plain_wall(length, height)
+pub fn wall_with(length: Int, height: Int, places: [Rect], bond: Bond = :stretcher) -> Wall {
+  var wall = plain_wall(length, height, bond)
   for place in places {
     kind: Kind = if place.up.from == 0 { :door } else { :window }
     wall.apply(:add(kind, place)) catch _ { panic("there's room") }
@@ -64,6 +64,14 @@ pub fn wall_with(length: Int, height: Int, places: [Rect]) -> Wall {
 
 // The window's frame is 47.5 mm too narrow for the bond.
 pub fn with_bought_frame() -> Wall { wall_with(3205, 2400, [rect(665, 900, 1200, 1200)]) }
+
+// The wall's length misses the bond, and its window is too near the end to work.
+pub fn with_window_at_end() -> Wall { wall_with(4000, 2400, [rect(3350, 900, 600, 1200)]) }
+
+// The nearest place that works for Window 1 is 324 mm wider.
+pub fn with_tight_joints() -> Wall {
+  wall_with(6000, 2550, [rect(3850, 900, 1500, 1200), rect(2300, 0, 900, 2100)], bond: :english)
+}
 
 // Door 2's head is at 2100. Unless they're given other sills, the windows' are at 2175 and 2025.
 pub fn with_uneven_heads(first: Int = 975, third: Int = 975) -> Wall {
