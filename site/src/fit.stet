@@ -24,6 +24,14 @@ spec fn moves_only_loose(before: Wall, after: Wall) -> Bool {
     and after.allows_broken_bond == before.allows_broken_bond
 }
 
+// No width has changed by more than half the brick's length.
+spec fn keeps_widths_near(before: Wall, after: Wall) -> Bool {
+  before.openings.size == after.openings.size and every i in 0..before.openings.size {
+    (was, now) = (before.openings[i].rect.across, after.openings[i].rect.across)
+    -before.brick.length <= 2 * ((now.to - now.from) - (was.to - was.from)) <= before.brick.length
+  }
+}
+
 proof fn in_two_goes(first: Wall, second: Wall, third: Wall) {
   require moves_only_loose(first, second) and moves_only_loose(second, third)
   claim moves_only_loose(first, third)
@@ -32,6 +40,7 @@ proof fn in_two_goes(first: Wall, second: Wall, third: Wall) {
 // Gives the wall unchanged if it can't be improved.
 pub fn fit_all(wall: Wall, units: Units) -> Wall {
   claim moves_only_loose(wall, result)
+  claim keeps_widths_near(wall, result)
   claim identical(result, wall) or faults(result) < faults(wall)
 
   // Mending one broken bay can make way for mending another.
