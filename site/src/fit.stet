@@ -1,41 +1,12 @@
 // Fits all the openings that aren't pinned to the bond at once.
+import ./fitting { Fitting, keeps_widths_near, moves_only_loose }
 import ./length { Units }
 import ./setting_out { between_marks, grid_for, grid_of, marks_of, pinned_grid, setback }
 import ./sharing { even_marks }
 import ./span { Axis, Rect, Span }
 import ./suggest { places_among, rects_besides, stuck_axes }
-import ./survey { Survey }
-import ./wall { Opening, Wall, has_same_keeps, has_same_openings, keeps_sizes }
-
-// No opening is lost or added, and the same ones are pinned, in the same places. The same ones keep
-// their size, and have kept it. The wall's size and the brickwork's rules are as they were.
-spec fn moves_only_loose(before: Wall, after: Wall) -> Bool {
-  (every opening in before.openings {
-    if opening.is_pinned { after.openings.has(opening) }
-  })
-    and (every opening in after.openings {
-      if opening.is_pinned { before.openings.has(opening) }
-    })
-    and has_same_openings(before, after)
-    and has_same_keeps(before, after)
-    and keeps_sizes(before, after)
-    and (after.length, after.height) == (before.length, before.height)
-    and (after.joints, after.brick, after.bond) == (before.joints, before.brick, before.bond)
-    and after.allows_broken_bond == before.allows_broken_bond
-}
-
-// No width has changed by more than half the brick's length.
-spec fn keeps_widths_near(before: Wall, after: Wall) -> Bool {
-  before.openings.size == after.openings.size and every i in 0..before.openings.size {
-    (was, now) = (before.openings[i].rect.across, after.openings[i].rect.across)
-    -before.brick.length <= 2 * ((now.to - now.from) - (was.to - was.from)) <= before.brick.length
-  }
-}
-
-proof fn in_two_goes(first: Wall, second: Wall, third: Wall) {
-  require moves_only_loose(first, second) and moves_only_loose(second, third)
-  claim moves_only_loose(first, third)
-}
+import ./survey { Survey, misfits_of }
+import ./wall { Opening, Wall }
 
 // Gives the wall unchanged if it can't be improved.
 pub fn fit_all(wall: Wall, units: Units) -> Wall {
@@ -43,34 +14,39 @@ pub fn fit_all(wall: Wall, units: Units) -> Wall {
   claim keeps_widths_near(wall, result)
   claim identical(result, wall) or faults(result) < faults(wall)
 
+  fit_fully(Fitting(wall), units).wall
+}
+
+fn fit_fully(start: Fitting, units: Units) -> Fitting {
+  claim identical(result.drawn, start.drawn)
+  claim identical(result.wall, start.wall) or faults(result.wall) < faults(start.wall)
+
   // Mending one broken bay can make way for mending another.
-  var best = fit_once(wall, units)
-  while best.breaks_bond() and best != wall {
+  var best = fit_once(start, units)
+  while best.wall.breaks_bond() and best.wall != start.wall {
     next = fit_once(best, units)
-    if next == best { break }
+    if next.wall == best.wall { break }
     best = next
   }
 
   best
 }
 
-fn fit_once(wall: Wall, units: Units) -> Wall {
-  claim moves_only_loose(wall, result)
-  claim identical(result, wall) or faults(result) < faults(wall)
+fn fit_once(start: Fitting, units: Units) -> Fitting {
+  claim identical(result.drawn, start.drawn)
+  claim identical(result.wall, start.wall) or faults(result.wall) < faults(start.wall)
 
   // Moving as little as possible can use up the slack that a later opening needs. Then it takes a
   // fresh start, in which every bay has its fair share.
-  spread = spread_evenly(wall, units)
-  (gently, afresh) = (settle(wall, units), settle(spread, units))
-  proof in_two_goes(wall, spread, afresh)
-  best = if faults(afresh) < faults(gently) { afresh } else { gently }
-  if faults(best) < faults(wall) { best } else { wall }
+  (gently, afresh) = (settle(start, units), settle(spread_evenly(start, units), units))
+  best = if faults(afresh.wall) < faults(gently.wall) { afresh } else { gently }
+  if faults(best.wall) < faults(start.wall) { best } else { start }
 }
 
-fn settle(wall: Wall, units: Units) -> Wall {
-  claim moves_only_loose(wall, result)
+fn settle(start: Fitting, units: Units) -> Fitting {
+  claim identical(result.drawn, start.drawn)
 
-  mend_breaks(fit_in_turn(wall, units), units)
+  mend_breaks(mend_partway(fit_in_turn(start, units), units), units)
 }
 
 // A pinned opening's edge can still be helped, if it's a loose opening that keeps it off the bond.
@@ -111,62 +87,111 @@ fn faults(wall: Wall) -> (Int, Int, Int) {
 
 // Each opening is fitted round the pinned ones and those before it. Any that work now go first,
 // and otherwise those that keep their size, since they have less choice.
-fn fit_in_turn(wall: Wall, units: Units) -> Wall {
-  claim moves_only_loose(wall, result)
+fn fit_in_turn(start: Fitting, units: Units) -> Fitting {
+  claim identical(result.drawn, start.drawn)
 
-  survey = Survey(wall)
-  var fitted = wall, settled = wall.pinned_rects()
-  for opening in wall.openings
+  survey = Survey(start.wall)
+  var fitted = start, settled = start.wall.pinned_rects()
+  for opening in start.wall.openings
       .filter(it => not it.is_pinned)
       .sorted_by(it => (not survey.fits(it.rect), not it.keeps_size)) {
-    places = places_among(fitted, opening, settled, units)
+    places = places_among(fitted.wall, opening, settled, units, fitted.widths_for(opening.id))
 
     // A break can't be judged until the later openings are in, so jambs that work stay for now.
-    rect =
-      places.first_where(it => it.across == opening.rect.across) else places.first() else continue
-    fitted.apply(:place(opening.id, rect)) catch _ { panic("there was room for it") }
-    settled.push(rect)
+    ranked = places.sorted_by(it => it.across != opening.rect.across)
+    if take_first(edit fitted, opening.id, ranked) is some(rect) { settled.push(rect) }
   }
 
   fitted
 }
 
-// Takes the best place for each opening that has a broken bay, beside all the others.
-fn mend_breaks(wall: Wall, units: Units) -> Wall {
-  claim moves_only_loose(wall, result)
+fn take_first(edit fitting: Fitting, id: Int, places: [Rect]) -> Rect? {
+  claim identical(fitting.drawn, old fitting.drawn)
 
-  if not wall.breaks_bond() { return wall }
-  var mended = wall, broken = grid_of(wall, :across).broken_bays()
+  for place in places {
+    if fitting.place(id, place) { return place }
+  }
+
+  none
+}
+
+// An opening that mayn't have the nearest place that works can still go partway there.
+fn mend_partway(start: Fitting, units: Units) -> Fitting {
+  claim identical(result.drawn, start.drawn)
+
+  misfits = misfits_of(start.wall).filter(it => not it.is_pinned)
+  others = start.wall.openings.filter(it => not misfits.has(it)).map(it => it.rect)
+  var mended = start
+  for opening in misfits {
+    nearest = places_among(mended.wall, opening, others, units).first() else continue
+    if mended.with_place(opening.id, nearest) is not none { continue }
+
+    // Partway there, a width that it may have can come within reach.
+    steps = partway(opening.rect, nearest)
+    beyond = steps.filter_map(rect => {
+      places_among(
+        mended.wall,
+        Opening { ..opening, rect },
+        others,
+        units,
+        mended.widths_for(opening.id),
+      ).first()
+    })
+
+    tried = (steps + beyond).filter_map(rect => mended.with_place(opening.id, rect))
+    mended = ([copy mended] + tried).min_by(it => faults(it.wall)) else panic("it can stay")
+  }
+
+  mended
+}
+
+// Places with the sill and head of `to`, and either of its jambs or neither, but the width of
+// `from`. The shortest move is first.
+fn partway(from: Rect, to: Rect) -> List<Rect> {
+  [0, to.across.from - from.across.from, to.across.to - from.across.to]
+    .sorted_by(by => by.abs())
+    .map(by => Rect { ..to, across: from.across.shifted(by) })
+}
+
+// Takes the best place for each opening that has a broken bay, beside all the others.
+fn mend_breaks(start: Fitting, units: Units) -> Fitting {
+  claim identical(result.drawn, start.drawn)
+
+  wall = start.wall
+  if not wall.breaks_bond() { return start }
+  var mended = start, broken = grid_of(wall, :across).broken_bays()
   for opening in wall.openings.filter(it => not it.is_pinned) {
     marks = between_marks(wall, :across, opening.rect)
     if not broken.any(bay => bay.gap_to(marks) <= 0) { continue }
-    rect =
-      places_among(mended, opening, rects_besides(mended, opening.id), units).first() else continue
-    if rect == opening.rect { continue }
-    mended.apply(:place(opening.id, rect)) catch _ { panic("there was room for it") }
-    broken = grid_of(mended, :across).broken_bays()
+    others = rects_besides(mended.wall, opening.id)
+    rect = places_among(mended.wall, opening, others, units, mended.widths_for(opening.id)).first()
+      else continue
+    if rect != opening.rect and mended.place(opening.id, rect) {
+      broken = grid_of(mended.wall, :across).broken_bays()
+    }
   }
 
-  if faults(mended) < faults(wall) { mended } else { wall }
+  if faults(mended.wall) < faults(wall) { mended } else { start }
 }
 
 // Moves every loose edge to its nearest step of the bond. The openings that keep their size go
 // first, and the others are then spread round them.
-fn spread_evenly(wall: Wall, units: Units) -> Wall {
-  claim moves_only_loose(wall, result)
+fn spread_evenly(start: Fitting, units: Units) -> Fitting {
+  claim identical(result.drawn, start.drawn)
 
-  spread_some(spread_some(wall, true, units), false, units)
+  spread_some(spread_some(start, true, units), false, units)
 }
 
-fn spread_some(wall: Wall, moves_kept: Bool, units: Units) -> Wall {
-  claim moves_only_loose(wall, result)
+fn spread_some(start: Fitting, moves_kept: Bool, units: Units) -> Fitting {
+  claim identical(result.drawn, start.drawn)
 
+  wall = start.wall
   across = even_spans(wall, :across, moves_kept, units)
 
   // A broken bay is no reason to disturb sills and heads that all work.
   keeps_levels = wall.breaks_bond() and meets_every_level(wall)
   up = if keeps_levels { Map<Int, Span>() } else { even_spans(wall, :up, moves_kept, units) }
-  var spread = wall
+  var spread = start
   for opening in wall.openings {
     if opening.is_pinned or opening.keeps_size != moves_kept { continue }
     rect = Rect {
@@ -174,8 +199,8 @@ fn spread_some(wall: Wall, moves_kept: Bool, units: Units) -> Wall {
       up: up.get(opening.id) else opening.rect.up,
     }
 
-    // One that has no room there is left for `fit_in_turn`.
-    spread.apply(:place(opening.id, rect)) catch _ { continue }
+    // One that can't go there is left for `fit_in_turn`.
+    spread.place(opening.id, rect)
   }
 
   spread

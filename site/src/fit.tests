@@ -203,7 +203,9 @@ test "with broken bond, fitting is offered whenever it helps, and leaves nothing
   for wall in [framed_wall(seed, true), odd_broken_wall(seed, units, largest: 3000 * mm)] {
     fitted = fit_all(wall, units)
     expect fitted == wall or faults(fitted) < faults(wall) and may_help(Survey(wall))
-    expect fit_all(fitted, units) == fitted
+
+    // A second press may do more, since it can change each width by another half brick.
+    expect fit_fully(fit_fully(Fitting(wall), units), units).wall == fitted
   }
 }
 
@@ -225,5 +227,26 @@ test "a width isn't changed by more than half a brick, though that would save cu
     expect 2 * (place.across.size() - wall.openings[i].rect.across.size()).abs() <= 215 * mm
   }
 
-  expect faults(fit_all(wall, :metric)) < faults(wall)
+  // That's as few as the 1824 mm window leaves.
+  expect faults(wall).0 == 88 and faults(fit_all(wall, :metric)).0 == 56
+}
+
+test "a window that mayn't be resized enough still has its sill, its head and a jamb mended" {
+  places = [rect(679, 922, 460, 1200), rect(2130, 0, 910, 2100), rect(3956, 904, 630, 1200)]
+  var wall = wall_with(4768, 2400, places)
+  wall.apply(:pin(3, true))
+  survey = Survey(fit_all(wall, :metric))
+  place = survey.wall.openings[0].rect
+  expect place.across.size() == 460 * mm and survey.meets(place, :up) == [true, true]
+  expect survey.meets(place, :across).has(true)
+}
+
+test "a width can change by just half a brick, and by no more over several steps" {
+  var fitting = Fitting(with_window_at_end())
+  for (width, is_allowed) in [
+    (7076, false), (7075, true), (7100, false), (4925, true), (4924, false),
+  ] {
+    across = Span { from: 3000 * mm, to: 3000 * mm + width * mm / 10 }
+    expect fitting.place(1, Rect { ..rect(0, 900, 0, 1200), across }) == is_allowed
+  }
 }

@@ -36,7 +36,12 @@ pub view OpeningView(opening: Opening, paper: Paper) {
     on.focus={editor.select(opening.id)}
   >
     <g
-      on.pointerdown={grab(opening, :both, if opening.kind is :door { :neither } else { :both }, event)}
+      on.pointerdown={grab(
+        opening,
+        :both,
+        if opening.kind is :door { :neither } else { :both },
+        event,
+      )}
       on.pointermove={}
     >
       <Joinery opening={opening} paper={paper}/>
@@ -49,8 +54,8 @@ pub view OpeningView(opening: Opening, paper: Paper) {
   </g>
 }
 
-// A mouse's press is kept from the frame, which would otherwise pan. A finger's goes on to it, since
-// that may be half of a pinch.
+// A mouse's press is kept from the frame, which would otherwise pan. A finger's goes on to it,
+// since that may be half of a pinch.
 fn grab(opening: Opening, across: Grip, up: Grip, event: PointerEvent) {
   if not event.touch { event.stop_propagation() }
   if not fingers.is_second(event) { editor.begin_drag(opening.id, across, up, event) }

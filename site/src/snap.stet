@@ -94,11 +94,12 @@ pub fn Snapper.places_in_line(self, rect: Rect) -> List<Span> {
 }
 
 // The places that work if the size may change too. Each has the nearest size that works there,
-// of those that need the fewest breaks.
-pub fn Snapper.resized_places(self, rect: Rect) -> List<Span> {
+// of those that need the fewest breaks. If `sizes` are given, it's among them.
+pub fn Snapper.resized_places(self, rect: Rect, sizes: Span? = none) -> List<Span> {
   span = rect.along(@axis)
   @shifts(@grid, [span.from]).filter_map(shift => {
     @places(rect.with_span(@axis, span.shifted(shift)), :far)
+      .filter(place => sizes?.includes(place.size()) else true)
       .min_by(place => @breaks_at(place) else Int.max_value())
   })
 }
