@@ -192,17 +192,17 @@ pub fn add(kind: Kind) {
 
 pub fn fit_openings() {
   fitted = fit.fit_all(@wall, @units)
-  notice = wording.describe_fit(@wall, fitted)
-  if commit(fitted) { toasts.show(notice) }
+  (notice, named) = (wording.describe_fit(@wall, fitted, @units), wording.resized_by(@wall, fitted).size)
+  if commit(fitted) { report(notice, named) }
 }
+
+// Each opening that's named adds a sentence to read.
+fn report(message: Str, named: Size) { toasts.show(message, duration: 5s + 3s * named) }
 
 pub fn level_heads(id: Int) {
   chosen = @wall.opening(id) else return
   leveled = leveling.level_heads(@wall, chosen.rect.up.to)
-  if not commit(leveled.wall) { return }
-
-  // Each opening that's named adds a sentence to read.
-  toasts.show(wording.describe_leveling(leveled, @units), duration: 5s + 3s * leveled.held.size)
+  if commit(leveled.wall) { report(wording.describe_leveling(leveled, @units), leveled.held.size) }
 }
 
 pub action new_wall(example: examples.Example) {

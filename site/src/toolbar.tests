@@ -2,7 +2,7 @@ import test_tabs { css, open_tab, wait }
 import ./drawing {
   drawn_opening, enter, is_green, notices, open_wall, point_at, sheet_misfits, summary, verdict,
 }
-import ./helpers { rect, with_head_in_bed, with_pinned }
+import ./helpers { rect, with_head_in_bed, with_pinned, with_window_at_end }
 
 with test_tabs
 
@@ -12,6 +12,16 @@ test "one press fits the wall, and says what it did" {
   tab.click("Fit to the bricks")
   expect verdict(tab) == "No awkward cuts" and notices(tab).contains("Moved 1 opening.")
   expect drawn_opening(tab, 3)[0] == 3590 and tab.is_disabled("Fit to the bricks")
+}
+
+test "a press says which window it resized, from what to what, for long enough to read" {
+  tab = open_wall(with_window_at_end())
+  tab.click("Fit to the bricks")
+  expect tab.value("From left") == "3252.5" and tab.value("Width") == "572.5"
+  expect summary(tab)[2] == "32"
+  wait(7s)
+  expect notices(tab)
+    == "Resized 1 opening. Window 1 was 600 × 1200 mm, and is now 572.5 × 1200 mm. ×"
 }
 
 test "the button that fits the wall warns that it may resize" {

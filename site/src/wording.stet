@@ -112,24 +112,37 @@ pub fn warn_of(spoiled: [Opening]) -> Text? {
   "Puts {listed(spoiled.map(opening => opening.name()))} off the bond"
 }
 
-pub fn describe_fit(before: Wall, after: Wall) -> Text {
-  var moved = 0, resized = 0
-  for opening in before.openings {
-    (was, now) = (opening.rect, after.opening(opening.id)?.rect else continue)
-    if Axis.all.any(axis => was.along(axis).size() != now.along(axis).size()) {
-      resized += 1
-    } else if was != now {
-      moved += 1
-    }
-  }
+// The openings that have another width or height, each with its new place.
+pub fn resized_by(before: Wall, after: Wall) -> List<(Opening, Rect)> {
+  before.openings.filter_map(opening => {
+    now = (try after.opening(opening.id)).rect
+    if now.has_size_of(opening.rect) { return none }
+    (opening, now)
+  })
+}
 
-  match (moved, resized) {
+pub fn describe_fit(before: Wall, after: Wall, units: Units) -> Text {
+  resized = resized_by(before, after)
+  moved = before.openings.count(opening => not after.openings.has(opening)) - resized.size
+  var message = match (moved, resized.size) {
     (0, 0) =>
       "No better fit was found. Try unpinning an opening, or allowing a wider range of joints."
     (_, 0) => "Moved {moved.with_noun("opening", "openings")}."
-    (0, _) => "Resized {resized.with_noun("opening", "openings")}."
-    else => "Moved {moved.with_noun("opening", "openings")} and resized {resized}."
+    (0, _) => "Resized {resized.size.with_noun("opening", "openings")}."
+    else => "Moved {moved.with_noun("opening", "openings")} and resized {resized.size}."
   }
+
+  for (opening, now) in resized {
+    message.add(
+      " {opening.name()} was {size_text(opening.rect, units)}, and is now {size_text(now, units)}."
+    )
+  }
+
+  message
+}
+
+fn size_text(rect: Rect, units: Units) -> Text {
+  "{units.figure(rect.across.size())} × {units.text(rect.up.size())}"
 }
 
 pub fn describe_leveling(leveling: Leveling, units: Units) -> Text {

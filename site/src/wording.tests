@@ -10,11 +10,23 @@ test "a move names each thing that changes, and which way" {
 
 test "a fit tells moving from resizing" {
   var wall = cottage()
-  expect describe_fit(cottage(), wall).starts_with("No better fit was found.")
+  expect describe_fit(cottage(), wall, :metric).starts_with("No better fit was found.")
   wall.apply(:place(1, rect(665, 900, 910, 1200)))
-  expect describe_fit(cottage(), wall) == "Resized 1 opening."
+  expect describe_fit(cottage(), wall, :metric)
+    == "Resized 1 opening. Window 1 was 1135 × 1200 mm, and is now 910 × 1200 mm."
   wall.apply(:place(3, rect(3590, 900, 1135, 1200)))
-  expect describe_fit(cottage(), wall) == "Moved 1 opening and resized 1."
+  expect describe_fit(cottage(), wall, :metric)
+    == "Moved 1 opening and resized 1. Window 1 was 1135 × 1200 mm, and is now 910 × 1200 mm."
+}
+
+test "a fit names each opening that it resized, whether in width or in height" {
+  var wall = cottage()
+  wall.apply(:place(1, rect(665, 900, 1135, 1125)))
+  wall.apply(:place(3, rect(3590, 900, 1143, 1200)))
+  expect describe_fit(cottage(), wall, :imperial)
+    == "Resized 2 openings."
+      + ` Window 1 was 3' 8 11/16" × 3' 11 1/4", and is now 3' 8 11/16" × 3' 8 9/32".`
+      + ` Window 3 was 3' 8 11/16" × 3' 11 1/4", and is now 3' 9" × 3' 11 1/4".`
 }
 
 test "limits in inches are rounded inward" {
