@@ -1,4 +1,5 @@
 // Suggests better places for openings, and better sizes for the wall.
+import ./fitting { near_widths }
 import ./grid { Grid }
 import ./length { Units }
 import ./setting_out { between_marks, grid_of, pinned_grid, spacing_of }
@@ -14,8 +15,9 @@ pub fn rects_besides(wall: Wall, id: Int) -> List<Rect> {
   wall.openings.filter(other => other.id != id).map(other => other.rect)
 }
 
-// Other places where the opening would work in whole and half bricks, with the nearest first. With
-// broken bond, those that leave the fewest broken bays come before that.
+// Other places where the opening would work in whole and half bricks, with the nearest first. Any
+// that change its width by more than half a brick go last. With broken bond, those that leave the
+// fewest broken bays come before all that.
 pub fn suggestions(wall: Wall, opening: Opening, units: Units) -> List<Rect> {
   others = rects_besides(wall, opening.id)
   var found = places_among(wall, opening, others, units)
@@ -23,15 +25,24 @@ pub fn suggestions(wall: Wall, opening: Opening, units: Units) -> List<Rect> {
   // If one direction can't be mended, a move has to do some good in the other.
   stuck = stuck_axes(wall, opening, others, units)
   if not stuck.is_empty() and found.find(opening.rect) is some(present) { found.truncate(present) }
-  if wall.breaks_bond() and not stuck.has(:across) { found = by_broken_bays(wall, opening, found) }
-  found.truncate(most_suggestions)
-  found.retain(rect => rect != opening.rect)
-  found
+  var offers = if wall.breaks_bond() and not stuck.has(:across) {
+    by_broken_bays(wall, opening, found)
+  } else {
+    found.map(place => (place, 0))
+  }
+
+  // They're chosen before their widths count, so a large change of width isn't crowded out.
+  offers.truncate(most_suggestions)
+  near = near_widths(wall, opening)
+  offers
+    .sorted_by(((place, broken)) => (broken, not near.includes(place.across.size())))
+    .map(it => it.0)
+    .filter(place => place != opening.rect)
 }
 
-// This sets the whole wall out for each place, since the bond may then choose afresh between edges
-// that can't all be met.
-fn by_broken_bays(wall: Wall, opening: Opening, places: [Rect]) -> List<Rect> {
+// Each place comes with the broken bays that it leaves. This sets the whole wall out for each,
+// since the bond may then choose afresh between edges that can't all be met.
+fn by_broken_bays(wall: Wall, opening: Opening, places: [Rect]) -> List<(Rect, Int)> {
   works = not misfits_of(wall).has(opening)
   present = broken_bays_of(wall)
   places
@@ -45,7 +56,6 @@ fn by_broken_bays(wall: Wall, opening: Opening, places: [Rect]) -> List<Rect> {
       (place, count)
     })
     .sorted_by(it => it.1)
-    .map(it => it.0)
 }
 
 // The directions in which an opening that keeps its size has no place beside the `others`.

@@ -1,11 +1,12 @@
 import ./examples { cottage }
 import ./helpers {
   Sketch, has_unbroken_side, with_broken_bond, keeping_sizes, plain_wall, rect, wall_from,
-  wall_with,
+  wall_with, with_tight_joints, with_window_at_end,
 }
 import ./length { mm }
 import ./masonry { JointRange }
 import ./odd_walls { framed_wall, odd_broken_wall, odd_wall }
+import ./wording { describe_move }
 
 fn opening(wall: Wall, id: Int) -> Opening { wall.opening(id) else panic("no such opening") }
 
@@ -219,4 +220,39 @@ test "in any wall with broken bond, each suggestion does what the rules say" (
   wall = odd_broken_wall(seed, units, largest: 3000 * mm)
   check_broken_suggestions(if seed % 2 == 0 { keeping_sizes(wall) } else { wall }, units)
   check_broken_suggestions(framed_wall(seed, true), units)
+}
+
+fn moves_for(wall: Wall) -> List<Text> {
+  first = opening(wall, 1)
+  suggestions(wall, first, :metric).map(place => describe_move(first.rect, place, :metric))
+}
+
+test "a change of more than half a brick's width is still offered, but after the others" {
+  expect moves_for(with_window_at_end()) == [
+    "97.5 mm left, 27.5 mm narrower",
+    "127.5 mm right, 252.5 mm narrower",
+    "15 mm right, 140 mm narrower",
+  ]
+  expect moves_for(with_tight_joints()) == ["223.5 mm right, 324 mm wider"]
+}
+
+test "in any wall, the fewest broken bays come first, and then the widths within half a brick" (
+  seed: u32,
+  units: Units,
+) {
+  for wall in [
+    odd_wall(seed, units, largest: 3000 * mm),
+    odd_broken_wall(seed, units, largest: 3000 * mm),
+  ] {
+    for loose in wall.openings.filter(it => not it.is_pinned) {
+      ranks = suggestions(wall, loose, units).map(
+        place => (
+          broken_bays_left(wall, loose.id, place) else 0,
+          2 * (place.across.size() - loose.rect.across.size()).abs() > wall.brick.length,
+        )
+      )
+
+      expect ranks == ranks.sorted()
+    }
+  }
 }
