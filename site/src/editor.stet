@@ -192,7 +192,8 @@ pub fn add(kind: Kind) {
 
 pub fn fit_openings() {
   fitted = fit.fit_all(@wall, @units)
-  (notice, named) = (wording.describe_fit(@wall, fitted, @units), wording.resized_by(@wall, fitted).size)
+  (notice, named) =
+    (wording.describe_fit(@wall, fitted, @units), wording.resized_by(@wall, fitted).size)
   if commit(fitted) { report(notice, named) }
 }
 
@@ -202,7 +203,9 @@ fn report(message: Str, named: Size) { toasts.show(message, duration: 5s + 3s * 
 pub fn level_heads(id: Int) {
   chosen = @wall.opening(id) else return
   leveled = leveling.level_heads(@wall, chosen.rect.up.to)
-  if commit(leveled.wall) { report(wording.describe_leveling(leveled, @units), leveled.held.size) }
+  if commit(leveled.wall) {
+    report(wording.describe_leveling(leveled, @units), leveled.held.size)
+  }
 }
 
 pub action new_wall(example: examples.Example) {

@@ -250,3 +250,9 @@ test "a width can change by just half a brick, and by no more over several steps
     expect fitting.place(1, Rect { ..rect(0, 900, 0, 1200), across }) == is_allowed
   }
 }
+
+test "two matching windows are resized alike, and stay in line" {
+  wall = wall_with(2362, 5100, [rect(934, 940, 900, 1200), rect(934, 3166, 900, 1200)])
+  expect fitted_jambs(wall) == ["893.5 913.5", "893.5 913.5"]
+  expect Survey(fit_all(wall, :metric)).is_clean()
+}

@@ -2,7 +2,7 @@ import test_tabs { css, open_tab, wait }
 import ./drawing {
   drawn_opening, enter, is_green, notices, open_wall, point_at, sheet_misfits, summary, verdict,
 }
-import ./helpers { rect, with_head_in_bed, with_pinned, with_window_at_end }
+import ./helpers { rect, with_head_in_bed, with_pinned, with_window_at_end, wall_with }
 
 with test_tabs
 
@@ -22,6 +22,16 @@ test "a press says which window it resized, from what to what, for long enough t
   wait(7s)
   expect notices(tab)
     == "Resized 1 opening. Window 1 was 600 × 1200 mm, and is now 572.5 × 1200 mm. ×"
+}
+
+test "two windows that are one over the other are fitted in line" {
+  places = [rect(3200, 900, 900, 1200), rect(3200, 3450, 900, 1200)]
+  tab = open_wall(wall_with(4800, 5100, places, bond: :flemish))
+  tab.click("Fit to the bricks")
+  expect tab.texts(css(".openings tbody tr"))
+    == ["Window 1 3234 905 900 2100", "Window 2 3234 905 3450 4650"]
+  expect verdict(tab) == "No awkward cuts"
+  expect notices(tab).contains("Window 1 was 900") and notices(tab).contains("Window 2 was 900")
 }
 
 test "the button that fits the wall warns that it may resize" {
