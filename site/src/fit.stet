@@ -1,5 +1,5 @@
 // Fits all the openings that aren't pinned to the bond at once.
-import ./fitting { Fitting, keeps_widths_near, moves_only_loose }
+import ./fitting { Fitting, keeps_in_line, keeps_widths_near, moves_only_loose }
 import ./length { Units }
 import ./setting_out { between_marks, grid_for, grid_of, marks_of, pinned_grid, setback }
 import ./sharing { even_marks }
@@ -12,6 +12,7 @@ import ./wall { Opening, Wall }
 pub fn fit_all(wall: Wall, units: Units) -> Wall {
   claim moves_only_loose(wall, result)
   claim keeps_widths_near(wall, result)
+  claim keeps_in_line(wall, result)
   claim identical(result, wall) or faults(result) < faults(wall)
 
   fit_fully(Fitting(wall), units).wall

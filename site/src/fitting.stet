@@ -28,6 +28,20 @@ pub spec fn keeps_widths_near(before: Wall, after: Wall) -> Bool {
   }
 }
 
+// Openings that shared both jambs still do, unless they differ in Pin or Keep size.
+pub spec fn keeps_in_line(before: Wall, after: Wall) -> Bool {
+  before.openings.size == after.openings.size and every i in 0..before.openings.size {
+    every j in 0..before.openings.size {
+      (a, b) = (before.openings[i], before.openings[j])
+      if a.rect.across == b.rect.across
+          and a.is_pinned == b.is_pinned
+          and a.keeps_size == b.keeps_size {
+        after.openings[i].rect.across == after.openings[j].rect.across
+      }
+    }
+  }
+}
+
 // The widths that are within half a brick of the opening's own, from the least to the most.
 pub fn near_widths(wall: Wall, opening: Opening) -> Span {
   (width, half) = (opening.rect.across.size(), wall.brick.length / 2)
@@ -38,6 +52,7 @@ pub fn near_widths(wall: Wall, opening: Opening) -> Span {
 pub type Fitting { pub readonly drawn: Wall, pub readonly wall: Wall }
   claim moves_only_loose(@drawn, @wall)
   claim keeps_widths_near(@drawn, @wall)
+  claim keeps_in_line(@drawn, @wall)
 
 pub fn Fitting.new(wall: Wall) -> Fitting { Fitting { drawn: wall, wall } }
 
