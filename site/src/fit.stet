@@ -4,7 +4,7 @@ import ./length { Units }
 import ./setting_out { between_marks, grid_for, grid_of, marks_of, pinned_grid, setback }
 import ./sharing { even_marks }
 import ./span { Axis, Rect, Span }
-import ./suggest { places_among, rects_besides, stuck_axes }
+import ./suggest { places_among, stuck_axes }
 import ./survey { Survey, misfits_of }
 import ./wall { Opening, Wall }
 
@@ -92,28 +92,23 @@ fn fit_in_turn(start: Fitting, units: Units) -> Fitting {
   claim identical(result.drawn, start.drawn)
 
   survey = Survey(start.wall)
-  var fitted = start, settled = start.wall.pinned_rects()
-  for opening in start.wall.openings
+  var fitted = start, settled = Set<Int>()
+  for id in start.wall.openings
       .filter(it => not it.is_pinned)
-      .sorted_by(it => (not survey.fits(it.rect), not it.keeps_size)) {
-    places = places_among(fitted.wall, opening, settled, units, fitted.widths_for(opening.id))
+      .sorted_by(it => (not survey.fits(it.rect), not it.keeps_size))
+      .map(it => it.id) {
+    opening = fitted.opening(id)
+    others =
+      fitted.wall.openings.filter(it => it.is_pinned or settled.has(it.id)).map(it => it.rect)
+    places = places_among(fitted.wall, opening, others, units, fitted.widths_for(id))
 
     // A break can't be judged until the later openings are in, so jambs that work stay for now.
-    ranked = places.sorted_by(it => it.across != opening.rect.across)
-    if take_first(edit fitted, opening.id, ranked) is some(rect) { settled.push(rect) }
+    if fitted.place_first(id, places.sorted_by(it => it.across != opening.rect.across)) {
+      settled.add(id)
+    }
   }
 
   fitted
-}
-
-fn take_first(edit fitting: Fitting, id: Int, places: [Rect]) -> Rect? {
-  claim identical(fitting.drawn, old fitting.drawn)
-
-  for place in places {
-    if fitting.place(id, place) { return place }
-  }
-
-  none
 }
 
 // An opening that mayn't have the nearest place that works can still go partway there.
@@ -123,23 +118,19 @@ fn mend_partway(start: Fitting, units: Units) -> Fitting {
   misfits = misfits_of(start.wall).filter(it => not it.is_pinned)
   others = start.wall.openings.filter(it => not misfits.has(it)).map(it => it.rect)
   var mended = start
-  for opening in misfits {
+  for id in misfits.map(it => it.id) {
+    opening = mended.opening(id)
     nearest = places_among(mended.wall, opening, others, units).first() else continue
-    if mended.with_place(opening.id, nearest) is not none { continue }
+    if mended.with_place(id, nearest) is not none { continue }
 
     // Partway there, a width that it may have can come within reach.
     steps = partway(opening.rect, nearest)
     beyond = steps.filter_map(rect => {
-      places_among(
-        mended.wall,
-        Opening { ..opening, rect },
-        others,
-        units,
-        mended.widths_for(opening.id),
-      ).first()
+      places_among(mended.wall, Opening { ..opening, rect }, others, units, mended.widths_for(id))
+        .first()
     })
 
-    tried = (steps + beyond).filter_map(rect => mended.with_place(opening.id, rect))
+    tried = (steps + beyond).filter_map(rect => mended.with_place(id, rect))
     mended = ([copy mended] + tried).min_by(it => faults(it.wall)) else panic("it can stay")
   }
 
@@ -161,13 +152,13 @@ fn mend_breaks(start: Fitting, units: Units) -> Fitting {
   wall = start.wall
   if not wall.breaks_bond() { return start }
   var mended = start, broken = grid_of(wall, :across).broken_bays()
-  for opening in wall.openings.filter(it => not it.is_pinned) {
+  for id in wall.openings.filter(it => not it.is_pinned).map(it => it.id) {
+    opening = mended.opening(id)
     marks = between_marks(wall, :across, opening.rect)
     if not broken.any(bay => bay.gap_to(marks) <= 0) { continue }
-    others = rects_besides(mended.wall, opening.id)
-    rect = places_among(mended.wall, opening, others, units, mended.widths_for(opening.id)).first()
-      else continue
-    if rect != opening.rect and mended.place(opening.id, rect) {
+    places =
+      places_among(mended.wall, opening, mended.rects_apart_from(id), units, mended.widths_for(id))
+    if mended.place_first(id, places) and mended.opening(id) != opening {
       broken = grid_of(mended.wall, :across).broken_bays()
     }
   }

@@ -7,6 +7,7 @@ import ./helpers {
 import ./length { mm }
 import ./odd_walls { framed_wall, odd_broken_wall, odd_wall }
 import ./suggest { better_sizes, unworkable_axes }
+import ./wall { Change }
 
 test "fitting moves only what has to move" {
   (wall, fitted) = (cottage(), fit_all(cottage(), :metric))
@@ -255,4 +256,41 @@ test "two matching windows are resized alike, and stay in line" {
   wall = wall_with(2362, 5100, [rect(934, 940, 900, 1200), rect(934, 3166, 900, 1200)])
   expect fitted_jambs(wall) == ["893.5 913.5", "893.5 913.5"]
   expect Survey(fit_all(wall, :metric)).is_clean()
+}
+
+// The same wall twice as high, with a matching window over each.
+fn with_upper_story(wall: Wall) -> Wall {
+  var taller = wall.resized(:up, 2 * wall.height) else panic("it's a low wall")
+  for opening in wall.openings {
+    id = taller.next_id()
+    {
+      taller.apply(:add(:window, Rect { ..opening.rect, up: opening.rect.up.shifted(wall.height) }))
+      taller.apply(:keep_size(id, opening.keeps_size))
+    } catch _ {
+      panic("the upper story is empty")
+    }
+  }
+
+  taller
+}
+
+test "frames that are in pairs are still left with the fewest broken bays" (seed: u32) {
+  wall = framed_wall(seed, false)
+  fitted = fit_all(with_upper_story(wall), :metric)
+  expect faults(fitted) == (0, 0, fewest_broken(wall))
+  jambs = fitted.openings.map(it => it.rect.across)
+  expect jambs[..wall.openings.size] == jambs[wall.openings.size..]
+}
+
+test "a pair goes to the next place if there's no room for one of them at the nearest" {
+  places = [rect(690, 300, 910, 600), rect(690, 1500, 910, 600), rect(215, 1500, 410, 600)]
+  var wall = wall_with(3140, 2400, places)
+  wall.apply(:pin(3, true))
+  expect fitted_jambs(wall)[..2] == ["777.5 910", "777.5 910"]
+}
+
+test "a window leaves the one over it if they differ in Pin or Keep size" {
+  var wall = wall_with(3140, 2400, [rect(690, 300, 950, 600), rect(690, 1500, 950, 600)])
+  wall.apply(each(Change.pin(2, true), Change.keep_size(2, true)))
+  expect fitted_jambs(wall) == ["665 910", "690 950"]
 }

@@ -48,6 +48,10 @@ pub fn near_widths(wall: Wall, opening: Opening) -> Span {
   Span { from: width - half, to: width + half }
 }
 
+fn goes_with(a: Opening, b: Opening) -> Bool {
+  (a.rect.across, a.is_pinned, a.keeps_size) == (b.rect.across, b.is_pinned, b.keeps_size)
+}
+
 // `drawn` is the wall as it was when Fit was pressed.
 pub type Fitting { pub readonly drawn: Wall, pub readonly wall: Wall }
   claim moves_only_loose(@drawn, @wall)
@@ -60,18 +64,56 @@ fn Fitting.as_drawn(self, id: Int) -> Opening {
   @drawn.opening(id) else panic("no opening is added")
 }
 
+// The opening as it is now.
+pub fn Fitting.opening(self, id: Int) -> Opening {
+  @wall.opening(id) else panic("no opening is lost")
+}
+
 pub fn Fitting.widths_for(self, id: Int) -> Span { near_widths(@drawn, @as_drawn(id)) }
 
-// Returns false, and changes nothing, if the opening can't go there.
+// The openings that don't go with this one when it's moved.
+pub fn Fitting.rects_apart_from(self, id: Int) -> List<Rect> {
+  lead = @as_drawn(id)
+  @drawn.openings.filter(it => not goes_with(it, lead)).map(it => @opening(it.id).rect)
+}
+
+// Puts an opening in a place, and gives its jambs to those that go with it. Returns false, and
+// changes nothing, if that can't be done.
 pub fn Fitting.place(edit self, id: Int, rect: Rect) -> ignorable Bool {
   claim identical(@drawn, old @drawn)
 
+  lead = @as_drawn(id)
   if not @widths_for(id).includes(rect.across.size()) { return false }
-  @wall.apply(:place(id, rect)) catch _ { return false }
+  var moved = copy @wall
+  for at, drawn in @drawn.openings {
+    invariant moves_only_loose(@drawn, moved)
+    invariant every i in 0..@drawn.openings.size {
+      has_moved = i < at and goes_with(@drawn.openings[i], lead)
+      moved.openings[i].rect.across
+        == if has_moved { rect.across } else { @wall.openings[i].rect.across }
+    }
+
+    if not goes_with(drawn, lead) { continue }
+    up = if drawn.id == id { rect.up } else { moved.openings[at].rect.up }
+    moved.apply(:place(drawn.id, Rect { across: rect.across, up })) catch _ { return false }
+  }
+
+  @wall = moved
   true
 }
 
 pub fn Fitting.with_place(self, id: Int, rect: Rect) -> Fitting? {
   var next = self
   if next.place(id, rect) { next } else { none }
+}
+
+// Returns false if the opening can have none of these places.
+pub fn Fitting.place_first(edit self, id: Int, places: [Rect]) -> Bool {
+  claim identical(@drawn, old @drawn)
+
+  for rect in places {
+    if @place(id, rect) { return true }
+  }
+
+  false
 }
