@@ -1,8 +1,10 @@
 import test_tabs { css, open_tab, wait }
 import ./drawing {
-  drawn_opening, enter, is_green, notices, open_wall, point_at, sheet_misfits, summary, verdict,
+  drawn_opening, enter, is_green, notices, open_wall, point_at, saved_wall, sheet_misfits, summary,
+  verdict,
 }
 import ./helpers { rect, with_head_in_bed, with_pinned, with_window_at_end, wall_with }
+import ./wall { Wall }
 
 with test_tabs
 
@@ -63,6 +65,28 @@ test "a new door is selected, and another is refused when there's no room" {
   expect tab.texts(css(".inspector h2")) == ["Door 4"] and verdict(tab) == "No awkward cuts"
   tab.click("Add a door")
   expect notices(tab).contains("no room for another door") and tab.count(css(".opening")) == 4
+}
+
+fn with_full_ground_floor(height: Int) -> Wall {
+  wall_with(5390, height, [
+    rect(440, 900, 1135, 1200), rect(2015, 0, 910, 2100), rect(3365, 900, 1585, 1200),
+  ])
+}
+
+test "a new window goes upstairs if the ground floor is full" {
+  wall = with_full_ground_floor(5100)
+  tab = open_wall(wall)
+  tab.click("Add a window")
+  expect tab.texts(css(".inspector h2")) == ["Window 4"] and tab.value("Sill") == "2175"
+  expect saved_wall(tab) is some(saved) and saved.openings[..3] == wall.openings
+  expect verdict(tab) == "No awkward cuts"
+}
+
+test "there's no room for a door beside a full ground floor, or for a window if it's all there is" {
+  (height, kind) = each((5100, "door"), (2400, "window"))
+  tab = open_wall(with_full_ground_floor(height))
+  tab.click("Add a {kind}")
+  expect notices(tab).contains("no room for another {kind}") and tab.count(css(".opening")) == 3
 }
 
 test "a length that doesn't suit the brick is offered better ones" {
