@@ -143,3 +143,31 @@ test "in any wall, each place to snap to is met, and has no break on at least on
     }
   }
 }
+
+// Tries the narrowest window, with half a brick on each side, beside every jamb and at each 25 mm
+// from the usual sill up.
+fn has_room_for_window(wall: Wall) -> Bool {
+  head = min(2100 * mm, wall.height * 7 / 8)
+  usual = Span { from: head * 3 / 7, to: head }
+  for rise in 0..=wall.height - head by 25 * mm {
+    up = usual.shifted(rise)
+    beside = wall.openings.map(it => it.rect).filter(it => it.up.gap_to(up) < 50 * mm)
+    for from in beside.map(it => it.across.to) + [0] {
+      across = Span { from, to: from + 300 * mm + wall.brick.length }
+      if across.to <= wall.length and not beside.any(it => it.across.overlaps(across)) {
+        return true
+      }
+    }
+  }
+
+  false
+}
+
+test "a window is only refused if it has no room at any height, and the wall takes each that's found" (
+  seed: u32,
+  units: Units,
+) {
+  var wall = odd_wall(seed, units, largest: 4500 * mm)
+  while place_for_new(wall, :window, units) is some(place) { wall.apply(:add(:window, place)) }
+  expect not has_room_for_window(wall)
+}
