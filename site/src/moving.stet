@@ -88,17 +88,45 @@ pub fn stepped(wall: Wall, opening: Opening, axis: Axis, direction: Int, units: 
 const window_widths = [1135 * mm, 910 * mm, 685 * mm, 460 * mm, least_opening]
 const door_widths = [910 * mm, 685 * mm]
 
-// A place for a new opening in the middle of the widest space, on the bond if that's possible.
+// A place for a new opening in the middle of the widest space, on the bond if that's possible. A
+// window that has no room at the usual height goes higher up, where each width is tried in turn.
 pub fn place_for_new(wall: Wall, kind: Kind, units: Units) -> Rect? {
   head = min(2100 * mm, wall.height * 7 / 8)
-  up = Span { from: if kind is :door { 0 } else { head * 3 / 7 }, to: head }
+  usual = Span { from: if kind is :door { 0 } else { head * 3 / 7 }, to: head }
+  rects = match centered(wall, kind, usual, units).first() {
+    some(rect) => [rect]
+    none if kind is :door => return none
+    none => heights_above(wall, usual).flat_map(up => centered(wall, kind, up, units))
+  }
+
+  for rect in rects {
+    opening = Opening { id: wall.next_id(), kind, rect }
+    places = places_among(wall, opening, rects_besides(wall, opening.id), units)
+    if places.first() is some(place) { return place }
+  }
+
+  rects.first()
+}
+
+// More room only opens up as the sill clears another opening's head. The lowest is first.
+fn heights_above(wall: Wall, usual: Span) -> List<Span> {
+  var heights = List<Span>()
+  for head in wall.openings.map(other => other.rect.up.to).sorted() {
+    up = usual.shifted(head + least_pier - usual.from)
+    if up.from > usual.from and up.to <= wall.height and not heights.has(up) { heights.push(up) }
+  }
+
+  heights
+}
+
+// Each width that there's room for at this height, with the widest first.
+fn centered(wall: Wall, kind: Kind, up: Span, units: Units) -> List<Rect> {
   space = widest_space(wall, up)
   widths: List<Int> = if kind is :door { door_widths } else { window_widths }
-  width = try (widths.first_where(it => it + wall.brick.length <= space.size()))
-  from = round_to(space.middle() - width / 2, units.tape)
-  rect = Rect { across: Span { from, to: from + width }, up }
-  opening = Opening { id: wall.next_id(), kind, rect }
-  places_among(wall, opening, rects_besides(wall, opening.id), units).first() else rect
+  widths.filter(width => width + wall.brick.length <= space.size()).map(width => {
+    from = round_to(space.middle() - width / 2, units.tape)
+    Rect { across: Span { from, to: from + width }, up }
+  })
 }
 
 fn widest_space(wall: Wall, up: Span) -> Span {

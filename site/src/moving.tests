@@ -171,3 +171,18 @@ test "a window is only refused if it has no room at any height, and the wall tak
   while place_for_new(wall, :window, units) is some(place) { wall.apply(:add(:window, place)) }
   expect not has_room_for_window(wall)
 }
+
+test "new windows fill an upper story at one level, and stay on the bond" {
+  var wall = wall_with(3815, 3750, [rect(215, 900, 3385, 1200)])
+  while place_for_new(wall, :window, :metric) is some(place) { wall.apply(:add(:window, place)) }
+  expect wall.openings[1..].map(it => it.rect.up) == List.filled(3, rect(0, 2175, 0, 1200).up)
+  expect Survey(wall).is_clean()
+}
+
+// The 685 mm window that there's room for has no place that works.
+test "a new window upstairs is made narrower, sooner than miss the bond" {
+  across = Span { from: 683 * mm / 2, to: 1603 * mm / 2 }
+  var wall = with_broken_bond(wall_with(904, 5100, [Rect { ..rect(0, 900, 0, 1200), across }]))
+  wall.apply(:add(:window, place_for_new(wall, :window, :metric) else panic("there's room")))
+  expect Survey(wall).is_clean() and wall.openings[1].rect.up.from == 2175 * mm
+}
