@@ -1,8 +1,8 @@
 import json
 import test_tabs { BoundingBox, css, open_tab }
-import ./drawing { enter, open_wall }
+import ./drawing { drawn_bricks, enter, open_wall, summary }
 import ./examples { Standard, brick_of }
-import ./helpers { plain_wall, rect }
+import ./helpers { plain_wall, rect, with_near_headers }
 import ./span { Span }
 import ./survey { Survey }
 
@@ -148,4 +148,14 @@ test "each brick of the first two rows shows just where no opening is" {
       }
     }
   }
+}
+
+test "a brick that's a hair longer than a header isn't listed at a header's length" {
+  tab = open_wall(with_near_headers())
+  lines = tab.texts(css(".count tbody tr"))
+  expect lines.any(line => line.starts_with("Whole, end on 110 mm"))
+  expect not lines.any(line => line.starts_with("Cut to length 110 mm"))
+  expect lines.has("Cut to length 0.05 mm over a header 7")
+  expect tab.texts(css(".count td:last-child")).sum(count => count.to_int() else 0) == 1030
+  expect drawn_bricks(tab).size == 1030 and summary(tab)[4..] == ["10–11 mm", "9.5–10 mm"]
 }
