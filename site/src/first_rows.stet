@@ -9,6 +9,7 @@ import ./pieces { pieces_in }
 import ./span { Rect, Span }
 import ./survey { Survey }
 import ./wall { Wall }
+import ./wording { brick_figure }
 
 const bricks_to_a_strip = 10
 
@@ -115,7 +116,7 @@ view StripRow(
       <Gaps wall={wall} area={piece.rect} sheet={sheet}/>
       if not piece.cut.is_whole {
         <text class="size" x={sheet.x(across.middle())} y={sheet.y(row.band.middle()) + 3.5}>
-          {units.figure(across.size())}
+          {brick_figure(wall, across.size(), units)}
         </text>
       }
       <Mark

@@ -34,6 +34,16 @@ pub fn Units.text(self, length: Int) -> Text {
   if self is :metric { "{@figure(length)} mm" } else { @figure(length) }
 }
 
+// A length that's too small for a figure, to its first digit that isn't 0, as in 0.05 mm or 0.004".
+pub fn Units.fine_text(self, length: Int) -> Text {
+  require length > 0
+
+  (unit, name) = if self is :metric { (mm, " mm") } else { (inch, "\"") }
+  var places = 1
+  while length * 10.pow(places) < unit { places += 1 }
+  "{(F64(length) / F64(unit)).to_fixed(places)}{name}"
+}
+
 // The nearest mark on a tape measure.
 pub fn Units.mark(self, length: Int) -> Text { @figure(round_to(length, @tape)) }
 

@@ -3,9 +3,10 @@ import fields
 import extra/data_table { Query, column }
 import ./breaking { cuts_in }
 import ./length { Units }
-import ./pieces { Cut, Piece, pile, spare_percent }
+import ./pieces { Cut, pile, spare_percent }
 import ./setting_out { sides_of, sizes_of }
 import ./survey { Survey }
+import ./wording { brick_figure, brick_text }
 
 // An unpaged table draws only the rows that are in view, and a printout needs them all.
 fn one_page(lines: Size) -> Query { Query { page_size: max(lines, 1) } }
@@ -14,12 +15,13 @@ data CountLine { piece: Text, size: Text, count: Int }
 CountLine is fields.Fields
 
 // A line for each size in each pile. Split and notched bricks are marked on the wall, so have none.
-fn count_lines(pieces: [Piece], units: Units) -> List<CountLine> {
+fn count_lines(survey: Survey, units: Units) -> List<CountLine> {
   var lines = List<CountLine>()
   for cut in Cut.all {
     var counts = Map<Text, Int>()
-    for piece in pile(pieces, cut).sorted_by(piece => -piece.rect.across.size()) {
-      size = if cut is :to_height { "To suit" } else { units.text(piece.rect.across.size()) }
+    for piece in pile(survey.pieces, cut).sorted_by(piece => -piece.rect.across.size()) {
+      length = piece.rect.across.size()
+      size = if cut is :to_height { "To suit" } else { brick_text(survey.wall, length, units) }
       counts.get_or_insert(size, 0) += 1
     }
 
@@ -36,7 +38,7 @@ pub view BrickCount(survey: Survey, units: Units) {
     column("size", "Length", sortable: false, numeric: true),
     column("count", "Count", sortable: false),
   ]
-  live lines = count_lines(survey.pieces, units)
+  live lines = count_lines(survey, units)
   live table =
     data_table.table(@lines, line => "{line.piece} {line.size}", @columns, one_page(@lines.size))
 
@@ -93,8 +95,8 @@ pub view BrokenBays(survey: Survey, units: Units) {
       from: units.figure(sides.from),
       to: units.figure(sides.to),
       mark: units.mark(cuts.left.from),
-      pair: units.figure(cuts.left.size()),
-      lapping: units.figure(cuts.lapping.size()),
+      pair: brick_figure(survey.wall, cuts.left.size(), units),
+      lapping: brick_figure(survey.wall, cuts.lapping.size(), units),
     }
   })
 

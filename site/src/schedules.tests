@@ -28,7 +28,7 @@ test "no brick is to be cut to what reads as the length of a whole brick or a wh
       [odd.brick.length, odd.brick.width].map(length => with_pier_of(odd, length + 4 * Int(hair)))
     for wall in near + [copy odd] {
       survey = Survey(wall)
-      lines = count_lines(survey.pieces, units)
+      lines = count_lines(survey, units)
       expect lines.all(line => line.piece.starts_with("Whole") == uncut.has(line.size))
       expect lines.sum(line => line.count) == survey.pieces.size
     }

@@ -3,7 +3,8 @@ import test_tabs { BoundingBox, css, open_tab }
 import ./drawing { drawn_bricks, enter, open_wall, summary }
 import ./examples { Standard, brick_of }
 import ./helpers { plain_wall, rect, with_near_headers }
-import ./span { Span }
+import ./length { mm }
+import ./span { Rect, Span }
 import ./survey { Survey }
 
 with test_tabs
@@ -158,4 +159,15 @@ test "a brick that's a hair longer than a header isn't listed at a header's leng
   expect lines.has("Cut to length 0.05 mm over a header 7")
   expect tab.texts(css(".count td:last-child")).sum(count => count.to_int() else 0) == 1030
   expect drawn_bricks(tab).size == 1030 and summary(tab)[4..] == ["10–11 mm", "9.5–10 mm"]
+}
+
+test "a hair's difference shows in the first two rows too, and in inches" {
+  var wall = plain_wall(1565, 900)
+  door = Rect { ..rect(0, 0, 0, 900), across: Span { from: 2149 * mm / 10, to: 1125 * mm } }
+  wall.apply(:add(:door, door))
+  tab = open_wall(wall)
+  expect tab.texts(css(".row-1 .size")) == ["214.9"]
+  tab.click("inches")
+  expect tab.texts(css(".row-1 .size")) == [`8 15/32"−`]
+  expect tab.texts(css(".count tbody tr")).has(`Cut to length 0.004" under a whole brick 12`)
 }

@@ -1,7 +1,7 @@
 // The sentences that the page builds from figures.
 import ./length { Units }
 import ./leveling { Held, Leveling }
-import ./setting_out { between_marks }
+import ./setting_out { between_marks, has_whole_headers }
 import ./span { Axis, Rect }
 import ./survey { Survey }
 import ./wall { Opening, Refusal, Wall, least_opening, least_pier }
@@ -143,6 +143,27 @@ pub fn describe_fit(before: Wall, after: Wall, units: Units) -> Text {
 
 fn size_text(rect: Rect, units: Units) -> Text {
   "{units.figure(rect.across.size())} × {units.text(rect.up.size())}"
+}
+
+// The uncut brick that this length would be read as, if it isn't quite that, and how much longer it
+// is.
+fn mistaken_for(wall: Wall, length: Int, units: Units) -> (Str, Int)? {
+  var uncut: List<(Str, Int)> = [("a whole brick", wall.brick.length)]
+  if has_whole_headers(wall) { uncut.push(("a header", wall.brick.width)) }
+  (name, full) = try uncut.first_where(it => it.1 != length and units.figure(it.1) == units.figure(length))
+  (name, length - full)
+}
+
+// A brick's length in the count, such as "110 mm" or "0.05 mm over a header".
+pub fn brick_text(wall: Wall, length: Int, units: Units) -> Text {
+  (name, extra) = mistaken_for(wall, length, units) else return units.text(length)
+  "{units.fine_text(extra.abs())} {if extra > 0 { "over" } else { "under" }} {name}"
+}
+
+// The same where there's only room for a figure, such as 110 or 110+.
+pub fn brick_figure(wall: Wall, length: Int, units: Units) -> Text {
+  (_, extra) = mistaken_for(wall, length, units) else return units.figure(length)
+  units.figure(length) + if extra > 0 { "+" } else { "−" }
 }
 
 pub fn describe_leveling(leveling: Leveling, units: Units) -> Text {
