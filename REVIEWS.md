@@ -1,5 +1,8 @@
 # Reviews
 
+Bugs 1, 2, 5, 6 and 8 have since been fixed, and README.md answers all five questions for the owner.
+Bugs 3, 4, 7 and 9 are open.
+
 ## 2027-01-09, after Level heads
 
 Each bug was seen in the built page in Chromium, with a phone's touch emulated. Unless it says

@@ -13,7 +13,11 @@ pub view Help(on.close) {
     <p>
       "Drag an opening to move it, or its handles to resize it. Hold Alt to drag without snapping. "
       "The green pointers over the wall mark the suggested places for its left jamb. "
-      "Pin an opening that mustn't move."
+      "Pin an opening that mustn't move. On a touch screen, two fingers zoom."
+    </p>
+    <p>
+      "One press of Fit changes no width by more than half a brick. "
+      "It keeps openings that share both jambs in line, unless they differ in Pin or Keep size."
     </p>
     <p>
       <strong>"Keep size"</strong>

@@ -163,12 +163,18 @@ fn scatter(number: u16, limit: Int) -> Int { Int(number) * 7919 % limit }
 // Australian brick in English bond, where seven bricks come within a hair of a header's length.
 pub fn with_near_headers() -> Wall {
   brick = Brick { length: 230 * mm, height: 76 * mm, width: 110 * mm }
-  var wall = Wall(8300 * mm, 2400 * mm, brick, JointRange { least: 9 * mm, most: 11 * mm }, :english)
+  var wall =
+    Wall(8300 * mm, 2400 * mm, brick, JointRange { least: 9 * mm, most: 11 * mm }, :english)
 
   // The sills and heights are in half millimeters.
-  for (left, sill, width, height) in [(110, 1543, 1696, 2400), (2518, 1886, 491, 2400), (4687, 2229, 1697, 1885), (6614, 1886, 1215, 2400)] {
+  for (left, sill, width, height) in [
+    (110, 1543, 1696, 2400), (2518, 1886, 491, 2400), (4687, 2229, 1697, 1885),
+    (6614, 1886, 1215, 2400),
+  ] {
     up = Span { from: sill * mm / 2, to: (sill + height) * mm / 2 }
-    wall.apply(:add(:window, Rect { ..rect(left, 0, width, 0), up })) catch _ { panic("there's room") }
+    wall.apply(:add(:window, Rect { ..rect(left, 0, width, 0), up })) catch _ {
+      panic("there's room")
+    }
   }
 
   wall

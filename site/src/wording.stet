@@ -150,7 +150,8 @@ fn size_text(rect: Rect, units: Units) -> Text {
 fn mistaken_for(wall: Wall, length: Int, units: Units) -> (Str, Int)? {
   var uncut: List<(Str, Int)> = [("a whole brick", wall.brick.length)]
   if has_whole_headers(wall) { uncut.push(("a header", wall.brick.width)) }
-  (name, full) = try uncut.first_where(it => it.1 != length and units.figure(it.1) == units.figure(length))
+  (name, full) =
+    try uncut.first_where(it => it.1 != length and units.figure(it.1) == units.figure(length))
   (name, length - full)
 }
 
