@@ -6,7 +6,7 @@ import ./editor
 import ./fingers
 import ./joinery { Outline }
 import ./opening_view { OpeningView }
-import ./paper { Paper }
+import ./paper { Paper, elevation_paper, paper_width }
 import ./span { Rect, Span }
 import ./survey { Survey }
 
@@ -18,7 +18,7 @@ pub view Elevation(survey: Survey) {
   var held_zoom: Zoom? = none
 
   live wall = survey.wall
-  live sheet = paper.for_elevation(@wall, editor.units)
+  live paper = elevation_paper(@wall, editor.units)
   live face = Rect {
     across: Span { from: 0, to: @wall.length },
     up: Span { from: 0, to: @wall.height },
@@ -34,7 +34,7 @@ pub view Elevation(survey: Survey) {
     zoom={edit @zoom}
     on.pointermove={
       hold_still()
-      editor.continue_drag(event, paper.width / (event.width * @zoom.scale) / @sheet.scale)
+      editor.continue_drag(event, paper_width / (event.width * @zoom.scale) / @paper.scale)
     }
     on.pointerup={
       hold_still()
@@ -48,7 +48,7 @@ pub view Elevation(survey: Survey) {
   >
     <svg
       class="elevation"
-      viewBox="0 0 {paper.width} {@sheet.base + 68.0}"
+      viewBox="0 0 {paper_width} {@paper.base + 68.0}"
       role="group"
       aria-label="Elevation"
       on.pointerdown={
@@ -59,27 +59,27 @@ pub view Elevation(survey: Survey) {
         pieces={survey.pieces}
         area={[@face]}
         brick_length={@wall.brick.length}
-        paper={@sheet}
+        paper={@paper}
       />
-      <line class="ground" x1="12" x2={paper.width - 12.0} y1={@sheet.base} y2={@sheet.base}/>
-      <Widths wall={@wall} paper={@sheet} units={editor.units}/>
-      <Levels wall={@wall} paper={@sheet} units={editor.units}/>
-      <Stretch survey={survey} paper={@sheet} units={editor.units}/>
-      for opening in @wall.openings { <OpeningView opening={opening} paper={@sheet}/> }
+      <line class="ground" x1="12" x2={paper_width - 12.0} y1={@paper.base} y2={@paper.base}/>
+      <Widths wall={@wall} paper={@paper} units={editor.units}/>
+      <Levels wall={@wall} paper={@paper} units={editor.units}/>
+      <Stretch survey={survey} paper={@paper} units={editor.units}/>
+      for opening in @wall.openings { <OpeningView opening={opening} paper={@paper}/> }
       // These come after the openings, since a low one can notch both rows of a straight joint.
-      <Flags survey={survey} paper={@sheet}/>
-      if editor.selected is some(opening) and not opening.is_pinned { <Suggested sheet={@sheet}/> }
+      <Flags survey={survey} paper={@paper}/>
+      if editor.selected is some(opening) and not opening.is_pinned { <Suggested paper={@paper}/> }
     </svg>
   </Zoomable>
 }
 
 // A pointer over the wall marks where each suggestion would put the left jamb.
-view Suggested(sheet: Paper) {
+view Suggested(paper: Paper) {
   for i, rect in editor.suggestions key i {
     <path
       class="suggested"
-      d="M{sheet.x(rect.across.from)} {sheet.y(editor.wall.height) - 3.0}l-5 -10h10z"
+      d="M{paper.x(rect.across.from)} {paper.y(editor.wall.height) - 3.0}l-5 -10h10z"
     />
   }
-  if editor.preview is some(rect) { <Outline class="preview" frame={sheet.frame(rect)}/> }
+  if editor.preview is some(rect) { <Outline class="preview" frame={paper.frame(rect)}/> }
 }

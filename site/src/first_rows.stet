@@ -4,7 +4,7 @@ import ./dimensions { edges }
 import ./joinery { Outline }
 import ./layout { Row }
 import ./length { Units }
-import ./paper { Paper }
+import ./paper { Paper, paper_width }
 import ./pieces { pieces_in }
 import ./span { Rect, Span }
 import ./survey { Survey }
@@ -35,7 +35,7 @@ view Strip(survey: Survey, part: Span, module: Int, units: Units) {
   live broken_cuts = survey.layout.across.broken_cuts()
   live margin = if units is :metric { 24.0 } else { 84.0 }
   live top = 22.0 + @margin
-  live sheet = Paper {
+  live paper = Paper {
     scale: @scale,
     left: 66.0 - @scale * F64(part.from),
     base: @top + @scale * F64(@height),
@@ -43,21 +43,21 @@ view Strip(survey: Survey, part: Span, module: Int, units: Units) {
 
   <svg
     class="strip"
-    viewBox="0 0 {paper.width} {@sheet.base + @margin}"
+    viewBox="0 0 {paper_width} {@paper.base + @margin}"
     role="img"
     aria-label="The first two rows, from {units.text(part.from)}"
   >
     <Gaps
       wall={survey.wall}
       area={Rect { across: part, up: Span { from: 0, to: @height } }}
-      sheet={@sheet}
+      paper={@paper}
     />
     for jamb in edges(survey.wall, :across) {
       names = names_at(survey.wall, jamb)
       if names.is_empty() or not (part.from <= jamb < part.to) { continue }
       <g class="jamb">
-        <path d="M{@sheet.x(jamb)} 15V{@sheet.base}"/>
-        <text x={@sheet.x(jamb)} y="11">{names}</text>
+        <path d="M{@paper.x(jamb)} 15V{@paper.base}"/>
+        <text x={@paper.x(jamb)} y="11">{names}</text>
       </g>
     }
     <StripRow
@@ -66,7 +66,7 @@ view Strip(survey: Survey, part: Span, module: Int, units: Units) {
       row={survey.layout.rows[0]}
       number={1}
       part={part}
-      sheet={@sheet}
+      paper={@paper}
       units={units}
     />
     <StripRow
@@ -75,17 +75,17 @@ view Strip(survey: Survey, part: Span, module: Int, units: Units) {
       row={survey.layout.rows[1]}
       number={2}
       part={part}
-      sheet={@sheet}
+      paper={@paper}
       units={units}
     />
   </svg>
 }
 
 // As much of each opening as is within this area.
-view Gaps(wall: Wall, area: Rect, sheet: Paper) {
+view Gaps(wall: Wall, area: Rect, paper: Paper) {
   for opening in wall.openings {
     if opening.rect.overlaps(area) {
-      <Outline class="gap" frame={sheet.frame(opening.rect.within(area))}/>
+      <Outline class="gap" frame={paper.frame(opening.rect.within(area))}/>
     }
   }
 }
@@ -102,32 +102,32 @@ view StripRow(
   row: Row,
   number: Int,
   part: Span,
-  sheet: Paper,
+  paper: Paper,
   units: Units,
 ) {
-  live edge = sheet.y(if number == 1 { row.band.from } else { row.band.to })
+  live edge = paper.y(if number == 1 { row.band.from } else { row.band.to })
 
   <g class="row-{number}">
-    <text class="name" x="0" y={sheet.y(row.band.middle()) + 4.0}>"Row {number}"</text>
+    <text class="name" x="0" y={paper.y(row.band.middle()) + 4.0}>"Row {number}"</text>
     for i, piece in pieces_in(wall, row, broken_cuts) key i {
       across = piece.rect.across
       if not (part.from <= across.from < part.to) { continue }
-      <Outline class="piece" data-cut={piece.cut.name} frame={sheet.frame(piece.rect)}/>
-      <Gaps wall={wall} area={piece.rect} sheet={sheet}/>
+      <Outline class="piece" data-cut={piece.cut.name} frame={paper.frame(piece.rect)}/>
+      <Gaps wall={wall} area={piece.rect} paper={paper}/>
       if not piece.cut.is_whole {
-        <text class="size" x={sheet.x(across.middle())} y={sheet.y(row.band.middle()) + 3.5}>
+        <text class="size" x={paper.x(across.middle())} y={paper.y(row.band.middle()) + 3.5}>
           {brick_figure(wall, across.size(), units)}
         </text>
       }
       <Mark
         at={across.from}
-        x={sheet.x(across.from)}
+        x={paper.x(across.from)}
         y={@edge}
         is_below={number == 1}
         units={units}
       />
       if row.runs.any(run => run.span.to == across.to) {
-        <Mark at={across.to} x={sheet.x(across.to)} y={@edge} is_below={number == 1} units={units}/>
+        <Mark at={across.to} x={paper.x(across.to)} y={@edge} is_below={number == 1} units={units}/>
       }
     }
   </g>

@@ -3,7 +3,7 @@ import icons { Icon }
 import ./editor
 import ./length_field { LengthField }
 import ./span { Axis, Span }
-import ./suggest { broken_bays_left, rects_besides, spoiled_by, stuck_axes, unworkable_axes }
+import ./suggest { count_broken_bays_left, rects_besides, spoiled_by, stuck_axes, unworkable_axes }
 import ./wall { Change, Opening, least_opening }
 import ./wording
 
@@ -132,8 +132,8 @@ view Suggestions(opening: Opening) {
   live offers = editor.suggestions.map(
     rect => (
       rect,
-      broken_bays_left(@wall, opening.id, rect),
-      wording.warn_of(spoiled_by(editor.survey, opening.id, rect)),
+      count_broken_bays_left(@wall, opening.id, rect),
+      wording.warn_of_spoiling(spoiled_by(editor.survey, opening.id, rect)),
     )
   )
 
@@ -174,7 +174,7 @@ view Suggestions(opening: Opening) {
             <strong>{wording.describe_move(opening.rect, rect, editor.units)}</strong>
             <small>"{editor.units.text(rect.across.from)} from left"</small>
             if broken_bays is some(count) {
-              <span class="leaves">{wording.describe_left(count)}</span>
+              <span class="leaves">{wording.describe_broken_bays_left(count)}</span>
             }
             if warning is some(text) { <span class="warning">{text}</span> }
           </button>

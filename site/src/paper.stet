@@ -3,7 +3,7 @@ import ./length { Units, mm, round_to }
 import ./span { Rect, Span }
 import ./wall { Wall }
 
-pub const width = 1000.0
+pub const paper_width = 1000.0
 
 // `left` and `base` are where the wall's bottom left corner is drawn.
 pub data Paper { scale: F64, left: F64, base: F64 }
@@ -12,9 +12,9 @@ pub data Frame { x: F64, y: F64, width: F64, height: F64 }
 
 // Fits the elevation in, with room for its dimensions at the left and below, and for the zoom
 // buttons at the right. A height in inches can be as long as 10' 10 15/16".
-pub fn for_elevation(wall: Wall, units: Units) -> Paper {
+pub fn elevation_paper(wall: Wall, units: Units) -> Paper {
   margin = if units is :metric { 72.0 } else { 100.0 }
-  room = width - margin - 52.0
+  room = paper_width - margin - 52.0
   scale = min(room / F64(wall.length), 430.0 / F64(wall.height))
   Paper {
     scale,

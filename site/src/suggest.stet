@@ -6,7 +6,7 @@ import ./setting_out { between_marks, grid_of, pinned_grid, spacing_of }
 import ./sides { has_clear_side }
 import ./snap { Snapper }
 import ./span { Axis, Rect, Span }
-import ./survey { Survey, broken_bays_of, misfits_of }
+import ./survey { Survey, count_broken_bays, misfits_of }
 import ./wall { Opening, Wall }
 
 const most_suggestions = 3
@@ -44,7 +44,7 @@ pub fn suggestions(wall: Wall, opening: Opening, units: Units) -> List<Rect> {
 // since the bond may then choose afresh between edges that can't all be met.
 fn by_broken_bays(wall: Wall, opening: Opening, places: [Rect]) -> List<(Rect, Int)> {
   works = not misfits_of(wall).has(opening)
-  present = broken_bays_of(wall)
+  present = count_broken_bays(wall)
   places
     .filter_map(place => {
       grid = grid_of(try wall.placed(opening.id, place), :across)
@@ -90,7 +90,7 @@ pub fn spoiled_by(survey: Survey, id: Int, place: Rect) -> List<Opening> {
 }
 
 // How many broken bays the wall would have if this opening were put in that place.
-pub fn broken_bays_left(wall: Wall, id: Int, place: Rect) -> Int? {
+pub fn count_broken_bays_left(wall: Wall, id: Int, place: Rect) -> Int? {
   claim if wall.placed(id, place) is some(moved) {
     if Survey(moved) returns after {
       result == if wall.breaks_bond() { some(after.broken_bays().size) } else { none }
@@ -98,7 +98,7 @@ pub fn broken_bays_left(wall: Wall, id: Int, place: Rect) -> Int? {
   }
 
   if not wall.breaks_bond() { return none }
-  broken_bays_of(try wall.placed(id, place))
+  count_broken_bays(try wall.placed(id, place))
 }
 
 // The places that work beside the `others`, which may start with the one that the opening has.
@@ -190,7 +190,7 @@ pub fn better_sizes(survey: Survey, axis: Axis) -> List<Int> {
   if axis is :across and wall.breaks_bond() {
     return whole_step_ends(laid).filter(length => {
       wall.resized(axis, length) is some(other)
-        and broken_bays_of(other) < survey.broken_bays().size
+        and count_broken_bays(other) < survey.broken_bays().size
     })
   }
 

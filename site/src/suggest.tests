@@ -197,7 +197,7 @@ fn check_broken_suggestions(wall: Wall, units: Units) {
       }
 
       expect stuck.has(:across) or has_unbroken_side(after, place)
-      expect broken_bays_left(wall, loose.id, place) == after.broken_bays().size
+      expect count_broken_bays_left(wall, loose.id, place) == after.broken_bays().size
       counts.push(after.broken_bays().size)
     }
 
@@ -247,7 +247,7 @@ test "in any wall, the fewest broken bays come first, and then the widths within
     for loose in wall.openings.filter(it => not it.is_pinned) {
       ranks = suggestions(wall, loose, units).map(
         place => (
-          broken_bays_left(wall, loose.id, place) else 0,
+          count_broken_bays_left(wall, loose.id, place) else 0,
           2 * (place.across.size() - loose.rect.across.size()).abs() > wall.brick.length,
         )
       )

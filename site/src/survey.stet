@@ -74,20 +74,20 @@ pub fn misfits_of(wall: Wall) -> List<Opening> {
   misfits_on(wall, grid_of(wall, :across), grid_of(wall, :up))
 }
 
-pub fn broken_bays_of(wall: Wall) -> Int {
+pub fn count_broken_bays(wall: Wall) -> Int {
   claim if Survey(wall) returns survey { result == survey.broken_bays().size }
 
   grid_of(wall, :across).broken_bays().size
 }
 
 // The thinnest and the thickest of some joints.
-pub data Widths { least: Int, most: Int }
+pub data JointExtremes { least: Int, most: Int }
 
-spec fn is_within(widths: Widths, range: JointRange) -> Bool {
+spec fn is_within(widths: JointExtremes, range: JointRange) -> Bool {
   range.least <= widths.least <= widths.most <= range.most
 }
 
-fn widths_of(joints: [Span]) -> Widths? {
+fn extremes_of(joints: [Span]) -> JointExtremes? {
   claim (result is none) == joints.is_empty()
   claim if result is some(widths) {
     (every joint in joints { widths.least <= joint.to - joint.from <= widths.most })
@@ -96,11 +96,11 @@ fn widths_of(joints: [Span]) -> Widths? {
   }
 
   widths = joints.map(joint => joint.size())
-  Widths { least: try widths.min(), most: try widths.max() }
+  JointExtremes { least: try widths.min(), most: try widths.max() }
 }
 
 // The vertical joints that lie within this part of the wall's length, if there are any.
-pub fn Survey.cross_joints_in(self, part: Span) -> Widths? {
+pub fn Survey.cross_joints_in(self, part: Span) -> JointExtremes? {
   claim if result is some(widths) { is_within(widths, @wall.joints) }
 
   prove every row in @layout.rows {
@@ -109,13 +109,15 @@ pub fn Survey.cross_joints_in(self, part: Span) -> Widths? {
     }
   }
 
-  widths_of(@layout.rows.flat_map(row => row.joints().filter(joint => part.covers(joint))))
+  extremes_of(@layout.rows.flat_map(row => row.joints().filter(joint => part.covers(joint))))
 }
 
 // There are none if a doorway leaves only piers that are one brick wide.
-pub fn Survey.cross_joints(self) -> Widths? { @cross_joints_in(Span { from: 0, to: @wall.length }) }
+pub fn Survey.cross_joints(self) -> JointExtremes? {
+  @cross_joints_in(Span { from: 0, to: @wall.length })
+}
 
-pub fn Survey.bed_joints(self) -> Widths {
+pub fn Survey.bed_joints(self) -> JointExtremes {
   claim is_within(result, @wall.joints)
 
   rows = @layout.rows
@@ -123,5 +125,5 @@ pub fn Survey.bed_joints(self) -> Widths {
     Span { from: if i == 0 { 0 } else { rows[i - 1].band.to }, to: rows[i].band.from }
   })
 
-  widths_of(beds) else panic("a wall has a row")
+  extremes_of(beds) else panic("a wall has a row")
 }

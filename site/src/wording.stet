@@ -91,7 +91,7 @@ pub fn breaks_round(survey: Survey, rect: Rect) -> Text? {
     (bays.count(bay => bay.from == marks.to), "on its right"),
   ] {
     if count > 0 {
-      parts.push("{if parts.is_empty() { broken_bays(count) } else { "{count}" }} {place}")
+      parts.push("{if parts.is_empty() { broken_bays_text(count) } else { "{count}" }} {place}")
     }
   }
 
@@ -107,7 +107,7 @@ pub fn warn_of_size(unworkable: [Axis]) -> Text? {
 }
 
 // What a suggestion would do to other openings, if anything.
-pub fn warn_of(spoiled: [Opening]) -> Text? {
+pub fn warn_of_spoiling(spoiled: [Opening]) -> Text? {
   if spoiled.is_empty() { return none }
   "Puts {listed(spoiled.map(opening => opening.name()))} off the bond"
 }
@@ -191,17 +191,21 @@ fn why_held(held: Held, units: Units) -> Text {
   }
 }
 
-fn broken_bays(count: Int) -> Text { count.with_noun("broken bay", "broken bays") }
+fn broken_bays_text(count: Int) -> Text { count.with_noun("broken bay", "broken bays") }
 
-pub fn describe_left(count: Int) -> Text {
-  if count == 0 { "Leaves no broken bay" } else { "Leaves {broken_bays(count)}" }
+pub fn describe_broken_bays_left(count: Int) -> Text {
+  if count == 0 { "Leaves no broken bay" } else { "Leaves {broken_bays_text(count)}" }
 }
 
 // One line on the whole wall, which names the first thing to put right.
 pub fn verdict(survey: Survey) -> Text {
   if survey.is_clean() {
     broken = survey.broken_bays().size
-    return if broken == 0 { "No awkward cuts" } else { "No awkward cuts, {broken_bays(broken)}" }
+    return if broken == 0 {
+      "No awkward cuts"
+    } else {
+      "No awkward cuts, {broken_bays_text(broken)}"
+    }
   }
 
   for (axis, name) in [(Axis.across, "length"), (Axis.up, "height")] {
