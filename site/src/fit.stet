@@ -1,10 +1,11 @@
 // Fits all the openings that aren't pinned to the bond at once.
 import ./fitting { Fitting, keeps_in_line, keeps_widths_near, moves_only_loose }
 import ./length { Units }
+import ./places { places_among }
 import ./setting_out { between_marks, grid_for, grid_of, marks_of, pinned_grid, setback }
 import ./sharing { even_marks }
 import ./span { Axis, Rect, Span }
-import ./suggest { places_among, stuck_axes }
+import ./stuck { stuck_axes }
 import ./survey { Survey, misfits_of }
 import ./wall { Opening, Wall }
 

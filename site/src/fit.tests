@@ -6,8 +6,9 @@ import ./helpers {
 }
 import ./length { mm }
 import ./odd_walls { framed_wall, odd_broken_wall, odd_wall }
-import ./suggest { better_sizes, unworkable_axes }
+import ./stuck { unworkable_axes }
 import ./wall { Change }
+import ./wall_sizes { better_sizes }
 
 test "fitting moves only what has to move" {
   (wall, fitted) = (cottage(), fit_all(cottage(), :metric))

@@ -3,7 +3,8 @@ import icons { Icon }
 import ./editor
 import ./length_field { LengthField }
 import ./span { Axis, Span }
-import ./suggest { count_broken_bays_left, rects_besides, spoiled_by, stuck_axes, unworkable_axes }
+import ./stuck { stuck_axes, unworkable_axes }
+import ./suggest { count_broken_bays_left, spoiled_by }
 import ./wall { Change, Opening, least_opening }
 import ./wording
 
@@ -126,7 +127,7 @@ view Suggestions(opening: Opening) {
   live fits = editor.survey.fits(opening.rect)
   live wall = editor.survey.wall
   live unworkable = wording.warn_of_size(unworkable_axes(@wall, opening, editor.units))
-  live is_stuck = stuck_axes(@wall, opening, rects_besides(@wall, opening.id), editor.units)
+  live is_stuck = stuck_axes(@wall, opening, @wall.rects_besides(opening.id), editor.units)
     .any(axis => editor.survey.meets(opening.rect, axis).has(false))
   live breaks = wording.breaks_round(editor.survey, opening.rect)
   live offers = editor.suggestions.map(

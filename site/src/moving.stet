@@ -1,9 +1,9 @@
 // Where an opening goes when it's dragged, stepped along by a key, or first added.
 import ./length { Units, mm, round_to }
+import ./places { places_among }
 import ./setting_out { size_of, spacing_of }
 import ./snap { Grip, Snapper }
 import ./span { Axis, Rect, Span }
-import ./suggest { places_among, rects_besides }
 import ./wall { Kind, Opening, Wall, least_opening, least_pier }
 
 // How far the pointer has gone in one direction, and which edges it took hold of.
@@ -44,7 +44,7 @@ fn pulled_spans(
   if not snaps { return [wanted] }
 
   // An unsteady hand shouldn't disturb a direction that already works.
-  snapper = Snapper(wall, axis, rects_besides(wall, opening.id), units)
+  snapper = Snapper(wall, axis, wall.rects_besides(opening.id), units)
   is_tremor = 2 * by.abs() < spacing_of(wall, axis).step and snapper.holds(opening.rect)
   if is_tremor { return [span] }
   snapped(snapper, opening.rect.with_span(axis, wanted), axis, pull.grip) + [wanted]
@@ -74,7 +74,7 @@ fn held_inside(wall: Wall, axis: Axis, span: Span, pull: Pull) -> Int {
 // The next place that works in a direction of 1 or -1, or else just one step on.
 pub fn stepped(wall: Wall, opening: Opening, axis: Axis, direction: Int, units: Units) -> Rect {
   (span, step) = (opening.rect.along(axis), spacing_of(wall, axis).step)
-  snapper = Snapper(wall, axis, rects_besides(wall, opening.id), units)
+  snapper = Snapper(wall, axis, wall.rects_besides(opening.id), units)
   works = snapper.accepts(opening.rect)
   next = snapped(snapper, opening.rect, axis, :both).first_where(place => {
     least_move = if works and snapper.suit_same_side(span, place) { step / 2 } else { 0 }
@@ -101,7 +101,7 @@ pub fn place_for_new(wall: Wall, kind: Kind, units: Units) -> Rect? {
 
   for rect in rects {
     opening = Opening { id: wall.next_id(), kind, rect }
-    places = places_among(wall, opening, rects_besides(wall, opening.id), units)
+    places = places_among(wall, opening, wall.rects_besides(opening.id), units)
     if places.first() is some(place) { return place }
   }
 

@@ -129,7 +129,7 @@ test "in any wall, each place to snap to is met, and has no break on at least on
 ) {
   wall = odd_broken_wall(seed, units, largest: 4000 * mm)
   for opening in wall.openings.filter(it => not it.is_pinned) {
-    others = rects_besides(wall, opening.id)
+    others = wall.rects_besides(opening.id)
 
     // If the others can't all be met, the bond may choose afresh between them.
     var rest = copy wall

@@ -7,8 +7,8 @@ import ./length_field { LengthField }
 import ./masonry { Brick, JointRange, brick_heights, brick_lengths, brick_widths, joint_widths }
 import ./setting_out { has_whole_headers }
 import ./span { Axis }
-import ./suggest { better_sizes }
 import ./wall { wall_heights, wall_lengths }
+import ./wall_sizes { better_sizes }
 
 pub view Settings() {
   <aside class="settings" aria-label="Settings">

@@ -6,6 +6,9 @@ import ./helpers {
 import ./length { mm }
 import ./masonry { JointRange }
 import ./odd_walls { framed_wall, odd_broken_wall, odd_wall }
+import ./span { Axis, Span }
+import ./stuck { unworkable_axes }
+import ./wall_sizes { better_sizes }
 import ./wording { describe_move }
 
 fn opening(wall: Wall, id: Int) -> Opening { wall.opening(id) else panic("no such opening") }
@@ -66,20 +69,6 @@ test "taking a suggestion leaves no awkward cut and no straight joint" (sketch: 
       expect Survey(wall).is_clean()
     }
   }
-}
-
-test "a wall that doesn't work is offered the sizes on each side" {
-  survey = Survey(plain_wall(950, 650))
-  expect better_sizes(survey, :across) == [890 * mm, 2005 * mm / 2]
-  expect better_sizes(survey, :up) == [600 * mm, 675 * mm]
-  expect better_sizes(Survey(cottage()), :across).is_empty()
-}
-
-test "a length that leaves the openings no slack is offered easier ones" {
-  var wall = plain_wall(2256, 2400)
-  expect better_sizes(Survey(wall), :across).is_empty()
-  wall.apply(:add(:door, rect(690, 0, 910, 2100)))
-  expect better_sizes(Survey(wall), :across) == [2240 * mm, 4705 * mm / 2]
 }
 
 test "any wall takes all that's suggested for it" (seed: u32, units: Units) {
@@ -184,7 +173,7 @@ test "with broken bond, a width that's too narrow to break can't work" {
 fn check_broken_suggestions(wall: Wall, units: Units) {
   before = Survey(wall)
   for loose in wall.openings.filter(it => not it.is_pinned) {
-    stuck = stuck_axes(wall, loose, rects_besides(wall, loose.id), units)
+    stuck = stuck_axes(wall, loose, wall.rects_besides(loose.id), units)
     var counts = List<Int>()
     for place in suggestions(wall, loose, units) {
       after = Survey(wall.placed(loose.id, place) else panic("the wall takes a suggestion"))

@@ -118,6 +118,10 @@ pub fn Wall.pinned_rects(self) -> List<Rect> {
   @openings.filter(opening => opening.is_pinned).map(opening => opening.rect)
 }
 
+pub fn Wall.rects_besides(self, id: Int) -> List<Rect> {
+  @openings.filter(other => other.id != id).map(other => other.rect)
+}
+
 // The id that the next opening to be added will have.
 pub fn Wall.next_id(self) -> Int { (@openings.last()?.id else 0) + 1 }
 
