@@ -101,7 +101,7 @@ fn fit_in_turn(start: Fitting, units: Units) -> Fitting {
     opening = fitted.opening(id)
     others =
       fitted.wall.openings.filter(it => it.is_pinned or settled.has(it.id)).map(it => it.rect)
-    places = places_among(fitted.wall, opening, others, units, fitted.widths_for(id))
+    places = places_among(fitted.wall, opening, others, units, fitted.width_limit(id))
 
     // A break can't be judged until the later openings are in, so jambs that work stay for now.
     if fitted.place_first(id, places.sorted_by(it => it.across != opening.rect.across)) {
@@ -127,7 +127,7 @@ fn mend_partway(start: Fitting, units: Units) -> Fitting {
     // Partway there, a width that it may have can come within reach.
     steps = partway(opening.rect, nearest)
     beyond = steps.filter_map(rect => {
-      places_among(mended.wall, Opening { ..opening, rect }, others, units, mended.widths_for(id))
+      places_among(mended.wall, Opening { ..opening, rect }, others, units, mended.width_limit(id))
         .first()
     })
 
@@ -158,7 +158,7 @@ fn mend_breaks(start: Fitting, units: Units) -> Fitting {
     marks = between_marks(wall, :across, opening.rect)
     if not broken.any(bay => bay.gap_to(marks) <= 0) { continue }
     places =
-      places_among(mended.wall, opening, mended.rects_apart_from(id), units, mended.widths_for(id))
+      places_among(mended.wall, opening, mended.rects_apart_from(id), units, mended.width_limit(id))
     if mended.place_first(id, places) and mended.opening(id) != opening {
       broken = grid_of(mended.wall, :across).broken_bays()
     }

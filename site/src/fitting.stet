@@ -1,7 +1,8 @@
 // What one press of Fit may do to a wall. The search can only change the wall through here, so it
 // keeps to these rules however many passes it makes.
-import ./span { Rect, Span }
+import ./span { Rect }
 import ./wall { Opening, Wall, has_same_keeps, has_same_openings, keeps_sizes }
+import ./width_limit { WidthLimit }
 
 // No opening is lost or added, and the same ones are pinned, in the same places. The same ones keep
 // their size, and have kept it. The wall's size and the brickwork's rules are as they were.
@@ -42,12 +43,6 @@ pub spec fn keeps_in_line(before: Wall, after: Wall) -> Bool {
   }
 }
 
-// The widths that are within half a brick of the opening's own, from the least to the most.
-pub fn near_widths(wall: Wall, opening: Opening) -> Span {
-  (width, half) = (opening.rect.across.size(), wall.brick.length / 2)
-  Span { from: width - half, to: width + half }
-}
-
 fn goes_with(a: Opening, b: Opening) -> Bool {
   (a.rect.across, a.is_pinned, a.keeps_size) == (b.rect.across, b.is_pinned, b.keeps_size)
 }
@@ -69,7 +64,7 @@ pub fn Fitting.opening(self, id: Int) -> Opening {
   @wall.opening(id) else panic("no opening is lost")
 }
 
-pub fn Fitting.widths_for(self, id: Int) -> Span { near_widths(@drawn, @as_drawn(id)) }
+pub fn Fitting.width_limit(self, id: Int) -> WidthLimit { WidthLimit(@drawn, @as_drawn(id)) }
 
 // The openings that don't go with this one when it's moved.
 pub fn Fitting.rects_apart_from(self, id: Int) -> List<Rect> {
@@ -83,7 +78,7 @@ pub fn Fitting.place(edit self, id: Int, rect: Rect) -> ignorable Bool {
   claim identical(@drawn, old @drawn)
 
   lead = @as_drawn(id)
-  if not @widths_for(id).includes(rect.across.size()) { return false }
+  if not @width_limit(id).allows(rect.across.size()) { return false }
   var moved = copy @wall
   for at, drawn in @drawn.openings {
     invariant moves_only_loose(@drawn, moved)

@@ -6,20 +6,21 @@ import ./snap { Snapper }
 import ./span { Axis, Rect, Span }
 import ./stuck { is_stuck }
 import ./wall { Opening, Wall }
+import ./width_limit { WidthLimit }
 
 // The places that work beside the `others`, which may start with the one that the opening has.
 // There is one for each position along the wall, at the nearest height that works there.
 // A direction in which the opening is stuck is left as it is.
-// If `widths` are given, it's only resized to one of them.
+// If there's a `limit`, its width is only changed within that.
 pub fn places_among(
   wall: Wall,
   opening: Opening,
   others: [Rect],
   units: Units,
-  widths: Span? = none,
+  limit: WidthLimit? = none,
 ) -> List<Rect> {
   heights = spans_for(wall, opening, :up, Snapper(wall, :up, others, units), none)
-  positions = spans_for(wall, opening, :across, Snapper(wall, :across, others, units), widths)
+  positions = spans_for(wall, opening, :across, Snapper(wall, :across, others, units), limit)
   positions.filter_map(across => {
     heights
       .map(up => Rect { across, up })
@@ -33,14 +34,14 @@ fn spans_for(
   opening: Opening,
   axis: Axis,
   snapper: Snapper,
-  sizes: Span?,
+  limit: WidthLimit?,
 ) -> List<Span> {
   span = opening.rect.along(axis)
   step = spacing_of(wall, axis).step
   is_door_head = axis is :up and opening.kind is :door
   if opening.keeps_size and is_door_head or is_stuck(opening, axis, snapper) { return [span] }
   if axis is :across and wall.breaks_bond() {
-    return broken_spans_for(opening, snapper, step, sizes)
+    return broken_spans_for(opening, snapper, step, limit)
   }
 
   moved = snapper.places(opening.rect, if is_door_head { :far } else { :both })
@@ -49,7 +50,7 @@ fn spans_for(
   }
 
   if is_door_head or opening.keeps_size { return moved }
-  resized = snapper.resized_places(opening.rect, sizes).filter(place => {
+  resized = snapper.resized_places(opening.rect, limit).filter(place => {
     not moved.any(other => is_same_step(other.from, place.from, step))
   })
 
@@ -61,10 +62,15 @@ fn upset(span: Span, place: Span, step: Int) -> Int {
 }
 
 // A width that works is only changed to save a break.
-fn broken_spans_for(opening: Opening, snapper: Snapper, step: Int, sizes: Span?) -> List<Span> {
+fn broken_spans_for(
+  opening: Opening,
+  snapper: Snapper,
+  step: Int,
+  limit: WidthLimit?,
+) -> List<Span> {
   (span, present) = (opening.rect.across, snapper.breaks_at(opening.rect.across))
   var places = [span] + snapper.places(opening.rect, :both) + snapper.places_in_line(opening.rect)
-  if not opening.keeps_size { places.append(snapper.resized_places(opening.rect, sizes)) }
+  if not opening.keeps_size { places.append(snapper.resized_places(opening.rect, limit)) }
   ranked = places
     .filter_map(place => (try snapper.breaks_at(place), upset(span, place, step), place))
     .sorted_by(it => (it.0, it.1))

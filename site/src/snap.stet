@@ -11,6 +11,7 @@ import ./setting_out { grid_for, marks_of, setback }
 import ./sides { breaks_added, has_clear_side, share_clear_side, side_stretches, stations_up_to }
 import ./span { Axis, Rect, Span }
 import ./wall { Wall }
+import ./width_limit { WidthLimit }
 
 // Which of an opening's two edges move. The near one is the left jamb or the sill.
 pub type Grip = both | near | far | neither
@@ -94,12 +95,12 @@ pub fn Snapper.places_in_line(self, rect: Rect) -> List<Span> {
 }
 
 // The places that work if the size may change too. Each has the nearest size that works there,
-// of those that need the fewest breaks. If `sizes` are given, it's among them.
-pub fn Snapper.resized_places(self, rect: Rect, sizes: Span? = none) -> List<Span> {
+// of those that need the fewest breaks. A `limit` is only given along the wall.
+pub fn Snapper.resized_places(self, rect: Rect, limit: WidthLimit? = none) -> List<Span> {
   span = rect.along(@axis)
   @shifts(@grid, [span.from]).filter_map(shift => {
     @places(rect.with_span(@axis, span.shifted(shift)), :far)
-      .filter(place => sizes?.includes(place.size()) else true)
+      .filter(place => limit?.allows(place.size()) else true)
       .min_by(place => @breaks_at(place) else Int.max_value())
   })
 }

@@ -15,8 +15,6 @@ pub fn Span.gap_to(self, other: Span) -> Int { max(other.from - @to, @from - oth
 
 pub fn Span.overlaps(self, other: Span) -> Bool { @from < other.to and other.from < @to }
 
-pub fn Span.includes(self, at: Int) -> Bool { @from <= at <= @to }
-
 pub fn Span.covers(self, other: Span) -> Bool { @from <= other.from and other.to <= @to }
 
 // The part that two spans share, given that they overlap.

@@ -1,5 +1,4 @@
 // Suggests better places for an opening, and finds what taking each would do to the wall.
-import ./fitting { near_widths }
 import ./length { Units }
 import ./places { places_among }
 import ./setting_out { between_marks, grid_of }
@@ -8,6 +7,7 @@ import ./span { Rect }
 import ./stuck { stuck_axes }
 import ./survey { Survey, count_broken_bays, misfits_of }
 import ./wall { Opening, Wall }
+import ./width_limit { WidthLimit }
 
 const most_suggestions = 3
 
@@ -29,9 +29,9 @@ pub fn suggestions(wall: Wall, opening: Opening, units: Units) -> List<Rect> {
 
   // They're chosen before their widths count, so a large change of width isn't crowded out.
   offers.truncate(most_suggestions)
-  near = near_widths(wall, opening)
+  limit = WidthLimit(wall, opening)
   offers
-    .sorted_by(((place, broken)) => (broken, not near.includes(place.across.size())))
+    .sorted_by(((place, broken)) => (broken, not limit.allows(place.across.size())))
     .map(it => it.0)
     .filter(place => place != opening.rect)
 }
