@@ -11,7 +11,7 @@ import ./leveling
 import ./moving { Pull }
 import ./snap { Grip }
 import ./span { Rect }
-import ./suggest
+import ./suggest { Suggestion }
 import ./survey { Survey }
 import ./wall { Change, Kind, Opening, Wall, keeps_pinned, keeps_sizes }
 import ./wording
@@ -71,12 +71,12 @@ pub live selected = @survey.wall.opening(@drag?.opening.id else @selected_id els
 pub live can_level = @selected is some(chosen)
   and @survey.wall.openings.any(other => leveling.is_out_of_level(other, chosen.rect.up.to))
 
-pub live suggestions: List<Rect> =
-  @selected.map(it => suggest.suggestions(@survey.wall, it, @units)) else []
+pub live suggestions: List<Suggestion> =
+  @selected.map(it => suggest.suggestions(@survey, it, @units)) else []
 
 // The suggestion that's being pointed at is outlined on the drawing.
 var previewed: Size? = none
-pub live preview = if @previewed is some(index) { @suggestions.get(index) } else { none }
+pub live preview = if @previewed is some(index) { @suggestions.get(index)?.place } else { none }
 
 // The notice goes when it's dismissed, or when this task stops. The saved text may stay unreadable
 // after the page has a wall of its own, as when the storage is full.

@@ -75,10 +75,10 @@ pub view Elevation(survey: Survey) {
 
 // A pointer over the wall marks where each suggestion would put the left jamb.
 view Suggested(paper: Paper) {
-  for i, rect in editor.suggestions key i {
+  for i, suggestion in editor.suggestions key i {
     <path
       class="suggested"
-      d="M{paper.x(rect.across.from)} {paper.y(editor.wall.height) - 3.0}l-5 -10h10z"
+      d="M{paper.x(suggestion.place.across.from)} {paper.y(editor.wall.height) - 3.0}l-5 -10h10z"
     />
   }
   if editor.preview is some(rect) { <Outline class="preview" frame={paper.frame(rect)}/> }

@@ -4,7 +4,6 @@ import ./editor
 import ./length_field { LengthField }
 import ./span { Axis, Span }
 import ./stuck { stuck_axes, unworkable_axes }
-import ./suggest { count_broken_bays_left, spoiled_by }
 import ./wall { Change, Opening, least_opening }
 import ./wording
 
@@ -130,13 +129,15 @@ view Suggestions(opening: Opening) {
   live is_stuck = stuck_axes(@wall, opening, @wall.rects_besides(opening.id), editor.units)
     .any(axis => editor.survey.meets(opening.rect, axis).has(false))
   live breaks = wording.breaks_round(editor.survey, opening.rect)
-  live offers = editor.suggestions.map(
-    rect => (
-      rect,
-      count_broken_bays_left(@wall, opening.id, rect),
-      wording.warn_of_spoiling(spoiled_by(editor.survey, opening.id, rect)),
-    )
-  )
+  live has_suggestions = not editor.suggestions.is_empty()
+  live introduction: Str = match (@fits, @has_suggestions) {
+    (true, true) if @breaks is none => "So would these:"
+    (true, true) => "These would work too:"
+    (false, true) if @is_stuck => "These would help:"
+    (false, true) => "These would work:"
+    (false, false) if @unworkable is none => "No place nearby works with these joints."
+    (_, false) => ""
+  }
 
   <div class="part">
     <p class="diagnosis">
@@ -144,40 +145,29 @@ view Suggestions(opening: Opening) {
       " "
       if @breaks is some(text) { "{text} " }
       if @unworkable is some(text) { <strong class="warning">{text}</strong> " " }
-      if opening.is_pinned {
-        "It's pinned, so it never moves."
-      } else if @fits {
-        if not editor.suggestions.is_empty() {
-          if @breaks is none { "So would these:" } else { "These would work too:" }
-        }
-      } else if editor.suggestions.is_empty() {
-        if @unworkable is none { "No place nearby works with these joints." }
-      } else if @is_stuck {
-        "These would help:"
-      } else {
-        "These would work:"
-      }
+      if opening.is_pinned { "It's pinned, so it never moves." } else { {@introduction} }
     </p>
     if not opening.is_pinned {
       <div class="suggestions" role="group" aria-label="Suggestions">
         // A press sends any figure that's being typed, so the list can change before it's let go.
         // Each button keeps to its own place and notes, and goes if any of them changes.
-        for i, offer in @offers key offer {
-          (rect, broken_bays, warning) = offer
+        for i, suggestion in editor.suggestions key suggestion {
           <button
             class.best={i == 0 and not @fits}
-            on.click={apply_once(:place(opening.id, rect), event)}
+            on.click={apply_once(:place(opening.id, suggestion.place), event)}
             on.pointerenter={editor.show_preview(i)}
             on.pointerleave={editor.show_preview(none)}
             on.focus={editor.show_preview(i)}
             on.blur={editor.show_preview(none)}
           >
-            <strong>{wording.describe_move(opening.rect, rect, editor.units)}</strong>
-            <small>"{editor.units.text(rect.across.from)} from left"</small>
-            if broken_bays is some(count) {
+            <strong>{wording.describe_move(opening.rect, suggestion.place, editor.units)}</strong>
+            <small>"{editor.units.text(suggestion.place.across.from)} from left"</small>
+            if suggestion.broken_bays is some(count) {
               <span class="leaves">{wording.describe_broken_bays_left(count)}</span>
             }
-            if warning is some(text) { <span class="warning">{text}</span> }
+            if wording.warn_of_spoiling(suggestion.spoils) is some(text) {
+              <span class="warning">{text}</span>
+            }
           </button>
         }
       </div>

@@ -13,28 +13,33 @@ import ./wording { describe_move }
 
 fn opening(wall: Wall, id: Int) -> Opening { wall.opening(id) else panic("no such opening") }
 
+fn suggested_places(wall: Wall, opening: Opening, units: Units) -> List<Rect> {
+  suggestions(Survey(wall), opening, units).map(suggestion => suggestion.place)
+}
+
 fn lefts(rects: [Rect]) -> List<Text> { rects.map(it => Units.metric.figure(it.across.from)) }
 
 test "a window that's an inch out is offered that inch first" {
   wall = cottage()
-  expect lefts(suggestions(wall, opening(wall, 3), :metric)) == ["3590", "3702.5", "3477.5"]
+  expect lefts(suggested_places(wall, opening(wall, 3), :metric)) == ["3590", "3702.5", "3477.5"]
 }
 
 test "a window that works is offered the next place on each side" {
   wall = cottage()
-  expect lefts(suggestions(wall, opening(wall, 1), :metric)).sorted() == ["552.5", "777.5"]
+  expect lefts(suggested_places(wall, opening(wall, 1), :metric)).sorted() == ["552.5", "777.5"]
 }
 
 test "a window that's only too high isn't offered the same place twice" {
   var wall = cottage()
   wall.apply(:place(1, rect(665, 930, 1135, 1200)))
-  expect lefts(suggestions(wall, opening(wall, 1), :metric)).sorted() == ["552.5", "665", "777.5"]
+  expect lefts(suggested_places(wall, opening(wall, 1), :metric)).sorted()
+    == ["552.5", "665", "777.5"]
 }
 
 test "a suggestion mends the size and the height too" {
   var wall = plain_wall(2240, 2400)
   wall.apply(:add(:window, rect(690, 310, 960, 620)))
-  expect suggestions(wall, opening(wall, 1), :metric)[0] == rect(665, 300, 910, 600)
+  expect suggested_places(wall, opening(wall, 1), :metric)[0] == rect(665, 300, 910, 600)
 }
 
 // A 29th row would be 20 mm high, so it's shared with the 28th, which no longer ends at 2100.
@@ -42,7 +47,7 @@ test "a head isn't offered a row that the wall's top has disturbed" {
   var wall = plain_wall(2240, 2130)
   wall.apply(:use_joints(JointRange { least: 10 * mm, most: 10 * mm }))
   wall.apply(:add(:door, rect(665, 0, 910, 2090)))
-  expect suggestions(wall, opening(wall, 1), :metric)[0] == rect(665, 0, 910, 2025)
+  expect suggested_places(wall, opening(wall, 1), :metric)[0] == rect(665, 0, 910, 2025)
 
   wall.apply(:place(1, rect(665, 0, 910, 2100)))
   expect Survey(wall).meets(opening(wall, 1).rect, :up) == [true, false]
@@ -62,7 +67,7 @@ test "taking a suggestion leaves no awkward cut and no straight joint" (sketch: 
   for wanted in drawn.openings {
     added = Opening { ..wanted, id: wall.next_id() }
     wall.apply(:add(added.kind, added.rect)) catch _ { continue }
-    places = suggestions(wall, added, :metric)
+    places = suggested_places(wall, added, :metric)
     if places.is_empty() { wall.apply(:remove(added.id)) }
     for place in places {
       wall.apply(:place(added.id, place))
@@ -75,7 +80,7 @@ test "any wall takes all that's suggested for it" (seed: u32, units: Units) {
   wall = odd_wall(seed, units, largest: 3000 * mm)
   for loose in wall.openings.filter(it => not it.is_pinned) {
     var moved = copy wall
-    for place in suggestions(wall, loose, units) {
+    for place in suggested_places(wall, loose, units) {
       expect moved.apply(:place(loose.id, place)) succeeds
     }
   }
@@ -104,7 +109,7 @@ test "in any wall, a place that's said to work has whole rows, and no sliver at 
   for tried in wall.openings {
     if Survey(wall).fits(tried.rect) { check_what_works(wall, tried.rect) }
     if tried.is_pinned { continue }
-    for place in suggestions(wall, tried, units) {
+    for place in suggested_places(wall, tried, units) {
       var moved = copy wall
       moved.apply(:place(tried.id, place))
       check_what_works(moved, place)
@@ -115,7 +120,10 @@ test "in any wall, a place that's said to work has whole rows, and no sliver at 
 // What can't work for a lone opening that keeps its size, and the places that it's offered.
 fn advice(place: Rect) -> (List<Axis>, List<Rect>) {
   wall = keeping_sizes(wall_with(3140, 2400, [place]))
-  (unworkable_axes(wall, opening(wall, 1), :metric), suggestions(wall, opening(wall, 1), :metric))
+  (
+    unworkable_axes(wall, opening(wall, 1), :metric),
+    suggested_places(wall, opening(wall, 1), :metric),
+  )
 }
 
 test "a width that can't work is left alone, and the sill is still mended" {
@@ -139,13 +147,13 @@ test "a door's head stays where it is, even if it's the wall's top that it doesn
 test "a size isn't blamed if it's another opening that's in the way" {
   wall = keeping_sizes(wall_with(4490, 2400, [rect(690, 0, 910, 2105), rect(2465, 0, 1135, 2100)]))
   expect unworkable_axes(wall, opening(wall, 1), :metric).is_empty()
-  expect suggestions(wall, opening(wall, 1), :metric)[0] == rect(665, 0, 910, 2105)
+  expect suggested_places(wall, opening(wall, 1), :metric)[0] == rect(665, 0, 910, 2105)
 }
 
 test "in any wall, an opening that keeps its size is only offered moves" (seed: u32, units: Units) {
   wall = keeping_sizes(odd_wall(seed, units, largest: 3000 * mm))
   for kept in wall.openings {
-    for place in suggestions(wall, kept, units) {
+    for place in suggested_places(wall, kept, units) {
       expect Axis.all.all(axis => place.along(axis).size() == kept.rect.along(axis).size())
       for axis in unworkable_axes(wall, kept, units) {
         expect place.along(axis) == kept.rect.along(axis)
@@ -156,10 +164,10 @@ test "in any wall, an opening that keeps its size is only offered moves" (seed: 
 
 test "with broken bond, a width that works is only changed to save a break" {
   var wall = with_broken_bond(wall_with(3140, 2400, [rect(665, 900, 1200, 1200)]))
-  best = suggestions(wall, opening(wall, 1), :metric)[0]
+  best = suggested_places(wall, opening(wall, 1), :metric)[0]
   expect best.across == Span { from: 665 * mm, to: 3825 * mm / 2 }
   wall.apply(:place(1, best))
-  others = suggestions(wall, opening(wall, 1), :metric)
+  others = suggested_places(wall, opening(wall, 1), :metric)
   expect others.size == 2 and others.all(place => place.has_size_of(best))
 }
 
@@ -175,7 +183,7 @@ fn check_broken_suggestions(wall: Wall, units: Units) {
   for loose in wall.openings.filter(it => not it.is_pinned) {
     stuck = stuck_axes(wall, loose, wall.rects_besides(loose.id), units)
     var counts = List<Int>()
-    for place in suggestions(wall, loose, units) {
+    for Suggestion { place, broken_bays, .. } in suggestions(before, loose, units) {
       after = Survey(wall.placed(loose.id, place) else panic("the wall takes a suggestion"))
       for axis in Axis.all {
         expect if stuck.has(axis) {
@@ -186,7 +194,7 @@ fn check_broken_suggestions(wall: Wall, units: Units) {
       }
 
       expect stuck.has(:across) or has_unbroken_side(after, place)
-      expect count_broken_bays_left(wall, loose.id, place) == after.broken_bays().size
+      expect broken_bays == after.broken_bays().size
       counts.push(after.broken_bays().size)
     }
 
@@ -213,7 +221,7 @@ test "in any wall with broken bond, each suggestion does what the rules say" (
 
 fn moves_for(wall: Wall) -> List<Text> {
   first = opening(wall, 1)
-  suggestions(wall, first, :metric).map(place => describe_move(first.rect, place, :metric))
+  suggested_places(wall, first, :metric).map(place => describe_move(first.rect, place, :metric))
 }
 
 test "a change of more than half a brick's width is still offered, but after the others" {
@@ -234,7 +242,7 @@ test "in any wall, the fewest broken bays come first, and then the widths within
     odd_broken_wall(seed, units, largest: 3000 * mm),
   ] {
     for loose in wall.openings.filter(it => not it.is_pinned) {
-      ranks = suggestions(wall, loose, units).map(
+      ranks = suggested_places(wall, loose, units).map(
         place => (
           count_broken_bays_left(wall, loose.id, place) else 0,
           2 * (place.across.size() - loose.rect.across.size()).abs() > wall.brick.length,

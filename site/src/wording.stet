@@ -107,9 +107,9 @@ pub fn warn_of_size(unworkable: [Axis]) -> Text? {
 }
 
 // What a suggestion would do to other openings, if anything.
-pub fn warn_of_spoiling(spoiled: [Opening]) -> Text? {
-  if spoiled.is_empty() { return none }
-  "Puts {listed(spoiled.map(opening => opening.name()))} off the bond"
+pub fn warn_of_spoiling(names: [Text]) -> Text? {
+  if names.is_empty() { return none }
+  "Puts {listed(names)} off the bond"
 }
 
 // The openings that have another width or height, each with its new place.
