@@ -67,8 +67,9 @@ pub fn may_help(survey: Survey) -> Bool {
 fn may_mend_a_break(survey: Survey) -> Bool {
   (wall, broken) = (survey.wall, survey.broken_bays())
   if broken.is_empty() { return false }
-  frames =
-    wall.openings.filter(it => it.keeps_size).map(it => between_marks(wall, :across, it.rect))
+  frames = wall.openings
+    .filter(it => it.keeps_size)
+    .map(it => between_marks(wall, :across, it.rect.across))
   grid = pinned_grid(wall, :across)
   grid.bays().any(stretch => {
     inside = broken.filter(bay => bay.overlaps(stretch.span()))
@@ -155,7 +156,7 @@ fn mend_breaks(start: Fitting, units: Units) -> Fitting {
   var mended = start, broken = grid_of(wall, :across).broken_bays()
   for id in wall.openings.filter(it => not it.is_pinned).map(it => it.id) {
     opening = mended.opening(id)
-    marks = between_marks(wall, :across, opening.rect)
+    marks = between_marks(wall, :across, opening.rect.across)
     if not broken.any(bay => bay.gap_to(marks) <= 0) { continue }
     places =
       places_among(mended.wall, opening, mended.rects_apart_from(id), units, mended.width_limit(id))
@@ -218,7 +219,8 @@ fn even_spans(wall: Wall, axis: Axis, moves_kept: Bool, units: Units) -> Map<Int
   loose = wall.openings.filter(opening => not fixed.has(opening))
   grid = grid_for(wall, axis, fixed.flat_map(opening => marks_of(wall, axis, opening.rect)))
   marks = loose.flat_map(opening => marks_of(wall, axis, opening.rect)).map(mark => mark.at)
-  rigid = loose.filter(it => it.keeps_size).map(it => between_marks(wall, axis, it.rect))
+  rigid =
+    loose.filter(it => it.keeps_size).map(it => between_marks(wall, axis, it.rect.along(axis)))
   moved = even_marks(grid, marks, rigid, units.tape / 2)
   var spans = Map<Int, Span>()
   for i, opening in loose {

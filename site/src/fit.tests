@@ -166,7 +166,7 @@ test "three frames are left with a break across each, and one more if the length
     for i, opening in fitted.openings {
       expect opening.rect.up == wall.openings[i].rect.up
       expect opening.rect.across.size() == wall.openings[i].rect.across.size()
-      expect Survey(fitted).broken_bays().has(between_marks(wall, :across, opening.rect))
+      expect Survey(fitted).broken_bays().has(between_marks(wall, :across, opening.rect.across))
     }
   }
 }

@@ -25,6 +25,9 @@ pub fn Spacing.joints_in(self, steps: Int) -> Int {
   max(steps - @stiff_steps, 0) / @steps_per_joint
 }
 
+// Two places that are this far apart, either way, are at the same step.
+pub fn Spacing.is_under_half_step(self, distance: Int) -> Bool { 2 * distance.abs() < @step }
+
 // The shortest and longest that a bay of this many steps can be.
 pub fn Spacing.reach(self, steps: Int) -> Span {
   joints = @joints_in(steps)

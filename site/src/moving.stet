@@ -45,7 +45,7 @@ fn pulled_spans(
 
   // An unsteady hand shouldn't disturb a direction that already works.
   snapper = Snapper(wall, axis, wall.rects_besides(opening.id), units)
-  is_tremor = 2 * by.abs() < spacing_of(wall, axis).step and snapper.holds(opening.rect)
+  is_tremor = spacing_of(wall, axis).is_under_half_step(by) and snapper.holds(opening.rect)
   if is_tremor { return [span] }
   snapped(snapper, opening.rect.with_span(axis, wanted), axis, pull.grip) + [wanted]
 }

@@ -1,5 +1,6 @@
 // Finds whole places for an opening, from the spans that work in each direction. Suggestions, Fit
 // and adding an opening all choose from these.
+import ./grid { Spacing }
 import ./length { Units }
 import ./setting_out { spacing_of }
 import ./snap { Snapper }
@@ -37,24 +38,24 @@ fn spans_for(
   limit: WidthLimit?,
 ) -> List<Span> {
   span = opening.rect.along(axis)
-  step = spacing_of(wall, axis).step
+  spacing = spacing_of(wall, axis)
   is_door_head = axis is :up and opening.kind is :door
   if opening.keeps_size and is_door_head or is_stuck(opening, axis, snapper) { return [span] }
   if axis is :across and wall.breaks_bond() {
-    return broken_spans_for(opening, snapper, step, limit)
+    return broken_spans_for(opening, snapper, spacing, limit)
   }
 
   moved = snapper.places(opening.rect, if is_door_head { :far } else { :both })
   if snapper.accepts(opening.rect) {
-    return [span] + moved.filter(place => not is_same_step(place.to, span.to, step))
+    return [span] + moved.filter(place => not spacing.is_under_half_step(place.to - span.to))
   }
 
   if is_door_head or opening.keeps_size { return moved }
   resized = snapper.resized_places(opening.rect, limit).filter(place => {
-    not moved.any(other => is_same_step(other.from, place.from, step))
+    not moved.any(other => spacing.is_under_half_step(other.from - place.from))
   })
 
-  (moved + resized).sorted_by(place => upset(span, place, step))
+  (moved + resized).sorted_by(place => upset(span, place, spacing.step))
 }
 
 fn upset(span: Span, place: Span, step: Int) -> Int {
@@ -65,14 +66,14 @@ fn upset(span: Span, place: Span, step: Int) -> Int {
 fn broken_spans_for(
   opening: Opening,
   snapper: Snapper,
-  step: Int,
+  spacing: Spacing,
   limit: WidthLimit?,
 ) -> List<Span> {
   (span, present) = (opening.rect.across, snapper.breaks_at(opening.rect.across))
   var places = [span] + snapper.places(opening.rect, :both) + snapper.places_in_line(opening.rect)
   if not opening.keeps_size { places.append(snapper.resized_places(opening.rect, limit)) }
   ranked = places
-    .filter_map(place => (try snapper.breaks_at(place), upset(span, place, step), place))
+    .filter_map(place => (try snapper.breaks_at(place), upset(span, place, spacing.step), place))
     .sorted_by(it => (it.0, it.1))
 
   var spans = List<Span>()
@@ -82,7 +83,7 @@ fn broken_spans_for(
     is_repeat = spans.any(other => {
       other == place
         or place != span
-          and is_same_step(other.from, place.from, step)
+          and spacing.is_under_half_step(other.from - place.from)
           and (is_resized or other.size() == place.size() and snapper.suit_same_side(other, place))
     })
 
@@ -91,5 +92,3 @@ fn broken_spans_for(
 
   spans
 }
-
-fn is_same_step(a: Int, b: Int, step: Int) -> Bool { 2 * (a - b).abs() < step }

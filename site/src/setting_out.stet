@@ -41,17 +41,16 @@ pub fn setback(wall: Wall, axis: Axis) -> Int {
   if axis is :across { sizes_of(wall, axis).joint } else { 0 }
 }
 
-// The marks for an opening's near edge and its far one.
-pub fn marks_of(wall: Wall, axis: Axis, rect: Rect) -> List<Mark> {
-  weight = if axis is :across { rect.up.size() } else { rect.across.size() }
-  span = rect.along(axis)
-  [Mark { at: span.from, weight }, Mark { at: span.to - setback(wall, axis), weight }]
+// From the mark for an opening's near edge to the one for its far edge.
+pub fn between_marks(wall: Wall, axis: Axis, edges: Span) -> Span {
+  Span { from: edges.from, to: edges.to - setback(wall, axis) }
 }
 
-// From the mark for an opening's near edge to the one for its far edge.
-pub fn between_marks(wall: Wall, axis: Axis, rect: Rect) -> Span {
-  span = rect.along(axis)
-  Span { from: span.from, to: span.to - setback(wall, axis) }
+// The same two marks, each with the length of its edge for a weight.
+pub fn marks_of(wall: Wall, axis: Axis, rect: Rect) -> List<Mark> {
+  weight = if axis is :across { rect.up.size() } else { rect.across.size() }
+  marks = between_marks(wall, axis, rect.along(axis))
+  [Mark { at: marks.from, weight }, Mark { at: marks.to, weight }]
 }
 
 // The jambs or ends of the wall on the two sides of a bay, given their marks.

@@ -7,7 +7,7 @@
 // on at least one side needs no break.
 import ./grid { Grid, Mark, Spacing, Station }
 import ./length { Units, round_to }
-import ./setting_out { grid_for, marks_of, setback }
+import ./setting_out { between_marks, grid_for, marks_of }
 import ./sides { breaks_added, has_clear_side, share_clear_side, side_stretches, stations_up_to }
 import ./span { Axis, Rect, Span }
 import ./wall { Wall }
@@ -36,7 +36,7 @@ pub fn Snapper.new(wall: Wall, axis: Axis, others: [Rect], units: Units) -> Snap
   Snapper { wall, axis, others, grid, precision: units.tape / 2 }
 }
 
-fn Snapper.marks(self, span: Span) -> List<Int> { [span.from, span.to - setback(@wall, @axis)] }
+fn Snapper.marks(self, span: Span) -> List<Int> { between_marks(@wall, @axis, span).ends() }
 
 // Whether the opening can stay as it is without spoiling any other.
 pub fn Snapper.accepts(self, rect: Rect) -> Bool { can_meet(@grid, @marks(rect.along(@axis))) }
@@ -61,7 +61,7 @@ pub fn Snapper.suit_same_side(self, a: Span, b: Span) -> Bool {
 // each step of the bond, and it's the one that keeps the joints most even.
 pub fn Snapper.places(self, rect: Rect, grip: Grip) -> List<Span> {
   span = rect.along(@axis)
-  (near, far) = (span.from, span.to - setback(@wall, @axis))
+  Span { from: near, to: far } = between_marks(@wall, @axis, span)
   (moving, still): (List<Int>, List<Int>) = match grip {
     :both => ([near, far], [])
     :near => ([near], [far])
@@ -159,7 +159,7 @@ fn shifts_near(spacing: Spacing, stations: [Station], moving: [Int], ideal: Int)
     }
   }
 
-  shifts.retain(shift => 2 * (shift - ideal).abs() < spacing.step)
+  shifts.retain(shift => spacing.is_under_half_step(shift - ideal))
   shifts.sorted_by(shift => (shift - ideal).abs())
 }
 
@@ -188,7 +188,7 @@ fn broken_shifts(grid: Grid, moving: [Int], precision: Int) -> List<Int> {
   var shifts = List<Int>()
   for trial in trials.sorted_by(trial => (trial.breaks, trial.strain)) {
     is_repeat = shifts.any(other => {
-      2 * (other - trial.shift).abs() < grid.spacing.step
+      grid.spacing.is_under_half_step(other - trial.shift)
         and share_clear_side(grid, shifted(moving, other), shifted(moving, trial.shift))
     })
 

@@ -8,6 +8,8 @@ pub fn Span.size(self) -> Int { @to - @from }
 
 pub fn Span.middle(self) -> Int { (@from + @to) / 2 }
 
+pub fn Span.ends(self) -> List<Int> { [@from, @to] }
+
 pub fn Span.shifted(self, by: Int) -> Span { Span { from: @from + by, to: @to + by } }
 
 // The clear distance between two spans, which is negative if they overlap.

@@ -54,11 +54,8 @@ fn by_broken_bays(wall: Wall, opening: Opening, places: [Rect]) -> List<Rect> {
   places
     .filter_map(place => {
       grid = grid_of(try wall.placed(opening.id, place), :across)
-      (marks, count) = (between_marks(wall, :across, place), grid.broken_bays().size)
-      if works and count > present or not has_clear_side(grid, [marks.from, marks.to]) {
-        return none
-      }
-
+      (marks, count) = (between_marks(wall, :across, place.across), grid.broken_bays().size)
+      if works and count > present or not has_clear_side(grid, marks.ends()) { return none }
       (place, count)
     })
     .sorted_by(((_, count)) => count)

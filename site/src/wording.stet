@@ -83,7 +83,7 @@ pub fn diagnose(survey: Survey, rect: Rect, whose: Str = "Its") -> Text {
 
 // The broken bays that are beside an opening or across it, if there are any.
 pub fn breaks_round(survey: Survey, rect: Rect) -> Text? {
-  (marks, bays) = (between_marks(survey.wall, :across, rect), survey.broken_bays())
+  (marks, bays) = (between_marks(survey.wall, :across, rect.across), survey.broken_bays())
   var parts = List<Text>()
   for (count, place) in [
     (bays.count(bay => bay.to == marks.from), "on its left"),
