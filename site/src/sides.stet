@@ -41,11 +41,10 @@ fn stretch_in(grid: Grid, distance: Int) -> Int? {
 }
 
 pub fn has_clear_side(grid: Grid, marks: [Int]) -> Bool {
-  not grid.spacing.may_break or side_stretches(grid, marks) is not (none, none)
+  side_stretches(grid, marks) is not (none, none)
 }
 
 pub fn share_clear_side(grid: Grid, a: [Int], b: [Int]) -> Bool {
-  if not grid.spacing.may_break { return true }
   match (side_stretches(grid, a), side_stretches(grid, b)) {
     ((some(_), _), (some(_), _)) | ((_, some(_)), (_, some(_))) => true
     else => false
