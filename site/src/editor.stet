@@ -191,7 +191,7 @@ pub fn add(kind: Kind) {
 }
 
 pub fn fit_openings() {
-  fitted = fit.fit_all(@wall, @units)
+  fitted = fit.fit_wall(@wall, @units)
   (notice, named) =
     (wording.describe_fit(@wall, fitted, @units), wording.resized_by(@wall, fitted).size)
   if commit(fitted) { report(notice, named) }

@@ -1,17 +1,30 @@
 import ./bond { Bond }
 import ./examples { Standard, brick_of, cottage }
+import ./faults { Faults }
+import ./fit_button { may_help }
 import ./helpers {
   Sketch, all_pinned, with_rival_openings, with_three_frames, keeping_sizes, rect, wall_from,
   wall_with, with_bought_frame, with_broken_bond, with_tight_joints, with_window_at_end,
 }
 import ./length { mm }
 import ./odd_walls { framed_wall, odd_broken_wall, odd_wall }
+import ./setting_out { between_marks }
+import ./span { Axis, Rect, Span }
 import ./stuck { unworkable_axes }
+import ./survey { Survey }
 import ./wall { Change }
 import ./wall_sizes { better_sizes }
 
+fn only_broken(broken_bays: Int) -> Faults { Faults { cuts_and_flags: 0, misfits: 0, broken_bays } }
+
+test "a cut or a flag is worse than any openings off the bond, and one of those than any broken bays" {
+  misfits = Faults { cuts_and_flags: 0, misfits: 9, broken_bays: 9 }
+  expect misfits < Faults { cuts_and_flags: 1, misfits: 0, broken_bays: 0 }
+  expect only_broken(9) < Faults { cuts_and_flags: 0, misfits: 1, broken_bays: 0 }
+}
+
 test "fitting moves only what has to move" {
-  (wall, fitted) = (cottage(), fit_all(cottage(), :metric))
+  (wall, fitted) = (cottage(), fit_wall(cottage(), :metric))
   expect fitted.openings[..2] == wall.openings[..2]
   expect fitted.openings[2].rect == rect(3590, 900, 1135, 1200)
 }
@@ -19,12 +32,12 @@ test "fitting moves only what has to move" {
 test "fitting leaves a pinned window out of place" {
   var wall = cottage()
   wall.apply(:pin(3, true))
-  expect fit_all(wall, :metric) == wall
+  expect fit_wall(wall, :metric) == wall
 }
 
 // The cottage, with all its windows on the bond and its pinned door this much bigger.
 fn with_bigger_door(wider: Int, taller: Int) -> Wall {
-  var wall = fit_all(cottage(), :metric)
+  var wall = fit_wall(cottage(), :metric)
   wall.apply(:pin(2, false))
   wall.apply(:place(2, rect(2240, 0, 910 + wider, 2100 + taller)))
   wall.apply(:pin(2, true))
@@ -34,13 +47,13 @@ fn with_bigger_door(wider: Int, taller: Int) -> Wall {
 test "loose windows give way to a pinned door" {
   wall = with_bigger_door(0, 10)
   expect Survey(wall).misfits() == [wall.openings[1]] and may_help(Survey(wall))
-  expect Survey(fit_all(wall, :metric)).is_clean()
+  expect Survey(fit_wall(wall, :metric)).is_clean()
 }
 
 test "fitting is offered for a pinned door's head, though its width can never work" {
   wall = with_bigger_door(40, 12)
   expect Survey(wall).meets(wall.openings[1].rect, :up) == [true, false]
-  expect Survey(fit_all(wall, :metric)).meets(wall.openings[1].rect, :up) == [true, true]
+  expect Survey(fit_wall(wall, :metric)).meets(wall.openings[1].rect, :up) == [true, true]
   expect may_help(Survey(wall))
 }
 
@@ -49,7 +62,7 @@ test "fitting is offered whenever it would bring a pinned door's edge onto the b
   taller: u8,
 ) {
   wall = with_bigger_door(wider, taller)
-  (before, after, door) = (Survey(wall), Survey(fit_all(wall, :metric)), wall.openings[1].rect)
+  (before, after, door) = (Survey(wall), Survey(fit_wall(wall, :metric)), wall.openings[1].rect)
   for axis in Axis.all {
     if after.meets(door, axis).count(it => it) > before.meets(door, axis).count(it => it) {
       expect may_help(before)
@@ -68,22 +81,22 @@ test "the cottage can be fitted to every standard brick and bond" {
     }
   }
 
-  expect Survey(fit_all(wall, :metric)).is_clean()
+  expect Survey(fit_wall(wall, :metric)).is_clean()
 }
 
 test "fitting a second time changes nothing, if the first time worked" (sketch: Sketch) {
-  fitted = fit_all(wall_from(sketch), :metric)
-  if faults(fitted) == (0, 0, 0) { expect fit_all(fitted, :metric) == fitted }
+  fitted = fit_wall(wall_from(sketch), :metric)
+  if faults(fitted) == only_broken(0) { expect fit_wall(fitted, :metric) == fitted }
   expect faults(fitted) <= faults(wall_from(sketch))
 }
 
 test "fitting never makes any wall worse" (seed: u32, units: Units) {
   wall = odd_wall(seed, units, largest: 3000 * mm)
-  expect faults(fit_all(wall, units)) <= faults(wall)
+  expect faults(fit_wall(wall, units)) <= faults(wall)
 }
 
 fn fitted_rects(wall: Wall) -> List<Rect> {
-  fit_all(wall, :metric).openings.map(opening => opening.rect)
+  fit_wall(wall, :metric).openings.map(opening => opening.rect)
 }
 
 test "fitting widens a window, unless it keeps its size" {
@@ -104,7 +117,7 @@ test "fitting leaves alone the direction that can't work, and mends the other" {
 test "a window gives way to a door that keeps its height" {
   var wall = wall_with(4490, 2400, [rect(665, 0, 910, 2107), rect(2465, 900, 1135, 1200)])
   wall.apply(:keep_size(1, true))
-  fitted = fit_all(wall, :metric)
+  fitted = fit_wall(wall, :metric)
   expect Survey(fitted).is_clean() and fitted.openings[0] == wall.openings[0]
 }
 
@@ -112,7 +125,7 @@ test "a window gives way to a door that keeps its height" {
 test "the piers share what the frames take" {
   lefts = [690, 2200, 3900]
   wall = keeping_sizes(wall_with(5390, 2400, lefts.map(left => rect(left, 900, 916, 1200))))
-  expect Survey(fit_all(wall, :metric)).is_clean()
+  expect Survey(fit_wall(wall, :metric)).is_clean()
 }
 
 test "in any wall, fitting only moves an opening that keeps its size" (
@@ -129,7 +142,7 @@ test "in any wall, fitting only moves an opening that keeps its size" (
 
   var wall = keeping_sizes(drawn)
   if wall.openings.get(freed % 4) is some(opening) { wall.apply(:keep_size(opening.id, false)) }
-  fitted = fit_all(wall, units)
+  fitted = fit_wall(wall, units)
   expect faults(fitted) <= faults(wall)
   for i, opening in wall.openings {
     (was, now) = (opening.rect, fitted.openings[i].rect)
@@ -155,14 +168,14 @@ fn can_fill(length: Int, bays: Int) -> Bool {
 
 test "a row of frames is left with the fewest broken bays that it can have" (seed: u32) {
   wall = framed_wall(seed, false)
-  expect faults(fit_all(wall, :metric)) == (0, 0, fewest_broken(wall))
+  expect faults(fit_wall(wall, :metric)) == only_broken(fewest_broken(wall))
 }
 
 test "three frames are left with a break across each, and one more if the length doesn't suit" {
   for (length, before, after) in [(7237, 7, 3), (7290, 7, 4)] {
     wall = with_three_frames(length)
-    fitted = fit_all(wall, :metric)
-    expect faults(wall) == (0, 0, before) and faults(fitted) == (0, 0, after)
+    fitted = fit_wall(wall, :metric)
+    expect faults(wall) == only_broken(before) and faults(fitted) == only_broken(after)
     for i, opening in fitted.openings {
       expect opening.rect.up == wall.openings[i].rect.up
       expect opening.rect.across.size() == wall.openings[i].rect.across.size()
@@ -183,7 +196,7 @@ test "mending broken bays leaves sills and heads that work where they are" {
 
 test "fitting resizes a window to mend a broken bay, and moves only what has to move" {
   wall = with_broken_bond(wall_with(3140, 2400, [rect(665, 900, 1200, 1200)]))
-  expect faults(fit_all(wall, :metric)) == (0, 0, 0)
+  expect faults(fit_wall(wall, :metric)) == only_broken(0)
   expect fitted_rects(with_broken_bond(cottage())) == fitted_rects(cottage())
 }
 
@@ -192,7 +205,7 @@ test "fitting isn't offered for broken bays that nothing could mend" {
     with_broken_bond(all_pinned(with_rival_openings())),
     with_broken_bond(with_bought_frame()),
     with_broken_bond(wall_with(1400, 2400, [])),
-    fit_all(with_three_frames(7237), :metric),
+    fit_wall(with_three_frames(7237), :metric),
   ] {
     expect not Survey(wall).broken_bays().is_empty() and not may_help(Survey(wall))
   }
@@ -203,11 +216,11 @@ test "with broken bond, fitting is offered whenever it helps, and leaves nothing
   units: Units,
 ) {
   for wall in [framed_wall(seed, true), odd_broken_wall(seed, units, largest: 3000 * mm)] {
-    fitted = fit_all(wall, units)
+    fitted = fit_wall(wall, units)
     expect fitted == wall or faults(fitted) < faults(wall) and may_help(Survey(wall))
 
     // A second press may do more, since it can change each width by another half brick.
-    expect fit_fully(fit_fully(Fitting(wall), units), units).wall == fitted
+    expect run_rounds(run_rounds(Fitting(wall), units), units).wall == fitted
   }
 }
 
@@ -219,7 +232,7 @@ fn fitted_jambs(wall: Wall) -> List<Text> {
 
 test "a window near the wall's end is moved, sooner than lose much of its width" {
   expect fitted_jambs(with_window_at_end()) == ["3252.5 572.5"]
-  expect Survey(fit_all(with_window_at_end(), :metric)).tally.awkward == 32
+  expect Survey(fit_wall(with_window_at_end(), :metric)).tally.awkward == 32
   expect fitted_jambs(wall_with(3100, 2400, [rect(1850, 900, 1200, 1200)])) == ["1790 1135"]
 }
 
@@ -230,14 +243,14 @@ test "a width isn't changed by more than half a brick, though that would save cu
   }
 
   // That's as few as the 1824 mm window leaves.
-  expect faults(wall).0 == 88 and faults(fit_all(wall, :metric)).0 == 56
+  expect faults(wall).cuts_and_flags == 88 and faults(fit_wall(wall, :metric)).cuts_and_flags == 56
 }
 
 test "a window that mayn't be resized enough still has its sill, its head and a jamb mended" {
   places = [rect(679, 922, 460, 1200), rect(2130, 0, 910, 2100), rect(3956, 904, 630, 1200)]
   var wall = wall_with(4768, 2400, places)
   wall.apply(:pin(3, true))
-  survey = Survey(fit_all(wall, :metric))
+  survey = Survey(fit_wall(wall, :metric))
   place = survey.wall.openings[0].rect
   expect place.across.size() == 460 * mm and survey.meets(place, :up) == [true, true]
   expect survey.meets(place, :across).has(true)
@@ -256,7 +269,7 @@ test "a width can change by just half a brick, and by no more over several steps
 test "two matching windows are resized alike, and stay in line" {
   wall = wall_with(2362, 5100, [rect(934, 940, 900, 1200), rect(934, 3166, 900, 1200)])
   expect fitted_jambs(wall) == ["893.5 913.5", "893.5 913.5"]
-  expect Survey(fit_all(wall, :metric)).is_clean()
+  expect Survey(fit_wall(wall, :metric)).is_clean()
 }
 
 // The same wall twice as high, with a matching window over each.
@@ -277,8 +290,8 @@ fn with_upper_story(wall: Wall) -> Wall {
 
 test "frames that are in pairs are still left with the fewest broken bays" (seed: u32) {
   wall = framed_wall(seed, false)
-  fitted = fit_all(with_upper_story(wall), :metric)
-  expect faults(fitted) == (0, 0, fewest_broken(wall))
+  fitted = fit_wall(with_upper_story(wall), :metric)
+  expect faults(fitted) == only_broken(fewest_broken(wall))
   jambs = fitted.openings.map(it => it.rect.across)
   expect jambs[..wall.openings.size] == jambs[wall.openings.size..]
 }

@@ -1,12 +1,12 @@
 // The buttons over the drawing, and the verdict on the wall.
 import icons { Icon }
 import ./editor
-import ./fit
+import ./fit_button
 import ./wording
 
 pub view Toolbar() {
   live is_clean = editor.survey.is_clean()
-  live can_fit = fit.may_help(editor.survey)
+  live can_fit = fit_button.may_help(editor.survey)
 
   <div class="toolbar">
     <button class="small" aria-label="Add a window" on.click={editor.add(:window)}>
