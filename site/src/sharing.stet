@@ -4,20 +4,34 @@ import ./grid { Bay, Grid, Spacing, Station }
 import ./length { round_to }
 import ./span { Span }
 
-// The `rigid` spans can't give, so each bay is shared out as if they'd been closed up.
-pub fn even_marks(grid: Grid, marks: [Int], rigid: [Span], precision: Int) -> List<Int> {
+// `free` is the parts of the bays that can give. `closed` is where the marks would be if the rest
+// were closed up, which is how each bay is shared out.
+pub type Sharing {
+  grid: Grid,
+  bays: List<Bay>,
+  free: List<Span>,
+  closed: List<Int>,
+  precision: Int,
+}
+
+// The `rigid` spans can't give.
+pub fn Sharing.new(take grid: Grid, marks: [Int], rigid: [Span], precision: Int) -> Sharing {
   bays = grid.bays()
   free = Span { from: bays[0].from.at, to: bays[bays.size - 1].to.at }.without(rigid)
   closed = marks.map(at => length_before(at, free))
-  List.filled_by(marks.size, i => {
-    bay = bays.first_where(it => marks[i] <= it.to.at) else panic("a mark is inside the wall")
-    (from, to) = (length_before(bay.from.at, free), length_before(bay.to.at, free))
-    step = grid.spacing.step
-    steps = grid.spacing.steps_in(to - from) else round_to(to - from, step) / step
-    shorter = Bay { from: Station { at: from, steps: 0 }, to: Station { at: to, steps } }
-    if from == to { return marks[i] }
-    marks[i] + even_mark(grid, shorter, closed[i], closed, precision) - closed[i]
-  })
+  Sharing { grid, bays, free, closed, precision }
+}
+
+// Where one of the marks goes.
+pub fn Sharing.moved(self, mark: Int) -> Int {
+  bay = @bays.first_where(it => mark <= it.to.at) else panic("a mark is inside the wall")
+  (from, to) = (length_before(bay.from.at, @free), length_before(bay.to.at, @free))
+  if from == to { return mark }
+  step = @grid.spacing.step
+  steps = @grid.spacing.steps_in(to - from) else round_to(to - from, step) / step
+  shorter = Bay { from: Station { at: from, steps: 0 }, to: Station { at: to, steps } }
+  at = length_before(mark, @free)
+  mark + even_mark(@grid, shorter, at, @closed, @precision) - at
 }
 
 fn length_before(at: Int, parts: [Span]) -> Int {
