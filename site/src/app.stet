@@ -2,6 +2,7 @@ import widgets/dialog
 import widgets/shortcuts
 import widgets/toasts
 import widgets/tooltips
+import ./dragging
 import ./editor
 import ./elevation { Elevation }
 import ./examples
@@ -40,7 +41,7 @@ view Page() {
   <div
     class="app"
     on.mount={typing.send_when_hidden()}
-    on.pointerdown={if fingers.is_second(event) { editor.cancel_drag() }}
+    on.pointerdown={if fingers.is_second(event) { dragging.cancel() }}
     on.keydown={
       if @listener.press(event, keys.page_commands) is some(key) { keys.run_page_key(key) }
     }

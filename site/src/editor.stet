@@ -4,31 +4,19 @@ import storage
 import extra/undo
 import widgets/dialog
 import widgets/toasts
+import ./dragging
 import ./examples
 import ./fit
 import ./length { Units }
 import ./leveling
-import ./moving { Pull }
-import ./snap { Grip }
-import ./span { Rect }
-import ./suggest { Suggestion }
+import ./moving
+import ./selection
 import ./survey { Survey }
 import ./wall { Change, Kind, Opening, Wall, keeps_pinned, keeps_sizes }
 import ./wording
 
 data Preferences { units: Units = :metric, snaps: Bool = true }
 Preferences is Json
-
-// `opening` is as it was when the pointer took hold of it at `start`, and `rect` is where it's
-// shown.
-data Drag {
-  opening: Opening,
-  across: Grip,
-  up: Grip,
-  pointer: Int,
-  start: (F64, F64),
-  rect: Rect? = none,
-}
 
 data UnitsChange { from: Units, to: Units }
 
@@ -39,9 +27,6 @@ data Origin { number: Int, units_change: UnitsChange? = none }
 // A wall that Undo or Redo can bring back.
 data Version { wall: Wall, origin: Origin }
 
-// A press that moves fewer pixels than this is a click.
-const least_drag = 4.0
-
 const changed_elsewhere = "Another tab has changed the wall, so that wasn't done."
 
 live saved = storage.slot("wall", examples.cottage(), on.outside_change: forget_edits())
@@ -49,34 +34,15 @@ live preferences = storage.slot("preferences", Preferences {})
 
 var history = undo.History<Version>.new()
 var origin = Origin { number: 0 }
-var drag: Drag? = none
-var selected_id: Int? = none
 
 pub live wall = @saved.value
 pub live units = @preferences.value.units
 pub live snaps = @preferences.value.snaps
-pub live is_dragging = @drag is not none
 pub live can_undo = @history.can_undo()
 pub live can_redo = @history.can_redo()
 
-// The page shows a drag as it goes, but nothing is saved until it ends.
-live shown_wall = with_drag(@wall, @drag)
-pub live survey = Survey(@shown_wall)
-
-// An opening stays selected while it's held, or its handles would go and the drag would never end.
-// Until one is chosen, the opening that needs attention is selected.
-pub live selected = @survey.wall.opening(@drag?.opening.id else @selected_id else 0)
-  else @survey.wall.openings.min_by(opening => @survey.fits(opening.rect))
-
-pub live can_level = @selected is some(chosen)
-  and @survey.wall.openings.any(other => leveling.is_out_of_level(other, chosen.rect.up.to))
-
-pub live suggestions: List<Suggestion> =
-  @selected.map(it => suggest.suggestions(@survey, it, @units)) else []
-
-// The suggestion that's being pointed at is outlined on the drawing.
-var previewed: Size? = none
-pub live preview = if @previewed is some(index) { @suggestions.get(index)?.place } else { none }
+// What the views show, which includes any drag that's under way.
+pub live survey = Survey(dragging.shown_wall)
 
 // The notice goes when it's dismissed, or when this task stops. The saved text may stay unreadable
 // after the page has a wall of its own, as when the storage is full.
@@ -91,31 +57,15 @@ task report_unreadable_wall {
   )
 }
 
-fn with_drag(wall: Wall, drag: Drag?) -> Wall {
-  claim keeps_pinned(wall, result) and keeps_sizes(wall, result)
-
-  var shown = wall
-  if drag is some(Drag { opening, rect: some(rect), .. }) {
-    // Another tab may have just changed the wall, and the drag is then about to be forgotten.
-    shown.apply(:place(opening.id, rect)) catch _ { return wall }
-  }
-
-  shown
-}
-
 // After another tab has changed the wall, undoing here would erase its work.
 fn forget_edits() {
   @history.clear()
-  @drag = none
+  dragging.cancel()
 }
 
 pub fn use_units(units: Units) { @preferences.change(it => it.units = units) }
 
 pub fn use_snapping(snaps: Bool) { @preferences.change(it => it.snaps = snaps) }
-
-pub fn select(id: Int) { @selected_id = id }
-
-pub fn show_preview(index: Size?) { @previewed = index }
 
 // Makes a change, or says why it can't be made and returns false.
 pub fn apply(change: Change) -> ignorable Bool {
@@ -171,8 +121,8 @@ fn swap_wall(next: Version) -> ignorable Bool {
 // Returns false if this tab has slept through another's change, which may have been a pin.
 fn begin_save() -> Bool {
   // A drag that's under way began on the old wall, so it ends here.
-  (@drag, @previewed) = (none, none)
-  @selected_id = @selected?.id
+  dragging.cancel()
+  selection.hold()
 
   seen = copy @wall
   @saved.read_again()
@@ -187,7 +137,7 @@ pub fn add(kind: Kind) {
     "There's no room for another {kind.name}. Lengthen the wall, or move the others."
   )
 
-  if apply(:add(kind, rect)) { @selected_id = id }
+  if apply(:add(kind, rect)) { selection.choose(id) }
 }
 
 pub fn fit_openings() {
@@ -244,7 +194,7 @@ fn start_from(example: examples.Example) {
     @history.record(before)
   }
 
-  @selected_id = none
+  selection.clear()
   if example.units is some(units) { use_units(units) }
 }
 
@@ -268,39 +218,3 @@ fn bring_back(version: Version) {
   restored = if is_undo { @origin.units_change?.from } else { version.origin.units_change?.to }
   if swap_wall(version) and restored is some(units) { use_units(units) }
 }
-
-pub fn begin_drag(id: Int, across: Grip, up: Grip, event: PointerEvent) {
-  if event.button != 0 or @drag is some(other) and other.pointer != event.id { return }
-  opening = @wall.opening(id) else return
-  @selected_id = id
-  @drag = Drag { opening, across, up, pointer: event.id, start: (event.client_x, event.client_y) }
-}
-
-// `pixel` is the length of wall that one pixel of the screen covers.
-pub fn continue_drag(event: PointerEvent, pixel: F64) {
-  held = @drag else return
-  (right, up) = (event.client_x - held.start.0, held.start.1 - event.client_y)
-  if held.pointer != event.id or held.rect is none and max(right.abs(), up.abs()) < least_drag {
-    return
-  }
-
-  if held.opening.is_pinned {
-    toasts.show(wording.explain(:pinned(held.opening), @units))
-    return cancel_drag()
-  }
-
-  sideways = Pull { grip: held.across, by: (right * pixel).to_int() else return }
-  upward = Pull { grip: held.up, by: (up * pixel).to_int() else return }
-  rect = moving.dragged(@wall, held.opening, sideways, upward, @snaps and not event.alt, @units)
-    else return
-  @drag = Drag { ..held, rect }
-}
-
-pub fn end_drag(event: PointerEvent) {
-  held = @drag else return
-  if held.pointer != event.id { return }
-  @drag = none
-  if held.rect is some(rect) { apply(:place(held.opening.id, rect)) }
-}
-
-pub fn cancel_drag() { @drag = none }

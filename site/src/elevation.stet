@@ -2,11 +2,13 @@
 import extra/zoomable { Zoom, Zoomable }
 import ./brickwork { Bricks, Flags }
 import ./dimensions { Levels, Stretch, Widths }
+import ./dragging
 import ./editor
 import ./fingers
 import ./joinery { Outline }
 import ./opening_view { OpeningView }
 import ./paper { Paper, elevation_paper, paper_width }
+import ./selection
 import ./span { Rect, Span }
 import ./survey { Survey }
 
@@ -34,16 +36,16 @@ pub view Elevation(survey: Survey) {
     zoom={edit @zoom}
     on.pointermove={
       hold_still()
-      editor.continue_drag(event, paper_width / (event.width * @zoom.scale) / @paper.scale)
+      dragging.follow(event, paper_width / (event.width * @zoom.scale) / @paper.scale)
     }
     on.pointerup={
       hold_still()
       @held_zoom = none
-      editor.end_drag(event)
+      dragging.end(event)
     }
     on.pointercancel={
       @held_zoom = none
-      editor.cancel_drag()
+      dragging.cancel()
     }
   >
     <svg
@@ -52,7 +54,11 @@ pub view Elevation(survey: Survey) {
       role="group"
       aria-label="Elevation"
       on.pointerdown={
-        @held_zoom = if editor.is_dragging and not fingers.is_second(event) { @zoom } else { none }
+        @held_zoom = if dragging.held_id is not none and not fingers.is_second(event) {
+          @zoom
+        } else {
+          none
+        }
       }
     >
       <Bricks
@@ -68,18 +74,20 @@ pub view Elevation(survey: Survey) {
       for opening in @wall.openings { <OpeningView opening={opening} paper={@paper}/> }
       // These come after the openings, since a low one can notch both rows of a straight joint.
       <Flags survey={survey} paper={@paper}/>
-      if editor.selected is some(opening) and not opening.is_pinned { <Suggested paper={@paper}/> }
+      if selection.opening is some(opening) and not opening.is_pinned {
+        <Suggested paper={@paper}/>
+      }
     </svg>
   </Zoomable>
 }
 
 // A pointer over the wall marks where each suggestion would put the left jamb.
 view Suggested(paper: Paper) {
-  for i, suggestion in editor.suggestions key i {
+  for i, suggestion in selection.suggestions key i {
     <path
       class="suggested"
       d="M{paper.x(suggestion.place.across.from)} {paper.y(editor.wall.height) - 3.0}l-5 -10h10z"
     />
   }
-  if editor.preview is some(rect) { <Outline class="preview" frame={paper.frame(rect)}/> }
+  if selection.preview is some(rect) { <Outline class="preview" frame={paper.frame(rect)}/> }
 }

@@ -2,6 +2,7 @@
 import icons { Icon }
 import ./editor
 import ./length_field { LengthField }
+import ./selection
 import ./span { Axis, Span }
 import ./stuck { stuck_axes, unworkable_axes }
 import ./wall { Change, Opening, least_opening }
@@ -9,7 +10,7 @@ import ./wording
 
 pub view Inspector() {
   <section id="inspector" class="inspector" aria-label="Selected opening" tabindex="-1">
-    if editor.selected is some(opening) {
+    if selection.opening is some(opening) {
       <Figures key={opening.id} opening={opening}/>
       <Suggestions opening={opening}/>
     } else {
@@ -79,11 +80,11 @@ view LevelHeads(opening: Opening) {
     editor.level_heads(opening.id)
 
     // A button that's disabled can't keep the focus.
-    if not editor.can_level { Window.focus("leveling") }
+    if not selection.can_level { Window.focus("leveling") }
   }
 
   <div id="leveling" class="leveling" tabindex="-1">
-    <button class="small" disabled={not editor.can_level} on.click={press()}>
+    <button class="small" disabled={not selection.can_level} on.click={press()}>
       <Icon name={icons.align_start_horizontal}/>
       "Level heads"
     </button>
@@ -129,7 +130,7 @@ view Suggestions(opening: Opening) {
   live is_stuck = stuck_axes(@wall, opening, @wall.rects_besides(opening.id), editor.units)
     .any(axis => editor.survey.meets(opening.rect, axis).has(false))
   live breaks = wording.breaks_round(editor.survey, opening.rect)
-  live has_suggestions = not editor.suggestions.is_empty()
+  live has_suggestions = not selection.suggestions.is_empty()
   live introduction: Str = match (@fits, @has_suggestions) {
     (true, true) if @breaks is none => "So would these:"
     (true, true) => "These would work too:"
@@ -151,14 +152,14 @@ view Suggestions(opening: Opening) {
       <div class="suggestions" role="group" aria-label="Suggestions">
         // A press sends any figure that's being typed, so the list can change before it's let go.
         // Each button keeps to its own place and notes, and goes if any of them changes.
-        for i, suggestion in editor.suggestions key suggestion {
+        for i, suggestion in selection.suggestions key suggestion {
           <button
             class.best={i == 0 and not @fits}
             on.click={apply_once(:place(opening.id, suggestion.place), event)}
-            on.pointerenter={editor.show_preview(i)}
-            on.pointerleave={editor.show_preview(none)}
-            on.focus={editor.show_preview(i)}
-            on.blur={editor.show_preview(none)}
+            on.pointerenter={selection.show_preview(i)}
+            on.pointerleave={selection.show_preview(none)}
+            on.focus={selection.show_preview(i)}
+            on.blur={selection.show_preview(none)}
           >
             <strong>{wording.describe_move(opening.rect, suggestion.place, editor.units)}</strong>
             <small>"{editor.units.text(suggestion.place.across.from)} from left"</small>

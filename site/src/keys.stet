@@ -1,5 +1,6 @@
 // The keyboard shortcuts. The help dialog lists these same commands.
 import widgets/shortcuts { Command }
+import ./dragging
 import ./editor
 import ./moving
 import ./span { Axis }
@@ -17,7 +18,7 @@ pub fn run_page_key(key: PageKey) {
   match key {
     :undo => editor.undo()
     :redo => editor.redo()
-    :cancel_drag => editor.cancel_drag()
+    :cancel_drag => dragging.cancel()
   }
 }
 

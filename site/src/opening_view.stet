@@ -1,11 +1,12 @@
 // An opening on the elevation, with the parts by which it's dragged and resized.
 import browser
 import widgets/shortcuts
-import ./editor
+import ./dragging
 import ./fingers
 import ./joinery { Joinery, Outline }
 import ./keys
 import ./paper { Frame, Paper }
+import ./selection
 import ./snap { Grip }
 import ./typing
 import ./wall { Opening }
@@ -13,7 +14,7 @@ import ./wall { Opening }
 pub view OpeningView(opening: Opening, paper: Paper) {
   var listener = shortcuts.Listener()
   live frame = paper.frame(opening.rect)
-  live is_selected = editor.selected?.id == opening.id
+  live is_selected = selection.opening?.id == opening.id
 
   // The arrows would otherwise pan the drawing too.
   fn press(event: KeyEvent) {
@@ -33,7 +34,7 @@ pub view OpeningView(opening: Opening, paper: Paper) {
     on.keydown={press(event)}
     on.keydown.space.prevent={keys.run_opening_key(opening.id, :inspect)}
     on.mount={typing.send_before_press(element)}
-    on.focus={editor.select(opening.id)}
+    on.focus={selection.choose(opening.id)}
   >
     <g
       on.pointerdown={grab(
@@ -58,7 +59,7 @@ pub view OpeningView(opening: Opening, paper: Paper) {
 // since that may be half of a pinch.
 fn grab(opening: Opening, across: Grip, up: Grip, event: PointerEvent) {
   if not event.touch { event.stop_propagation() }
-  if not fingers.is_second(event) { editor.begin_drag(opening.id, across, up, event) }
+  if not fingers.is_second(event) { dragging.begin(opening.id, across, up, event) }
 }
 
 // The opening's number, with a pin if it's pinned and a padlock if it keeps its size.
