@@ -7,8 +7,11 @@ import ./editor
 import ./elevation { Elevation }
 import ./examples
 import ./fingers
+import ./history
 import ./inspector { Inspector }
 import ./keys
+import ./preferences
+import ./saved
 import ./settings { Settings }
 import ./site_sheet { SiteSheet }
 import ./summary { Summary }
@@ -19,19 +22,20 @@ import ./typing
 // Whatever the handler, a wall is only saved once it has been held to the pins, unless New wall, or
 // an Undo or Redo of that, is swapping it for another.
 claim never uses Storage.set except [
-  editor.store,
-  editor.swap_wall,
-  editor.use_units,
-  editor.use_snapping,
+  saved.store,
+  saved.swap,
+  preferences.use_units,
+  preferences.use_snapping,
 ]
 
-claim never uses editor.store except [editor.save_version]
-claim never uses editor.swap_wall except [editor.start_from, editor.bring_back]
-claim never uses editor.bring_back except [editor.undo, editor.redo]
+claim never uses saved.store except [saved.update]
+claim never uses saved.swap except [history.commit_new_wall, history.bring_back]
+claim never uses history.commit_new_wall except [editor.start_from]
+claim never uses history.bring_back except [history.undo, history.redo]
 
 // New wall never replaces a wall of the builder's own until they've agreed.
 claim before editor.start_from(_) {
-  examples.is_example(editor.wall) returned true or dialog.confirm returned true
+  examples.is_example(saved.wall) returned true or dialog.confirm returned true
 }
 
 view Page() {
@@ -51,11 +55,11 @@ view Page() {
       <section class="board" aria-label="The wall">
         <Toolbar/>
         <Elevation survey={editor.survey}/>
-        <Summary survey={editor.survey} units={editor.units}/>
+        <Summary survey={editor.survey} units={preferences.units}/>
       </section>
       <Inspector/>
       <Settings/>
-      <SiteSheet survey={editor.survey} units={editor.units}/>
+      <SiteSheet survey={editor.survey} units={preferences.units}/>
     </main>
     <dialog.ConfirmDialog/>
     <toasts.ToastList/>

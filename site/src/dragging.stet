@@ -3,6 +3,8 @@
 import widgets/toasts
 import ./editor
 import ./moving { Pull }
+import ./preferences
+import ./saved
 import ./selection
 import ./snap { Grip }
 import ./span { Rect }
@@ -26,7 +28,7 @@ const least_drag = 4.0
 var drag: Drag? = none
 
 pub live held_id = @drag?.opening.id
-pub live shown_wall = with_drag(editor.wall, @drag)
+pub live shown_wall = with_drag(saved.wall, @drag)
 
 fn with_drag(wall: Wall, drag: Drag?) -> Wall {
   claim keeps_pinned(wall, result) and keeps_sizes(wall, result)
@@ -42,7 +44,7 @@ fn with_drag(wall: Wall, drag: Drag?) -> Wall {
 
 pub fn begin(id: Int, across: Grip, up: Grip, event: PointerEvent) {
   if event.button != 0 or @drag is some(other) and other.pointer != event.id { return }
-  opening = editor.wall.opening(id) else return
+  opening = saved.wall.opening(id) else return
   selection.choose(id)
   @drag = Drag { opening, across, up, pointer: event.id, start: (event.client_x, event.client_y) }
 }
@@ -56,19 +58,19 @@ pub fn follow(event: PointerEvent, pixel: F64) {
   }
 
   if held.opening.is_pinned {
-    toasts.show(wording.explain(:pinned(held.opening), editor.units))
+    toasts.show(wording.explain(:pinned(held.opening), preferences.units))
     return cancel()
   }
 
   sideways = Pull { grip: held.across, by: (right * pixel).to_int() else return }
   upward = Pull { grip: held.up, by: (up * pixel).to_int() else return }
   rect = moving.dragged(
-    editor.wall,
+    saved.wall,
     held.opening,
     sideways,
     upward,
-    editor.snaps and not event.alt,
-    editor.units,
+    preferences.snaps and not event.alt,
+    preferences.units,
   ) else return
   @drag = Drag { ..held, rect }
 }

@@ -3,11 +3,12 @@ import extra/zoomable { Zoom, Zoomable }
 import ./brickwork { Bricks, Flags }
 import ./dimensions { Levels, Stretch, Widths }
 import ./dragging
-import ./editor
 import ./fingers
 import ./joinery { Outline }
 import ./opening_view { OpeningView }
 import ./paper { Paper, elevation_paper, paper_width }
+import ./preferences
+import ./saved
 import ./selection
 import ./span { Rect, Span }
 import ./survey { Survey }
@@ -20,7 +21,7 @@ pub view Elevation(survey: Survey) {
   var held_zoom: Zoom? = none
 
   live wall = survey.wall
-  live paper = elevation_paper(@wall, editor.units)
+  live paper = elevation_paper(@wall, preferences.units)
   live face = Rect {
     across: Span { from: 0, to: @wall.length },
     up: Span { from: 0, to: @wall.height },
@@ -68,9 +69,9 @@ pub view Elevation(survey: Survey) {
         paper={@paper}
       />
       <line class="ground" x1="12" x2={paper_width - 12.0} y1={@paper.base} y2={@paper.base}/>
-      <Widths wall={@wall} paper={@paper} units={editor.units}/>
-      <Levels wall={@wall} paper={@paper} units={editor.units}/>
-      <Stretch survey={survey} paper={@paper} units={editor.units}/>
+      <Widths wall={@wall} paper={@paper} units={preferences.units}/>
+      <Levels wall={@wall} paper={@paper} units={preferences.units}/>
+      <Stretch survey={survey} paper={@paper} units={preferences.units}/>
       for opening in @wall.openings { <OpeningView opening={opening} paper={@paper}/> }
       // These come after the openings, since a low one can notch both rows of a straight joint.
       <Flags survey={survey} paper={@paper}/>
@@ -86,7 +87,7 @@ view Suggested(paper: Paper) {
   for i, suggestion in selection.suggestions key i {
     <path
       class="suggested"
-      d="M{paper.x(suggestion.place.across.from)} {paper.y(editor.wall.height) - 3.0}l-5 -10h10z"
+      d="M{paper.x(suggestion.place.across.from)} {paper.y(saved.wall.height) - 3.0}l-5 -10h10z"
     />
   }
   if selection.preview is some(rect) { <Outline class="preview" frame={paper.frame(rect)}/> }

@@ -2,6 +2,8 @@
 import icons { Icon }
 import ./editor
 import ./length_field { LengthField }
+import ./preferences
+import ./saved
 import ./selection
 import ./span { Axis, Span }
 import ./stuck { stuck_axes, unworkable_axes }
@@ -61,15 +63,9 @@ view Figures(opening: Opening) {
         axis={:across}
         start="From left"
         size="Width"
-        most={editor.wall.length}
+        most={saved.wall.length}
       />
-      <SpanFields
-        opening={opening}
-        axis={:up}
-        start="Sill"
-        size="Height"
-        most={editor.wall.height}
-      />
+      <SpanFields opening={opening} axis={:up} start="Sill" size="Height" most={saved.wall.height}/>
     </div>
     <LevelHeads opening={opening}/>
   </div>
@@ -90,7 +86,7 @@ view LevelHeads(opening: Opening) {
     </button>
     <p class="hint">
       "Brings this story's heads to "
-      <span>"{editor.units.text(opening.rect.up.to)}."</span>
+      <span>"{preferences.units.text(opening.rect.up.to)}."</span>
     </p>
   </div>
 }
@@ -126,8 +122,8 @@ view SpanFields(opening: Opening, axis: Axis, start: Str, size: Str, most: Int) 
 view Suggestions(opening: Opening) {
   live fits = editor.survey.fits(opening.rect)
   live wall = editor.survey.wall
-  live unworkable = wording.warn_of_size(unworkable_axes(@wall, opening, editor.units))
-  live is_stuck = stuck_axes(@wall, opening, @wall.rects_besides(opening.id), editor.units)
+  live unworkable = wording.warn_of_size(unworkable_axes(@wall, opening, preferences.units))
+  live is_stuck = stuck_axes(@wall, opening, @wall.rects_besides(opening.id), preferences.units)
     .any(axis => editor.survey.meets(opening.rect, axis).has(false))
   live breaks = wording.breaks_round(editor.survey, opening.rect)
   live has_suggestions = not selection.suggestions.is_empty()
@@ -161,8 +157,10 @@ view Suggestions(opening: Opening) {
             on.focus={selection.show_preview(i)}
             on.blur={selection.show_preview(none)}
           >
-            <strong>{wording.describe_move(opening.rect, suggestion.place, editor.units)}</strong>
-            <small>"{editor.units.text(suggestion.place.across.from)} from left"</small>
+            <strong>
+              {wording.describe_move(opening.rect, suggestion.place, preferences.units)}
+            </strong>
+            <small>"{preferences.units.text(suggestion.place.across.from)} from left"</small>
             if suggestion.broken_bays is some(count) {
               <span class="leaves">{wording.describe_broken_bays_left(count)}</span>
             }

@@ -2,7 +2,10 @@
 import widgets/shortcuts { Command }
 import ./dragging
 import ./editor
+import ./history
 import ./moving
+import ./preferences
+import ./saved
 import ./span { Axis }
 
 pub type PageKey = undo | redo | cancel_drag
@@ -16,8 +19,8 @@ pub live page_commands: List<Command<PageKey>> = [
 
 pub fn run_page_key(key: PageKey) {
   match key {
-    :undo => editor.undo()
-    :redo => editor.redo()
+    :undo => history.undo()
+    :redo => history.redo()
     :cancel_drag => dragging.cancel()
   }
 }
@@ -45,16 +48,18 @@ pub const opening_commands: List<Command<OpeningKey>> = [
 ]
 
 pub fn run_opening_key(id: Int, key: OpeningKey) {
-  opening = editor.wall.opening(id) else return
+  opening = saved.wall.opening(id) else return
 
   // A door stands on the base.
   if opening.kind is :door and key is :step(:up, _) | :nudge(:up, _) { return }
   match key {
     :step(axis, direction) => {
-      editor.apply(:place(id, moving.stepped(editor.wall, opening, axis, direction, editor.units)))
+      editor.apply(
+        :place(id, moving.stepped(saved.wall, opening, axis, direction, preferences.units))
+      )
     }
     :nudge(axis, direction) => {
-      span = opening.rect.along(axis).shifted(direction * editor.units.tape)
+      span = opening.rect.along(axis).shifted(direction * preferences.units.tape)
       editor.apply(:place(id, opening.rect.with_span(axis, span)))
     }
     // Tab would pass through the later openings on the way, and select each of them.

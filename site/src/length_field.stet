@@ -1,5 +1,5 @@
 import widgets/toasts
-import ./editor
+import ./preferences
 import ./wording
 
 // A field for a length, which is sent on Enter or on leaving it. An entry that's refused gets a
@@ -13,12 +13,12 @@ pub view LengthField(
   ...input,
 ) {
   fn enter(typed: Str) {
-    entered = editor.units.read(typed)
-      else return toasts.show(wording.explain_unreadable(typed, editor.units))
+    entered = preferences.units.read(typed)
+      else return toasts.show(wording.explain_unreadable(typed, preferences.units))
     if limits.0 <= entered <= limits.1 {
       on.enter(entered)
     } else {
-      toasts.show(wording.explain_limits(name, limits, editor.units))
+      toasts.show(wording.explain_limits(name, limits, preferences.units))
     }
   }
 
@@ -27,8 +27,8 @@ pub view LengthField(
     <input
       aria-label={name}
       autocomplete="off"
-      inputmode={if editor.units is :metric { "decimal" } else { "text" }}
-      value={editor.units.figure(length)}
+      inputmode={if preferences.units is :metric { "decimal" } else { "text" }}
+      value={preferences.units.figure(length)}
       on.change={enter(value)}
       ...
     />

@@ -2,6 +2,7 @@
 import ./dragging
 import ./editor
 import ./leveling
+import ./preferences
 import ./suggest { Suggestion }
 
 var chosen_id: Int? = none
@@ -18,7 +19,7 @@ pub live can_level = @opening is some(chosen)
   and editor.survey.wall.openings.any(other => leveling.is_out_of_level(other, chosen.rect.up.to))
 
 pub live suggestions: List<Suggestion> =
-  @opening.map(it => suggest.suggestions(editor.survey, it, editor.units)) else []
+  @opening.map(it => suggest.suggestions(editor.survey, it, preferences.units)) else []
 
 // The suggestion that's being pointed at is outlined on the drawing.
 pub live preview = if @previewed is some(index) { @suggestions.get(index)?.place } else { none }

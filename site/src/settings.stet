@@ -5,6 +5,8 @@ import ./editor
 import ./examples { Standard, brick_of }
 import ./length_field { LengthField }
 import ./masonry { Brick, JointRange, brick_heights, brick_lengths, brick_widths, joint_widths }
+import ./preferences
+import ./saved
 import ./setting_out { has_whole_headers }
 import ./span { Axis }
 import ./wall { wall_heights, wall_lengths }
@@ -12,10 +14,10 @@ import ./wall_sizes { better_sizes }
 
 pub view Settings() {
   <aside class="settings" aria-label="Settings">
-    <BrickSettings brick={editor.wall.brick}/>
-    <MortarSettings joints={editor.wall.joints}/>
-    <BondSettings chosen={editor.wall.bond}/>
-    <WallSettings length={editor.wall.length} height={editor.wall.height}/>
+    <BrickSettings brick={saved.wall.brick}/>
+    <MortarSettings joints={saved.wall.joints}/>
+    <BondSettings chosen={saved.wall.bond}/>
+    <WallSettings length={saved.wall.length} height={saved.wall.height}/>
   </aside>
 }
 
@@ -106,7 +108,7 @@ view BondSettings(chosen: Bond) {
       }
     </div>
     <p class="hint">{chosen.about}</p>
-    if chosen.has_headers and not has_whole_headers(editor.wall) {
+    if chosen.has_headers and not has_whole_headers(saved.wall) {
       <p class="hint warning">
         "Two widths of this brick and a joint don't make its length, so half bricks stand in for the headers."
       </p>
@@ -115,7 +117,7 @@ view BondSettings(chosen: Bond) {
       <input
         type="checkbox"
         role="switch"
-        checked={editor.wall.allows_broken_bond}
+        checked={saved.wall.allows_broken_bond}
         disabled={chosen is not :stretcher}
         aria-describedby="about-broken-bond"
         on.change={editor.apply(:allow_broken_bond(checked))}
@@ -181,14 +183,14 @@ view BetterSizes(axis: Axis, name: Str, on.choose: Int) {
   live sizes = better_sizes(editor.survey, axis)
 
   if not @sizes.is_empty() {
-    if axis is :across and editor.wall.breaks_bond() {
+    if axis is :across and saved.wall.breaks_bond() {
       <p class="hint">"Another length would leave fewer broken bays. Try:"</p>
     } else {
       <p class="hint warning">"This {name} doesn't suit the brick. Try:"</p>
     }
     <div class="fields" role="group" aria-label="Better {name}">
       for size in @sizes {
-        <button class="small" on.click={on.choose(size)}>{editor.units.text(size)}</button>
+        <button class="small" on.click={on.choose(size)}>{preferences.units.text(size)}</button>
       }
     </div>
   }

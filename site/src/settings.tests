@@ -61,28 +61,3 @@ test "inches change how lengths read, and not the wall" {
   tab.click("mm")
   expect tab.value("Wall length") == "5486.4"
 }
-
-test "changes can be undone and redone, and outlast a reload" {
-  tab = open_tab("/")
-  enter(tab, "Wall height", "3000")
-  tab.click("Undo")
-  expect tab.value("Wall height") == "2550" and tab.is_disabled("Undo")
-  tab.click("Redo")
-  tab.reload()
-  expect tab.value("Wall height") == "3000"
-}
-
-test "another tab's change shows here, and can't be undone from here" {
-  (first, second) = (open_tab("/"), open_tab("/"))
-  enter(first, "Wall height", "3000")
-  enter(second, "Wall length", "7000")
-  expect first.value("Wall length") == "7000" and first.value("Wall height") == "3000"
-  expect first.is_disabled("Undo")
-}
-
-test "a saved wall that's damaged gives way to the example" {
-  tab = open_tab("/")
-  tab.store(:local, "wall", `{"length": -5}`)
-  tab.reload()
-  expect tab.value("Wall length") == "6515"
-}

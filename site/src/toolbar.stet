@@ -2,6 +2,8 @@
 import icons { Icon }
 import ./editor
 import ./fit_button
+import ./preferences
+import ./saved
 import ./wording
 
 pub view Toolbar() {
@@ -21,8 +23,8 @@ pub view Toolbar() {
       <input
         type="checkbox"
         role="switch"
-        checked={editor.snaps}
-        on.change={editor.use_snapping(checked)}
+        checked={preferences.snaps}
+        on.change={preferences.use_snapping(checked)}
       />
       "Snap as I drag"
     </label>
@@ -34,7 +36,7 @@ pub view Toolbar() {
       class="small"
       class.primary={@can_fit}
       data-tip={
-        if editor.wall.openings.any(opening => opening.keeps_size) {
+        if saved.wall.openings.any(opening => opening.keeps_size) {
           "Moves the unpinned openings, and may resize those that don't keep their size"
         } else {
           "Moves the unpinned openings, and resizes them if it must"

@@ -3,7 +3,9 @@ import widgets/menus
 import ./editor
 import ./examples { Example }
 import ./help { Help }
+import ./history
 import ./length { Units }
+import ./preferences
 
 pub view TopBar() {
   var shows_help = false
@@ -18,8 +20,8 @@ pub view TopBar() {
         class="ghost icon"
         aria-label="Undo"
         data-tip="Undo"
-        disabled={not editor.can_undo}
-        on.click={editor.undo()}
+        disabled={not history.can_undo}
+        on.click={history.undo()}
       >
         <Icon name={icons.undo_2}/>
       </button>
@@ -27,8 +29,8 @@ pub view TopBar() {
         class="ghost icon"
         aria-label="Redo"
         data-tip="Redo"
-        disabled={not editor.can_redo}
-        on.click={editor.redo()}
+        disabled={not history.can_redo}
+        on.click={history.redo()}
       >
         <Icon name={icons.redo_2}/>
       </button>
@@ -48,7 +50,7 @@ pub view TopBar() {
       </menus.Menu>
       <div class="segmented" role="group" aria-label="Units">
         for units in Units.all {
-          <button aria-pressed={units == editor.units} on.click={editor.use_units(units)}>
+          <button aria-pressed={units == preferences.units} on.click={preferences.use_units(units)}>
             {units.label}
           </button>
         }
