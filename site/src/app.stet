@@ -2,11 +2,10 @@ import widgets/dialog
 import widgets/shortcuts
 import widgets/toasts
 import widgets/tooltips
-import ./dragging
 import ./editor
 import ./elevation { Elevation }
 import ./examples
-import ./fingers
+import ./gestures
 import ./history
 import ./inspector { Inspector }
 import ./keys
@@ -41,11 +40,10 @@ claim before editor.start_from(_) {
 view Page() {
   var listener = shortcuts.Listener()
 
-  // A pinch takes a drag back, even if its second finger misses the drawing.
   <div
     class="app"
     on.mount={typing.send_when_hidden()}
-    on.pointerdown={if fingers.is_second(event) { dragging.cancel() }}
+    on.pointerdown={gestures.press_on_page(event)}
     on.keydown={
       if @listener.press(event, keys.page_commands) is some(key) { keys.run_page_key(key) }
     }

@@ -1,9 +1,7 @@
 // The drawing of the wall.
-import extra/zoomable { Zoom, Zoomable }
 import ./brickwork { Bricks, Flags }
 import ./dimensions { Levels, Stretch, Widths }
-import ./dragging
-import ./fingers
+import ./gestures { ZoomableDrawing }
 import ./joinery { Outline }
 import ./opening_view { OpeningView }
 import ./paper { Paper, elevation_paper, paper_width }
@@ -14,12 +12,6 @@ import ./span { Rect, Span }
 import ./survey { Survey }
 
 pub view Elevation(survey: Survey) {
-  var zoom = Zoom.new()
-
-  // The frame hears every finger, since any may turn out to be half of a pinch. So while just one
-  // is down, and that's on an opening, the frame is put back as it was.
-  var held_zoom: Zoom? = none
-
   live wall = survey.wall
   live paper = elevation_paper(@wall, preferences.units)
   live face = Rect {
@@ -27,59 +19,25 @@ pub view Elevation(survey: Survey) {
     up: Span { from: 0, to: @wall.height },
   }
 
-  fn hold_still() {
-    if @held_zoom is some(zoom) { @zoom = zoom }
-  }
-
-  // These handlers come after the frame's. With a pointerdown among them, they'd take its fingers.
-  <Zoomable
-    label="Drawing"
-    zoom={edit @zoom}
-    on.pointermove={
-      hold_still()
-      dragging.follow(event, paper_width / (event.width * @zoom.scale) / @paper.scale)
-    }
-    on.pointerup={
-      hold_still()
-      @held_zoom = none
-      dragging.end(event)
-    }
-    on.pointercancel={
-      @held_zoom = none
-      dragging.cancel()
-    }
+  <ZoomableDrawing
+    paper={@paper}
+    class="elevation"
+    viewBox="0 0 {paper_width} {@paper.base + 68.0}"
+    role="group"
+    aria-label="Elevation"
   >
-    <svg
-      class="elevation"
-      viewBox="0 0 {paper_width} {@paper.base + 68.0}"
-      role="group"
-      aria-label="Elevation"
-      on.pointerdown={
-        @held_zoom = if dragging.held_id is not none and not fingers.is_second(event) {
-          @zoom
-        } else {
-          none
-        }
-      }
-    >
-      <Bricks
-        pieces={survey.pieces}
-        area={[@face]}
-        brick_length={@wall.brick.length}
-        paper={@paper}
-      />
-      <line class="ground" x1="12" x2={paper_width - 12.0} y1={@paper.base} y2={@paper.base}/>
-      <Widths wall={@wall} paper={@paper} units={preferences.units}/>
-      <Levels wall={@wall} paper={@paper} units={preferences.units}/>
-      <Stretch survey={survey} paper={@paper} units={preferences.units}/>
-      for opening in @wall.openings { <OpeningView opening={opening} paper={@paper}/> }
-      // These come after the openings, since a low one can notch both rows of a straight joint.
-      <Flags survey={survey} paper={@paper}/>
-      if selection.opening is some(opening) and not opening.is_pinned {
-        <Suggested paper={@paper}/>
-      }
-    </svg>
-  </Zoomable>
+    <Bricks pieces={survey.pieces} area={[@face]} brick_length={@wall.brick.length} paper={@paper}/>
+    <line class="ground" x1="12" x2={paper_width - 12.0} y1={@paper.base} y2={@paper.base}/>
+    <Widths wall={@wall} paper={@paper} units={preferences.units}/>
+    <Levels wall={@wall} paper={@paper} units={preferences.units}/>
+    <Stretch survey={survey} paper={@paper} units={preferences.units}/>
+    for opening in @wall.openings { <OpeningView opening={opening} paper={@paper}/> }
+    // These come after the openings, since a low one can notch both rows of a straight joint.
+    <Flags survey={survey} paper={@paper}/>
+    if selection.opening is some(opening) and not opening.is_pinned {
+      <Suggested paper={@paper}/>
+    }
+  </ZoomableDrawing>
 }
 
 // A pointer over the wall marks where each suggestion would put the left jamb.

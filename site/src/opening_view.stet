@@ -1,13 +1,14 @@
 // An opening on the elevation, with the parts by which it's dragged and resized.
-import browser
+//
+// Each of those parts has an empty `on.pointermove`. That makes it follow the pointer even outside
+// the drawing, and its moves bubble up to the handlers in gestures.stet.
+import browser  // This makes `element` the browser's own, which typing.stet needs.
 import widgets/shortcuts
-import ./dragging
-import ./fingers
+import ./gestures { grab }
 import ./joinery { Joinery, Outline }
 import ./keys
 import ./paper { Frame, Paper }
 import ./selection
-import ./snap { Grip }
 import ./typing
 import ./wall { Opening }
 
@@ -53,13 +54,6 @@ pub view OpeningView(opening: Opening, paper: Paper) {
       <Handles opening={opening} frame={@frame}/>
     }
   </g>
-}
-
-// A mouse's press is kept from the frame, which would otherwise pan. A finger's goes on to it,
-// since that may be half of a pinch.
-fn grab(opening: Opening, across: Grip, up: Grip, event: PointerEvent) {
-  if not event.touch { event.stop_propagation() }
-  if not fingers.is_second(event) { dragging.begin(opening.id, across, up, event) }
 }
 
 // The opening's number, with a pin if it's pinned and a padlock if it keeps its size.
