@@ -1,7 +1,7 @@
 import json
 import test_tabs { css, open_tab }
 import ./drawing { drawn_bricks, drawn_in, summary }
-import ./helpers { plain_wall, rect }
+import ./helpers { rect, wall_with }
 
 with test_tabs
 
@@ -34,8 +34,7 @@ test "clicking and typing at random breaks nothing" {
 
 // The piers are 200 mm wide and stack bond doesn't halve them, so each row is two lone bricks.
 test "a wall with no vertical joints still has its figures" {
-  var wall = plain_wall(1310, 600, bond: :stack)
-  wall.apply(:add(:door, rect(200, 0, 910, 600)))
+  wall = wall_with(1310, 600, [rect(200, 0, 910, 600)], bond: :stack)
   tab = open_tab("/")
   tab.store(:local, "wall", json.encode(wall))
   expect summary(tab) == ["0", "0", "16", "Allowed", "None", "10 mm"]

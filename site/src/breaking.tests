@@ -1,8 +1,9 @@
 import ./bond { Bond }
-import ./helpers { rect, wall_with, with_bought_frame, with_broken_bond, with_pier }
+import ./helpers { rect, wall_with, with_broken_bond }
 import ./layout { Row, lay_wall }
 import ./length { Units, mm }
 import ./odd_walls { odd_broken_wall }
+import ./sample_walls { bought_frame_wall, pier_wall }
 import ./survey { Survey }
 import ./wall { Wall }
 
@@ -16,7 +17,7 @@ fn odd_bricks(row: Row) -> List<(F64, F64)> {
 
 // The window is 47.5 mm short of eleven half bricks, so the fourth to the seventh are cut.
 test "the cuts go under the middle of a window, and its jambs stay clean" {
-  rows = lay_wall(with_broken_bond(with_bought_frame())).rows
+  rows = lay_wall(with_broken_bond(bought_frame_wall())).rows
   expect odd_bricks(rows[0]) == [(1125.0, 167.5)]
   expect odd_bricks(rows[1]) == [(1012.5, 191.25), (1213.75, 191.25)]
   expect rows[12..28].all(row => odd_bricks(row).is_empty())
@@ -28,15 +29,15 @@ fn broken_bays(wall: Wall) -> List<(Int, Int)> {
 }
 
 test "a pier of four half bricks can be broken, and one of three can't" {
-  rows = lay_wall(with_pier(350)).rows
+  rows = lay_wall(pier_wall(350)).rows
   expect odd_bricks(rows[12]) == [(1575.0, 170.0), (1755.0, 170.0)]
   expect odd_bricks(rows[13]) == [(1687.5, 125.0)]
-  expect broken_bays(with_pier(330)) == [(1565, 1905)]
-  expect broken_bays(with_pier(329)).is_empty()
+  expect broken_bays(pier_wall(330)) == [(1565, 1905)]
+  expect broken_bays(pier_wall(329)).is_empty()
 
   // The door's jamb is the longer, so it's the window's that misses.
-  expect broken_bays(with_pier(310)) == [(1565, 2785)]
-  expect broken_bays(with_pier(160)) == [(1565, 2635)]
+  expect broken_bays(pier_wall(310)) == [(1565, 2785)]
+  expect broken_bays(pier_wall(160)) == [(1565, 2635)]
 }
 
 test "of two jambs that weigh the same, the one that needs no break is met" {
@@ -45,7 +46,7 @@ test "of two jambs that weigh the same, the one that needs no break is met" {
 }
 
 test "in any other bond, the setting does nothing" {
-  var wall = with_bought_frame()
+  var wall = bought_frame_wall()
   wall.apply(:use_bond(each(Bond.all.filter(bond => bond is not :stretcher))))
   expect lay_wall(with_broken_bond(wall)).rows == lay_wall(wall).rows
 }

@@ -5,10 +5,8 @@ import ./drawing {
   choose_new_wall, diagnosis, drawn_bricks, enter, is_asking, is_green, notices, open_wall,
   saved_wall, sheet_misfits, summary, verdict,
 }
-import ./helpers {
-  all_pinned, with_three_frames, keeping_sizes, rect, wall_with, with_bought_frame,
-  with_broken_bond, with_pier, with_rival_openings,
-}
+import ./helpers { rect, wall_with, with_all_pinned, with_broken_bond, with_sizes_kept }
+import ./sample_walls { bought_frame_wall, pier_wall, rival_openings_wall, three_frames_wall }
 
 with test_tabs
 
@@ -48,7 +46,7 @@ test "a wall that was saved before opens as it was, and Broken bond clears its a
 }
 
 test "in another bond the switch is disabled, says why, does nothing and keeps its setting" {
-  tab = open_wall(with_bought_frame())
+  tab = open_wall(bought_frame_wall())
   tab.click("Flemish")
   (bricks, figures) = (drawn_bricks(tab), summary(tab))
   tab.click("Stretcher")
@@ -62,7 +60,7 @@ test "in another bond the switch is disabled, says why, does nothing and keeps i
 }
 
 test "four pinned openings are built round with no awkward cut, until that's undone" {
-  tab = open_wall(all_pinned(with_rival_openings()))
+  tab = open_wall(with_all_pinned(rival_openings_wall()))
   expect summary(tab)[2..4] == ["88", "30"]
   tab.click("Broken bond")
   expect summary(tab)[..5] == ["650", "106", "162", "0", "0"]
@@ -81,7 +79,7 @@ test "four pinned openings are built round with no awkward cut, until that's und
 }
 
 test "a pier of 350 is broken, and one of 160 puts the window's jamb off the bond" {
-  tab = open_wall(with_pier(350))
+  tab = open_wall(pier_wall(350))
   expect verdict(tab) == "No awkward cuts, 1 broken bay" and summary(tab)[4] == "0"
   expect count_lines(tab)[2..] == ["Cut for broken bond 170 mm 32", "Cut for broken bond 125 mm 16"]
   expect listed_bays(tab) == ["1575 1925 1575 170 125"]
@@ -151,7 +149,7 @@ test "a window that works is offered the move that leaves no broken bay" {
 }
 
 test "a window whose height can't work is still offered fewer broken bays" {
-  wall = keeping_sizes(wall_with(3205, 2400, [rect(700, 1460, 1200, 640)]))
+  wall = with_sizes_kept(wall_with(3205, 2400, [rect(700, 1460, 1200, 640)]))
   tab = open_wall(with_broken_bond(wall))
   expect listed_bays(tab).size == 3
   expect diagnosis(tab).ends_with("Its height can't work in this wall. These would help:")
@@ -166,15 +164,15 @@ fn better_lengths(tab: BrowserTab) -> List<Text> {
 }
 
 test "another length is offered only if it leaves fewer broken bays" {
-  expect better_lengths(open_wall(with_broken_bond(with_bought_frame()))).is_empty()
-  tab = open_wall(with_broken_bond(all_pinned(with_rival_openings())))
+  expect better_lengths(open_wall(with_broken_bond(bought_frame_wall()))).is_empty()
+  tab = open_wall(with_broken_bond(with_all_pinned(rival_openings_wall())))
   expect better_lengths(tab) == ["7277 mm", "7389.5 mm"]
   tab.click("7277 mm")
   expect verdict(tab) == "No awkward cuts, 3 broken bays" and better_lengths(tab).is_empty()
 }
 
 test "Fit can be pressed under the all-clear, and leaves a broken bay across each frame" {
-  tab = open_wall(with_three_frames(7237))
+  tab = open_wall(three_frames_wall(7237))
   expect verdict(tab) == "No awkward cuts, 7 broken bays"
   tab.click("Fit to the bricks")
   expect verdict(tab) == "No awkward cuts, 3 broken bays"
@@ -191,12 +189,13 @@ test "the help explains both settings, and Level heads" {
 
 test "clicking and typing at random breaks nothing with both settings on" {
   set_time_limit(120s)
-  open_wall(with_three_frames(7237)).run_random_steps(40)
+  open_wall(three_frames_wall(7237)).run_random_steps(40)
 }
 
 test "the switch stays off if another tab has changed the wall meanwhile" {
-  tab = open_wall(with_bought_frame())
-  tab.store(:local, "wall", json.encode(keeping_sizes(with_bought_frame())), is_heard: false)
+  tab = open_wall(bought_frame_wall())
+  tab.store(:local, "wall", json.encode(with_sizes_kept(bought_frame_wall())), is_heard: false)
   tab.click("Broken bond")
-  expect not tab.is_checked("Broken bond") and saved_wall(tab) == keeping_sizes(with_bought_frame())
+  expect not tab.is_checked("Broken bond")
+    and saved_wall(tab) == with_sizes_kept(bought_frame_wall())
 }

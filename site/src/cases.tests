@@ -2,12 +2,10 @@
 // example in README.md.
 import test_tabs { BrowserTab, css, open_tab, wait }
 import ./drawing { is_green, notices, open_wall, saved_wall, summary, verdict }
-import ./helpers {
-  keeping_sizes, plain_wall, rect, wall_with, with_bought_frame, with_tight_joints,
-  with_window_at_end,
-}
+import ./helpers { plain_wall, rect, wall_with, with_sizes_kept }
 import ./length { mm }
 import ./masonry { JointRange }
+import ./sample_walls { big_resize_wall, bought_frame_wall, window_at_end_wall }
 import ./span { Rect, Span }
 
 with test_tabs
@@ -33,7 +31,7 @@ test "Fit moves a door and the window over it together, and mends that window's 
 }
 
 test "a second press of Fit does more, and a third finds nothing" {
-  tab = open_wall(with_tight_joints())
+  tab = open_wall(big_resize_wall())
   tab.click("Fit to the bricks")
   expect schedule(tab)[0].starts_with("Window 1 4300.5 1597 ") and summary(tab)[2] == "56"
   tab.click("Fit to the bricks")
@@ -45,7 +43,7 @@ test "a second press of Fit does more, and a third finds nothing" {
 }
 
 test "Fit says that it spares a kept size, and adds no step to undo if it changes nothing" {
-  wall = keeping_sizes(with_bought_frame())
+  wall = with_sizes_kept(bought_frame_wall())
   tab = open_wall(wall)
   tab.hover("Fit to the bricks")
   wait(1s)
@@ -92,7 +90,7 @@ test "Fit works in inches, and gives its sizes in them" {
   expect notices(tab) == "Moved 1 opening. ×" and verdict(tab) == "No awkward cuts"
   tab.close()
 
-  other = open_wall(with_window_at_end(), :imperial)
+  other = open_wall(window_at_end_wall(), :imperial)
   other.click("Fit to the bricks")
   expect notices(other)
     == `Resized 1 opening. Window 1 was 1' 11 5/8" × 3' 11 1/4", and is now 1' 10 9/16" × 3' 11 1/4". ×`

@@ -2,12 +2,12 @@ import ./bond { Bond }
 import ./examples { Standard, brick_of, cottage }
 import ./faults { Faults }
 import ./fit_button { may_help }
-import ./helpers {
-  Sketch, all_pinned, with_rival_openings, with_three_frames, keeping_sizes, rect, wall_from,
-  wall_with, with_bought_frame, with_broken_bond, with_tight_joints, with_window_at_end,
-}
+import ./helpers { rect, wall_with, with_all_pinned, with_broken_bond, with_sizes_kept }
 import ./length { mm }
-import ./odd_walls { framed_wall, odd_broken_wall, odd_wall }
+import ./odd_walls { Sketch, framed_wall, odd_broken_wall, odd_wall, sketched_wall }
+import ./sample_walls {
+  big_resize_wall, bought_frame_wall, rival_openings_wall, three_frames_wall, window_at_end_wall,
+}
 import ./setting_out { between_marks }
 import ./span { Axis, Rect, Span }
 import ./stuck { unworkable_axes }
@@ -36,7 +36,7 @@ test "fitting leaves a pinned window out of place" {
 }
 
 // The cottage, with all its windows on the bond and its pinned door this much bigger.
-fn with_bigger_door(wider: Int, taller: Int) -> Wall {
+fn bigger_door_wall(wider: Int, taller: Int) -> Wall {
   var wall = fit_wall(cottage(), :metric)
   wall.apply(:pin(2, false))
   wall.apply(:place(2, rect(2240, 0, 910 + wider, 2100 + taller)))
@@ -45,13 +45,13 @@ fn with_bigger_door(wider: Int, taller: Int) -> Wall {
 }
 
 test "loose windows give way to a pinned door" {
-  wall = with_bigger_door(0, 10)
+  wall = bigger_door_wall(0, 10)
   expect Survey(wall).misfits() == [wall.openings[1]] and may_help(Survey(wall))
   expect Survey(fit_wall(wall, :metric)).is_clean()
 }
 
 test "fitting is offered for a pinned door's head, though its width can never work" {
-  wall = with_bigger_door(40, 12)
+  wall = bigger_door_wall(40, 12)
   expect Survey(wall).meets(wall.openings[1].rect, :up) == [true, false]
   expect Survey(fit_wall(wall, :metric)).meets(wall.openings[1].rect, :up) == [true, true]
   expect may_help(Survey(wall))
@@ -61,7 +61,7 @@ test "fitting is offered whenever it would bring a pinned door's edge onto the b
   wider: u8,
   taller: u8,
 ) {
-  wall = with_bigger_door(wider, taller)
+  wall = bigger_door_wall(wider, taller)
   (before, after, door) = (Survey(wall), Survey(fit_wall(wall, :metric)), wall.openings[1].rect)
   for axis in Axis.all {
     if after.meets(door, axis).count(it => it) > before.meets(door, axis).count(it => it) {
@@ -85,9 +85,9 @@ test "the cottage can be fitted to every standard brick and bond" {
 }
 
 test "fitting a second time changes nothing, if the first time worked" (sketch: Sketch) {
-  fitted = fit_wall(wall_from(sketch), :metric)
+  fitted = fit_wall(sketched_wall(sketch), :metric)
   if faults(fitted) == only_broken(0) { expect fit_wall(fitted, :metric) == fitted }
-  expect faults(fitted) <= faults(wall_from(sketch))
+  expect faults(fitted) <= faults(sketched_wall(sketch))
 }
 
 test "fitting never makes any wall worse" (seed: u32, units: Units) {
@@ -100,8 +100,8 @@ fn fitted_rects(wall: Wall) -> List<Rect> {
 }
 
 test "fitting widens a window, unless it keeps its size" {
-  expect fitted_rects(with_bought_frame())[0].across.size() > 1240 * mm
-  expect fitted_rects(keeping_sizes(with_bought_frame())) == [rect(665, 900, 1200, 1200)]
+  expect fitted_rects(bought_frame_wall())[0].across.size() > 1240 * mm
+  expect fitted_rects(with_sizes_kept(bought_frame_wall())) == [rect(665, 900, 1200, 1200)]
 }
 
 test "fitting leaves alone the direction that can't work, and mends the other" {
@@ -111,7 +111,7 @@ test "fitting leaves alone the direction that can't work, and mends the other" {
     (rect(690, 0, 910, 2150), rect(665, 0, 910, 2150)),
   )
 
-  expect fitted_rects(keeping_sizes(wall_with(3140, 2400, [place]))) == [mended]
+  expect fitted_rects(with_sizes_kept(wall_with(3140, 2400, [place]))) == [mended]
 }
 
 test "a window gives way to a door that keeps its height" {
@@ -124,7 +124,7 @@ test "a window gives way to a door that keeps its height" {
 // Each frame is 6 mm over, so the four piers have to tighten by 18 mm between them.
 test "the piers share what the frames take" {
   lefts = [690, 2200, 3900]
-  wall = keeping_sizes(wall_with(5390, 2400, lefts.map(left => rect(left, 900, 916, 1200))))
+  wall = with_sizes_kept(wall_with(5390, 2400, lefts.map(left => rect(left, 900, 916, 1200))))
   expect Survey(fit_wall(wall, :metric)).is_clean()
 }
 
@@ -140,7 +140,7 @@ test "in any wall, fitting only moves an opening that keeps its size" (
     odd_wall(seed, units, largest: 3000 * mm)
   }
 
-  var wall = keeping_sizes(drawn)
+  var wall = with_sizes_kept(drawn)
   if wall.openings.get(freed % 4) is some(opening) { wall.apply(:keep_size(opening.id, false)) }
   fitted = fit_wall(wall, units)
   expect faults(fitted) <= faults(wall)
@@ -173,7 +173,7 @@ test "a row of frames is left with the fewest broken bays that it can have" (see
 
 test "three frames are left with a break across each, and one more if the length doesn't suit" {
   for (length, before, after) in [(7237, 7, 3), (7290, 7, 4)] {
-    wall = with_three_frames(length)
+    wall = three_frames_wall(length)
     fitted = fit_wall(wall, :metric)
     expect faults(wall) == only_broken(before) and faults(fitted) == only_broken(after)
     for i, opening in fitted.openings {
@@ -185,7 +185,7 @@ test "three frames are left with a break across each, and one more if the length
 }
 
 test "mending broken bays leaves sills and heads that work where they are" {
-  var wall = with_three_frames(each(7225..7250))
+  var wall = three_frames_wall(each(7225..7250))
   for (id, width) in [(2, 1200), (3, 1770)] {
     wall.apply(:keep_size(id, false))
     wall.apply(:place(id, rect(wall.openings[id - 1].rect.across.from / mm, 905, width, 1195)))
@@ -202,10 +202,10 @@ test "fitting resizes a window to mend a broken bay, and moves only what has to 
 
 test "fitting isn't offered for broken bays that nothing could mend" {
   for wall in [
-    with_broken_bond(all_pinned(with_rival_openings())),
-    with_broken_bond(with_bought_frame()),
+    with_broken_bond(with_all_pinned(rival_openings_wall())),
+    with_broken_bond(bought_frame_wall()),
     with_broken_bond(wall_with(1400, 2400, [])),
-    fit_wall(with_three_frames(7237), :metric),
+    fit_wall(three_frames_wall(7237), :metric),
   ] {
     expect not Survey(wall).broken_bays().is_empty() and not may_help(Survey(wall))
   }
@@ -231,13 +231,13 @@ fn fitted_jambs(wall: Wall) -> List<Text> {
 }
 
 test "a window near the wall's end is moved, sooner than lose much of its width" {
-  expect fitted_jambs(with_window_at_end()) == ["3252.5 572.5"]
-  expect Survey(fit_wall(with_window_at_end(), :metric)).tally.awkward == 32
+  expect fitted_jambs(window_at_end_wall()) == ["3252.5 572.5"]
+  expect Survey(fit_wall(window_at_end_wall(), :metric)).tally.awkward == 32
   expect fitted_jambs(wall_with(3100, 2400, [rect(1850, 900, 1200, 1200)])) == ["1790 1135"]
 }
 
 test "a width isn't changed by more than half a brick, though that would save cuts" {
-  wall = with_tight_joints()
+  wall = big_resize_wall()
   for i, place in fitted_rects(wall) {
     expect 2 * (place.across.size() - wall.openings[i].rect.across.size()).abs() <= 215 * mm
   }
@@ -257,7 +257,7 @@ test "a window that mayn't be resized enough still has its sill, its head and a 
 }
 
 test "a width can change by just half a brick, and by no more over several steps" {
-  var fitting = Fitting(with_window_at_end())
+  var fitting = Fitting(window_at_end_wall())
   for (width, is_allowed) in [
     (7076, false), (7075, true), (7100, false), (4925, true), (4924, false),
   ] {

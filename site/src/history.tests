@@ -5,7 +5,8 @@ import ./drawing {
   choose_new_wall, drawn_opening, enter, is_asking, open_wall, saved_wall, shown_units,
 }
 import ./examples { Example, cottage }
-import ./helpers { plain_wall, rect, with_head_in_bed }
+import ./helpers { rect, wall_with }
+import ./sample_walls { head_in_bed_wall }
 import ./wall { Opening }
 
 with test_tabs
@@ -88,12 +89,7 @@ table Step  | weight: F64 {
 
 // Small, since it's redrawn at every step. Its first window is off the bond.
 fn small_wall() -> Wall {
-  var small = plain_wall(3140, 900)
-  for left in [240, 1115] {
-    small.apply(:add(:window, rect(left, 300, 460, 450))) catch _ { panic("there's room") }
-  }
-
-  small
+  wall_with(3140, 900, [rect(240, 300, 460, 450), rect(1115, 300, 460, 450)])
 }
 
 // `chosen` is the opening that a key is pressed on, if the wall has any.
@@ -211,7 +207,7 @@ test "Undo and Redo change the units just where New wall did" {
 test "an Undo that's refused for another tab's change leaves the units alone" {
   tab = open_tab("/")
   choose_new_wall(tab, "Garage, in inches")
-  tab.store(:local, "wall", json.encode(with_head_in_bed()), is_heard: false)
+  tab.store(:local, "wall", json.encode(head_in_bed_wall()), is_heard: false)
   tab.click("Undo")
-  expect saved_wall(tab) == with_head_in_bed() and shown_units(tab) == "inches"
+  expect saved_wall(tab) == head_in_bed_wall() and shown_units(tab) == "inches"
 }

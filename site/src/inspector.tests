@@ -2,8 +2,9 @@ import test_tabs { BrowserTab, css, open_tab }
 import ./drawing {
   diagnosis, drawn_opening, enter, notices, open_wall, saved_wall, sheet_misfits, summary,
 }
-import ./helpers { keeping_sizes, rect, wall_with, with_bought_frame, with_rival_openings }
+import ./helpers { rect, wall_with, with_sizes_kept }
 import ./odd_walls { framed_wall, jostled_wall }
+import ./sample_walls { bought_frame_wall, rival_openings_wall }
 
 with test_tabs
 
@@ -107,7 +108,7 @@ test "a press on a suggestion leaves the window where that one said, or else whe
 fn misfits(tab: BrowserTab) -> List<Text> { sheet_misfits(tab).map(line => line.cut('\'').0) }
 
 test "a suggestion says which window it would put off the bond" {
-  tab = open_wall(with_rival_openings())
+  tab = open_wall(rival_openings_wall())
   expect misfits(tab) == ["Door 1", "Window 2", "Window 4"]
   expect offered(tab)[0] == "6.5 mm right, 16 mm narrower"
   expect tab.texts(css(".best .warning")) == ["Puts Window 3 off the bond"]
@@ -148,7 +149,7 @@ test "with broken bond, a suggestion still names the openings that it puts off t
 }
 
 test "a suggestion that spoils two windows names both, pinned or not" {
-  var wall = with_rival_openings()
+  var wall = rival_openings_wall()
   wall.apply(:place(3, rect(4042, 1050, 685, 450)))
   wall.apply(:add(:window, rect(4042, 1650, 685, 450)))
   wall.apply(:pin(5, true))
@@ -159,7 +160,7 @@ test "a suggestion that spoils two windows names both, pinned or not" {
 
 // With the door at 560, Window 3 misses already. The press sends the 550, which mends that window.
 test "a press on a suggestion doesn't take it if its warning has only just appeared" {
-  tab = open_wall(with_rival_openings())
+  tab = open_wall(rival_openings_wall())
   enter(tab, "From left", "560")
   tab.type("From left", "550")
   expect tab.texts(css(".best small")) == ["556.5 mm from left"]
@@ -173,26 +174,26 @@ test "a press on a suggestion doesn't take it if its warning has only just appea
 fn keeps_size(tab: BrowserTab) -> Bool { tab.attribute("Keep size", "aria-pressed") == "true" }
 
 test "a window that keeps its size can be moved, but nothing on the page resizes it" {
-  tab = open_wall(with_bought_frame())
+  tab = open_wall(bought_frame_wall())
   expect tab.count(css(".handle")) == 4 and offered(tab).has("47.5 mm wider")
   tab.click("Keep size")
   expect tab.count(css(".handle")) == 0 and tab.is_disabled("Width") and tab.is_disabled("Height")
   expect diagnosis(tab) == "Its right jamb misses the bond. Its width can't work in this wall."
   expect offered(tab).is_empty()
   tab.click("Fit to the bricks")
-  expect saved_wall(tab) == keeping_sizes(with_bought_frame())
+  expect saved_wall(tab) == with_sizes_kept(bought_frame_wall())
 
   enter(tab, "From left", "700")
   expect saved_wall(tab)?.opening(1)?.rect == rect(700, 900, 1200, 1200)
   tab.click("Undo")
   expect tab.value("From left") == "665" and keeps_size(tab)
   tab.click("Undo")
-  expect saved_wall(tab) == with_bought_frame() and not keeps_size(tab)
+  expect saved_wall(tab) == bought_frame_wall() and not keeps_size(tab)
   expect tab.count(css(".handle")) == 4 and tab.is_enabled("Width")
 }
 
 test "Keep size is switched while a window is pinned, is saved, and is marked in both places" {
-  tab = open_wall(with_bought_frame())
+  tab = open_wall(bought_frame_wall())
   tab.click("Pin")
   tab.click("Keep size")
   tab.reload()
@@ -205,18 +206,18 @@ test "Keep size is switched while a window is pinned, is saved, and is marked in
 }
 
 test "a move that mends only one direction isn't said to work" {
-  tab = open_wall(keeping_sizes(wall_with(3140, 2400, [rect(690, 1460, 910, 640)])))
+  tab = open_wall(with_sizes_kept(wall_with(3140, 2400, [rect(690, 1460, 910, 640)])))
   expect diagnosis(tab).ends_with("Its height can't work in this wall. These would help:")
   expect offered(tab)[0] == "25 mm left"
 }
 
 test "a width that's half typed is sent before Keep size takes hold, and can be undone after it" {
-  tab = open_wall(with_bought_frame())
+  tab = open_wall(bought_frame_wall())
   tab.type("Width", "910")
   tab.click("Keep size")
   expect tab.value("Width") == "910" and keeps_size(tab)
   for button in ["Undo", "Undo"] { tab.click(button) }
-  expect saved_wall(tab) == with_bought_frame()
+  expect saved_wall(tab) == bought_frame_wall()
   for button in ["Redo", "Redo"] { tab.click(button) }
   expect tab.value("Width") == "910" and keeps_size(tab) and notices(tab) == ""
 }

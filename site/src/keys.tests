@@ -1,7 +1,7 @@
 import test_tabs { BrowserTab, css, open_tab }
 import ./drawing { drawn_opening, enter, notices, open_wall, saved_wall, summary }
 import ./examples { Example, cottage }
-import ./helpers { with_uneven_heads }
+import ./sample_walls { uneven_heads_wall }
 
 with test_tabs
 
@@ -59,13 +59,13 @@ test "a door between two windows can be resized with no mouse" {
 }
 
 test "heads can be leveled with no mouse, and the focus keeps its place" {
-  tab = open_wall(with_uneven_heads())
+  tab = open_wall(uneven_heads_wall())
   tab.press_in("Door 2", "enter")
   tab_to(tab, "Level heads")
   tab.press(each("enter", "space"))
-  expect saved_wall(tab) == with_uneven_heads(900, 1050) and tab.is_focused(css(".leveling"))
+  expect saved_wall(tab) == uneven_heads_wall(900, 1050) and tab.is_focused(css(".leveling"))
   tab.press("ctrl+z")
-  expect saved_wall(tab) == with_uneven_heads()
+  expect saved_wall(tab) == uneven_heads_wall()
   tab.press("tab")
   expect tab.is_focused("Level heads")
 }

@@ -1,5 +1,6 @@
-import ./helpers { Sketch, plain_wall, rect, wall_from }
+import ./helpers { plain_wall, rect, wall_with }
 import ./length { Units, mm }
+import ./odd_walls { Sketch, sketched_wall }
 
 // The lengths of a row's bricks, with a bar for each opening.
 fn lengths(row: Row) -> Text {
@@ -8,14 +9,10 @@ fn lengths(row: Row) -> Text {
     .join(" | ")
 }
 
-fn with_door(left: Int) -> Wall {
-  var wall = plain_wall(2240, 900)
-  wall.apply(:add(:door, rect(left, 0, 910, 600)))
-  wall
-}
+fn door_wall(left: Int) -> Wall { wall_with(2240, 900, [rect(left, 0, 910, 600)]) }
 
 test "a door on the bond needs only whole and half bricks" {
-  rows = lay_wall(with_door(665)).rows
+  rows = lay_wall(door_wall(665)).rows
   expect rows.size == 12
   expect lengths(rows[0]) == "215 215 215 | 215 215 215"
   expect lengths(rows[7]) == "102.5 215 215 102.5 | 102.5 215 215 102.5"
@@ -23,13 +20,13 @@ test "a door on the bond needs only whole and half bricks" {
 }
 
 test "the joints take up a few millimeters" {
-  row = lay_wall(with_door(669)).rows[0]
+  row = lay_wall(door_wall(669)).rows[0]
   expect lengths(row) == "215 215 215 | 215 215 215"
   expect row.joints().map(joint => joint.size()) == [12 * mm, 12 * mm, 8 * mm, 8 * mm]
 }
 
 test "a door that's an inch out needs a cut in every row beside it, and in none above" {
-  rows = lay_wall(with_door(690)).rows
+  rows = lay_wall(door_wall(690)).rows
   expect lengths(rows[0]) == "215 215 127.5 102.5 | 190 215 215"
   expect lengths(rows[1]) == "102.5 215 215 127.5 | 102.5 190 215 102.5"
   expect lengths(rows[8]) == "215 215 215 215 215 215 215 215 215 215"
@@ -49,7 +46,7 @@ test "a height that isn't whole rows is made up at the top" {
 }
 
 test "every row is brick, mortar in range or opening from end to end" (sketch: Sketch) {
-  wall = wall_from(sketch)
+  wall = sketched_wall(sketch)
   var top = 0
   for row in lay_wall(wall).rows {
     expect wall.joints.least <= row.band.from - top <= wall.joints.most
@@ -74,7 +71,7 @@ test "every row is brick, mortar in range or opening from end to end" (sketch: S
 }
 
 test "the grid never proposes a joint that has to be refused for its width" (sketch: Sketch) {
-  wall = wall_from(sketch)
+  wall = sketched_wall(sketch)
   layout = lay_wall(wall)
   expect layout.up.bed_joints().all(joint => wall.joints.allows(joint.size()))
   for row in 0..6 {

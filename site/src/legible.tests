@@ -1,7 +1,7 @@
 // The figures have to be read as well as be there, so these tests measure where they fall.
 import test_tabs { BoundingBox, BrowserTab, css }
 import ./drawing { open_wall }
-import ./helpers { keeping_sizes, plain_wall, rect, with_broken_bond }
+import ./helpers { rect, wall_with, with_broken_bond, with_sizes_kept }
 import ./length { Units }
 import ./odd_walls { odd_wall }
 import ./wall { Wall }
@@ -19,20 +19,17 @@ fn print_on_a4(wall: Wall, units: Units) -> BrowserTab {
 }
 
 // In inches it's 16' 11 13/16" high, and its other figures are about as long.
-fn with_long_figures() -> Wall {
-  var wall = plain_wall(12_365, 5177)
-  wall.apply(:add(:window, rect(3631, 3326, 1217, 1522)))
-  wall.apply(:add(:door, rect(6683, 0, 3324, 2132)))
-  wall
+fn long_figures_wall() -> Wall {
+  wall_with(12_365, 5177, [rect(3631, 3326, 1217, 1522), rect(6683, 0, 3324, 2132)])
 }
 
 test "a height in inches keeps its feet, at the left of the drawing" {
-  tab = print_on_a4(with_long_figures(), :imperial)
+  tab = print_on_a4(long_figures_wall(), :imperial)
   expect tab.bounding_box(css(".levels text", text: `16' 11 13/16"`)).x >= 0.0
 }
 
 test "a gauge in inches isn't printed over itself, and the openings' table stays on the paper" {
-  tab = print_on_a4(with_long_figures(), :imperial)
+  tab = print_on_a4(long_figures_wall(), :imperial)
   expect not tab.overflows_horizontally(css(".gauge li"))
   expect not tab.overflows_horizontally(css(".openings"))
 }
@@ -63,8 +60,8 @@ test "every figure of any wall has room, on paper, on a desk and on a phone" {
 
   // A wall that was entered in the other units has the longest figures.
   wall = match seed {
-    0 => with_long_figures()
-    5 => with_broken_bond(keeping_sizes(with_long_figures()))
+    0 => long_figures_wall()
+    5 => with_broken_bond(with_sizes_kept(long_figures_wall()))
     else => odd_wall(u32(seed), :metric)
   }
 

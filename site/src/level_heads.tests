@@ -2,8 +2,9 @@
 import json
 import test_tabs { BrowserTab, css, open_blank_tab, wait }
 import ./drawing { open_wall, saved_wall, summary, verdict }
-import ./helpers { all_pinned, rect, wall_with, with_uneven_heads }
+import ./helpers { rect, wall_with, with_all_pinned }
 import ./length { Units, mm }
+import ./sample_walls { uneven_heads_wall }
 import ./span { Rect }
 import ./wall { Change }
 
@@ -27,14 +28,14 @@ fn levels(tab: BrowserTab) -> List<Text> {
 }
 
 test "the windows come level with the door, in one step that's saved" {
-  tab = open_wall(with_uneven_heads())
+  tab = open_wall(uneven_heads_wall())
   level_to(tab, "Door 2")
-  expect saved_wall(tab) == with_uneven_heads(900, 1050) and message(tab) == "Leveled 2 heads."
+  expect saved_wall(tab) == uneven_heads_wall(900, 1050) and message(tab) == "Leveled 2 heads."
   expect tab.texts(css(".gauge .noted")).last() == "28 2100 Head of 1, 2, 3"
   expect summary(tab)[..2] == ["508", "92"]
   expect selected(tab) == "Door 2" and tab.is_disabled("Level heads")
   tab.click("Undo")
-  expect saved_wall(tab) == with_uneven_heads() and tab.is_disabled("Undo")
+  expect saved_wall(tab) == uneven_heads_wall() and tab.is_disabled("Undo")
   expect tab.is_enabled("Level heads")
   tab.click("Redo")
   tab.reload()
@@ -42,21 +43,21 @@ test "the windows come level with the door, in one step that's saved" {
 }
 
 test "a door gets taller to come level with a window" {
-  tab = open_wall(with_uneven_heads())
+  tab = open_wall(uneven_heads_wall())
   level_to(tab, "Window 1")
   expect levels(tab) == ["975 to 2175", "0 to 2175", "1125 to 2175"]
   expect message(tab) == "Leveled 2 heads." and summary(tab)[..2] == ["504", "92"]
 }
 
 test "a head that's 300 mm off is on the story, and one that's 301 off isn't" {
-  tab = open_wall(with_uneven_heads(1200, 749))
+  tab = open_wall(uneven_heads_wall(1200, 749))
   level_to(tab, "Door 2")
-  expect saved_wall(tab) == with_uneven_heads(900, 749) and message(tab) == "Leveled 1 head."
+  expect saved_wall(tab) == uneven_heads_wall(900, 749) and message(tab) == "Leveled 1 head."
   expect tab.is_disabled("Level heads")
 }
 
 test "nothing is snapped, though the new level misses the bond" {
-  tab = open_wall(with_uneven_heads(930, 1050))
+  tab = open_wall(uneven_heads_wall(930, 1050))
   expect tab.is_checked("Snap as I drag")
   level_to(tab, "Window 1")
   expect levels(tab) == ["930 to 2130", "0 to 2130", "1080 to 2130"]
@@ -64,7 +65,7 @@ test "nothing is snapped, though the new level misses the bond" {
 }
 
 test "a window that would go below the base is named each time, and adds no step to undo" {
-  var wall = with_uneven_heads()
+  var wall = uneven_heads_wall()
   wall.apply(:place(1, rect(665, 75, 1135, 2250)))
   tab = open_wall(wall)
   level_to(tab, "Door 2")
@@ -105,17 +106,17 @@ test "the message gives each reason in the units in use, and stays long enough t
 }
 
 test "in inches, heads that read the same are still made exactly level" {
-  var wall = with_uneven_heads(900, 1050)
+  var wall = uneven_heads_wall(900, 1050)
   up = wall.openings[0].rect.up.shifted(mm / 10)
   wall.apply(:place(1, wall.openings[0].rect.with_span(:up, up)))
   tab = open_wall(wall, :imperial)
   level_to(tab, "Door 2")
-  expect saved_wall(tab) == with_uneven_heads(900, 1050) and message(tab) == "Leveled 1 head."
+  expect saved_wall(tab) == uneven_heads_wall(900, 1050) and message(tab) == "Leveled 1 head."
   expect tab.texts(css(".leveling .hint")) == [`Brings this story's heads to 6' 10 11/16".`]
 }
 
 test "the button is disabled for an opening that's alone on its story, but not by pins" {
-  tab = open_wall(all_pinned(with_uneven_heads(1200, 749)))
+  tab = open_wall(with_all_pinned(uneven_heads_wall(1200, 749)))
   for (name, is_enabled) in [("Window 1", true), ("Door 2", true), ("Window 3", false)] {
     tab.focus(name)
     expect tab.is_enabled("Level heads") == is_enabled
@@ -124,14 +125,14 @@ test "the button is disabled for an opening that's alone on its story, but not b
 
 // The page picks Window 3 for missing the bond, and afterward Window 1 misses it too.
 test "an opening that the page had picked stays selected" {
-  tab = open_wall(with_uneven_heads(900, 1080))
+  tab = open_wall(uneven_heads_wall(900, 1080))
   expect selected(tab) == "Window 3"
   tab.click("Level heads")
   expect verdict(tab) == "3 openings miss the bond" and selected(tab) == "Window 3"
 }
 
 test "a press that changes nothing leaves Redo as it was" {
-  tab = open_wall(all_pinned(with_uneven_heads()))
+  tab = open_wall(with_all_pinned(uneven_heads_wall()))
   tab.click("Flemish")
   tab.click("Undo")
   level_to(tab, "Door 2")
@@ -140,7 +141,7 @@ test "a press that changes nothing leaves Redo as it was" {
 }
 
 test "a height that's half typed is sent first, and the others come level with that" {
-  tab = open_wall(with_uneven_heads())
+  tab = open_wall(uneven_heads_wall())
   tab.focus("Door 2")
   tab.type("Height", "2250")
   tab.click("Level heads")
@@ -148,9 +149,9 @@ test "a height that's half typed is sent first, and the others come level with t
 }
 
 test "a tab that missed another's pin levels nothing, and says just that" {
-  var pinned = with_uneven_heads()
+  var pinned = uneven_heads_wall()
   pinned.apply(:pin(1, true))
-  tab = open_wall(with_uneven_heads())
+  tab = open_wall(uneven_heads_wall())
   tab.store(:local, "wall", json.encode(pinned), is_heard: false)
   level_to(tab, "Door 2")
   expect saved_wall(tab) == pinned and tab.count(css(".toast")) == 1

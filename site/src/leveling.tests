@@ -1,5 +1,6 @@
 import random
-import ./helpers { all_pinned, keeping_sizes, plain_wall, rect, wall_with, with_uneven_heads }
+import ./helpers { plain_wall, rect, wall_with, with_all_pinned, with_sizes_kept }
+import ./sample_walls { uneven_heads_wall }
 import ./wall { Kind }
 
 // Each opening's sill and head, in millimeters.
@@ -10,14 +11,14 @@ fn levels(wall: Wall) -> List<(Int, Int)> {
 fn held_ids(leveling: Leveling) -> List<Int> { leveling.held.map(it => it.opening.id) }
 
 test "a window keeps its height, and a door stays on the base" {
-  expect levels(level_heads(with_uneven_heads(), 2175 * mm).wall)
+  expect levels(level_heads(uneven_heads_wall(), 2175 * mm).wall)
     == [(975, 2175), (0, 2175), (1125, 2175)]
-  expect levels(level_heads(with_uneven_heads(), 2025 * mm).wall)
+  expect levels(level_heads(uneven_heads_wall(), 2025 * mm).wall)
     == [(825, 2025), (0, 2025), (975, 2025)]
 }
 
 test "a story reaches just 300 mm each way, and the least difference is leveled" {
-  door = with_uneven_heads().openings[1]
+  door = uneven_heads_wall().openings[1]
   way = each(-1, 1)
   expect [0, 1, 300 * mm, 300 * mm + 1].map(by => is_out_of_level(door, 2100 * mm + way * by))
     == [false, true, true, false]
@@ -31,13 +32,13 @@ test "a window may come down to the base, but not below it" {
 }
 
 test "a pinned opening stays, and is only named if it's out of level" {
-  wall = all_pinned(with_uneven_heads())
+  wall = with_all_pinned(uneven_heads_wall())
   leveling = level_heads(wall, 2100 * mm)
   expect leveling.wall == wall and leveling.changed == 0 and held_ids(leveling) == [1, 3]
 }
 
 test "Keep size holds a door back, but not a window" {
-  leveling = level_heads(keeping_sizes(with_uneven_heads()), 2175 * mm)
+  leveling = level_heads(with_sizes_kept(uneven_heads_wall()), 2175 * mm)
   expect levels(leveling.wall) == [(975, 2175), (0, 2100), (1125, 2175)]
   expect leveling.held is [Held { refusal: :keeps_size(Opening { id: 2, .. }), .. }]
 }

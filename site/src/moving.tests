@@ -1,9 +1,7 @@
 import ./examples { cottage }
-import ./helpers {
-  Sketch, plain_wall, rect, wall_from, wall_with, with_bought_frame, with_broken_bond,
-  has_unbroken_side,
-}
-import ./odd_walls { odd_broken_wall, odd_wall }
+import ./helpers { has_unbroken_side, rect, wall_with, with_broken_bond }
+import ./odd_walls { Sketch, odd_broken_wall, odd_wall, sketched_wall }
+import ./sample_walls { bought_frame_wall }
 import ./survey { Survey }
 
 fn drag(wall: Wall, id: Int, across: (Grip, Int), up: (Grip, Int), snaps: Bool = true) -> Rect? {
@@ -34,8 +32,7 @@ test "an opening can't be dropped on another" {
 }
 
 test "a width that works nowhere still snaps by its left jamb" {
-  var wall = plain_wall(2240, 2400)
-  wall.apply(:add(:door, rect(300, 0, 960, 2100)))
+  wall = wall_with(2240, 2400, [rect(300, 0, 960, 2100)])
   expect drag(wall, 1, (:both, 350), (:neither, 0)) == rect(665, 0, 960, 2100)
 }
 
@@ -55,7 +52,7 @@ test "a new opening goes on the bond, in the widest space" {
 }
 
 test "the wall always takes the place that's found for a new opening" (sketch: Sketch, kind: Kind) {
-  var wall = wall_from(sketch)
+  var wall = sketched_wall(sketch)
   if place_for_new(wall, kind, :metric) is some(place) { wall.apply(:add(kind, place)) }
 }
 
@@ -76,22 +73,22 @@ test "any wall takes the place that a drag ends at" (
 }
 
 // The left pier is whole and half bricks with the window at 665, and the right one at 700.
-fn with_two_kinds_of_place(left: Int) -> Wall {
+fn two_kinds_of_place_wall(left: Int) -> Wall {
   with_broken_bond(wall_with(3240, 2400, [rect(left, 900, 1200, 1200)]))
 }
 
 fn left_of(place: Rect?) -> Text { Units.metric.figure(place?.across.from else 0) }
 
 test "with broken bond, a drag snaps to the nearest place that suits either side" {
-  wall = with_two_kinds_of_place(665)
+  wall = two_kinds_of_place_wall(665)
   expect [100, 140, 200].map(by => left_of(drag(wall, 1, (:both, by), (:both, 0))))
     == ["777.5", "812.5", "890"]
-  expect drag(with_broken_bond(with_bought_frame()), 1, (:both, 200), (:both, -160))
+  expect drag(with_broken_bond(bought_frame_wall()), 1, (:both, 200), (:both, -160))
     == rect(890, 750, 1200, 1200)
 }
 
 test "with broken bond, the keys step through the places that suit each side in turn" {
-  var wall = with_two_kinds_of_place(680), lefts = List<Text>()
+  var wall = two_kinds_of_place_wall(680), lefts = List<Text>()
   for direction in [1, 1, 1, -1, -1, -1, -1] {
     place = stepped(wall, wall.openings[0], :across, direction, :metric)
     wall.apply(:place(1, place))
@@ -102,15 +99,15 @@ test "with broken bond, the keys step through the places that suit each side in 
 }
 
 test "an unsteady hand leaves a window that suits one side, or that's in line with another" {
-  expect left_of(drag(with_two_kinds_of_place(662), 1, (:both, 30), (:both, 0))) == "662"
-  expect left_of(drag(with_two_kinds_of_place(680), 1, (:both, -5), (:both, 0))) == "665"
-  var wall = with_two_kinds_of_place(680)
+  expect left_of(drag(two_kinds_of_place_wall(662), 1, (:both, 30), (:both, 0))) == "662"
+  expect left_of(drag(two_kinds_of_place_wall(680), 1, (:both, -5), (:both, 0))) == "665"
+  var wall = two_kinds_of_place_wall(680)
   wall.apply(:add(:window, rect(680, 150, 1200, 450)))
   expect drag(wall, 2, (:both, -5), (:both, 70)) == rect(680, 225, 1200, 450)
 }
 
 test "with broken bond, a handle snaps to suit the pier or the opening" {
-  wall = with_broken_bond(with_bought_frame())
+  wall = with_broken_bond(bought_frame_wall())
   expect [60, 120].map(by => drag(wall, 1, (:far, by), (:neither, 0))?.across.size())
     == [some(2495 * mm / 2), some(2625 * mm / 2)]
 }

@@ -1,8 +1,8 @@
 // Makes walls from all over what the page accepts, with each figure often at one of its limits.
 import random { Rng }
 import ./bond { Bond }
-import ./helpers { keeping_sizes, plain_wall, rect, wall_with, with_broken_bond }
-import ./length { Units }
+import ./helpers { rect, wall_with, with_broken_bond, with_sizes_kept }
+import ./length { Units, mm }
 import ./masonry { Brick, JointRange, brick_heights, brick_lengths, brick_widths, joint_widths }
 import ./span { Rect, Span }
 import ./wall { Wall, least_opening, least_pier, wall_heights, wall_lengths }
@@ -71,16 +71,17 @@ fn slip(edit rng: Rng) -> Int { rng.below(25) - 12 }
 // Four windows, each within a few millimeters of working, so that they compete for the joints.
 pub fn jostled_wall(seed: u32) -> Wall {
   var rng = random.new(seed)
-  var wall = plain_wall(4490 + slip(edit rng), 900)
+  length = 4490 + slip(edit rng)
+  var places = List<Rect>()
   for i in 0..4 {
     left = 440 + 900 * i + slip(edit rng)
     sill = 225 + rng.below(2) * slip(edit rng)
     width = 685 + rng.below(2) * slip(edit rng)
     height = 375 + 75 * rng.below(2) + rng.below(2) * slip(edit rng)
-    wall.apply(:add(:window, rect(left, sill, width, height))) catch _ { panic("there's room") }
+    places.push(rect(left, sill, width, height))
   }
 
-  wall
+  wall_with(length, 900, places)
 }
 
 const frame_widths = [460, 600, 630, 910, 932, 1200, 1770]
@@ -100,7 +101,7 @@ pub fn framed_wall(seed: u32, is_mixed: Bool) -> Wall {
     left += width + 200 + rng.below(900)
   }
 
-  var wall = with_broken_bond(keeping_sizes(wall_with(left, 1200, places)))
+  var wall = with_broken_bond(with_sizes_kept(wall_with(left, 1200, places)))
   if not is_mixed { return wall }
   for id in 1..=places.size {
     {
@@ -113,3 +114,41 @@ pub fn framed_wall(seed: u32, is_mixed: Bool) -> Wall {
 
   wall
 }
+
+// The plain values that a test generates, from which `sketched_wall` makes a wall.
+pub data Sketch {
+  length: u16,
+  height: u16,
+  brick: (u8, u8, u8),
+  joints: (u8, u8),
+  bond: Bond,
+  openings: [(u16, u16, u16, u16); 4],
+}
+
+pub fn sketched_wall(sketch: Sketch) -> Wall {
+  least = 2 + Int(sketch.joints.0) % 14
+  joints = JointRange { least: least * mm, most: (least + Int(sketch.joints.1) % 11) * mm }
+  length = 150 + Int(sketch.brick.0)
+
+  // The width is near enough to half the length that it suits the joints some of the time.
+  width = (length - Int(sketch.brick.2) % 30) * mm / 2
+  brick = Brick { length: length * mm, height: (35 + Int(sketch.brick.1) % 196) * mm, width }
+  (across, up) = (600 + scatter(sketch.length, 5000), 600 + scatter(sketch.height, 2000))
+  var wall = Wall(across * mm, up * mm, brick, joints, sketch.bond)
+  for (left, sill, wide, high) in sketch.openings {
+    place = rect(
+      scatter(left, across),
+      scatter(sill, up - 299),
+      300 + Int(wide) % 900,
+      300 + Int(high) % 900,
+    )
+
+    // An opening that doesn't fit is left out.
+    wall.apply(:add(if sill == 0 { :door } else { :window }, place)) catch _ { continue }
+  }
+
+  wall
+}
+
+// Generated numbers are mostly small, so this spreads them over the whole range.
+fn scatter(number: u16, limit: Int) -> Int { Int(number) * 7919 % limit }

@@ -1,9 +1,8 @@
-import ./helpers {
-  plain_wall, rect, standard_brick, wall_with, with_bought_frame, with_broken_bond,
-}
+import ./helpers { plain_wall, rect, standard_brick, wall_with, with_broken_bond }
 import ./layout { lay_wall }
 import ./length { mm }
 import ./masonry { Brick }
+import ./sample_walls { bought_frame_wall }
 
 // The size of each pile, in the order of the table of cuts.
 fn piles(wall: Wall) -> List<Size> {
@@ -23,8 +22,7 @@ test "headers are whole bricks, unless they're the wrong width for the joints" {
 }
 
 test "a sill that's off the gauge cuts the bricks under it" {
-  var wall = plain_wall(1340, 900, bond: :stack)
-  wall.apply(:add(:window, rect(440, 200, 460, 400)))
+  wall = wall_with(1340, 900, [rect(440, 200, 460, 400)], bond: :stack)
   expect piles(wall) == [12 * 6 - 6 * 2, 0, 0, 0, 0, 0, 2]
 }
 
@@ -39,7 +37,7 @@ test "the order allows a brick for two halves, and some spares" {
 }
 
 test "the cuts in a broken bay have their own pile, unless they're split" {
-  var wall = with_broken_bond(with_bought_frame())
+  var wall = with_broken_bond(bought_frame_wall())
   expect piles(wall) == [328, 0, 48, 0, 24, 0, 0]
 
   // This sill splits the pair in row 20. There are 19 rows under that, and 4 over the head.

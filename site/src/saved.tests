@@ -1,8 +1,8 @@
 import json
 import test_tabs { BrowserTab, open_blank_tab, open_tab, wait }
 import ./drawing { choose_new_wall, drawn_opening, enter, notices, saved_wall, shown_units }
-import ./helpers { with_head_in_bed }
 import ./length { mm }
+import ./sample_walls { head_in_bed_wall }
 
 with test_tabs
 
@@ -63,7 +63,7 @@ fn open_saved_text(text: Str) -> BrowserTab {
   tab
 }
 
-fn cut_short() -> Text { json.encode(with_head_in_bed()).first_bytes(200) }
+fn cut_short() -> Text { json.encode(head_in_bed_wall()).first_bytes(200) }
 
 fn says_unreadable(tab: BrowserTab) -> Bool {
   notices(tab).contains("The saved wall couldn't be read, so this is an example.")
@@ -83,7 +83,7 @@ test "a saved wall that's cut short gets a notice, until the wall is changed" {
 
 // Each is nothing like a wall, is missing a part, or breaks one of a wall's rules.
 fn damaged_texts() -> List<Text> {
-  whole = json.encode(with_head_in_bed())
+  whole = json.encode(head_in_bed_wall())
   ["", "null", `{}`, "[1]", `{"length": -5}`, cut_short(), whole.first_bytes(whole.size - 1)] + [
     whole.replace("stretcher", "herringbone"),
     whole.replace("{4490 * mm}", "{3000 * mm}"),
@@ -97,7 +97,7 @@ test "the page says so whenever it shows the example in place of what's saved, a
   expect tab.value("Wall length") == "6515" and says_unreadable(tab)
 
   // Another tab can mend the text. If it's damaged again, this tab keeps its wall until a reload.
-  tab.store(:local, "wall", json.encode(with_head_in_bed()))
+  tab.store(:local, "wall", json.encode(head_in_bed_wall()))
   expect tab.value("Wall length") == "4490" and notices(tab) == ""
   tab.store(:local, "wall", text)
   expect tab.value("Wall length") == "4490" and notices(tab) == ""

@@ -2,10 +2,12 @@ import json
 import test_tabs { BoundingBox, css, open_tab }
 import ./drawing { drawn_bricks, enter, open_wall, summary }
 import ./examples { Standard, brick_of }
-import ./helpers { plain_wall, rect, with_near_headers }
+import ./helpers { plain_wall, rect, wall_with, with_openings }
 import ./length { mm }
+import ./masonry { JointRange }
 import ./span { Rect, Span }
 import ./survey { Survey }
+import ./wall { Wall }
 
 with test_tabs
 
@@ -77,11 +79,7 @@ test "the count has a line for each size, and its totals add up" {
 }
 
 test "a long table has all its lines" {
-  var wall = plain_wall(15_000, 1200)
-  for i in 0..30 {
-    wall.apply(:add(:window, rect(215 + 450 * i, 300, 347, 600)))
-  }
-
+  wall = wall_with(15_000, 1200, List.filled_by(30, i => rect(215 + 450 * i, 300, 347, 600)))
   tab = open_tab("/")
   tab.store(:local, "wall", json.encode(wall))
   expect tab.count(css(".openings tbody tr")) == 30
@@ -151,8 +149,24 @@ test "each brick of the first two rows shows just where no opening is" {
   }
 }
 
+// Australian brick in English bond, where seven bricks come within a hair of a header's length.
+fn near_headers_wall() -> Wall {
+  joints = JointRange { least: 9 * mm, most: 11 * mm }
+
+  // The sills and heights are in half millimeters.
+  places = [
+    (110, 1543, 1696, 2400), (2518, 1886, 491, 2400), (4687, 2229, 1697, 1885),
+    (6614, 1886, 1215, 2400),
+  ].map(((left, sill, width, height)) => {
+    up = Span { from: sill * mm / 2, to: (sill + height) * mm / 2 }
+    Rect { ..rect(left, 0, width, 0), up }
+  })
+
+  with_openings(Wall(8300 * mm, 2400 * mm, brick_of(:australian), joints, :english), places)
+}
+
 test "a brick that's a hair longer than a header isn't listed at a header's length" {
-  tab = open_wall(with_near_headers())
+  tab = open_wall(near_headers_wall())
   lines = tab.texts(css(".count tbody tr"))
   expect lines.any(line => line.starts_with("Whole, end on 110 mm"))
   expect not lines.any(line => line.starts_with("Cut to length 110 mm"))
@@ -162,10 +176,8 @@ test "a brick that's a hair longer than a header isn't listed at a header's leng
 }
 
 test "a hair's difference shows in the first two rows too, and in inches" {
-  var wall = plain_wall(1565, 900)
   door = Rect { ..rect(0, 0, 0, 900), across: Span { from: 2149 * mm / 10, to: 1125 * mm } }
-  wall.apply(:add(:door, door))
-  tab = open_wall(wall)
+  tab = open_wall(wall_with(1565, 900, [door]))
   expect tab.texts(css(".row-1 .size")) == ["214.9"]
   tab.click("inches")
   expect tab.texts(css(".row-1 .size")) == [`8 15/32"−`]

@@ -1,5 +1,5 @@
 import ./bond { Bond }
-import ./helpers { plain_wall, rect }
+import ./helpers { plain_wall, rect, wall_with }
 import ./layout { lay_wall }
 import ./length { mm }
 
@@ -23,8 +23,7 @@ test "joints that are just an eighth of a brick apart don't line up, unless they
 }
 
 test "a door that's an inch out lines up a joint in each row beside it" {
-  var wall = plain_wall(2240, 900)
-  wall.apply(:add(:door, rect(690, 0, 910, 600)))
+  wall = wall_with(2240, 900, [rect(690, 0, 910, 600)])
   beside = flagged(wall).filter(found => found.upper.to < 690 * mm)
   expect beside.map(found => found.row) == [1, 2, 3, 4, 5, 6, 7]
   expect beside[0].lower.from == 1155 * mm / 2 and beside[0].upper.from == 1105 * mm / 2

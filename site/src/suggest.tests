@@ -1,11 +1,11 @@
 import ./examples { cottage }
 import ./helpers {
-  Sketch, has_unbroken_side, with_broken_bond, keeping_sizes, plain_wall, rect, wall_from,
-  wall_with, with_tight_joints, with_window_at_end,
+  has_unbroken_side, plain_wall, rect, wall_with, with_broken_bond, with_sizes_kept,
 }
 import ./length { mm }
 import ./masonry { JointRange }
-import ./odd_walls { framed_wall, odd_broken_wall, odd_wall }
+import ./odd_walls { Sketch, framed_wall, odd_broken_wall, odd_wall, sketched_wall }
+import ./sample_walls { big_resize_wall, window_at_end_wall }
 import ./span { Axis, Span }
 import ./stuck { unworkable_axes }
 import ./wall_sizes { better_sizes }
@@ -37,8 +37,7 @@ test "a window that's only too high isn't offered the same place twice" {
 }
 
 test "a suggestion mends the size and the height too" {
-  var wall = plain_wall(2240, 2400)
-  wall.apply(:add(:window, rect(690, 310, 960, 620)))
+  wall = wall_with(2240, 2400, [rect(690, 310, 960, 620)])
   expect suggested_places(wall, opening(wall, 1), :metric)[0] == rect(665, 300, 910, 600)
 }
 
@@ -54,7 +53,7 @@ test "a head isn't offered a row that the wall's top has disturbed" {
 }
 
 test "taking a suggestion leaves no awkward cut and no straight joint" (sketch: Sketch) {
-  drawn = wall_from(sketch)
+  drawn = sketched_wall(sketch)
   var wall = Wall(drawn.length, drawn.height, drawn.brick, drawn.joints, drawn.bond)
   for axis in Axis.all {
     size = better_sizes(Survey(wall), axis).last() else continue
@@ -119,7 +118,7 @@ test "in any wall, a place that's said to work has whole rows, and no sliver at 
 
 // What can't work for a lone opening that keeps its size, and the places that it's offered.
 fn advice(place: Rect) -> (List<Axis>, List<Rect>) {
-  wall = keeping_sizes(wall_with(3140, 2400, [place]))
+  wall = with_sizes_kept(wall_with(3140, 2400, [place]))
   (
     unworkable_axes(wall, opening(wall, 1), :metric),
     suggested_places(wall, opening(wall, 1), :metric),
@@ -145,13 +144,14 @@ test "a door's head stays where it is, even if it's the wall's top that it doesn
 }
 
 test "a size isn't blamed if it's another opening that's in the way" {
-  wall = keeping_sizes(wall_with(4490, 2400, [rect(690, 0, 910, 2105), rect(2465, 0, 1135, 2100)]))
+  wall =
+    with_sizes_kept(wall_with(4490, 2400, [rect(690, 0, 910, 2105), rect(2465, 0, 1135, 2100)]))
   expect unworkable_axes(wall, opening(wall, 1), :metric).is_empty()
   expect suggested_places(wall, opening(wall, 1), :metric)[0] == rect(665, 0, 910, 2105)
 }
 
 test "in any wall, an opening that keeps its size is only offered moves" (seed: u32, units: Units) {
-  wall = keeping_sizes(odd_wall(seed, units, largest: 3000 * mm))
+  wall = with_sizes_kept(odd_wall(seed, units, largest: 3000 * mm))
   for kept in wall.openings {
     for place in suggested_places(wall, kept, units) {
       expect Axis.all.all(axis => place.along(axis).size() == kept.rect.along(axis).size())
@@ -173,7 +173,7 @@ test "with broken bond, a width that works is only changed to save a break" {
 
 test "with broken bond, a width that's too narrow to break can't work" {
   for (width, axes) in [(345, [Axis.across][..]), (346, []), (350, []), (1200, [])] {
-    wall = with_broken_bond(keeping_sizes(wall_with(3140, 2400, [rect(665, 900, width, 1200)])))
+    wall = with_broken_bond(with_sizes_kept(wall_with(3140, 2400, [rect(665, 900, width, 1200)])))
     expect unworkable_axes(wall, opening(wall, 1), :metric) == axes
   }
 }
@@ -215,7 +215,7 @@ test "in any wall with broken bond, each suggestion does what the rules say" (
   units: Units,
 ) {
   wall = odd_broken_wall(seed, units, largest: 3000 * mm)
-  check_broken_suggestions(if seed % 2 == 0 { keeping_sizes(wall) } else { wall }, units)
+  check_broken_suggestions(if seed % 2 == 0 { with_sizes_kept(wall) } else { wall }, units)
   check_broken_suggestions(framed_wall(seed, true), units)
 }
 
@@ -225,12 +225,12 @@ fn moves_for(wall: Wall) -> List<Text> {
 }
 
 test "a change of more than half a brick's width is still offered, but after the others" {
-  expect moves_for(with_window_at_end()) == [
+  expect moves_for(window_at_end_wall()) == [
     "97.5 mm left, 27.5 mm narrower",
     "127.5 mm right, 252.5 mm narrower",
     "15 mm right, 140 mm narrower",
   ]
-  expect moves_for(with_tight_joints()) == ["223.5 mm right, 324 mm wider"]
+  expect moves_for(big_resize_wall()) == ["223.5 mm right, 324 mm wider"]
 }
 
 test "in any wall, the fewest broken bays come first, and then the widths within half a brick" (

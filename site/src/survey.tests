@@ -1,10 +1,9 @@
-import ./helpers { plain_wall, rect, with_pinned }
+import ./helpers { rect, wall_with, with_all_pinned }
 import ./length { Units, mm }
 import ./odd_walls { odd_wall }
 
 test "the widths of the joints are measured from the laid wall" {
-  var wall = plain_wall(2240, 912)
-  wall.apply(:add(:door, rect(669, 0, 910, 608)))
+  wall = wall_with(2240, 912, [rect(669, 0, 910, 608)])
   survey = Survey(wall)
   expect survey.is_clean()
   expect survey.cross_joints() == JointExtremes { least: 8 * mm, most: 12 * mm }
@@ -29,10 +28,10 @@ test "any wall has its joints measured, and they're in range" (seed: u32, units:
 // fall in a row or in a bed.
 test "the all-clear is given just when each sill and head is level with the top of a row" {
   (sill, head) = (each(897..=912), each(2097..=2112))
-  wall = with_pinned([
-    (:window, rect(665, 900, 1135, 1200)),
-    (:window, rect(2465, sill, 910, head - sill)),
-  ])
+  wall = with_all_pinned(wall_with(4490, 2400, [
+    rect(665, 900, 1135, 1200),
+    rect(2465, sill, 910, head - sill),
+  ]))
 
   survey = Survey(wall)
   tops = survey.layout.rows.map(row => row.band.to)
@@ -41,9 +40,9 @@ test "the all-clear is given just when each sill and head is level with the top 
 }
 
 test "a split is counted however thin it is" {
-  survey = Survey(with_pinned([
-    (:window, rect(665, 900, 1135, 1200)), (:window, rect(2465, 911, 910, 1189)),
-  ]))
+  survey = Survey(with_all_pinned(wall_with(4490, 2400, [
+    rect(665, 900, 1135, 1200), rect(2465, 911, 910, 1189),
+  ])))
   splits = survey.pieces.filter(piece => piece.cut is :to_height)
   expect splits.size == 4 and survey.tally.awkward == 4
   expect splits.all(piece => piece.rect.up.from == 910 * mm)

@@ -3,7 +3,8 @@ import ./drawing {
   drawn_opening, enter, is_green, notices, open_wall, point_at, saved_wall, sheet_misfits, summary,
   verdict,
 }
-import ./helpers { rect, with_head_in_bed, with_pinned, with_window_at_end, wall_with }
+import ./helpers { rect, wall_with, with_all_pinned }
+import ./sample_walls { head_in_bed_wall, window_at_end_wall }
 import ./wall { Wall }
 
 with test_tabs
@@ -17,7 +18,7 @@ test "one press fits the wall, and says what it did" {
 }
 
 test "a press says which window it resized, from what to what, for long enough to read" {
-  tab = open_wall(with_window_at_end())
+  tab = open_wall(window_at_end_wall())
   tab.click("Fit to the bricks")
   expect tab.value("From left") == "3252.5" and tab.value("Width") == "572.5"
   expect summary(tab)[2] == "32"
@@ -67,14 +68,14 @@ test "a new door is selected, and another is refused when there's no room" {
   expect notices(tab).contains("no room for another door") and tab.count(css(".opening")) == 4
 }
 
-fn with_full_ground_floor(height: Int) -> Wall {
+fn full_ground_floor_wall(height: Int) -> Wall {
   wall_with(5390, height, [
     rect(440, 900, 1135, 1200), rect(2015, 0, 910, 2100), rect(3365, 900, 1585, 1200),
   ])
 }
 
 test "a new window goes upstairs if the ground floor is full" {
-  wall = with_full_ground_floor(5100)
+  wall = full_ground_floor_wall(5100)
   tab = open_wall(wall)
   tab.click("Add a window")
   expect tab.texts(css(".inspector h2")) == ["Window 4"] and tab.value("Sill") == "2175"
@@ -84,7 +85,7 @@ test "a new window goes upstairs if the ground floor is full" {
 
 test "there's no room for a door beside a full ground floor, or for a window if it's all there is" {
   (height, kind) = each((5100, "door"), (2400, "window"))
-  tab = open_wall(with_full_ground_floor(height))
+  tab = open_wall(full_ground_floor_wall(height))
   tab.click("Add a {kind}")
   expect notices(tab).contains("no room for another {kind}") and tab.count(css(".opening")) == 3
 }
@@ -112,7 +113,7 @@ test "with snapping off, a window stays where it's dropped" {
 }
 
 test "a head that falls in a bed gets a warning, and is named on the sheet and on paper" {
-  tab = open_wall(with_head_in_bed())
+  tab = open_wall(head_in_bed_wall())
   expect summary(tab)[..4] == ["426", "76", "0", "0"]
   expect verdict(tab) == "Window 2 is pinned off the bond" and not is_green(tab)
   expect sheet_misfits(tab) == ["Window 2's head misses the bond."]
@@ -121,9 +122,9 @@ test "a head that falls in a bed gets a warning, and is named on the sheet and o
 }
 
 test "a sill that falls in a bed gets a warning, and is named on the sheet" {
-  tab = open_wall(with_pinned([
-    (:window, rect(665, 900, 910, 1200)), (:window, rect(2465, 905, 910, 1195)),
-  ]))
+  tab = open_wall(with_all_pinned(wall_with(4490, 2400, [
+    rect(665, 900, 910, 1200), rect(2465, 905, 910, 1195),
+  ])))
   expect summary(tab)[..4] == ["480", "64", "0", "0"]
   expect verdict(tab) == "Window 2 is pinned off the bond" and not is_green(tab)
   expect sheet_misfits(tab) == ["Window 2's sill misses the bond."]

@@ -3,9 +3,9 @@ import ./drawing {
   choose_new_wall, enter, is_asking, notices, open_wall, saved_wall, shown_units, summary,
 }
 import ./examples { Example, Standard, brick_of, cottage }
-import ./helpers { with_head_in_bed }
 import ./length { Units, mm }
 import ./masonry { JointRange }
+import ./sample_walls { head_in_bed_wall }
 import ./wall { Change }
 
 with test_tabs
@@ -22,7 +22,7 @@ test "a new wall has no awkward cuts, and can be undone" {
 }
 
 test "New wall asks before it replaces a wall of my own, and Cancel keeps that" {
-  mine = with_head_in_bed()
+  mine = head_in_bed_wall()
   tab = open_wall(mine)
   choose_new_wall(tab, "Garage, in inches")
   expect saved_wall(tab) == mine and is_asking(tab)
@@ -38,7 +38,7 @@ test "New wall asks before it replaces a wall of my own, and Cancel keeps that" 
 }
 
 test "Undo of the garage gives a metric wall back in mm, and Redo the garage in inches" {
-  mine = with_head_in_bed()
+  mine = head_in_bed_wall()
   tab = open_wall(mine)
   choose_new_wall(tab, "Garage, in inches")
   tab.click("Replace the wall")
@@ -82,7 +82,7 @@ test "New wall asks about an example that differs in any one way, and not about 
 
 // A step back and a step forward are waiting, so the question could disturb either.
 fn open_between_steps(units: Units) -> BrowserTab {
-  tab = open_wall(with_head_in_bed(), units)
+  tab = open_wall(head_in_bed_wall(), units)
   for button in ["Flemish", "English", "Undo"] { tab.click(button) }
   tab
 }
@@ -107,11 +107,11 @@ test "turning the question down changes nothing, even what Undo and Redo will do
     expect saved_wall(tab)?.bond.name == bond and shown_units(tab) == units.label
   }
 
-  expect saved_wall(tab) == with_head_in_bed() and tab.is_disabled("Undo")
+  expect saved_wall(tab) == head_in_bed_wall() and tab.is_disabled("Undo")
 }
 
 test "agreeing doesn't replace what another tab has saved since the question was asked" {
-  (tab, other) = (open_wall(with_head_in_bed()), open_tab("/"))
+  (tab, other) = (open_wall(head_in_bed_wall()), open_tab("/"))
   choose_new_wall(tab, "Garage, in inches")
   other.click("Flemish")
   theirs = saved_wall(other)

@@ -3,7 +3,7 @@
 import test_tabs { BrowserTab, css }
 import ./drawing { Drawn, drawn_in, open_wall, sheet_misfits, summary }
 import ./examples { brick_of }
-import ./helpers { keeping_sizes, plain_wall, rect, wall_with, with_broken_bond }
+import ./helpers { plain_wall, rect, wall_with, with_broken_bond, with_openings, with_sizes_kept }
 import ./length { Units, mm }
 import ./odd_walls { framed_wall, odd_broken_wall, odd_wall }
 import ./pieces { Cut }
@@ -216,7 +216,7 @@ test "the drawing and the sheet show a wall in broken bond as it was surveyed" {
 test "the largest wall is shown in full in broken bond" {
   set_time_limit(120s)
   places = List.filled_by(16, i => rect(690 + 1200 * i, 300 + 300 * i, 700, 900))
-  check_page(with_broken_bond(keeping_sizes(wall_with(20_000, 6000, places))), :metric)
+  check_page(with_broken_bond(with_sizes_kept(wall_with(20_000, 6000, places))), :metric)
 }
 
 test "the largest wall is shown in full" {
@@ -231,15 +231,14 @@ test "the largest wall is shown in full" {
 
 // The window is so low that it notches two rows of blocks, and leaves no row between them. The
 // wall's end has the joints behind it line up.
-fn with_low_window(length: Int, sill: Int) -> Wall {
+fn low_window_wall(length: Int, sill: Int) -> Wall {
   var wall = plain_wall(length, 1350)
   wall.apply(:use_brick(brick_of(:block)))
-  wall.apply(:add(:window, rect(length - 700, sill, 600, 300)))
-  wall
+  with_openings(wall, [rect(length - 700, sill, 600, 300)])
 }
 
 test "a flag between two rows that a window notches isn't hidden by that window" {
-  tab = open_wall(with_low_window(1360, 300))
+  tab = open_wall(low_window_wall(1360, 300))
   flags = drawn_in(tab, ".flags")
   expect summary(tab)[3] == "5" and flags.size == 5
   expect flags.any(it => 6600 < it.left and it.right < 12_600 and 3000 < it.bottom < it.top < 6000)
@@ -247,5 +246,5 @@ test "a flag between two rows that a window notches isn't hidden by that window"
 }
 
 test "a wall of blocks is shown as it was surveyed, wherever a low window notches it" {
-  check_page(with_low_window(each(1360, 1580), each(80, 300, 380, 520)), :metric)
+  check_page(low_window_wall(each(1360, 1580), each(80, 300, 380, 520)), :metric)
 }
