@@ -1,7 +1,8 @@
 import json
 import test_tabs { css, open_tab }
-import ./drawing { drawn_bricks, drawn_in, summary }
+import ./drawing { drawn_bricks, drawn_in }
 import ./helpers { rect, wall_with }
+import ./page_text { summary }
 
 with test_tabs
 

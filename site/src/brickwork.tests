@@ -1,11 +1,13 @@
 // Measures what's drawn, with none of the page's own rules, and compares that with what it says.
 import test_tabs { BrowserTab, css }
 import ./bond { Bond }
-import ./drawing { Drawn, drawn_bricks, drawn_in, open_wall, summary }
+import ./drawing { Drawn, drawn_bricks, drawn_in }
 import ./examples { Standard, brick_of }
 import ./helpers { plain_wall, rect }
 import ./length { Units, inch, mm }
 import ./masonry { JointRange }
+import ./page_steps { open_wall }
+import ./page_text { summary }
 
 with test_tabs
 

@@ -1,11 +1,13 @@
 // What the page shows of a wall in broken bond.
 import json
 import test_tabs { BrowserTab, css, open_blank_tab, open_tab }
-import ./drawing {
-  choose_new_wall, diagnosis, drawn_bricks, enter, is_asking, is_green, notices, open_wall,
-  saved_wall, sheet_misfits, summary, verdict,
-}
+import ./drawing { drawn_bricks }
 import ./helpers { rect, wall_with, with_all_pinned, with_broken_bond, with_sizes_kept }
+import ./page_steps { choose_new_wall, enter, open_wall }
+import ./page_text {
+  diagnosis, is_asking, is_green, notices, saved_wall, selected_name, sheet_misfits, summary,
+  verdict,
+}
 import ./sample_walls { bought_frame_wall, pier_wall, rival_openings_wall, three_frames_wall }
 
 with test_tabs
@@ -137,8 +139,7 @@ test "a window that works is offered the move that leaves no broken bay" {
   tab = open_tab("/")
   tab.click("Broken bond")
   tab.click("Keep size")
-  expect tab.texts(css(".inspector h2")) == ["Window 3"]
-    and summary(tab)[..3] == ["582", "94", "102"]
+  expect selected_name(tab) == "Window 3" and summary(tab)[..3] == ["582", "94", "102"]
   expect listed_bays(tab).map(line => line.first_bytes(9)) == ["3150 3615", "4750 6515"]
   expect best_offer(tab) == ["25 mm left", "3590 mm from left", "Leaves no broken bay"]
   tab.click(css(".suggestions button:first-child"))

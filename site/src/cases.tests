@@ -1,17 +1,15 @@
 // The owner's worked cases, each from a press or a key to what the page then says. The first is the
 // example in README.md.
 import test_tabs { BrowserTab, css, open_tab, wait }
-import ./drawing { is_green, notices, open_wall, saved_wall, summary, verdict }
 import ./helpers { plain_wall, rect, wall_with, with_sizes_kept }
 import ./length { mm }
 import ./masonry { JointRange }
+import ./page_steps { open_wall }
+import ./page_text { is_green, listed_openings, notices, saved_wall, summary, verdict }
 import ./sample_walls { big_resize_wall, bought_frame_wall, window_at_end_wall }
 import ./span { Rect, Span }
 
 with test_tabs
-
-// Each opening's name, left jamb, width, sill and head.
-fn schedule(tab: BrowserTab) -> List<Text> { tab.texts(css(".openings tbody tr")) }
 
 test "the cottage's window is moved 25 mm, which saves nine bricks on the order" {
   tab = open_tab("/")
@@ -26,16 +24,16 @@ test "the cottage's window is moved 25 mm, which saves nine bricks on the order"
 test "Fit moves a door and the window over it together, and mends that window's sill" {
   tab = open_wall(wall_with(4490, 5100, [rect(690, 0, 910, 2100), rect(690, 3470, 910, 1200)]))
   tab.click("Fit to the bricks")
-  expect schedule(tab) == ["Door 1 665 910 0 2100", "Window 2 665 910 3450 4650"]
+  expect listed_openings(tab) == ["Door 1 665 910 0 2100", "Window 2 665 910 3450 4650"]
   expect notices(tab) == "Moved 2 openings. ×" and verdict(tab) == "No awkward cuts"
 }
 
 test "a second press of Fit does more, and a third finds nothing" {
   tab = open_wall(big_resize_wall())
   tab.click("Fit to the bricks")
-  expect schedule(tab)[0].starts_with("Window 1 4300.5 1597 ") and summary(tab)[2] == "56"
+  expect listed_openings(tab)[0].starts_with("Window 1 4300.5 1597 ") and summary(tab)[2] == "56"
   tab.click("Fit to the bricks")
-  expect schedule(tab)[1].starts_with("Door 2 2259.5 916.5 ") and summary(tab)[2] == "44"
+  expect listed_openings(tab)[1].starts_with("Door 2 2259.5 916.5 ") and summary(tab)[2] == "44"
   twice_fitted = saved_wall(tab)
   wait(1m)
   tab.click("Fit to the bricks")

@@ -1,5 +1,5 @@
 import test_tabs { css, open_tab }
-import ./drawing { enter }
+import ./page_steps { enter }
 
 with test_tabs
 

@@ -1,30 +1,5 @@
-// Reads the drawing back, as someone with a scale rule would.
-import json
-import test_tabs { BrowserTab, css, open_blank_tab }
-import ./length { Units }
-import ./wall { Wall }
-
-pub fn open_wall(wall: Wall, units: Units = :metric) -> BrowserTab {
-  tab = open_blank_tab()
-  tab.store(:local, "wall", json.encode(wall))
-  tab.store(:local, "preferences", "\{\"units\":{json.encode(units)}}")
-  tab.visit("/")
-  expect tab.value("Wall length") == units.figure(wall.length)
-  tab
-}
-
-// A first visit, on a phone.
-pub fn open_phone() -> BrowserTab {
-  tab = open_blank_tab()
-  tab.add_touch_screen()
-  tab.resize(390, 800)
-  tab.visit("/")
-  tab
-}
-
-pub fn saved_wall(tab: BrowserTab) -> Wall? {
-  json.try_decode<Wall>(try tab.stored(:local, "wall"))
-}
+// Measures the drawing and finds places on it, as someone with a scale rule would.
+import test_tabs { BrowserTab, css }
 
 // In tenths of a millimeter, from the wall's bottom left corner.
 pub data Drawn { left: Int, bottom: Int, right: Int, top: Int }
@@ -55,36 +30,6 @@ pub fn drawn_bricks(tab: BrowserTab, within: Str = ".elevation") -> List<Drawn> 
 
   bricks.sorted_by(brick => (brick.bottom, brick.left))
 }
-
-// The figures under the drawing.
-pub fn summary(tab: BrowserTab) -> List<Text> { tab.texts(css(".summary dd")) }
-
-pub fn diagnosis(tab: BrowserTab) -> Text { tab.texts(css(".diagnosis")).join("") }
-
-pub fn verdict(tab: BrowserTab) -> Text { tab.texts(css(".verdict")).join("") }
-
-pub fn is_green(tab: BrowserTab) -> Bool { tab.count(css(".verdict.clean")) == 1 }
-
-// What the site sheet says of the openings that miss the bond.
-pub fn sheet_misfits(tab: BrowserTab) -> List<Text> { tab.texts(css(".site-sheet .misfits li")) }
-
-pub fn enter(tab: BrowserTab, field: Str, text: Str) {
-  tab.type(field, text)
-  tab.press("enter")
-}
-
-pub fn choose_new_wall(tab: BrowserTab, example: Str) {
-  tab.click("New wall")
-  tab.click(example)
-}
-
-pub fn is_asking(tab: BrowserTab) -> Bool { tab.count(css("dialog")) == 1 }
-
-pub fn shown_units(tab: BrowserTab) -> Text {
-  tab.texts(css("[aria-label=Units] [aria-pressed=true]")).join("")
-}
-
-pub fn notices(tab: BrowserTab) -> Text { tab.texts(css(".toast")).join(" ") }
 
 // The example wall is 6515 by 2550 mm, and is drawn 876 units long.
 const cottage_scale = 876.0 / 6515.0

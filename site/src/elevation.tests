@@ -1,5 +1,7 @@
 import test_tabs { BrowserTab, css, open_tab }
-import ./drawing { drawn_opening, enter, notices, point_at, summary, verdict }
+import ./drawing { drawn_opening, point_at }
+import ./page_steps { enter }
+import ./page_text { listed_openings, notices, summary, verdict }
 
 with test_tabs
 
@@ -145,9 +147,9 @@ test "whatever interrupts a drag, the wall that shows once it's let go is the on
   point_at(tab, to.0, 3500)
   tab.pointer_up()
   point_at(tab, 1400, 400)
-  shown = tab.texts(css(".openings tbody tr"))
+  shown = listed_openings(tab)
   tab.reload()
-  expect shown.size == 3 and tab.texts(css(".openings tbody tr")) == shown
+  expect shown.size == 3 and listed_openings(tab) == shown
 }
 
 test "a window that keeps its size is relaid in broken bond as it's dragged" {

@@ -1,11 +1,11 @@
 import json
 import random
 import test_tabs { BrowserTab, css, open_tab }
-import ./drawing {
-  choose_new_wall, drawn_opening, enter, is_asking, open_wall, saved_wall, shown_units,
-}
+import ./drawing { drawn_opening }
 import ./examples { Example, cottage }
 import ./helpers { rect, wall_with }
+import ./page_steps { choose_new_wall, enter, open_wall }
+import ./page_text { is_asking, saved_wall, shown_units }
 import ./sample_walls { head_in_bed_wall }
 import ./wall { Opening }
 

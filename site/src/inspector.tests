@@ -1,9 +1,11 @@
 import test_tabs { BrowserTab, css, open_tab }
-import ./drawing {
-  diagnosis, drawn_opening, enter, notices, open_wall, saved_wall, sheet_misfits, summary,
-}
+import ./drawing { drawn_opening }
 import ./helpers { rect, wall_with, with_sizes_kept }
 import ./odd_walls { framed_wall, jostled_wall }
+import ./page_steps { enter, open_wall }
+import ./page_text {
+  diagnosis, listed_openings, notices, saved_wall, selected_name, sheet_misfits, summary,
+}
 import ./sample_walls { bought_frame_wall, rival_openings_wall }
 
 with test_tabs
@@ -22,7 +24,7 @@ test "the first suggestion mends the window that's an inch out" {
 
   // Each of the 8 pairs of rows beside the window now has 3 more whole bricks.
   expect summary(tab)[..4] == ["667", "94", "0", "0"]
-  expect tab.texts(css(".inspector h2")) == ["Window 3"]
+  expect selected_name(tab) == "Window 3"
   expect tab.has_text(css(".diagnosis"), "It works in whole and half bricks.")
 }
 
@@ -198,8 +200,7 @@ test "Keep size is switched while a window is pinned, is saved, and is marked in
   tab.click("Keep size")
   tab.reload()
   expect keeps_size(tab) and tab.count(css("#opening-1 :is(.pin, .padlock)")) == 2
-  expect tab.texts(css(".openings tbody tr"))
-    == ["Window 1, pinned, keeps its size 665 1200 900 2100"]
+  expect listed_openings(tab) == ["Window 1, pinned, keeps its size 665 1200 900 2100"]
   expect diagnosis(tab).ends_with("can't work in this wall. It's pinned, so it never moves.")
   tab.click("Keep size")
   expect not keeps_size(tab) and tab.count(css(".padlock")) == 0 and tab.is_visible("Pinned")

@@ -1,6 +1,8 @@
 import test_tabs { BrowserTab, css, open_tab }
-import ./drawing { drawn_opening, enter, notices, open_wall, saved_wall, summary }
+import ./drawing { drawn_opening }
 import ./examples { Example, cottage }
+import ./page_steps { enter, open_wall }
+import ./page_text { notices, saved_wall, selected_name, summary }
 import ./sample_walls { uneven_heads_wall }
 
 with test_tabs
@@ -83,7 +85,7 @@ test "every control that a click brings up for an opening can be reached by keys
     tab.press_in(opening.name(), if i % 2 == 0 { "enter" } else { "space" })
     tab_to(tab, css(".inspector h2 + [aria-pressed]"))
     for _ in 0..count {
-      expect tab.texts(css(".inspector h2")) == [opening.name()]
+      expect selected_name(tab) == opening.name()
       expect tab.count(css("{controls}:focus")) == 1
       tab.press("tab")
     }

@@ -1,9 +1,9 @@
 // The figures have to be read as well as be there, so these tests measure where they fall.
 import test_tabs { BoundingBox, BrowserTab, css }
-import ./drawing { open_wall }
 import ./helpers { rect, wall_with, with_broken_bond, with_sizes_kept }
 import ./length { Units }
 import ./odd_walls { odd_wall }
+import ./page_steps { open_wall }
 import ./wall { Wall }
 
 with test_tabs

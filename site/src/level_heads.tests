@@ -1,9 +1,10 @@
 // The Level heads button. The first six tests are the owner's own cases.
 import json
 import test_tabs { BrowserTab, css, open_blank_tab, wait }
-import ./drawing { open_wall, saved_wall, summary, verdict }
 import ./helpers { rect, wall_with, with_all_pinned }
 import ./length { Units, mm }
+import ./page_steps { open_wall }
+import ./page_text { saved_wall, selected_name, summary, verdict }
 import ./sample_walls { uneven_heads_wall }
 import ./span { Rect }
 import ./wall { Change }
@@ -18,8 +19,6 @@ fn level_to(tab: BrowserTab, name: Str) {
 // The newest notice.
 fn message(tab: BrowserTab) -> Text { (tab.texts(css(".toast")).first() else "").replace(" ×", "") }
 
-fn selected(tab: BrowserTab) -> Text { tab.texts(css(".inspector h2")).join("") }
-
 // Each opening's sill and head, as the sheet lists them.
 fn levels(tab: BrowserTab) -> List<Text> {
   heads = tab.texts(css(".openings td:nth-child(5)"))
@@ -33,7 +32,7 @@ test "the windows come level with the door, in one step that's saved" {
   expect saved_wall(tab) == uneven_heads_wall(900, 1050) and message(tab) == "Leveled 2 heads."
   expect tab.texts(css(".gauge .noted")).last() == "28 2100 Head of 1, 2, 3"
   expect summary(tab)[..2] == ["508", "92"]
-  expect selected(tab) == "Door 2" and tab.is_disabled("Level heads")
+  expect selected_name(tab) == "Door 2" and tab.is_disabled("Level heads")
   tab.click("Undo")
   expect saved_wall(tab) == uneven_heads_wall() and tab.is_disabled("Undo")
   expect tab.is_enabled("Level heads")
@@ -126,9 +125,9 @@ test "the button is disabled for an opening that's alone on its story, but not b
 // The page picks Window 3 for missing the bond, and afterward Window 1 misses it too.
 test "an opening that the page had picked stays selected" {
   tab = open_wall(uneven_heads_wall(900, 1080))
-  expect selected(tab) == "Window 3"
+  expect selected_name(tab) == "Window 3"
   tab.click("Level heads")
-  expect verdict(tab) == "3 openings miss the bond" and selected(tab) == "Window 3"
+  expect verdict(tab) == "3 openings miss the bond" and selected_name(tab) == "Window 3"
 }
 
 test "a press that changes nothing leaves Redo as it was" {

@@ -1,7 +1,9 @@
 import json
 import test_tabs { BrowserTab, open_blank_tab, open_tab, wait }
-import ./drawing { choose_new_wall, drawn_opening, enter, notices, saved_wall, shown_units }
+import ./drawing { drawn_opening }
 import ./length { mm }
+import ./page_steps { choose_new_wall, enter }
+import ./page_text { notices, saved_wall, shown_units }
 import ./sample_walls { head_in_bed_wall }
 
 with test_tabs

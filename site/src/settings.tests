@@ -1,5 +1,7 @@
 import test_tabs { css, open_tab }
-import ./drawing { drawn_bricks, enter, notices, summary }
+import ./drawing { drawn_bricks }
+import ./page_steps { enter }
+import ./page_text { notices, summary }
 
 with test_tabs
 

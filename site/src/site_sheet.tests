@@ -1,10 +1,12 @@
 import json
 import test_tabs { BoundingBox, css, open_tab }
-import ./drawing { drawn_bricks, enter, open_wall, summary }
+import ./drawing { drawn_bricks }
 import ./examples { Standard, brick_of }
 import ./helpers { plain_wall, rect, wall_with, with_openings }
 import ./length { mm }
 import ./masonry { JointRange }
+import ./page_steps { enter, open_wall }
+import ./page_text { listed_openings, summary }
 import ./span { Rect, Span }
 import ./survey { Survey }
 import ./wall { Wall }
@@ -71,7 +73,7 @@ test "the count has a line for each size, and its totals add up" {
 
   // The halves take 47 bricks, and 5% on 722 is 758.1.
   expect tab.texts(css(".totals dd")) == ["643", "126", "722", "759"]
-  expect tab.texts(css(".openings tbody tr")) == [
+  expect listed_openings(tab) == [
     "Window 1 665 1135 900 2100",
     "Door 2, pinned 2240 910 0 2100",
     "Window 3 3615 1135 900 2100",

@@ -1,9 +1,10 @@
 import test_tabs { css, open_tab, wait }
-import ./drawing {
-  drawn_opening, enter, is_green, notices, open_wall, point_at, saved_wall, sheet_misfits, summary,
-  verdict,
-}
+import ./drawing { drawn_opening, point_at }
 import ./helpers { rect, wall_with, with_all_pinned }
+import ./page_steps { enter, open_wall }
+import ./page_text {
+  is_green, listed_openings, notices, saved_wall, selected_name, sheet_misfits, summary, verdict,
+}
 import ./sample_walls { head_in_bed_wall, window_at_end_wall }
 import ./wall { Wall }
 
@@ -31,8 +32,7 @@ test "two windows that are one over the other are fitted in line" {
   places = [rect(3200, 900, 900, 1200), rect(3200, 3450, 900, 1200)]
   tab = open_wall(wall_with(4800, 5100, places, bond: :flemish))
   tab.click("Fit to the bricks")
-  expect tab.texts(css(".openings tbody tr"))
-    == ["Window 1 3234 905 900 2100", "Window 2 3234 905 3450 4650"]
+  expect listed_openings(tab) == ["Window 1 3234 905 900 2100", "Window 2 3234 905 3450 4650"]
   expect verdict(tab) == "No awkward cuts"
   expect notices(tab).contains("Window 1 was 900") and notices(tab).contains("Window 2 was 900")
 }
@@ -63,7 +63,7 @@ test "a new door is selected, and another is refused when there's no room" {
   tab = open_tab("/")
   tab.click("Fit to the bricks")
   tab.click("Add a door")
-  expect tab.texts(css(".inspector h2")) == ["Door 4"] and verdict(tab) == "No awkward cuts"
+  expect selected_name(tab) == "Door 4" and verdict(tab) == "No awkward cuts"
   tab.click("Add a door")
   expect notices(tab).contains("no room for another door") and tab.count(css(".opening")) == 4
 }
@@ -78,7 +78,7 @@ test "a new window goes upstairs if the ground floor is full" {
   wall = full_ground_floor_wall(5100)
   tab = open_wall(wall)
   tab.click("Add a window")
-  expect tab.texts(css(".inspector h2")) == ["Window 4"] and tab.value("Sill") == "2175"
+  expect selected_name(tab) == "Window 4" and tab.value("Sill") == "2175"
   expect saved_wall(tab) is some(saved) and saved.openings[..3] == wall.openings
   expect verdict(tab) == "No awkward cuts"
 }

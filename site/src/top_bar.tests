@@ -1,10 +1,9 @@
 import test_tabs { BrowserTab, css, open_tab }
-import ./drawing {
-  choose_new_wall, enter, is_asking, notices, open_wall, saved_wall, shown_units, summary,
-}
 import ./examples { Example, Standard, brick_of, cottage }
 import ./length { Units, mm }
 import ./masonry { JointRange }
+import ./page_steps { choose_new_wall, enter, open_wall }
+import ./page_text { is_asking, notices, saved_wall, shown_units, summary }
 import ./sample_walls { head_in_bed_wall }
 import ./wall { Change }
 

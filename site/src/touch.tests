@@ -1,9 +1,11 @@
 // Fingers on the drawing of the cottage, on a phone.
 import test_tabs { BrowserTab, css, wait }
-import ./drawing { drawn_opening, notices, open_phone, saved_wall, verdict }
+import ./drawing { drawn_opening }
 import ./examples { cottage }
 import ./helpers { rect }
 import ./length { mm }
+import ./page_steps { open_phone }
+import ./page_text { notices, saved_wall, selected_name, verdict }
 
 with test_tabs
 
@@ -186,7 +188,7 @@ test "a typed figure goes to its own window when another opening is tapped" {
   (name, tab) = (each("Window 1", "Door 2"), open_typing("From left", "3590"))
   tab.tap(name)
   expect drawn_opening(tab, 3)[0] == 3590 and drawn_opening(tab, 1)[0] == 665
-  expect tab.texts(css(".inspector h2")) == [name] and tab.is_focused(name)
+  expect selected_name(tab) == name and tab.is_focused(name)
   expect verdict(tab) == "No awkward cuts"
   tab.tap("Undo")
   expect drawn_opening(tab, 3)[0] == 3615 and tab.is_disabled("Undo")

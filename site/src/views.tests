@@ -1,11 +1,13 @@
 // The proofs stop at the survey. These tests read the page back for odd walls, and check that it
 // shows just what their surveys say.
 import test_tabs { BrowserTab, css }
-import ./drawing { Drawn, drawn_in, open_wall, sheet_misfits, summary }
+import ./drawing { Drawn, drawn_in }
 import ./examples { brick_of }
 import ./helpers { plain_wall, rect, wall_with, with_broken_bond, with_openings, with_sizes_kept }
 import ./length { Units, mm }
 import ./odd_walls { framed_wall, odd_broken_wall, odd_wall }
+import ./page_steps { open_wall }
+import ./page_text { sheet_misfits, summary }
 import ./pieces { Cut }
 import ./span { Rect, Span }
 import ./survey { Survey }
